@@ -1,0 +1,16 @@
+# Notes
+
+## Open questions for the owner
+- **Is the daily tally the gang's, or each farm's?** The spec reads both ways. Each farm has its own here, since some sheep are slower than others. For one tally, give every farm the same.
+- **May two farms share a day?** Yes here: the gang moves on as soon as a flock is done, with no time for travel. A shared day is held to the lowest tally of its farms.
+- **Does the gang take days off?** Not here. It works every day that it can, weekends too.
+- **May a plan be edited?** Not here, since the spec only lets rain move a run. The contractor deletes the run and plans the rest of it again, and neither of those emails anyone.
+- **Is a second copy of an email worse than none?** Taken as no. If the relay takes an email and its confirmation is lost, the email is sent again with the same Message-ID, which most mailboxes show once.
+
+## Rules that must always hold
+1. No farm is shorn on a day it had rain, or on the day after.
+2. Farms keep their planned order, and every sheep is shorn once.
+3. No day's sheep exceed the gang's daily tally.
+4. Rain pushes the run back only as far as it must, and never brings a farm forward.
+5. A farmer gets one email, with the old dates and the new, for each rain report that moved their dates, and none for one that didn't.
+6. Only its contractor can change a run or see its farmers' addresses.
