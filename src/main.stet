@@ -1,0 +1,46 @@
+// Plans a shearing gang's run across farms, and pushes it back when it rains. README.md has the
+// routes and the settings.
+//
+// What must never happen, and what stops it:
+// - Someone changes another contractor's run. `State.rules` refuses that, whichever route tries.
+
+import cores
+import settings
+import system
+import server/auth
+import server/config
+import server/http
+import server/saved_state
+import ./runs
+import ./state { database }
+
+fn add_routes(edit router: http.Router<Text>) {
+  runs.add_routes(edit router)
+  router.health("/healthz", () => true)
+}
+
+fn main() {
+  system.private_file_modes()  // so that this machine's other users can't read what it saves
+  host = settings.host("HOST") else "127.0.0.1"
+  port = settings.port("PORT") else 8080
+
+  // There's no sign-up, since anyone with an account can have the service email any address.
+  contractors = config.tokens_from_env("CONTRACTORS")
+  http_config = http.Config { max_body: 65_536, logged_params: ["id"] }
+
+  // Check the settings first, since opening the data may upgrade it, and that can't be undone.
+  http_config.validate(host)
+  with saved_state.Store = database.open() {
+    cores.each(config.core_count(port), _ => {
+      http.serve(
+        host,
+        port,
+        http_config,
+        request => auth.by_token(request.bearer(), contractors),
+        http.coded_errors,
+        add_routes,
+        store: database.upkeep(),
+      )
+    })
+  }
+}

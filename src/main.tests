@@ -1,0 +1,22 @@
+// These find every route by themselves, including any that's added later.
+import server/access_test { Customer }
+import server/request_search
+import server/scenarios
+import ./scenes { contractor, farm, plan_run, with_server }
+
+with scenarios
+
+fn set_up_customer(name: Str) -> Customer {
+  owner = contractor(name)
+  _ = plan_run(owner, [farm("{name}-glen", 200), farm("{name}-hill", 150)])
+  Customer { people: [owner] }
+}
+
+test "each route keeps contractors apart" {
+  set_time_limit(5m)
+  access_test.run(with_server, set_up_customer)
+}
+
+test "no sequence of requests breaks a rule, panics or gets a 500" (seed: request_search.Seed) {
+  request_search.run(with_server, seed, set_up_customer)
+}

@@ -1,0 +1,34 @@
+// The stored data, and the rules that every change to it follows.
+import server/private_rows { Private }
+import server/saved_state { Tx }
+import server/store
+import ./plan { Plan }
+
+pub data Run { plan: Plan }
+
+// The contractor, and the run's id.
+pub type RunKey = (Text, Text)
+
+pub type State { pub runs: store.Table<RunKey, Private<Run>> = store.Table() }
+pub State is store.Tables
+
+pub const database = saved_state.Database<State>.new()
+
+pub State is saved_state.Stored {
+  fn rules(before: State, after: State, edit tx: Tx) {
+    State { runs } = after  // A new table won't compile until it's listed here.
+
+    only_own_runs = runs.all_changes(before.runs, ((contractor, _), _, run) => {
+      contractor == tx.user_id and (run is none or run?.owner == contractor)
+    })
+
+    kept_own_runs = tx.keeps_rule("only its contractor can change a run", only_own_runs)
+    proved require kept_own_runs
+
+    tx.guard_rule(
+      "a contractor has at most 500 runs",
+      runs.count_under(tx.user_id) <= 500,
+      message: "You have 500 runs. Delete an old one first.",
+    )
+  }
+}

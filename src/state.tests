@@ -1,0 +1,36 @@
+// These break each rule in `State.rules` on purpose, which the routes never do.
+import time
+import ./plan { Farm }
+
+fn a_run() -> Run {
+  farm = Farm { name: "Glen", email: "glen@example.com", flock: 100, daily_tally: 100 }
+  Run {
+    plan: Plan { name: "Spring", start: time.Date { year: 2027, month: 3, day: 1 }, farms: [farm] },
+  }
+}
+
+fn add_run(edit state: State, contractor: Str, number: Int) {
+  state.runs.put((contractor, "{number}"), Private(contractor, a_run()))
+}
+
+// Returns whether the rules let `user_id` make this edit, when Ann has one run.
+fn is_allowed(user_id: Str, make_edit: fn(edit State)) -> Bool {
+  var before = State {}
+  add_run(edit before, "ann", 0)
+  var after = copy before, tx = saved_state.fake_tx(user_id, Moment.epoch())
+  make_edit(edit after)
+  saved_state.run_rules(before, after, edit tx)
+  tx.broken_rule is none
+}
+
+test "only its contractor can change a run" {
+  expect is_allowed("ann", state => state.runs.remove(("ann", "0")))
+  expect not is_allowed("bo", state => state.runs.remove(("ann", "0")))
+  expect not is_allowed("bo", state => add_run(edit state, "ann", 1))
+  expect not is_allowed("bo", state => state.runs.put(("bo", "1"), Private("ann", a_run())))
+}
+
+test "a contractor has at most 500 runs" {
+  expect is_allowed("ann", state => for i in 1..500 { add_run(edit state, "ann", i) })
+  expect not is_allowed("ann", state => for i in 1..501 { add_run(edit state, "ann", i) })
+}
