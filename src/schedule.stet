@@ -1,0 +1,100 @@
+// Works out which sheep are shorn on which day. Nothing here knows about requests or the store.
+import time
+import ./plan { Farm, Sheep }
+
+// Days are counted from 1970 here, so that the rules are plain arithmetic.
+pub type Day = time.DayNumber
+
+// It rained on `day` at these farms, which are positions in the plan, from 0.
+pub data Rain { day: Day, farms: List<Size> }
+
+// A day's work at one farm.
+pub data Stint { farm: Size, day: Day, sheep: Sheep }
+
+// Returns the run's stints in the order that they're worked. The gang always shears as much as it
+// may of the first farm that isn't finished.
+pub fn stints(start: Day, farms: [Farm], rains: [Rain]) -> List<Stint> {
+  claim every stint in result { stint.farm < farms.size and stint.day >= start }
+
+  // **Dry sheep.** No farm is shorn on a day it had rain, or on the day after.
+  claim every stint in result {
+    not had_rain(rains, stint.farm, stint.day) and not had_rain(rains, stint.farm, stint.day - 1)
+  }
+
+  // **Planned order.** No farm is begun until those before it are finished.
+  claim in_order(result)
+
+  // **Every sheep once.**
+  claim every at, farm in farms { shorn_at(result, at) == farm.flock }
+
+  // **The tally.** A day's sheep, at all farms together, are within the tally of each of them.
+  claim every stint in result { shorn_on(result, stint.day) <= farms[stint.farm].daily_tally }
+
+  var done = List<Stint>(), day = start
+  var shorn_today = 0, lowest_tally_today = Int.max_value()
+  for at, farm in farms {
+    invariant every stint in done { stint.farm < at and start <= stint.day <= day }
+    invariant every other in 0..at { shorn_at(done, other) == farms[other].flock }
+    invariant shorn_today == shorn_on(done, day)
+    invariant every stint in done { shorn_on(done, stint.day) <= farms[stint.farm].daily_tally }
+    invariant every stint in done {
+      if stint.day == day { lowest_tally_today <= farms[stint.farm].daily_tally }
+    }
+
+    var left: Int = farm.flock
+    while left > 0 {
+      invariant every stint in done { stint.farm <= at and start <= stint.day <= day }
+      invariant every other in 0..at { shorn_at(done, other) == farms[other].flock }
+      invariant left >= 0 and shorn_at(done, at) + left == farm.flock
+      invariant shorn_today == shorn_on(done, day)
+      invariant every stint in done { shorn_on(done, stint.day) <= farms[stint.farm].daily_tally }
+      invariant every stint in done {
+        if stint.day == day { lowest_tally_today <= farms[stint.farm].daily_tally }
+      }
+
+      tally = min(lowest_tally_today, farm.daily_tally)
+      if shorn_today >= tally or is_wet(rains, at, day) {
+        day += 1
+        shorn_today = 0
+        lowest_tally_today = Int.max_value()
+        continue
+      }
+
+      sheep = min(left, tally - shorn_today)
+      done.push(Stint { farm: at, day, sheep })
+      left -= sheep
+      shorn_today += sheep
+      lowest_tally_today = tally
+    }
+  }
+
+  done
+}
+
+fn is_wet(rains: [Rain], farm: Size, day: Day) -> Bool {
+  claim result == (had_rain(rains, farm, day) or had_rain(rains, farm, day - 1))
+
+  rains.any(rain => rain.day <= day <= rain.day + 1 and rain.farms.has(farm))
+}
+
+// ## The terms that the claims use
+
+spec fn had_rain(rains: [Rain], farm: Size, day: Int) -> Bool {
+  any rain in rains { rain.day == day and rain.farms.has(farm) }
+}
+
+spec fn in_order(worked: [Stint]) -> Bool {
+  every i in 0..worked.size {
+    every j in i..worked.size {
+      worked[i].farm <= worked[j].farm and worked[i].day <= worked[j].day
+    }
+  }
+}
+
+spec fn shorn_at(worked: [Stint], farm: Int) -> Int {
+  worked.sum(stint => if stint.farm == farm { stint.sheep } else { 0 })
+}
+
+spec fn shorn_on(worked: [Stint], day: Int) -> Int {
+  worked.sum(stint => if stint.day == day { stint.sheep } else { 0 })
+}
