@@ -30,6 +30,10 @@ pub fn stints(start: Day, farms: [Farm], rains: [Rain]) -> List<Stint> {
   // **The tally.** A day's sheep, at all farms together, are within the tally of each of them.
   claim every stint in result { shorn_on(result, stint.day) <= farms[stint.farm].daily_tally }
 
+  // **No needless wait.** The gang only leaves work for a later day if the sheep are wet, or the
+  // day's tally has been reached.
+  claim never_idle(start, farms, rains, result)
+
   var done = List<Stint>(), day = start
   var shorn_today = 0, lowest_tally_today = Int.max_value()
   for at, farm in farms {
@@ -41,6 +45,12 @@ pub fn stints(start: Day, farms: [Farm], rains: [Rain]) -> List<Stint> {
       if stint.day == day { lowest_tally_today <= farms[stint.farm].daily_tally }
     }
 
+    invariant never_idle(start, farms, rains, done)
+    invariant day == free_from(start, done, done.size)
+    invariant lowest_tally_today == Int.max_value() or any stint in done {
+      stint.day == day and lowest_tally_today == farms[stint.farm].daily_tally
+    }
+
     var left: Int = farm.flock
     while left > 0 {
       invariant every stint in done { stint.farm <= at and start <= stint.day <= day }
@@ -50,6 +60,17 @@ pub fn stints(start: Day, farms: [Farm], rains: [Rain]) -> List<Stint> {
       invariant every stint in done { shorn_on(done, stint.day) <= farms[stint.farm].daily_tally }
       invariant every stint in done {
         if stint.day == day { lowest_tally_today <= farms[stint.farm].daily_tally }
+      }
+
+      invariant never_idle(start, farms, rains, done)
+      invariant free_from(start, done, done.size) <= day
+      invariant if left == 0 { day == free_from(start, done, done.size) }
+      invariant every lost in free_from(start, done, done.size)..day {
+        has_to_wait(farms, rains, done, at, lost)
+      }
+
+      invariant lowest_tally_today == Int.max_value() or any stint in done {
+        stint.day == day and lowest_tally_today == farms[stint.farm].daily_tally
       }
 
       tally = min(lowest_tally_today, farm.daily_tally)
@@ -97,4 +118,30 @@ spec fn shorn_at(worked: [Stint], farm: Int) -> Int {
 
 spec fn shorn_on(worked: [Stint], day: Int) -> Int {
   worked.sum(stint => if stint.day == day { stint.sheep } else { 0 })
+}
+
+spec fn never_idle(start: Day, farms: [Farm], rains: [Rain], worked: [Stint]) -> Bool {
+  every i in 0..worked.size {
+    every day in free_from(start, worked, i)..worked[i].day {
+      has_to_wait(farms, rains, worked, worked[i].farm, day)
+    }
+  }
+}
+
+// The day on which the gang has finished the first `count` stints.
+spec fn free_from(start: Day, worked: [Stint], count: Int) -> Int {
+  if 0 < count <= worked.size { worked[count - 1].day } else { start }
+}
+
+spec fn has_to_wait(farms: [Farm], rains: [Rain], worked: [Stint], farm: Size, day: Int) -> Bool {
+  had_rain(rains, farm, day)
+    or had_rain(rains, farm, day - 1)
+    or reaches_tally(farms, farm, shorn_on(worked, day))
+    or any stint in worked {
+      stint.day == day and reaches_tally(farms, stint.farm, shorn_on(worked, day))
+    }
+}
+
+spec fn reaches_tally(farms: [Farm], farm: Size, sheep: Int) -> Bool {
+  farm < farms.size and sheep >= farms[farm].daily_tally
 }

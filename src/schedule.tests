@@ -35,3 +35,65 @@ test "rain moves nothing if the gang has left that farm, or it dries before they
   farms = [farm(200), farm(100)]
   expect worked(farms, [Rain { day: 3, farms: [0] }, Rain { day: 1, farms: [1] }]) == worked(farms)
 }
+
+// A small run, in which rain and shared days often meet.
+type Few = Int where 1 <= it <= 6
+type EarlyDay = Int where 0 <= it <= 9
+type Position = Int where 0 <= it <= 3
+type SmallFarms = List<(Few, Few)> where it.size <= 4
+type SmallRains = List<(EarlyDay, List<Position>)> where it.size <= 6
+
+fn farms_of(small: SmallFarms) -> List<Farm> { small.map(((flock, tally)) => farm(flock, tally)) }
+
+fn rains_of(small: SmallRains) -> List<Rain> {
+  small.map(((day, farms)) => Rain { day, farms: farms.map(at => Size(at)) })
+}
+
+// The day on which each sheep is shorn, in order.
+fn day_of_each_sheep(farms: [Farm], rains: [Rain]) -> List<Int> {
+  stints(1, farms, rains).flat_map(stint => List.filled(stint.sheep, Int(stint.day)))
+}
+
+// Tries every way of working that the rules allow, including those that hold sheep back, and
+// returns the first day on which any of them shears each sheep.
+fn soonest_possible(farms: [Farm], rains: [Rain]) -> List<Int> {
+  var homes = List<Size>()
+  for at, each in farms { homes.grow_by(each.flock, at) }
+
+  var soonest = List<Int>(), day = 1
+  while soonest.size < homes.size {
+    // Since the gang may always stop early, any count up to the best so far may have been shorn.
+    best = soonest.size
+    for from in 0..=best {
+      for to in from..=homes.size {
+        batch = homes[from..to]
+        is_dry = rains.all(rain => {
+          (rain.day != day and rain.day != day - 1) or not batch.any(home => rain.farms.has(home))
+        })
+
+        if is_dry and batch.all(home => batch.size <= farms[home].daily_tally) {
+          soonest.grow_to(to, day)
+        }
+      }
+    }
+
+    day += 1
+  }
+
+  soonest
+}
+
+test "no way of working shears any sheep sooner" (small: SmallFarms, wet: SmallRains) {
+  (farms, rains) = (farms_of(small), rains_of(wet))
+  expect day_of_each_sheep(farms, rains) == soonest_possible(farms, rains)
+}
+
+test "more rain never brings a sheep forward" (
+  small: SmallFarms,
+  wet: SmallRains,
+  more: SmallRains,
+) {
+  before = day_of_each_sheep(farms_of(small), rains_of(wet))
+  after = day_of_each_sheep(farms_of(small), rains_of(wet) + rains_of(more))
+  for at, day in before { expect after[at] >= day }
+}
