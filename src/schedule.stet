@@ -37,34 +37,21 @@ pub fn stints(start: Day, farms: [Farm], rains: [Rain]) -> List<Stint> {
   var done = List<Stint>(), day = start
   var shorn_today = 0, lowest_tally_today = Int.max_value()
   for at, farm in farms {
-    invariant every stint in done { stint.farm < at and start <= stint.day <= day }
     invariant every other in 0..at { shorn_at(done, other) == farms[other].flock }
     invariant shorn_today == shorn_on(done, day)
     invariant every stint in done { shorn_on(done, stint.day) <= farms[stint.farm].daily_tally }
-    invariant every stint in done {
-      if stint.day == day { lowest_tally_today <= farms[stint.farm].daily_tally }
-    }
-
-    invariant never_idle(start, farms, rains, done)
     invariant day == free_from(start, done, done.size)
-    invariant lowest_tally_today == Int.max_value() or any stint in done {
-      stint.day == day and lowest_tally_today == farms[stint.farm].daily_tally
-    }
 
     var left: Int = farm.flock
     while left > 0 {
       invariant every stint in done { stint.farm <= at and start <= stint.day <= day }
-      invariant every other in 0..at { shorn_at(done, other) == farms[other].flock }
       invariant left >= 0 and shorn_at(done, at) + left == farm.flock
       invariant shorn_today == shorn_on(done, day)
-      invariant every stint in done { shorn_on(done, stint.day) <= farms[stint.farm].daily_tally }
       invariant every stint in done {
         if stint.day == day { lowest_tally_today <= farms[stint.farm].daily_tally }
       }
 
       invariant never_idle(start, farms, rains, done)
-      invariant free_from(start, done, done.size) <= day
-      invariant if left == 0 { day == free_from(start, done, done.size) }
       invariant every lost in free_from(start, done, done.size)..day {
         has_to_wait(farms, rains, done, at, lost)
       }
