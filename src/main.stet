@@ -3,6 +3,7 @@
 //
 // What must never happen, and what stops it:
 // - Someone changes another contractor's run. `State.rules` refuses that, whichever route tries.
+// - Someone reads another contractor's run. Rows are `Private`, and only access.stet opens them.
 
 import cores
 import settings
@@ -10,9 +11,14 @@ import system
 import server/auth
 import server/config
 import server/http
+import server/private_rows
 import server/saved_state
+import ./access
 import ./runs
 import ./state { database }
+
+// A stored row can only be read through these, and each has a claim about whom it reads for.
+claim never uses private_rows.read_as except [access.viewer_for, access.writer_for]
 
 fn add_routes(edit router: http.Router<Text>) {
   runs.add_routes(edit router)

@@ -1,21 +1,59 @@
-// The contractor's routes for planning runs.
+// The contractor's routes for planning runs and seeing their boards.
 import json { Json }
+import time { Date }
 import server/http { Created, Reply, Request, Response, SignedIn }
 import server/private_rows { Private }
 import server/verbs { Verbs }
+import ./access
+import ./board { Board }
 import ./plan { Plan }
-import ./state { database, Run }
+import ./run { Run }
+import ./state { database }
 
 pub fn add_routes(edit router: http.Router<Text>) {
   router.with(http.Options { max_body: 512 << 10 }, group => group.write("POST /runs", create))
+  router.read("GET /runs", list)
+  router.read("GET /runs/:id", show)
+  router.write("DELETE /runs/:id", delete)
 }
-
-data NewRun is Json { id: Text }
 
 fn create(caller: SignedIn<Text>, request: Request, planned: Plan) -> Response {
   database.write(request, caller, (state, tx) => {
-    id = tx.new_id()
-    state.runs.insert((tx.user_id, id), Private(tx.user_id, Run { plan: planned }))
-    Created(NewRun { id }).respond()
+    (id, run) = (tx.new_id(), Run { plan: planned })
+    state.runs.insert((tx.user_id, id), Private(tx.user_id, run))
+    Created(Board.of(id, run)).respond()
+  })
+}
+
+data RunLine { id: Text, name: Text, start: Date }
+data RunList { runs: List<RunLine>, next: Text? }
+RunList is Json { writes_null = true }
+
+data Cursor is http.Query { from: Text = "" }
+
+// The newest come first.
+fn list(caller: SignedIn<Text>, request: Request, cursor: Cursor) -> RunList {
+  database.read(request, state => {
+    viewer = access.viewer_for(caller)
+    rows = state.runs.all().under(viewer.contractor()).reversed()
+    page = rows.page(cursor.from, 50, ((_, id), stored) => {
+      run = try viewer.read_run(stored)
+      RunLine { id, name: run.plan.name, start: run.plan.start }
+    })
+
+    RunList { runs: page.items, next: page.next }
+  })
+}
+
+fn show(caller: SignedIn<Text>, request: Request, id: Str) -> Board {
+  database.read(request, state => Board.of(id, access.viewer_for(caller).find_run(state, id)))
+}
+
+fn delete(caller: SignedIn<Text>, request: Request, id: Str) -> Response {
+  database.write(request, caller, (state, tx) => {
+    viewer = access.writer_for(tx)
+    _ = viewer.find_run(state, id)
+    state.runs.remove(viewer.key(id))
+    http.empty(204)
   })
 }

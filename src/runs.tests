@@ -1,5 +1,5 @@
-import server/scenarios { anonymous, kill, start, stored_rows }
-import ./scenes { contractor, farm, plan_json, three_farms, with_server }
+import server/scenarios { anonymous, kill, start }
+import ./scenes { contractor, farm, plan_json, plan_run, dates_on, three_farms, with_server }
 
 with scenarios
 
@@ -12,7 +12,7 @@ test "a run is saved once for each idempotency key, and survives a crash" {
 
     kill()
     start([])
-    expect stored_rows("runs").size == 1
+    expect ann.get("/runs").int_at("runs.size") == 1
   })
 }
 
@@ -45,5 +45,42 @@ test "a plan that can't be worked is refused, with the field at fault" {
 
     expect contractor("ann").post("/runs", plan_json(List.filled(200, farm("Glen", 500)))).status()
       == 201
+  })
+}
+
+test "the board shows each farm's dates and days" {
+  with_server(() => {
+    ann = contractor("ann")
+    shown = ann.get(plan_run(ann))
+    expect dates_on(shown) == ["03-01..03-02", "03-03..03-04", "03-04..03-04"]
+    expect shown.json_at("farms.1")
+      == `{"number":2,"name":"Hill","email":"hill@example.com","flock":150,"daily_tally":100,`
+        + `"start":"2027-03-03","finish":"2027-03-04",`
+        + `"days":[{"date":"2027-03-03","sheep":100},{"date":"2027-03-04","sheep":50}]}`
+  })
+}
+
+test "runs are listed newest first, a page at a time" {
+  with_server(() => {
+    ann = contractor("ann")
+    for i in 1..=51 {
+      expect ann.post("/runs", plan_json(three_farms(), "Run {i}")).status() == 201
+    }
+
+    first = ann.get("/runs")
+    expect first.int_at("runs.size") == 50 and first.text_at("runs.0.name") == "Run 51"
+    last = ann.get("/runs?from={first.text_at("next")}")
+    expect last.text_at("runs.0.name") == "Run 1" and last.json_at("next") == "null"
+  })
+}
+
+test "only its contractor can see or delete a run" {
+  with_server(() => {
+    (ann, bo) = (contractor("ann"), contractor("bo"))
+    path = plan_run(ann)
+    expect bo.get(path).status() == 404 and bo.delete(path).status() == 404
+    expect bo.get("/runs").int_at("runs.size") == 0
+    expect ann.delete(path).status() == 204
+    expect ann.get(path).status() == 404
   })
 }

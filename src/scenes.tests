@@ -1,7 +1,7 @@
 // Helpers for the tests that run the real server on a simulated network, disk and clock.
 import json
 import server/access_test
-import server/scenarios { TestClient, as_user }
+import server/scenarios { Reply, TestClient, as_user }
 import ./main
 import ./plan { Farm }
 
@@ -32,4 +32,11 @@ pub fn three_farms() -> List<Farm> { [farm("Glen", 200), farm("Hill", 150), farm
 // Plans a run that starts on Monday 2027-03-01, and returns its path.
 pub fn plan_run(client: TestClient, farms: List<Farm> = three_farms()) -> Text {
   "/runs/{client.post("/runs", plan_json(farms)).text_at("id")}"
+}
+
+// Each farm's start and finish on a board, as in "03-01..03-02".
+pub fn dates_on(board: Reply) -> List<Text> {
+  List.filled_by(board.int_at("farms.size"), at => {
+    "{board.text_at("farms.{at}.start")}..{board.text_at("farms.{at}.finish")}".replace("2027-", "")
+  })
 }

@@ -85,6 +85,22 @@ fn is_wet(rains: [Rain], farm: Size, day: Day) -> Bool {
   rains.any(rain => rain.day <= day <= rain.day + 1 and rain.farms.has(farm))
 }
 
+// A farm's first and last days of shearing.
+pub data Dates { start: Day, finish: Day }
+
+pub fn dates_at(worked: [Stint], farm: Size) -> Dates {
+  claim every stint in worked {
+    if stint.farm == farm { result.start <= stint.day <= result.finish }
+  }
+
+  claim any stint in worked { stint.farm == farm and stint.day == result.start }
+  claim any stint in worked { stint.farm == farm and stint.day == result.finish }
+
+  days = worked.filter(stint => stint.farm == farm).map(stint => stint.day)
+  (some(start), some(finish)) = (days.min(), days.max()) else panic("every farm has sheep to shear")
+  Dates { start, finish }
+}
+
 // ## The terms that the claims use
 
 spec fn had_rain(rains: [Rain], farm: Size, day: Int) -> Bool {

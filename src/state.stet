@@ -2,9 +2,7 @@
 import server/private_rows { Private }
 import server/saved_state { Tx }
 import server/store
-import ./plan { Plan }
-
-pub data Run { plan: Plan }
+import ./run { Run }
 
 // The contractor, and the run's id.
 pub type RunKey = (Text, Text)

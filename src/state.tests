@@ -1,6 +1,6 @@
 // These break each rule in `State.rules` on purpose, which the routes never do.
 import time
-import ./plan { Farm }
+import ./plan { Farm, Plan }
 
 fn a_run() -> Run {
   farm = Farm { name: "Glen", email: "glen@example.com", flock: 100, daily_tally: 100 }
