@@ -4,7 +4,13 @@ import time { Date }
 import ./run { Run }
 import ./schedule
 
-pub data Board is Json { id: Text, name: Text, farms: List<FarmLine> }
+pub data Board is Json {
+  id: Text,
+  name: Text,
+  revision: Int,
+  farms: List<FarmLine>,
+  rain: List<RainLine>,
+}
 
 pub data FarmLine {
   number: Int,
@@ -18,6 +24,7 @@ pub data FarmLine {
 }
 
 pub data DayLine { date: Date, sheep: Int }
+pub data RainLine { id: Int, date: Date, farms: List<Int> }
 
 pub fn Board.of(id: Str, run: Run) -> Board {
   worked = run.stints()
@@ -38,5 +45,11 @@ pub fn Board.of(id: Str, run: Run) -> Board {
     })
   }
 
-  Board { id, name: run.plan.name, farms }
+  rain = run.reports.map(report => RainLine {
+    id: report.id,
+    date: Date.from_day_number(report.rain.day),
+    farms: report.rain.farms.map(at => at + 1),
+  })
+
+  Board { id, name: run.plan.name, revision: run.revision, farms, rain }
 }

@@ -4,6 +4,8 @@
 // What must never happen, and what stops it:
 // - Someone changes another contractor's run. `State.rules` refuses that, whichever route tries.
 // - Someone reads another contractor's run. Rows are `Private`, and only access.stet opens them.
+// - Wet sheep are shorn, a farm is out of order, or a day is over the tally. Every date comes from
+//   `schedule.stints`, whose claims rule those out, and `State.rules` keeps a plan as it was made.
 
 import cores
 import settings
@@ -14,14 +16,20 @@ import server/http
 import server/private_rows
 import server/saved_state
 import ./access
+import ./rain
 import ./runs
 import ./state { database }
 
-// A stored row can only be read through these, and each has a claim about whom it reads for.
-claim never uses private_rows.read_as except [access.viewer_for, access.writer_for]
+// A stored row can only be read through these. Those in access.stet say whom they read for.
+claim never uses private_rows.read_as except [
+  access.viewer_for,
+  access.writer_for,
+  state.State.rules,
+]
 
 fn add_routes(edit router: http.Router<Text>) {
   runs.add_routes(edit router)
+  rain.add_routes(edit router)
   router.health("/healthz", () => true)
 }
 

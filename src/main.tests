@@ -8,7 +8,8 @@ with scenarios
 
 fn set_up_customer(name: Str) -> Customer {
   owner = contractor(name)
-  _ = plan_run(owner, [farm("{name}-glen", 200), farm("{name}-hill", 150)])
+  path = plan_run(owner, [farm("{name}-glen", 200), farm("{name}-hill", 150)])
+  _ = owner.post("{path}/rain", `{"date":"2027-03-02","farms":[1]}`)
   Customer { people: [owner] }
 }
 

@@ -1,9 +1,26 @@
-// A run as it's stored. Its dates aren't stored, but worked out whenever they're needed.
+// A run as it's stored. Its dates aren't stored, but worked out from the plan and the rain whenever
+// they're needed, so they can't be out of date.
+import error
 import ./plan { Plan }
-import ./schedule { Stint }
+import ./schedule { Rain, Stint }
 
-pub data Run { plan: Plan }
+const max_reports = 1_000
+
+// `revision` goes up by one with each change.
+pub data Run { plan: Plan, reports: List<Report> = [], revision: Int = 0 }
+
+// A report's `id` is the revision that it made.
+pub data Report { id: Int, rain: Rain }
 
 pub fn Run.stints(self) -> List<Stint> {
-  schedule.stints(@plan.start.day_number(), @plan.farms, [])
+  schedule.stints(@plan.start.day_number(), @plan.farms, @reports.map(report => report.rain))
+}
+
+pub fn Run.with_rain(self, take rain: Rain) -> Run {
+  if @reports.size >= max_reports {
+    fail error.conflict("This run has 1,000 rain reports, which is the most that it can.")
+  }
+
+  revision = @revision + 1
+  Run { plan: @plan, reports: @reports + [Report { id: revision, rain }], revision }
 }

@@ -23,6 +23,15 @@ pub State is saved_state.Stored {
     kept_own_runs = tx.keeps_rule("only its contractor can change a run", only_own_runs)
     proved require kept_own_runs
 
+    plans_stay = runs.all_changes(before.runs, (_, old_row, new_row) => {
+      (some(was), some(now)) = (old_row, new_row) else return true
+      reader = private_rows.read_as(tx.user_id)
+      was.read(reader)?.plan == now.read(reader)?.plan
+    })
+
+    kept_plans = tx.keeps_rule("a run keeps its farms, in their planned order", plans_stay)
+    proved require kept_plans
+
     tx.guard_rule(
       "a contractor has at most 500 runs",
       runs.count_under(tx.user_id) <= 500,

@@ -34,3 +34,11 @@ test "a contractor has at most 500 runs" {
   expect is_allowed("ann", state => for i in 1..500 { add_run(edit state, "ann", i) })
   expect not is_allowed("ann", state => for i in 1..501 { add_run(edit state, "ann", i) })
 }
+
+test "a run keeps its plan" {
+  var later = a_run(), longer = a_run()
+  later.revision += 1
+  longer.plan.farms = longer.plan.farms + longer.plan.farms
+  expect is_allowed("ann", state => state.runs.put(("ann", "0"), Private("ann", later)))
+  expect not is_allowed("ann", state => state.runs.put(("ann", "0"), Private("ann", longer)))
+}

@@ -1,0 +1,67 @@
+import tasks
+import server/scenarios { power_loss, start }
+import ./scenes { contractor, dates_on, farm, plan_run, with_server }
+
+with scenarios
+
+test "rain at one farm pushes back the rest of the run, and outlasts a power failure" {
+  with_server(() => {
+    ann = contractor("ann")
+    path = plan_run(ann)
+    revised = ann.post("{path}/rain", `{"date":"2027-03-04","farms":[2]}`)
+    expect revised.status() == 201
+    expect dates_on(revised) == ["03-01..03-02", "03-03..03-06", "03-06..03-06"]
+    expect revised.json_at("rain") == `[{"id":1,"date":"2027-03-04","farms":[2]}]`
+
+    power_loss()
+    start([])
+    expect ann.get(path).body == revised.body
+  })
+}
+
+test "a report that names no farms is for all of them" {
+  with_server(() => {
+    ann = contractor("ann")
+    revised = ann.post("{plan_run(ann)}/rain", `{"date":"2027-03-02"}`)
+    expect dates_on(revised) == ["03-01..03-04", "03-05..03-06", "03-06..03-06"]
+    expect revised.json_at("rain.0.farms") == "[1,2,3]"
+  })
+}
+
+test "rain long before or long after the run moves nothing" {
+  with_server(() => {
+    ann = contractor("ann")
+    path = plan_run(ann)
+    planned = dates_on(ann.get(path))
+    for date in ["2000-01-01", "2027-02-27", "2027-03-05", "2999-12-31"] {
+      expect dates_on(ann.post("{path}/rain", "\{\"date\":\"{date}\"}")) == planned
+    }
+  })
+}
+
+test "a bad report, or one for someone else's run, is refused and changes nothing" {
+  with_server(() => {
+    ann = contractor("ann")
+    path = plan_run(ann)
+    for farms in ["[]", "[0]", "[1,4]", "[-9223372036854775808]", "null"] {
+      reply = ann.post("{path}/rain", "\{\"date\":\"2027-03-01\",\"farms\":{farms}}")
+      expect reply.status() == 400 and reply.text_at("field") == "farms"
+    }
+
+    expect ann.post("{path}/rain", `{"date":"2027-02-29"}`).status() == 400
+    expect contractor("bo").post("{path}/rain", `{"date":"2027-03-01"}`).status() == 404
+    expect ann.get(path).int_at("revision") == 0
+  })
+}
+
+test "reports that arrive together all count" {
+  with_server(() => {
+    ann = contractor("ann")
+    path = plan_run(ann, [farm("Glen", 100)])
+    _ = simulate(only: [], () => tasks.map_index(3, i => {
+      ann.post("{path}/rain", "\{\"date\":\"2027-03-0{1 + 2 * i}\"}")
+    }))
+
+    expect dates_on(ann.get(path)) == ["03-07..03-07"]
+  })
+}
