@@ -2,7 +2,7 @@
 // they're needed, so they can't be out of date.
 import error
 import ./plan { Plan }
-import ./schedule { Rain, Stint }
+import ./schedule { Dates, Rain, Stint }
 
 const max_reports = 1_000
 
@@ -14,6 +14,12 @@ pub data Report { id: Int, rain: Rain }
 
 pub fn Run.stints(self) -> List<Stint> {
   schedule.stints(@plan.start.day_number(), @plan.farms, @reports.map(report => report.rain))
+}
+
+// Each farm's dates, in the plan's order.
+pub fn Run.dates(self) -> List<Dates> {
+  worked = @stints()
+  List.filled_by(@plan.farms.size, at => schedule.dates_at(worked, at))
 }
 
 pub fn Run.with_rain(self, take rain: Rain) -> Run {
