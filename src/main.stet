@@ -6,6 +6,8 @@
 // - Someone reads another contractor's run. Rows are `Private`, and only access.stet opens them.
 // - Wet sheep are shorn, a farm is out of order, or a day is over the tally. Every date comes from
 //   `schedule.stints`, whose claims rule those out, and `State.rules` keeps a plan as it was made.
+// - A farmer misses a change, or is emailed for nothing. `moves.by_farmer` has claims about who is
+//   told, and their letters are saved in the same change as the rain.
 
 import cores
 import settings
@@ -16,6 +18,7 @@ import server/http
 import server/private_rows
 import server/saved_state
 import ./access
+import ./mailer { Mailer }
 import ./rain
 import ./runs
 import ./state { database }
@@ -27,9 +30,12 @@ claim never uses private_rows.read_as except [
   state.State.rules,
 ]
 
-fn add_routes(edit router: http.Router<Text>) {
+fn add_routes(edit router: http.Router<Text>, sending: Mailer) {
+  from sending
+
   runs.add_routes(edit router)
   rain.add_routes(edit router)
+  router.background(() => sending.run())
   router.health("/healthz", () => true)
 }
 
@@ -44,15 +50,17 @@ fn main() {
 
   // Check the settings first, since opening the data may upgrade it, and that can't be undone.
   http_config.validate(host)
+  _ = mailer.from_settings()
   with saved_state.Store = database.open() {
     cores.each(config.core_count(port), _ => {
+      sending = mailer.from_settings()  // A relay belongs to one core.
       http.serve(
         host,
         port,
         http_config,
         request => auth.by_token(request.bearer(), contractors),
         http.coded_errors,
-        add_routes,
+        router => add_routes(edit router, sending),
         store: database.upkeep(),
       )
     })

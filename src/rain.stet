@@ -6,6 +6,7 @@ import server/private_rows { Private }
 import server/verbs { Verbs }
 import ./access
 import ./board { Board }
+import ./letters
 import ./plan { Plan, RunDate }
 import ./schedule { Rain }
 import ./state { database }
@@ -30,8 +31,15 @@ fn report(caller: SignedIn<Text>, request: Request, id: Str, new: NewReport) -> 
   database.write(request, caller, (state, tx) => {
     viewer = access.writer_for(tx)
     before = viewer.find_run(state, id)
-    after = before.with_rain(new.to_rain(before.plan))
+    rain = new.to_rain(before.plan)
+    after = before.with_rain(rain)
+
+    // The letters are saved in the same change as the report, so a crash keeps both or neither.
     state.runs.put(viewer.key(id), Private(tx.user_id, after))
+    for letter in letters.for_change(before, after, rain.day) {
+      state.outbox.post(edit tx, id, after.revision, letter)
+    }
+
     Created(Board.of(id, after)).respond()
   })
 }

@@ -1,7 +1,7 @@
 // Helpers for the tests that run the real server on a simulated network, disk and clock.
 import json
 import server/access_test
-import server/scenarios { Reply, TestClient, as_user }
+import server/scenarios { Reply, TestClient, as_user, mail_relay_address }
 import ./main
 import ./plan { Farm }
 
@@ -10,7 +10,12 @@ fn token_of(name: Str) -> Text { "a-long-token-for-{name}" }
 pub fn with_server(scene: fn()) {
   names = ["ann", "bo", access_test.names[0], access_test.names[1]]
   contractors = names.map(name => "{name}:{token_of(name)}").join(",")
-  scenarios.run(main.main, settings: ["CONTRACTORS={contractors}"], scene)
+  relay = mail_relay_address("smtp")
+  scenarios.run(
+    main.main,
+    settings: ["CONTRACTORS={contractors}", "SMTP={relay}", "MAIL_FROM=gang@example.com"],
+    scene,
+  )
 }
 
 pub fn contractor(name: Str) -> TestClient {

@@ -2,19 +2,26 @@
 import server/private_rows { Private }
 import server/saved_state { Tx }
 import server/store
+import ./outbox { Outbox }
 import ./run { Run }
 
 // The contractor, and the run's id.
 pub type RunKey = (Text, Text)
 
-pub type State { pub runs: store.Table<RunKey, Private<Run>> = store.Table() }
+pub type State {
+  pub runs: store.Table<RunKey, Private<Run>> = store.Table(),
+  pub outbox: Outbox = Outbox(),
+}
+
 pub State is store.Tables
 
 pub const database = saved_state.Database<State>.new()
 
 pub State is saved_state.Stored {
+  keeps_jobs = true
+
   fn rules(before: State, after: State, edit tx: Tx) {
-    State { runs } = after  // A new table won't compile until it's listed here.
+    State { runs, outbox } = after  // A new table won't compile until it's listed here.
 
     only_own_runs = runs.all_changes(before.runs, ((contractor, _), _, run) => {
       contractor == tx.user_id and (run is none or run?.owner == contractor)
@@ -36,6 +43,12 @@ pub State is saved_state.Stored {
       "a contractor has at most 500 runs",
       runs.count_under(tx.user_id) <= 500,
       message: "You have 500 runs. Delete an old one first.",
+    )
+
+    tx.guard_rule(
+      "a contractor has at most 10,000 unsent emails",
+      outbox.count_for(tx.user_id) <= 10_000,
+      message: "You have too many unsent emails. Wait for them to go, or delete an old run.",
     )
   }
 }

@@ -1,5 +1,6 @@
 // These break each rule in `State.rules` on purpose, which the routes never do.
 import time
+import ./letters { Letter }
 import ./plan { Farm, Plan }
 
 fn a_run() -> Run {
@@ -41,4 +42,15 @@ test "a run keeps its plan" {
   longer.plan.farms = longer.plan.farms + longer.plan.farms
   expect is_allowed("ann", state => state.runs.put(("ann", "0"), Private("ann", later)))
   expect not is_allowed("ann", state => state.runs.put(("ann", "0"), Private("ann", longer)))
+}
+
+fn post_letters(edit state: State, count: Int) {
+  var tx = saved_state.fake_tx("ann", Moment.epoch())
+  letter = Letter { to: "glen@example.com", subject: "Rain", text: "New dates" }
+  for revision in 0..count { state.outbox.post(edit tx, "0", revision, letter) }
+}
+
+test "a contractor has at most 10,000 unsent emails" {
+  expect is_allowed("ann", state => post_letters(edit state, 10_000))
+  expect not is_allowed("ann", state => post_letters(edit state, 10_001))
 }
