@@ -19,3 +19,7 @@
 - A rain report may be for any date, past or to come. The service doesn't record what has been shorn, so a late report for a day that the board gave to that farm moves the run as if it had come on time.
 - A report that repeats an earlier one is kept, and moves nothing.
 - The gang waits for a wet farm, even if a later farm is dry.
+- A farmer is an email address, whatever its capitals. Someone with several farms in a run gets one email that lists each that moved.
+- A farmer's emails about a run are sent in order. Each waits until the one before it has gone or failed.
+- An email fails if the relay refuses it for good, or hasn't taken it after a week. It isn't tried again, and stays in the run's outbox until the run is deleted.
+- Deleting a run drops its unsent emails.

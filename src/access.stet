@@ -3,6 +3,8 @@ import error
 import server/http
 import server/private_rows { Private, Reader }
 import server/saved_state { Tx }
+import server/store
+import ./outbox { Entry }
 import ./run { Run }
 import ./state { RunKey, State }
 
@@ -35,4 +37,9 @@ pub fn Viewer.read_run(self, stored: Private<Run>) -> Run? {
 // Someone else's run gets 404, as if it didn't exist.
 pub fn Viewer.find_run(self, state: State, run_id: Str) -> Run {
   error.found(@read_run(error.found(state.runs.get(@key(run_id)))))
+}
+
+pub fn Viewer.unsent_letters(self, state: State, run_id: Str, cursor: Str) -> store.Page<Entry> {
+  _ = @find_run(state, run_id)
+  state.outbox.page(@contractor(), run_id, cursor)
 }

@@ -3,8 +3,11 @@ import settings
 import smtp
 import server/jobs { Queue }
 import server/mail
-import ./outbox { Deliveries, LetterId }
+import ./letters { Letter }
+import ./outbox { Deliveries, LetterId, Outcome }
 import ./state { database }
+
+const keep_trying_for = 168h  // a week
 
 pub unique type Mailer { relay: mail.Relay, sender: smtp.Address }
 
@@ -17,24 +20,38 @@ pub fn from_settings() -> Mailer {
 }
 
 pub fn Mailer.run(self) {
+  // `deliver` does the giving up, since a job that the queue gave up would never be settled.
   Deliveries {}.run(
     database,
     :one_peer,
     job => @deliver(job),
-    (state, _, id, _) => state.outbox.mark_sent(id),
+    (state, tx, id, outcome) => state.outbox.settle(edit tx, id, outcome),
+    jobs.Options { give_up: :not_ever },
   )
 }
 
-fn Mailer.deliver(self, job: jobs.Job<LetterId>) {
-  letter = database.state().outbox.letter(job.value) else return
+// Fails if the letter should be tried again.
+fn Mailer.deliver(self, job: jobs.Job<LetterId>) -> Outcome {
+  entry = database.state().outbox.get(job.value) else return :canceled
+
+  // The key gives every try the same Message-ID, so that a mailbox can hide a second copy.
+  verdict = mail.try_send_smtp(@relay, job.idempotency_key, @email_of(entry.letter))
+  is_last_try = verdict is :give_up(_, _) or Clock.now() - entry.posted_at >= keep_trying_for
+  jobs.require_sent(verdict) catch e {
+    if not is_last_try { fail e }
+    Log.line("gave up on an email for run {job.value.run_id}: {e}")
+    return :failed
+  }
+
+  :sent
+}
+
+fn Mailer.email_of(self, letter: Letter) -> smtp.Mail {
   address = smtp.Address.parse(letter.to) else panic("a plan's addresses were checked")
-  email = smtp.Mail {
+  smtp.Mail {
     sender: smtp.Mailbox { name: "", address: @sender },
     to: [smtp.Mailbox { name: "", address }],
     subject: letter.subject,
     text: letter.text,
   }
-
-  // The key gives every try the same Message-ID, so that a mailbox can hide a second copy.
-  jobs.require_sent(mail.try_send_smtp(@relay, job.idempotency_key, email))
 }

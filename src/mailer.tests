@@ -1,5 +1,7 @@
 import tasks
-import server/scenarios { Checkpoint, Reply, checkpoint, last_as_reply, wait }
+import server/scenarios {
+  Checkpoint, Reply, checkpoint, day, last_as_reply, move_clock, power_loss, set_peer, start, wait,
+}
 import ./scenes { contractor, farm, plan_run, with_server }
 
 with scenarios
@@ -72,5 +74,75 @@ test "whatever fails, each farmer gets their email, and any second copy has the 
     for name in ["hill", "isle"] {
       expect Set.of(inbox(since, name).map(email => email.header("message-id"))).size == 1
     }
+  })
+}
+
+fn updates_in(emails: [Reply]) -> List<Text> {
+  emails.map(email => email.header("subject").trim_prefix("New shearing dates: Autumn, update "))
+}
+
+test "after an outage and a power failure, a farmer's emails arrive in order" {
+  with_server(() => {
+    ann = contractor("ann")
+    path = plan_run(ann)
+    set_peer("smtp", :down)
+    for date in 1..=5 {
+      _ = ann.post("{path}/rain", "\{\"date\":\"2027-03-0{date}\"}")
+      wait(7m)
+    }
+
+    waiting = ann.get("{path}/outbox")
+    expect waiting.int_at("emails.size") == 15 and waiting.text_at("emails.0.status") == "waiting"
+    power_loss()
+    start([])
+
+    since = checkpoint()
+    set_peer("smtp", :ok)
+    wait(1h)
+    for name in ["glen", "hill", "isle"] {
+      expect updates_in(inbox(since, name)) == ["1", "2", "3", "4", "5"]
+    }
+
+    expect ann.get("{path}/outbox").int_at("emails.size") == 0
+  })
+}
+
+test "an email that's refused, or can't go for a week, is shown as failed and holds up no other" {
+  with_server(() => {
+    ann = contractor("ann")
+    path = plan_run(ann, [farm("Glen", 100)])
+    is_refused = each(true, false)
+    set_peer("smtp", if is_refused { :status(550) } else { :down })
+    _ = ann.post("{path}/rain", `{"date":"2027-03-01"}`)
+    wait(1m)
+    if not is_refused {
+      move_clock(day * 7)
+      wait(15m)
+    }
+
+    failed = ann.get("{path}/outbox")
+    expect failed.text_at("emails.0.status") == "failed"
+    expect failed.text_at("emails.0.to") == "glen@example.com"
+
+    since = checkpoint()
+    set_peer("smtp", :ok)
+    _ = ann.post("{path}/rain", `{"date":"2027-03-02"}`)
+    wait(15m)
+    expect updates_in(inbox(since, "glen")) == ["2"]
+  })
+}
+
+test "deleting a run drops its unsent emails" {
+  with_server(() => {
+    ann = contractor("ann")
+    (deleted, kept) = (plan_run(ann), plan_run(ann, [farm("Hill", 100)]))
+    set_peer("smtp", :down)
+    for path in [deleted, kept] { _ = ann.post("{path}/rain", `{"date":"2027-03-01"}`) }
+    expect ann.delete(deleted).status() == 204
+
+    since = checkpoint()
+    set_peer("smtp", :ok)
+    wait(15m)
+    expect counts(since) == [0, 1, 0]
   })
 }

@@ -1,7 +1,7 @@
 // These find every route by themselves, including any that's added later.
 import server/access_test { Customer }
 import server/request_search
-import server/scenarios
+import server/scenarios { set_peer, wait }
 import ./scenes { contractor, farm, plan_run, with_server }
 
 with scenarios
@@ -9,7 +9,12 @@ with scenarios
 fn set_up_customer(name: Str) -> Customer {
   owner = contractor(name)
   path = plan_run(owner, [farm("{name}-glen", 200), farm("{name}-hill", 150)])
+
+  // The relay refuses these emails, so that the outbox has something to show.
+  set_peer("smtp", :status(550))
   _ = owner.post("{path}/rain", `{"date":"2027-03-02","farms":[1]}`)
+  wait(2s)
+  set_peer("smtp", :ok)
   Customer { people: [owner] }
 }
 

@@ -1,4 +1,7 @@
 // The letters that the mail relay hasn't taken yet, and the jobs that send them.
+//
+// Jobs run in any order, and a farmer mustn't be left with old dates as their last word. So only
+// the oldest of a farmer's waiting letters has a job, and settling it adds the next one's.
 import json { Json }
 import server/jobs
 import server/saved_state { Tx }
@@ -9,6 +12,7 @@ import ./letters { Letter }
 pub data LetterId { contractor: Text, run_id: Text, address: Text, revision: Int }
 pub LetterId is Json { is_saved = true }
 
+fn LetterId.farmer(self) -> (Text, Text, Text) { (@contractor, @run_id, @address) }
 fn LetterId.key(self) -> (Text, Text, Text, Int) { (@contractor, @run_id, @address, @revision) }
 
 pub data Deliveries {}
@@ -18,9 +22,10 @@ pub Deliveries is jobs.Queue {
   Value = LetterId
 }
 
-data Entry { letter: Letter, posted_at: Moment }
+pub data Entry { letter: Letter, posted_at: Moment, has_failed: Bool = false }
+pub type Outcome = sent | canceled | failed
 
-// The table is private, so that a letter can't be saved without its job.
+// The table is private, so that a letter can't be left without a job that leads to it.
 pub type Outbox { entries: store.Table<(Text, Text, Text, Int), Entry> = store.Table() }
 pub Outbox is store.Tables
 
@@ -28,14 +33,30 @@ pub fn Outbox.new() -> Outbox { Outbox {} }
 
 pub fn Outbox.post(edit self, edit tx: Tx, run_id: Str, revision: Int, take letter: Letter) {
   id = LetterId { contractor: tx.user_id, run_id, address: letter.to, revision }
+  newest = @entries.all().under(id.farmer()).reversed().limit(1).values()
   @entries.insert(id.key(), Entry { letter, posted_at: tx.now })
-  Deliveries {}.add(edit tx, id.contractor, id)
+  if newest.all(entry => entry.has_failed) { Deliveries {}.add(edit tx, id.contractor, id) }
 }
 
 // Returns none if the letter's run has been deleted.
-pub fn Outbox.letter(self, id: LetterId) -> Letter? { @entries.get(id.key())?.letter }
+pub fn Outbox.get(self, id: LetterId) -> Entry? { @entries.get(id.key()) }
 
-pub fn Outbox.mark_sent(edit self, id: LetterId) { @entries.remove(id.key()) }
+// A letter that failed is kept, so that the contractor can tell the farmer another way.
+pub fn Outbox.settle(edit self, edit tx: Tx, id: LetterId, outcome: Outcome) {
+  match outcome {
+    :sent | :canceled => @entries.remove(id.key())
+    :failed => _ = @entries.update(id.key(), entry => entry.has_failed = true)
+  }
+
+  next = @entries.all().under(id.farmer()).after(id.key()).limit(1).keys()
+  if next is [(_, _, _, revision)] {
+    Deliveries {}.add(edit tx, id.contractor, LetterId { ..id, revision })
+  }
+}
+
+pub fn Outbox.page(self, contractor: Str, run_id: Str, cursor: Str) -> store.Page<Entry> {
+  @entries.all().under((contractor, run_id)).page(cursor, 50, (_, entry) => entry)
+}
 
 // The run's jobs stay, and end when they find no letter.
 pub fn Outbox.discard_run(edit self, tx: Tx, run_id: Str) {

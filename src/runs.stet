@@ -14,6 +14,7 @@ pub fn add_routes(edit router: http.Router<Text>) {
   router.with(http.Options { max_body: 512 << 10 }, group => group.write("POST /runs", create))
   router.read("GET /runs", list)
   router.read("GET /runs/:id", show)
+  router.read("GET /runs/:id/outbox", show_outbox)
   router.write("DELETE /runs/:id", delete)
 }
 
@@ -47,6 +48,25 @@ fn list(caller: SignedIn<Text>, request: Request, cursor: Cursor) -> RunList {
 
 fn show(caller: SignedIn<Text>, request: Request, id: Str) -> Board {
   database.read(request, state => Board.of(id, access.viewer_for(caller).find_run(state, id)))
+}
+
+type EmailStatus = waiting | failed
+data EmailLine { to: Text, subject: Text, text: Text, status: EmailStatus }
+data EmailList { emails: List<EmailLine>, next: Text? }
+EmailList is Json { writes_null = true }
+
+fn show_outbox(caller: SignedIn<Text>, request: Request, id: Str, cursor: Cursor) -> EmailList {
+  database.read(request, state => {
+    page = access.viewer_for(caller).unsent_letters(state, id, cursor.from)
+    emails = page.items.map(entry => EmailLine {
+      to: entry.letter.to,
+      subject: entry.letter.subject,
+      text: entry.letter.text,
+      status: if entry.has_failed { :failed } else { :waiting },
+    })
+
+    EmailList { emails, next: page.next }
+  })
 }
 
 fn delete(caller: SignedIn<Text>, request: Request, id: Str) -> Response {
