@@ -5,6 +5,7 @@
 - **May two farms share a day?** Yes here: the gang moves on as soon as a flock is done, with no time for travel. A shared day is held to the lowest tally of its farms.
 - **Does the gang take days off?** Not here. It works every day that it can, weekends too.
 - **May a plan be edited?** Not here, since the spec only lets rain move a run. The contractor deletes the run and plans the rest of it again, and neither of those emails anyone.
+- **May a rain report be taken back?** The spec doesn't say. It may here, since one mistyped date would otherwise spoil the run. The farmers whose dates then move back are emailed once.
 - **Is a second copy of an email worse than none?** Taken as no. If the relay takes an email and its confirmation is lost, the email is sent again with the same Message-ID, which most mailboxes show once.
 
 ## Rules that must always hold

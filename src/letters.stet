@@ -7,16 +7,26 @@ import ./schedule { Dates, Day }
 
 pub data Letter { to: Text, subject: Text, text: Text }
 
+pub type Cause = rain(Day) | withdrawn_report(Day)
+
 // Returns a letter for each farmer whose dates differ between the two revisions of a run.
-pub fn for_change(before: Run, after: Run, rain_day: Day) -> List<Letter> {
+pub fn for_change(before: Run, after: Run, cause: Cause) -> List<Letter> {
   moves.by_farmer(after.plan.farms, before.dates(), after.dates()).map((address, moved) => {
     paragraphs = moved.map(move => describe(after.plan.farms[move.farm].name, move))
     Letter {
       to: address,
       subject: "New shearing dates: {after.plan.name}, update {after.revision}",
-      text: "Rain on {long_date(rain_day)} has moved your shearing.\n\n{paragraphs.join("\n")}",
+      text: "{opening(cause)}\n\n{paragraphs.join("\n")}",
     }
   })
+}
+
+fn opening(cause: Cause) -> Text {
+  match cause {
+    :rain(day) => "Rain on {long_date(day)} has moved your shearing."
+    :withdrawn_report(day) =>
+      "A report of rain on {long_date(day)} was withdrawn, so your shearing is earlier."
+  }
 }
 
 fn describe(farm_name: Str, move: Move) -> Text {

@@ -10,7 +10,7 @@ test "a letter has the old and new dates of each of the farmer's farms that move
   before = Run { plan: Plan { name: "Autumn", start, farms } }
   rain = Rain { day: start.day_number() + 2, farms: [1] }
 
-  expect for_change(before, before.with_rain(rain), rain.day) == [
+  expect for_change(before, before.with_rain(rain), :rain(rain.day)) == [
     Letter {
       to: "jo@example.com",
       subject: "New shearing dates: Autumn, update 1",

@@ -2,7 +2,7 @@ import tasks
 import server/scenarios {
   Checkpoint, Reply, checkpoint, day, last_as_reply, move_clock, power_loss, set_peer, start, wait,
 }
-import ./scenes { contractor, farm, plan_run, with_server }
+import ./scenes { contractor, dates_on, farm, plan_run, with_server }
 
 with scenarios
 
@@ -144,5 +144,59 @@ test "deleting a run drops its unsent emails" {
     set_peer("smtp", :ok)
     wait(15m)
     expect counts(since) == [0, 1, 0]
+  })
+}
+
+test "the farmers whom a mistaken report moved are told when it's withdrawn" {
+  with_server(() => {
+    (ann, since) = (contractor("ann"), checkpoint())
+    path = plan_run(ann)
+    _ = ann.post("{path}/rain", `{"date":"2027-03-04","farms":[3]}`)
+    _ = ann.delete("{path}/rain/1")
+    wait(1m)
+
+    expect counts(since) == [0, 0, 2]
+    correction = inbox(since, "isle")[1]
+    expect correction.contains("A report of rain on Thu 4 Mar 2027 was withdrawn")
+    expect correction.contains("Old dates: Sat 6 Mar")
+      and correction.contains("New dates: Thu 4 Mar")
+  })
+}
+
+type MarchDay = Int where 1 <= it <= 9
+type FarmNumber = Int where 1 <= it <= 3
+type ReportId = Int where 1 <= it <= 4
+type Step = rain_everywhere(MarchDay) | rain_at(MarchDay, FarmNumber) | withdraw(ReportId)
+type Steps = List<Step> where it.size <= 6
+
+// Reads the days of the month from a line such as "Old dates: Wed 3 Mar 2027", as `dates_on` has
+// them.
+fn dates_in(email: Reply, label: Str) -> Text {
+  line = email.body.lines().first_where(line => line.starts_with(label)) else return "none"
+  days = line.words().filter_map(word => word.to_int()).filter(number => number != 2027)
+  "03-{days[0].zero_pad(2)}..03-{days[days.size - 1].zero_pad(2)}"
+}
+
+test "each farmer's emails match what changed on the board" (steps: Steps) {
+  set_time_limit(5m)
+  with_server(() => {
+    ann = contractor("ann")
+    path = plan_run(ann)
+    for step in steps {
+      (was, since) = (dates_on(ann.get(path)), checkpoint())
+      _ = match step {
+        :rain_everywhere(date) => ann.post("{path}/rain", "\{\"date\":\"2027-03-0{date}\"}")
+        :rain_at(date, number) =>
+          ann.post("{path}/rain", "\{\"date\":\"2027-03-0{date}\",\"farms\":[{number}]}")
+        :withdraw(id) => ann.delete("{path}/rain/{id}")
+      }
+
+      wait(3s)
+      now = dates_on(ann.get(path))
+      for at, name in ["glen", "hill", "isle"] {
+        told = inbox(since, name).map(email => (dates_in(email, "Old"), dates_in(email, "New")))
+        expect if was[at] == now[at] { told.is_empty() } else { told == [(was[at], now[at])] }
+      }
+    }
   })
 }

@@ -1,17 +1,22 @@
-// The contractor's route for entering rain.
+// The contractor's routes for entering rain, and for taking back a report that was a mistake.
 import error
 import json { Json }
 import server/http { Created, Reply, Request, Response, SignedIn }
 import server/private_rows { Private }
+import server/saved_state { Tx }
 import server/verbs { Verbs }
 import ./access
 import ./board { Board }
 import ./letters
 import ./plan { Plan, RunDate }
+import ./run { Run }
 import ./schedule { Rain }
-import ./state { database }
+import ./state { database, State }
 
-pub fn add_routes(edit router: http.Router<Text>) { router.write("POST /runs/:id/rain", report) }
+pub fn add_routes(edit router: http.Router<Text>) {
+  router.write("POST /runs/:id/rain", report)
+  router.write("DELETE /runs/:id/rain/:report_id", withdraw)
+}
 
 // `farms` has the numbers that are on the board. If it's left out, it rained at every farm.
 data NewReport { date: RunDate, farms: List<Int>? = none }
@@ -29,17 +34,28 @@ fn NewReport.to_rain(self, planned: Plan) -> Rain {
 
 fn report(caller: SignedIn<Text>, request: Request, id: Str, new: NewReport) -> Response {
   database.write(request, caller, (state, tx) => {
-    viewer = access.writer_for(tx)
-    before = viewer.find_run(state, id)
+    before = access.writer_for(tx).find_run(state, id)
     rain = new.to_rain(before.plan)
     after = before.with_rain(rain)
-
-    // The letters are saved in the same change as the report, so a crash keeps both or neither.
-    state.runs.put(viewer.key(id), Private(tx.user_id, after))
-    for letter in letters.for_change(before, after, rain.day) {
-      state.outbox.post(edit tx, id, after.revision, letter)
-    }
-
+    revise(edit state, edit tx, id, before, after, :rain(rain.day))
     Created(Board.of(id, after)).respond()
   })
+}
+
+fn withdraw(caller: SignedIn<Text>, request: Request, id: Str, report_id: Int) -> Response {
+  database.write(request, caller, (state, tx) => {
+    before = access.writer_for(tx).find_run(state, id)
+    mistake = error.found(before.report(report_id))
+    after = before.without_report(report_id)
+    revise(edit state, edit tx, id, before, after, :withdrawn_report(mistake.rain.day))
+    http.json_of(200, Board.of(id, after))
+  })
+}
+
+// The letters are saved in the same change as the new dates, so a crash keeps both or neither.
+fn revise(edit state: State, edit tx: Tx, id: Str, before: Run, after: Run, cause: letters.Cause) {
+  state.runs.put((tx.user_id, id), Private(tx.user_id, after))
+  for letter in letters.for_change(before, after, cause) {
+    state.outbox.post(edit tx, id, after.revision, letter)
+  }
 }

@@ -65,3 +65,16 @@ test "reports that arrive together all count" {
     expect dates_on(ann.get(path)) == ["03-07..03-07"]
   })
 }
+
+test "withdrawing a report undoes that one alone" {
+  with_server(() => {
+    ann = contractor("ann")
+    path = plan_run(ann, [farm("Glen", 100)])
+    for _ in 0..2 { _ = ann.post("{path}/rain", `{"date":"2027-03-01"}`) }
+
+    expect contractor("bo").delete("{path}/rain/1").status() == 404
+    expect dates_on(ann.delete("{path}/rain/1")) == ["03-03..03-03"]
+    expect ann.delete("{path}/rain/1").status() == 404
+    expect dates_on(ann.delete("{path}/rain/2")) == ["03-01..03-01"]
+  })
+}

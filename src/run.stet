@@ -30,3 +30,9 @@ pub fn Run.with_rain(self, take rain: Rain) -> Run {
   revision = @revision + 1
   Run { plan: @plan, reports: @reports + [Report { id: revision, rain }], revision }
 }
+
+pub fn Run.report(self, id: Int) -> Report? { @reports.first_where(report => report.id == id) }
+
+pub fn Run.without_report(self, id: Int) -> Run {
+  Run { plan: @plan, reports: @reports.filter(report => report.id != id), revision: @revision + 1 }
+}
