@@ -22,6 +22,7 @@ import ./mailer { Mailer }
 import ./rain
 import ./runs
 import ./state { database }
+import ./truck
 
 // A stored row can only be read through these. Those in access.stet say whom they read for.
 claim never uses private_rows.read_as except [
@@ -35,6 +36,7 @@ fn add_routes(edit router: http.Router<Text>, sending: Mailer) {
 
   runs.add_routes(edit router)
   rain.add_routes(edit router)
+  truck.add_routes(edit router)
   router.background(() => sending.run())
   router.health("/healthz", () => true)
 }
