@@ -1,12 +1,15 @@
-// Who may see what. A contractor has their own runs, and nobody else's.
+// Who may see what. A contractor has their own runs, and nobody else's. The gang has a link to
+// one run.
 import error
+import sha256
+import server/config
 import server/http
 import server/private_rows { Private, Reader }
 import server/saved_state { Tx }
 import server/store
 import ./outbox { Entry }
 import ./run { Run }
-import ./state { RunKey, State }
+import ./state { GangLink, RunKey, State }
 
 // The contractor who is asking. The field is private, so that handlers can't open a row themselves.
 pub check Viewer { reader: Reader }
@@ -42,4 +45,17 @@ pub fn Viewer.find_run(self, state: State, run_id: Str) -> Run {
 pub fn Viewer.unsent_letters(self, state: State, run_id: Str, cursor: Str) -> store.Page<Entry> {
   _ = @find_run(state, run_id)
   state.outbox.page(@contractor(), run_id, cursor)
+}
+
+pub fn link_for(code: Str) -> GangLink { GangLink { hash: sha256.sha256(code) } }
+
+// Returns the id and the run that a gang's link is for. A link stops working when it's replaced,
+// and when its contractor is no longer one of `contractors`.
+pub fn run_for_link(state: State, contractors: config.Tokens, code: Str) -> (Text, Run) {
+  (key, _) = error.found(state.links.find(it => it.hash, link_for(code).hash))
+  (contractor, run_id) = key
+  if not contractors.has(contractor) { fail error.not_found() }
+  stored = state.runs.get(key) else panic("a link is deleted with its run")
+  run = stored.read(private_rows.read_as(contractor)) else panic("a run's key has its owner")
+  (run_id, run)
 }

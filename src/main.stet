@@ -24,10 +24,11 @@ import ./runs
 import ./state { database }
 import ./truck
 
-// A stored row can only be read through these. Those in access.stet say whom they read for.
+// A stored row can only be read through these: for its contractor, or by its link.
 claim never uses private_rows.read_as except [
   access.viewer_for,
   access.writer_for,
+  access.run_for_link,
   state.State.rules,
 ]
 
@@ -53,7 +54,7 @@ fn main() {
   // Check the settings first, since opening the data may upgrade it, and that can't be undone.
   http_config.validate(host)
   _ = mailer.from_settings()
-  with saved_state.Store = database.open() {
+  with saved_state.Store = database.open(), settings.Given = settings.give(contractors) {
     cores.each(config.core_count(port), _ => {
       sending = mailer.from_settings()  // A relay belongs to one core.
       http.serve(

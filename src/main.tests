@@ -1,7 +1,7 @@
 // These find every route by themselves, including any that's added later.
 import server/access_test { Customer }
 import server/request_search
-import server/scenarios { set_peer, wait }
+import server/scenarios { anonymous, set_peer, wait }
 import ./scenes { contractor, farm, plan_run, with_server }
 
 with scenarios
@@ -15,12 +15,13 @@ fn set_up_customer(name: Str) -> Customer {
   _ = owner.post("{path}/rain", `{"date":"2027-03-02","farms":[1]}`)
   wait(2s)
   set_peer("smtp", :ok)
+  _ = anonymous().get(owner.post("{path}/gang-link", "").text_at("path"))
   Customer { people: [owner] }
 }
 
 test "each route keeps contractors apart" {
   set_time_limit(5m)
-  access_test.run(with_server, set_up_customer)
+  access_test.run(with_server, set_up_customer, [:shared_input("GET /truck/:code", "code")])
 }
 
 test "no sequence of requests breaks a rule, panics or gets a 500" (seed: request_search.Seed) {

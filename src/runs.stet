@@ -74,6 +74,7 @@ fn delete(caller: SignedIn<Text>, request: Request, id: Str) -> Response {
     viewer = access.writer_for(tx)
     _ = viewer.find_run(state, id)
     state.runs.remove(viewer.key(id))
+    state.links.remove(viewer.key(id))
     state.outbox.discard_run(tx, id)
     http.empty(204)
   })

@@ -8,8 +8,17 @@ import ./run { Run }
 // The contractor, and the run's id.
 pub type RunKey = (Text, Text)
 
+// The hash of the code in a run's link for the gang.
+pub data GangLink { hash: [u8; 32] }
+pub data GangLinkIndexes { hash: store.Index<[u8; 32]> }
+
+pub GangLinkIndexes is store.Indexes<RunKey, GangLink> {
+  fn add_keys(edit self, _key: RunKey, link: GangLink) { @hash.add_unique(link.hash) }
+}
+
 pub type State {
   pub runs: store.Table<RunKey, Private<Run>> = store.Table(),
+  pub links: store.Table<RunKey, GangLink, store.InMemory, GangLinkIndexes> = store.Table(),
   pub outbox: Outbox = Outbox(),
 }
 
@@ -21,7 +30,7 @@ pub State is saved_state.Stored {
   keeps_jobs = true
 
   fn rules(before: State, after: State, edit tx: Tx) {
-    State { runs, outbox } = after  // A new table won't compile until it's listed here.
+    State { runs, links, outbox } = after  // A new table won't compile until it's listed here.
 
     only_own_runs = runs.all_changes(before.runs, ((contractor, _), _, run) => {
       contractor == tx.user_id and (run is none or run?.owner == contractor)
@@ -38,6 +47,11 @@ pub State is saved_state.Stored {
 
     kept_plans = tx.keeps_rule("a run keeps its farms, in their planned order", plans_stay)
     proved require kept_plans
+
+    only_own_links =
+      links.all_changes(before.links, ((contractor, _), _, _) => contractor == tx.user_id)
+    kept_own_links = tx.keeps_rule("only its contractor can share a run", only_own_links)
+    proved require kept_own_links
 
     tx.guard_rule(
       "a contractor has at most 500 runs",

@@ -31,6 +31,12 @@ test "only its contractor can change a run" {
   expect not is_allowed("bo", state => state.runs.put(("bo", "1"), Private("ann", a_run())))
 }
 
+test "only its contractor can share a run" {
+  link = GangLink { hash: [0; 32] }
+  expect is_allowed("ann", state => state.links.put(("ann", "0"), link))
+  expect not is_allowed("bo", state => state.links.put(("ann", "0"), link))
+}
+
 test "a contractor has at most 500 runs" {
   expect is_allowed("ann", state => for i in 1..500 { add_run(edit state, "ann", i) })
   expect not is_allowed("ann", state => for i in 1..501 { add_run(edit state, "ann", i) })

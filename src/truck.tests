@@ -1,9 +1,9 @@
-import server/scenarios { Reply }
+import server/scenarios { anonymous, checkpoint, count_writes_containing, kill, start }
 import ./scenes { contractor, farm, plan_run, with_server }
 
 with scenarios
 
-fn rows_in(sheet: Reply) -> List<Text> {
+fn rows_in(sheet: scenarios.Reply) -> List<Text> {
   sheet.body.trim_prefix("\u{feff}").lines().map(line => Text(line))
 }
 
@@ -31,5 +31,42 @@ test "a farm's name can't run as a formula" {
   with_server(() => {
     ann = contractor("ann")
     expect ann.get("{plan_run(ann, [farm("=1+1", 50)])}/sheet").body.contains("'=1+1")
+  })
+}
+
+test "the gang's link gives the current sheet, with no token and no addresses" {
+  with_server(() => {
+    (ann, since) = (contractor("ann"), checkpoint())
+    path = plan_run(ann)
+    link = ann.with_header("idempotency-key", "k").post("{path}/gang-link", "").text_at("path")
+    _ = ann.post("{path}/rain", `{"date":"2027-03-02"}`)
+
+    sheet = anonymous().get(link)
+    expect sheet.body == ann.get("{path}/sheet").body and not sheet.contains("@example.com")
+    expect sheet.header("cache-control").contains("no-store")
+
+    code = link.trim_prefix("/truck/")
+    expect count_writes_containing(code) == 0 and not since.was_logged(code)
+  })
+}
+
+test "a link ends when it's replaced, its run is deleted or its contractor is removed" {
+  with_server(() => {
+    ann = contractor("ann")
+    path = plan_run(ann)
+    link = ann.post("{path}/gang-link", "").text_at("path")
+    expect contractor("bo").post("{path}/gang-link", "").status() == 404
+    expect anonymous().get(link).status() == 200
+
+    match each("replace", "delete", "remove") {
+      "replace" => _ = ann.post("{path}/gang-link", "")
+      "delete" => _ = ann.delete(path)
+      else => {
+        kill()
+        start(["CONTRACTORS=bo:a-long-token-for-bo"])
+      }
+    }
+
+    expect anonymous().get(link).status() == 404
   })
 }
