@@ -42,6 +42,11 @@ pub fn Viewer.find_run(self, state: State, run_id: Str) -> Run {
   error.found(@read_run(error.found(state.runs.get(@key(run_id)))))
 }
 
+// Each open stream calls this once a second, so it doesn't copy the run.
+pub fn Viewer.revision_of(self, state: State, run_id: Str) -> Int {
+  error.found(state.runs.read(@key(run_id), stored => error.found(stored.read(@reader)?.revision)))
+}
+
 pub fn Viewer.unsent_letters(self, state: State, run_id: Str, cursor: Str) -> store.Page<Entry> {
   _ = @find_run(state, run_id)
   state.outbox.page(@contractor(), run_id, cursor)

@@ -3,6 +3,7 @@ import json { Json }
 import time { Date }
 import server/http { Created, Reply, Request, Response, SignedIn }
 import server/private_rows { Private }
+import server/updates
 import server/verbs { Verbs }
 import ./access
 import ./board { Board }
@@ -14,6 +15,7 @@ pub fn add_routes(edit router: http.Router<Text>) {
   router.with(http.Options { max_body: 512 << 10 }, group => group.write("POST /runs", create))
   router.read("GET /runs", list)
   router.read("GET /runs/:id", show)
+  router.stream("GET /runs/:id/events", watch)
   router.read("GET /runs/:id/outbox", show_outbox)
   router.write("DELETE /runs/:id", delete)
 }
@@ -48,6 +50,13 @@ fn list(caller: SignedIn<Text>, request: Request, cursor: Cursor) -> RunList {
 
 fn show(caller: SignedIn<Text>, request: Request, id: Str) -> Board {
   database.read(request, state => Board.of(id, access.viewer_for(caller).find_run(state, id)))
+}
+
+// Sends an event named `changed` at once, and again whenever the board should be read again.
+fn watch(caller: SignedIn<Text>, edit out: http.Stream, request: Request, id: Str) {
+  updates.notify_on_change(request, caller.id, edit out, () => {
+    some(access.viewer_for(caller).revision_of(database.state(), id))
+  })
 }
 
 type EmailStatus = waiting | failed

@@ -84,3 +84,24 @@ test "only its contractor can see or delete a run" {
     expect ann.get(path).status() == 404
   })
 }
+
+test "an open board hears of each change to its own run, until that's deleted" {
+  with_server(() => {
+    ann = contractor("ann")
+    (path, other) = (plan_run(ann), plan_run(ann))
+    expect contractor("bo").get("{path}/events").status() == 404
+    live = ann.stream("{path}/events")
+    expect live.next(2s).contains("changed")
+
+    _ = ann.post("{other}/rain", `{"date":"2027-03-02"}`)
+    expect live.read_for(5s).is_empty()
+
+    _ = ann.post("{path}/rain", `{"date":"2027-03-02"}`)
+    expect live.next(2s).contains("changed")
+    _ = ann.delete("{path}/rain/1")
+    expect live.next(2s).contains("changed")
+
+    _ = ann.delete(path)
+    expect live.wait_for_close(5s) == 1000
+  })
+}
