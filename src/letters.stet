@@ -11,10 +11,10 @@ pub type Cause = rain(Day) | withdrawn_report(Day)
 
 // Returns a letter for each farmer whose dates differ between the two revisions of a run.
 pub fn for_change(before: Run, after: Run, cause: Cause) -> List<Letter> {
-  moves.by_farmer(after.plan.farms, before.dates(), after.dates()).map((address, moved) => {
+  moves.by_farmer(after.plan.farms, before.dates(), after.dates()).map((_, moved) => {
     paragraphs = moved.map(move => describe(after.plan.farms[move.farm].name, move))
     Letter {
-      to: address,
+      to: after.plan.farms[moved[0].farm].email,
       subject: "New shearing dates: {after.plan.name}, update {after.revision}",
       text: "{opening(cause)}\n\n{paragraphs.join("\n")}",
     }

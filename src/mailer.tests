@@ -2,6 +2,7 @@ import tasks
 import server/scenarios {
   Checkpoint, Reply, checkpoint, day, last_as_reply, move_clock, power_loss, set_peer, start, wait,
 }
+import ./plan { Farm }
 import ./scenes { contractor, dates_on, farm, plan_run, with_server }
 
 with scenarios
@@ -198,5 +199,19 @@ test "each farmer's emails match what changed on the board" (steps: Steps) {
         expect if was[at] == now[at] { told.is_empty() } else { told == [(was[at], now[at])] }
       }
     }
+  })
+}
+
+test "an email goes to the address as it was typed" {
+  with_server(() => {
+    (ann, since) = (contractor("ann"), checkpoint())
+
+    // The second is no longer an address once it's in lower case.
+    email = each("Jo@example.com", "jo@[IPv6:2001:db8::1]")
+    path = plan_run(ann, [Farm { ..farm("Glen", 100), email }])
+    _ = ann.post("{path}/rain", `{"date":"2027-03-01"}`)
+    wait(1m)
+    expect since.outgoing_calls("MAIL").size == 1
+    expect last_as_reply(since.outgoing_calls("MAIL")).header("to").contains(email)
   })
 }

@@ -8,7 +8,7 @@ import server/saved_state { Tx }
 import server/store
 import ./letters { Letter }
 
-// A revision of a run has one key for each address, so it can't have two letters to a farmer.
+// `address` is in lower case, so one revision of a run can't have two letters to a farmer.
 pub data LetterId { contractor: Text, run_id: Text, address: Text, revision: Int }
 pub LetterId is Json { is_saved = true }
 
@@ -32,7 +32,7 @@ pub Outbox is store.Tables
 pub fn Outbox.new() -> Outbox { Outbox {} }
 
 pub fn Outbox.post(edit self, edit tx: Tx, run_id: Str, revision: Int, take letter: Letter) {
-  id = LetterId { contractor: tx.user_id, run_id, address: letter.to, revision }
+  id = LetterId { contractor: tx.user_id, run_id, address: letter.to.lower_ascii(), revision }
   newest = @entries.all().under(id.farmer()).reversed().limit(1).values()
   @entries.insert(id.key(), Entry { letter, posted_at: tx.now })
   if newest.all(entry => entry.has_failed) { Deliveries {}.add(edit tx, id.contractor, id) }

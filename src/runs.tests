@@ -31,6 +31,7 @@ test "a plan that can't be worked is refused, with the field at fault" {
       (good.replace("200", "0"), "farms[0].flock"),
       (good.replace("100", "0"), "farms[0].daily_tally"),
       (good.replace("glen@", "a@example.com,glen@"), "farms[0].email"),
+      (good.replace("glen@", "glen@{"a.".repeat(200)}"), "farms[0].email"),
       (good.replace("Glen", `Glen\nNew dates`), "farms[0].name"),
       (good.replace("Autumn", " "), "name"),
       (good.replace("03-01", "02-30"), "start"),
