@@ -3,7 +3,7 @@
 //
 // What must never happen, and what stops it:
 // - Someone changes another contractor's run. `State.rules` refuses that, whichever route tries.
-// - Someone reads another contractor's run. Rows are `Private`, and only access.stet opens them.
+// - Someone reads another contractor's run. Runs are `Private`, and only access.stet opens them.
 // - Wet sheep are shorn, a farm is out of order, or a day is over the tally. Every date comes from
 //   `schedule.stints`, whose claims rule those out, and `State.rules` keeps a plan as it was made.
 // - A farmer misses a change, or is emailed for nothing. `moves.by_farmer` has claims about who is
@@ -24,7 +24,7 @@ import ./runs
 import ./state { database }
 import ./truck
 
-// A stored row can only be read through these: for its contractor, or by its link.
+// A stored run can only be read through these: for its contractor, or by its link.
 claim never uses private_rows.read_as except [
   access.viewer_for,
   access.writer_for,

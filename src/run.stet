@@ -13,6 +13,15 @@ pub data Run { plan: Plan, reports: List<Report> = [], revision: Int = 0 }
 pub data Report { id: Int, rain: Rain }
 
 pub fn Run.stints(self) -> List<Stint> {
+  // The gang is never sent to sheep that any of the run's reports left wet.
+  claim every report in @reports {
+    every stint in result {
+      if report.rain.farms.has(stint.farm) {
+        stint.day < report.rain.day or stint.day >= report.rain.day + 2
+      }
+    }
+  }
+
   schedule.stints(@plan.start.day_number(), @plan.farms, @reports.map(report => report.rain))
 }
 
@@ -23,6 +32,12 @@ pub fn Run.dates(self) -> List<Dates> {
 }
 
 pub fn Run.with_rain(self, take rain: Rain) -> Run {
+  // A report is taken while there's room, and no earlier one is forgotten.
+  claim succeeds == (@reports.size < 1_000)
+  claim if succeeds {
+    result.reports == @reports + [Report { id: result.revision, rain: old rain }]
+  }
+
   if @reports.size >= max_reports {
     fail error.conflict("This run has 1,000 rain reports, which is the most that it can.")
   }
