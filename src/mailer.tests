@@ -1,6 +1,7 @@
 import tasks
 import server/scenarios {
-  Checkpoint, Reply, checkpoint, day, last_as_reply, move_clock, power_loss, set_peer, start, wait,
+  Checkpoint, Reply, checkpoint, day, kill, last_as_reply, mail_relay_address, move_clock,
+  power_loss, set_peer, start, wait,
 }
 import ./plan { Farm }
 import ./scenes { contractor, dates_on, farm, plan_run, with_server }
@@ -213,5 +214,18 @@ test "an email goes to the address as it was typed" {
     wait(1m)
     expect since.outgoing_calls("MAIL").size == 1
     expect last_as_reply(since.outgoing_calls("MAIL")).header("to").contains(email)
+  })
+}
+
+test "email goes through a relay that needs a login" {
+  with_server(() => {
+    kill()
+    (host, _) = mail_relay_address("smtp").cut_last(':')
+    start(["SMTP_LOGIN=gang:a-relay-password@{host}"])
+
+    (ann, since) = (contractor("ann"), checkpoint())
+    _ = ann.post("{plan_run(ann)}/rain", `{"date":"2027-03-04","farms":[3]}`)
+    wait(1m)
+    expect counts(since) == [0, 0, 1] and not since.was_logged("a-relay-password")
   })
 }

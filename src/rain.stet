@@ -26,7 +26,7 @@ fn NewReport.to_rain(self, planned: Plan) -> Rain {
   all_farms = List.filled_by(planned.farms.size, at => Size(at))
   numbers = @farms else return Rain { day: @date.day_number(), farms: all_farms }
   if numbers.is_empty() or not numbers.all(number => 1 <= number <= planned.farms.size) {
-    fail error.with_field(error.bad_request("farms must be numbers from this run's board"), "farms")
+    fail error.with_field(error.bad_request("must be numbers from this run's board"), "farms")
   }
 
   Rain { day: @date.day_number(), farms: all_farms.filter(at => numbers.has(at + 1)) }
