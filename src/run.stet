@@ -2,7 +2,7 @@
 // they're needed, so they can't be out of date.
 import error
 import ./plan { Plan }
-import ./schedule { Dates, Rain, Stint }
+import ./schedule { Dates, Rain, Stint, are_dates_of, in_order, never_idle, shorn_at, shorn_on }
 
 const max_reports = 1_000
 
@@ -22,11 +22,29 @@ pub fn Run.stints(self) -> List<Stint> {
     }
   }
 
+  // The schedule's other rules hold of this run's own start, farms and reports.
+  claim every stint in result {
+    stint.farm < @plan.farms.size and stint.day >= @plan.start.day_number()
+  }
+
+  claim in_order(result)
+  claim every at, farm in @plan.farms { shorn_at(result, at) == farm.flock }
+  claim every stint in result {
+    shorn_on(result, stint.day) <= @plan.farms[stint.farm].daily_tally
+  }
+
+  claim never_idle(@plan.start.day_number(), @plan.farms, @rains(), result)
+
   schedule.stints(@plan.start.day_number(), @plan.farms, @reports.map(report => report.rain))
 }
 
+spec fn Run.rains(self) -> [Rain] { @reports.map(report => report.rain) }
+
 // Each farm's dates, in the plan's order.
 pub fn Run.dates(self) -> List<Dates> {
+  claim result.size == @plan.farms.size
+  claim every at, dates in result { are_dates_of(@stints(), at, dates) }
+
   worked = @stints()
   List.filled_by(@plan.farms.size, at => schedule.dates_at(worked, at))
 }

@@ -89,12 +89,7 @@ fn is_wet(rains: [Rain], farm: Size, day: Day) -> Bool {
 pub data Dates { start: Day, finish: Day }
 
 pub fn dates_at(worked: [Stint], farm: Size) -> Dates {
-  claim every stint in worked {
-    if stint.farm == farm { result.start <= stint.day <= result.finish }
-  }
-
-  claim any stint in worked { stint.farm == farm and stint.day == result.start }
-  claim any stint in worked { stint.farm == farm and stint.day == result.finish }
+  claim are_dates_of(worked, farm, result)
 
   days = worked.filter(stint => stint.farm == farm).map(stint => stint.day)
   (some(start), some(finish)) = (days.min(), days.max()) else panic("every farm has sheep to shear")
@@ -107,7 +102,7 @@ spec fn had_rain(rains: [Rain], farm: Size, day: Int) -> Bool {
   any rain in rains { rain.day == day and rain.farms.has(farm) }
 }
 
-spec fn in_order(worked: [Stint]) -> Bool {
+pub spec fn in_order(worked: [Stint]) -> Bool {
   every i in 0..worked.size {
     every j in i..worked.size {
       worked[i].farm <= worked[j].farm and worked[i].day <= worked[j].day
@@ -115,15 +110,23 @@ spec fn in_order(worked: [Stint]) -> Bool {
   }
 }
 
-spec fn shorn_at(worked: [Stint], farm: Int) -> Int {
+pub spec fn are_dates_of(worked: [Stint], farm: Int, dates: Dates) -> Bool {
+  (every stint in worked {
+    if stint.farm == farm { dates.start <= stint.day <= dates.finish }
+  })
+    and (any stint in worked { stint.farm == farm and stint.day == dates.start })
+    and (any stint in worked { stint.farm == farm and stint.day == dates.finish })
+}
+
+pub spec fn shorn_at(worked: [Stint], farm: Int) -> Int {
   worked.sum(stint => if stint.farm == farm { stint.sheep } else { 0 })
 }
 
-spec fn shorn_on(worked: [Stint], day: Int) -> Int {
+pub spec fn shorn_on(worked: [Stint], day: Int) -> Int {
   worked.sum(stint => if stint.day == day { stint.sheep } else { 0 })
 }
 
-spec fn never_idle(start: Day, farms: [Farm], rains: [Rain], worked: [Stint]) -> Bool {
+pub spec fn never_idle(start: Day, farms: [Farm], rains: [Rain], worked: [Stint]) -> Bool {
   every i in 0..worked.size {
     every day in free_from(start, worked, i)..worked[i].day {
       has_to_wait(farms, rains, worked, worked[i].farm, day)
