@@ -1,8 +1,9 @@
 // A run as its contractor sees it. Here farms are numbered from 1, and days are dates.
 import json { Json }
 import time { Date }
-import ./run { Run }
-import ./schedule
+import ./plan { Farm }
+import ./run { Report, Run }
+import ./schedule { Dates, Day, Stint, are_dates_of, shorn_at }
 
 pub data Board is Json {
   id: Text,
@@ -27,22 +28,59 @@ pub data DayLine { date: Date, sheep: Int }
 pub data RainLine { id: Int, date: Date, farms: List<Int> }
 
 pub fn Board.of(id: Str, run: Run) -> Board {
+  // The board has the run's farms in their planned order, with the dates that the emails give.
+  claim result.id == id and result.name == run.plan.name and result.revision == run.revision
+  claim result.farms.size == run.plan.farms.size
+  claim every at, line in result.farms { line.number == at + 1 and line.is_for(run.plan.farms[at]) }
+
+  claim every at, line in result.farms { are_dates_of(run.stints(), at, line.dates()) }
+
+  // It lists every report.
+  claim result.rain.size == run.reports.size
+  claim every at, line in result.rain { line.is_for(run.reports[at]) }
+
+  // The rest are the rules as someone would check them who had only the board.
+  // **Dry sheep.**
+  claim every rain in result.rain {
+    every line in result.farms {
+      every day in line.days {
+        if rain.farms.has(line.number) {
+          day.date.day_number() < rain.date.day_number()
+            or day.date.day_number() >= rain.date.day_number() + 2
+        }
+      }
+    }
+  }
+
+  // **Planned order.**
+  claim every later, line in result.farms {
+    every earlier in 0..later {
+      result.farms[earlier].finish.day_number() <= line.start.day_number()
+    }
+  }
+
+  // **Every sheep once,** on days that run from the farm's start to its finish.
+  claim every line in result.farms { line.days.sum(day => day.sheep) == line.flock }
+  claim every line in result.farms { line.spans_its_days() }
+
+  // **The tally.**
+  claim every line in result.farms {
+    every day in line.days {
+      sheep_on(result.farms, day.date.day_number()) <= line.daily_tally
+    }
+  }
+
   worked = run.stints()
   var farms = List<FarmLine>()
   for at, farm in run.plan.farms {
-    dates = schedule.dates_at(worked, at)
-    farms.push(FarmLine {
-      number: at + 1,
-      name: farm.name,
-      email: farm.email,
-      flock: farm.flock,
-      daily_tally: farm.daily_tally,
-      start: Date.from_day_number(dates.start),
-      finish: Date.from_day_number(dates.finish),
-      days: worked
-        .filter(stint => stint.farm == at)
-        .map(stint => DayLine { date: Date.from_day_number(stint.day), sheep: stint.sheep }),
-    })
+    invariant farms.size == at
+    invariant every i, line in farms { line.shows(i, run.plan.farms[i], worked) }
+    invariant every day: Day {
+      sheep_on(farms, day)
+        == worked.sum(stint => if stint.day == day and stint.farm < at { stint.sheep } else { 0 })
+    }
+
+    farms.push(FarmLine.of(at, farm, worked))
   }
 
   rain = run.reports.map(report => RainLine {
@@ -52,4 +90,73 @@ pub fn Board.of(id: Str, run: Run) -> Board {
   })
 
   Board { id, name: run.plan.name, revision: run.revision, farms, rain }
+}
+
+fn FarmLine.of(at: Size, farm: Farm, worked: [Stint]) -> FarmLine {
+  claim result.shows(at, farm, worked)
+  claim every day: Day {
+    result.sheep_on(day)
+      == worked.sum(stint => if stint.day == day and stint.farm == at { stint.sheep } else { 0 })
+  }
+
+  dates = schedule.dates_at(worked, at)
+  FarmLine {
+    number: at + 1,
+    name: farm.name,
+    email: farm.email,
+    flock: farm.flock,
+    daily_tally: farm.daily_tally,
+    start: Date.from_day_number(dates.start),
+    finish: Date.from_day_number(dates.finish),
+    days: worked
+      .filter(stint => stint.farm == at)
+      .map(stint => DayLine { date: Date.from_day_number(stint.day), sheep: stint.sheep }),
+  }
+}
+
+// ## The terms that the claims use
+
+spec fn FarmLine.is_for(self, farm: Farm) -> Bool {
+  @name == farm.name
+    and @email == farm.email
+    and @flock == farm.flock
+    and @daily_tally == farm.daily_tally
+}
+
+spec fn RainLine.is_for(self, report: Report) -> Bool {
+  @id == report.id
+    and @date.day_number() == report.rain.day
+    and @farms.size == report.rain.farms.size
+    and every i, number in @farms { number == report.rain.farms[i] + 1 }
+}
+
+spec fn FarmLine.spans_its_days(self) -> Bool {
+  (every day in @days {
+    @start.day_number() <= day.date.day_number() <= @finish.day_number()
+  })
+    and (any day in @days { day.date == @start })
+    and (any day in @days { day.date == @finish })
+}
+
+spec fn FarmLine.dates(self) -> Dates {
+  Dates { start: @start.day_number(), finish: @finish.day_number() }
+}
+
+spec fn FarmLine.shows(self, at: Int, farm: Farm, worked: [Stint]) -> Bool {
+  @number == at + 1
+    and @is_for(farm)
+    and are_dates_of(worked, at, @dates())
+    and @spans_its_days()
+    and @days.sum(day => day.sheep) == shorn_at(worked, at)
+    and every day in @days {
+      any stint in worked { stint.farm == at and stint.day == day.date.day_number() }
+    }
+}
+
+spec fn FarmLine.sheep_on(self, day_number: Int) -> Int {
+  @days.sum(day => if day.date.day_number() == day_number { day.sheep } else { 0 })
+}
+
+spec fn sheep_on(farms: [FarmLine], day_number: Int) -> Int {
+  farms.sum(line => line.sheep_on(day_number))
 }
