@@ -21,6 +21,7 @@ import ./access
 import ./mailer { Mailer }
 import ./rain
 import ./runs
+import ./soonest
 import ./state { database }
 import ./truck
 

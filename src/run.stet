@@ -38,7 +38,7 @@ pub fn Run.stints(self) -> List<Stint> {
   schedule.stints(@plan.start.day_number(), @plan.farms, @reports.map(report => report.rain))
 }
 
-spec fn Run.rains(self) -> [Rain] { @reports.map(report => report.rain) }
+pub spec fn Run.rains(self) -> [Rain] { @reports.map(report => report.rain) }
 
 // Each farm's dates, in the plan's order.
 pub fn Run.dates(self) -> List<Dates> {

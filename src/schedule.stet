@@ -98,7 +98,7 @@ pub fn dates_at(worked: [Stint], farm: Size) -> Dates {
 
 // ## The terms that the claims use
 
-spec fn had_rain(rains: [Rain], farm: Size, day: Int) -> Bool {
+pub spec fn had_rain(rains: [Rain], farm: Size, day: Int) -> Bool {
   any rain in rains { rain.day == day and rain.farms.has(farm) }
 }
 
@@ -139,7 +139,13 @@ spec fn free_from(start: Day, worked: [Stint], count: Int) -> Int {
   if 0 < count <= worked.size { worked[count - 1].day } else { start }
 }
 
-spec fn has_to_wait(farms: [Farm], rains: [Rain], worked: [Stint], farm: Size, day: Int) -> Bool {
+pub spec fn has_to_wait(
+  farms: [Farm],
+  rains: [Rain],
+  worked: [Stint],
+  farm: Size,
+  day: Int,
+) -> Bool {
   had_rain(rains, farm, day)
     or had_rain(rains, farm, day - 1)
     or reaches_tally(farms, farm, shorn_on(worked, day))
