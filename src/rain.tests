@@ -78,3 +78,15 @@ test "withdrawing a report undoes that one alone" {
     expect dates_on(ann.delete("{path}/rain/2")) == ["03-01..03-01"]
   })
 }
+
+test "a withdrawn report's id isn't used again, so a repeated withdrawal takes no other" {
+  with_server(() => {
+    ann = contractor("ann")
+    path = plan_run(ann, [farm("Glen", 100)])
+    _ = ann.post("{path}/rain", `{"date":"2027-03-02"}`)
+    _ = ann.delete("{path}/rain/1")
+    expect ann.post("{path}/rain", `{"date":"2027-03-01"}`).int_at("rain.0.id") == 3
+    expect ann.delete("{path}/rain/1").status() == 404
+    expect dates_on(ann.get(path)) == ["03-03..03-03"]
+  })
+}

@@ -56,6 +56,9 @@ pub fn Run.with_rain(self, take rain: Rain) -> Run {
     result.reports == @reports + [Report { id: result.revision, rain: old rain }]
   }
 
+  claim if succeeds { result.plan == @plan and result.revision == @revision + 1 }
+  claim if succeeds and @has_ids_in_order() { result.has_ids_in_order() }
+
   if @reports.size >= max_reports {
     fail error.conflict("This run has 1,000 rain reports, which is the most that it can.")
   }
@@ -64,8 +67,26 @@ pub fn Run.with_rain(self, take rain: Rain) -> Run {
   Run { plan: @plan, reports: @reports + [Report { id: revision, rain }], revision }
 }
 
-pub fn Run.report(self, id: Int) -> Report? { @reports.first_where(report => report.id == id) }
+pub fn Run.report(self, id: Int) -> Report? {
+  claim (result is not none) == any report in @reports { report.id == id }
+  claim if result is some(found) { found.id == id and @reports.has(found) }
+
+  @reports.first_where(report => report.id == id)
+}
 
 pub fn Run.without_report(self, id: Int) -> Run {
+  // That report goes, and every other stays.
+  claim every report in @reports { result.reports.has(report) == (report.id != id) }
+  claim every report in result.reports { @reports.has(report) }
+  claim result.plan == @plan and result.revision == @revision + 1
+  claim if @has_ids_in_order() { result.has_ids_in_order() }
+
   Run { plan: @plan, reports: @reports.filter(report => report.id != id), revision: @revision + 1 }
+}
+
+// Reports' ids go up, and none is ahead of the revision. So an id names just one report.
+pub spec fn Run.has_ids_in_order(self) -> Bool {
+  every at, report in @reports {
+    report.id <= @revision and every earlier in 0..at { @reports[earlier].id < report.id }
+  }
 }

@@ -1,5 +1,5 @@
 // The stored data, and the rules that every change to it follows.
-import server/private_rows { Private }
+import server/private_rows { Private, Reader }
 import server/saved_state { Tx }
 import server/store
 import ./outbox { Outbox }
@@ -48,6 +48,16 @@ pub State is saved_state.Stored {
     kept_plans = tx.keeps_rule("a run keeps its farms, in their planned order", plans_stay)
     proved require kept_plans
 
+    revisions_count = runs.all_changes(before.runs, (_, old_row, new_row) => {
+      (some(was), some(now)) = (old_row, new_row) else return true
+      reader = private_rows.read_as(tx.user_id)
+      (some(earlier), some(later)) = (was.read(reader), now.read(reader)) else return false
+      later.revision > earlier.revision and later.revision - 1 == earlier.revision
+    })
+
+    kept_revisions = tx.keeps_rule("each change to a run adds one to its revision", revisions_count)
+    proved require kept_revisions
+
     only_own_links =
       links.all_changes(before.links, ((contractor, _), _, _) => contractor == tx.user_id)
     kept_own_links = tx.keeps_rule("only its contractor can share a run", only_own_links)
@@ -64,5 +74,28 @@ pub State is saved_state.Stored {
       outbox.count_for(tx.user_id) <= 10_000,
       message: "You have too many unsent emails. Wait for them to go, or delete an old run.",
     )
+
+    // The rest are only proved, since testing them would slow every change.
+    if not tx.skips_proof {
+      reader = private_rows.read_as(tx.user_id)
+      proved require keeps_report_ids(before, after, reader)
+    }
+  }
+}
+
+spec fn State.run_at(self, key: RunKey, reader: Reader) -> Run? {
+  stored = try @runs.row(key)
+  stored.read(reader)
+}
+
+// A change adds at most one report to a run, under an id that no other has had.
+spec fn keeps_report_ids(before: State, after: State, reader: Reader) -> Bool {
+  every key: RunKey {
+    match (before.run_at(key, reader), after.run_at(key, reader)) {
+      (_, none) => true
+      (none, some(now)) => now.reports.is_empty()
+      (some(was), some(now)) => (now.has_ids_in_order() or not was.has_ids_in_order())
+        and every report in now.reports { was.reports.has(report) or report.id > was.revision }
+    }
   }
 }

@@ -2,6 +2,7 @@
 import time
 import ./letters { Letter }
 import ./plan { Farm, Plan }
+import ./schedule { Rain }
 
 fn a_run() -> Run {
   farm = Farm { name: "Glen", email: "glen@example.com", flock: 100, daily_tally: 100 }
@@ -45,9 +46,17 @@ test "a contractor has at most 500 runs" {
 test "a run keeps its plan" {
   var later = a_run(), longer = a_run()
   later.revision += 1
+  longer.revision += 1
   longer.plan.farms = longer.plan.farms + longer.plan.farms
   expect is_allowed("ann", state => state.runs.put(("ann", "0"), Private("ann", later)))
   expect not is_allowed("ann", state => state.runs.put(("ann", "0"), Private("ann", longer)))
+}
+
+test "each change to a run adds one to its revision" {
+  revision = each(-1..=2)
+  changed = Run { ..a_run().with_rain(Rain { day: 0, farms: [0] }), revision }
+  expect is_allowed("ann", state => state.runs.put(("ann", "0"), Private("ann", changed)))
+    == (revision == 1)
 }
 
 fn post_letters(edit state: State, count: Int) {
