@@ -2,6 +2,7 @@
 import time { Date }
 import zone
 import ./moves { Move }
+import ./plan { Farm }
 import ./run { Run }
 import ./schedule { Dates, Day }
 
@@ -11,14 +12,51 @@ pub type Cause = rain(Day) | withdrawn_report(Day)
 
 // Returns a letter for each farmer whose dates differ between the two revisions of a run.
 pub fn for_change(before: Run, after: Run, cause: Cause) -> List<Letter> {
-  moves.by_farmer(after.plan.farms, before.dates(), after.dates()).map((_, moved) => {
-    paragraphs = moved.map(move => describe(after.plan.farms[move.farm].name, move))
-    Letter {
-      to: after.plan.farms[moved[0].farm].email,
-      subject: "New shearing dates: {after.plan.name}, update {after.revision}",
-      text: "{opening(cause)}\n\n{paragraphs.join("\n")}",
+  // **Nobody is missed.** A farm whose dates changed is in a letter to its farmer.
+  claim miss_nobody(result, after.plan.farms, before.dates(), after.dates())
+
+  // **No false alarm.** Each letter is to a farmer whose dates did change.
+  claim every letter in result {
+    is_owed(letter.address(), after.plan.farms, before.dates(), after.dates())
+  }
+
+  // **One each.**
+  claim every at, letter in result {
+    every earlier in 0..at { result[earlier].address() != letter.address() }
+  }
+
+  (was, now) = (before.dates(), after.dates())
+  told = moves.by_farmer(after.plan.farms, was, now)
+  written = told.map((_, moved) => letter_about(after, moved, cause))
+  prove every i, entry in told.entry_list() {
+    written[i].address() == entry.key and every move in entry.value {
+      written[i].tells_of(after.plan.farms[move.farm], move.was, move.now)
     }
-  })
+  }
+
+  prove every _, moved in told {
+    any letter in written {
+      every move in moved {
+        letter.tells_of(after.plan.farms[move.farm], move.was, move.now)
+      }
+    }
+  }
+
+  written
+}
+
+fn letter_about(run: Run, moved: [Move], cause: Cause) -> Letter {
+  claim result.to == run.plan.farms[moved[0].farm].email
+  claim every move in moved {
+    result.text.contains(describe(run.plan.farms[move.farm].name, move.was, move.now))
+  }
+
+  paragraphs = moved.map(move => describe(run.plan.farms[move.farm].name, move.was, move.now))
+  Letter {
+    to: run.plan.farms[moved[0].farm].email,
+    subject: "New shearing dates: {run.plan.name}, update {run.revision}",
+    text: "{opening(cause)}\n\n{paragraphs.join("\n")}",
+  }
 }
 
 fn opening(cause: Cause) -> Text {
@@ -29,8 +67,8 @@ fn opening(cause: Cause) -> Text {
   }
 }
 
-fn describe(farm_name: Str, move: Move) -> Text {
-  "{farm_name}\nOld dates: {span(move.was)}\nNew dates: {span(move.now)}\n"
+fn describe(farm_name: Str, was: Dates, now: Dates) -> Text {
+  "{farm_name}\nOld dates: {span(was)}\nNew dates: {span(now)}\n"
 }
 
 fn span(dates: Dates) -> Text {
@@ -40,4 +78,28 @@ fn span(dates: Dates) -> Text {
 
 fn long_date(day: Day) -> Text {
   zone.format("%a %-d %b %Y", Date.from_day_number(day).start_of_day())
+}
+
+// ## The terms that the claims use
+
+// A farmer is an email address, whatever its capitals.
+pub spec fn Letter.address(self) -> [u8] { @to.lower_ascii() }
+
+pub spec fn Letter.tells_of(self, farm: Farm, was: Dates, now: Dates) -> Bool {
+  @address() == farm.email.lower_ascii() and @text.contains(describe(farm.name, was, now))
+}
+
+spec fn miss_nobody(written: [Letter], farms: [Farm], was: [Dates], now: [Dates]) -> Bool {
+  was.size == farms.size and now.size == farms.size and every at, farm in farms {
+    if was[at] != now[at] {
+      any letter in written { letter.tells_of(farm, was[at], now[at]) }
+    }
+  }
+}
+
+// Whether any of this farmer's dates changed. `was` and `now` have each farm's.
+pub spec fn is_owed(address: [u8], farms: [Farm], was: [Dates], now: [Dates]) -> Bool {
+  any at, farm in farms {
+    farm.email.lower_ascii() == address and was.get(at) != now.get(at)
+  }
 }

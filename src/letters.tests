@@ -1,4 +1,4 @@
-import ./plan { Farm, Plan }
+import ./plan { Plan }
 import ./schedule { Rain }
 
 test "a letter has the old and new dates of each of the farmer's farms that moved" {
