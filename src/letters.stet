@@ -86,7 +86,8 @@ fn long_date(day: Day) -> Text {
 pub spec fn Letter.address(self) -> [u8] { @to.lower_ascii() }
 
 pub spec fn Letter.tells_of(self, farm: Farm, was: Dates, now: Dates) -> Bool {
-  @address() == farm.email.lower_ascii() and @text.contains(describe(farm.name, was, now))
+  @address() == farm.email.lower_ascii()
+    and if describe(farm.name, was, now) returns paragraph { @text.contains(paragraph) }
 }
 
 spec fn miss_nobody(written: [Letter], farms: [Farm], was: [Dates], now: [Dates]) -> Bool {

@@ -12,8 +12,11 @@ import ./letters { Letter }
 pub data LetterId { contractor: Text, run_id: Text, address: Text, revision: Int }
 pub LetterId is Json { is_saved = true }
 
+// A LetterId's fields, in the same order.
+pub type LetterKey = (Text, Text, Text, Int)
+
 fn LetterId.farmer(self) -> (Text, Text, Text) { (@contractor, @run_id, @address) }
-fn LetterId.key(self) -> (Text, Text, Text, Int) { (@contractor, @run_id, @address, @revision) }
+fn LetterId.key(self) -> LetterKey { (@contractor, @run_id, @address, @revision) }
 
 pub data Deliveries {}
 
@@ -31,7 +34,44 @@ pub Outbox is store.Tables
 
 pub fn Outbox.new() -> Outbox { Outbox {} }
 
-pub fn Outbox.post(edit self, edit tx: Tx, run_id: Str, revision: Int, take letter: Letter) {
+pub spec fn Outbox.row(self, key: LetterKey) -> Entry? { @entries.row(key) }
+
+// Saves the letters about one revision of a run. It panics if a farmer would have two.
+pub fn Outbox.post_all(edit self, edit tx: Tx, run_id: Str, revision: Int, written: [Letter]) {
+  claim tx.user_id == old tx.user_id
+  claim @has_gained(old self, tx.user_id, run_id, revision, written)
+
+  for done, letter in written {
+    invariant tx.user_id == old tx.user_id
+    invariant @has_gained(old self, tx.user_id, run_id, revision, written[..done])
+
+    @post(edit tx, run_id, revision, letter)
+  }
+}
+
+// Whether these letters were added and are waiting, and nothing else has changed.
+spec fn Outbox.has_gained(
+  self,
+  earlier: Outbox,
+  contractor: Text,
+  run_id: Text,
+  revision: Int,
+  written: [Letter],
+) -> Bool {
+  (every letter in written {
+    earlier.row((contractor, run_id, letter.to.lower_ascii(), revision)) is none
+      and @row((contractor, run_id, letter.to.lower_ascii(), revision)) is some(entry)
+      and entry.letter == letter
+      and not entry.has_failed
+  })
+    and every key: LetterKey {
+      @row(key) == earlier.row(key) or any letter in written {
+        key == (contractor, run_id, letter.to.lower_ascii(), revision)
+      }
+    }
+}
+
+fn Outbox.post(edit self, edit tx: Tx, run_id: Str, revision: Int, take letter: Letter) {
   id = LetterId { contractor: tx.user_id, run_id, address: letter.to.lower_ascii(), revision }
   newest = @entries.all().under(id.farmer()).reversed().limit(1).values()
   @entries.insert(id.key(), Entry { letter, posted_at: tx.now })

@@ -8,10 +8,11 @@ import server/verbs { Verbs }
 import ./access
 import ./board { Board }
 import ./letters
+import ./outbox { LetterKey }
 import ./plan { Plan, RunDate }
 import ./run { Run }
 import ./schedule { Rain }
-import ./state { database, State }
+import ./state { database, has_letters, is_due, State }
 
 pub fn add_routes(edit router: http.Router<Text>) {
   router.write("POST /runs/:id/rain", report)
@@ -54,8 +55,20 @@ fn withdraw(caller: SignedIn<Text>, request: Request, id: Str, report_id: Int) -
 
 // The letters are saved in the same change as the new dates, so a crash keeps both or neither.
 fn revise(edit state: State, edit tx: Tx, id: Str, before: Run, after: Run, cause: letters.Cause) {
-  state.runs.put((tx.user_id, id), Private(tx.user_id, after))
-  for letter in letters.for_change(before, after, cause) {
-    state.outbox.post(edit tx, id, after.revision, letter)
+  claim has_letters(old state.outbox, state.outbox, (tx.user_id, id), before, after)
+  claim every key: LetterKey {
+    state.outbox.row(key) == (old state).outbox.row(key)
+      or ((old state).outbox.row(key) is none
+        and key.0 == tx.user_id
+        and key.1 == id
+        and state.outbox.row(key) is some(entry)
+        and is_due(key, entry, before, after))
   }
+
+  claim identical(state.runs.row((tx.user_id, id)), some(Private(tx.user_id, after)))
+  claim state.runs.differs_only_at(old state.runs, (tx.user_id, id))
+  claim identical(state.links, old state.links) and tx.user_id == old tx.user_id
+
+  state.runs.put((tx.user_id, id), Private(tx.user_id, after))
+  state.outbox.post_all(edit tx, id, after.revision, letters.for_change(before, after, cause))
 }

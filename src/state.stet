@@ -2,7 +2,8 @@
 import server/private_rows { Private, Reader }
 import server/saved_state { Tx }
 import server/store
-import ./outbox { Outbox }
+import ./letters { is_owed }
+import ./outbox { Entry, LetterKey, Outbox }
 import ./run { Run }
 
 // The contractor, and the run's id.
@@ -79,6 +80,8 @@ pub State is saved_state.Stored {
     if not tx.skips_proof {
       reader = private_rows.read_as(tx.user_id)
       proved require keeps_report_ids(before, after, reader)
+      proved require tells_all_who_moved(before, after, reader)
+      proved require tells_nobody_else(before, after, reader)
     }
   }
 }
@@ -98,4 +101,47 @@ spec fn keeps_report_ids(before: State, after: State, reader: Reader) -> Bool {
         and every report in now.reports { was.reports.has(report) or report.id > was.revision }
     }
   }
+}
+
+// **Nobody is missed.** A change that moves a farm also saves a new letter to its farmer, with the
+// old dates and the new. Its key has their address and the revision, so there can't be a second.
+spec fn tells_all_who_moved(before: State, after: State, reader: Reader) -> Bool {
+  every key: RunKey {
+    if before.run_at(key, reader) is some(was) and after.run_at(key, reader) is some(now) {
+      was == now or has_letters(before.outbox, after.outbox, key, was, now)
+    }
+  }
+}
+
+pub spec fn has_letters(before: Outbox, after: Outbox, key: RunKey, was: Run, now: Run) -> Bool {
+  if was.dates() returns old_dates and now.dates() returns new_dates {
+    every at, farm in now.plan.farms {
+      if old_dates.get(at) is some(from) and new_dates.get(at) is some(to) and from != to {
+        letter_key = (key.0, key.1, farm.email.lower_ascii(), now.revision)
+        before.row(letter_key) is none
+          and after.row(letter_key) is some(entry)
+          and not entry.has_failed
+          and entry.letter.tells_of(farm, from, to)
+      }
+    }
+  }
+}
+
+// **No false alarm.** A letter is only saved by the change that moved one of that farmer's farms.
+spec fn tells_nobody_else(before: State, after: State, reader: Reader) -> Bool {
+  every key: LetterKey {
+    if before.outbox.row(key) is none and after.outbox.row(key) is some(entry) {
+      before.run_at((key.0, key.1), reader) is some(was)
+        and after.run_at((key.0, key.1), reader) is some(now)
+        and is_due(key, entry, was, now)
+    }
+  }
+}
+
+pub spec fn is_due(key: LetterKey, entry: Entry, was: Run, now: Run) -> Bool {
+  key.2 == entry.letter.address()
+    and key.3 == now.revision
+    and if was.dates() returns old_dates and now.dates() returns new_dates {
+      is_owed(key.2, now.plan.farms, old_dates, new_dates)
+    }
 }

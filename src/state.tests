@@ -62,7 +62,7 @@ test "each change to a run adds one to its revision" {
 fn post_letters(edit state: State, count: Int) {
   var tx = saved_state.fake_tx("ann", Moment.epoch())
   letter = Letter { to: "glen@example.com", subject: "Rain", text: "New dates" }
-  for revision in 0..count { state.outbox.post(edit tx, "0", revision, letter) }
+  for revision in 0..count { state.outbox.post_all(edit tx, "0", revision, [letter]) }
 }
 
 test "a contractor has at most 10,000 unsent emails" {
