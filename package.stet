@@ -9,3 +9,4 @@ limits src/main.stet
   may connect to $SMTP
   // Some rules in State.rules are only proved, so no change may skip the proofs.
   nobody may use saved_state.Tx.skip_proof
+  only src/mailer may use server/mail

@@ -4,7 +4,7 @@ import smtp
 import server/jobs { Queue }
 import server/mail
 import ./letters { Letter }
-import ./outbox { Deliveries, LetterId, Outcome }
+import ./outbox { Deliveries, LetterId, Outbox, Outcome }
 import ./state { database }
 
 const keep_trying_for = 168h  // a week
@@ -32,6 +32,20 @@ pub fn Mailer.run(self) {
 
 // Fails if the letter should be tried again.
 fn Mailer.deliver(self, job: jobs.Job<LetterId>) -> Outcome {
+  // It sends this job's letter, once, to its one farmer, and under the same key at every try.
+  claim mail.try_send_smtp.calls.size <= 1
+  claim before mail.try_send_smtp(_, key, email, _, _) {
+    key == job.idempotency_key
+      and any Outbox.get(_, id) returned found {
+        id == job.value and found is some(entry) and carries(email, entry.letter)
+      }
+  }
+
+  // A letter only counts as sent if the relay took it, and is only dropped untried if it's gone.
+  claim if succeeds { (result is :sent) == mail.try_send_smtp returned :done(_) }
+  claim if succeeds { (result is :canceled) == Outbox.get returned none }
+  claim if succeeds and result is :failed { mail.try_send_smtp called }
+
   entry = database.state().outbox.get(job.value) else return :canceled
 
   // The key gives every try the same Message-ID, so that a mailbox can hide a second copy.
@@ -54,4 +68,13 @@ fn Mailer.email_of(self, letter: Letter) -> smtp.Mail {
     subject: letter.subject,
     text: letter.text,
   }
+}
+
+spec fn carries(email: smtp.Mail, letter: Letter) -> Bool {
+  email.to is [only]
+    and smtp.Address.parse(letter.to) == only.address
+    and email.cc.is_empty()
+    and email.bcc.is_empty()
+    and email.subject == letter.subject
+    and email.text == letter.text
 }

@@ -15,10 +15,12 @@ import system
 import server/auth
 import server/config
 import server/http
+import server/mail
 import server/private_rows
 import server/saved_state
 import ./access
 import ./mailer { Mailer }
+import ./outbox
 import ./rain
 import ./runs
 import ./soonest
@@ -32,6 +34,10 @@ claim never uses private_rows.read_as except [
   access.run_for_link,
   state.State.rules,
 ]
+
+// Every email is one of the outbox's letters, and only the mailer says what became of one.
+claim never uses mail.try_send_smtp except [mailer.Mailer.deliver]
+claim never uses outbox.Outbox.settle except [mailer.Mailer.run]
 
 fn add_routes(edit router: http.Router<Text>, sending: Mailer) {
   from sending

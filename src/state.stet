@@ -64,6 +64,13 @@ pub State is saved_state.Stored {
     kept_own_links = tx.keeps_rule("only its contractor can share a run", only_own_links)
     proved require kept_own_links
 
+    links_have_runs = links.all_changes(
+      before.links,
+      (key, _, link) => link is none or runs.has(key),
+    ) and runs.all_changes(before.runs, (key, _, run) => run is not none or not links.has(key))
+    kept_linked_runs = tx.keeps_rule("a link doesn't outlast its run", links_have_runs)
+    proved require kept_linked_runs
+
     tx.guard_rule(
       "a contractor has at most 500 runs",
       runs.count_under(tx.user_id) <= 500,
@@ -82,6 +89,7 @@ pub State is saved_state.Stored {
       proved require keeps_report_ids(before, after, reader)
       proved require tells_all_who_moved(before, after, reader)
       proved require tells_nobody_else(before, after, reader)
+      proved require keeps_letters(before, after, tx.user_id)
     }
   }
 }
@@ -144,4 +152,19 @@ pub spec fn is_due(key: LetterKey, entry: Entry, was: Run, now: Run) -> Bool {
     and if was.dates() returns old_dates and now.dates() returns new_dates {
       is_owed(key.2, now.plan.farms, old_dates, new_dates)
     }
+}
+
+// A letter goes when its run is deleted. Until then it's never reworded, and no contractor's change
+// can remove it or mark it as failed. The mailer's changes are made for nobody, and can.
+spec fn keeps_letters(before: State, after: State, user_id: Str) -> Bool {
+  every key: LetterKey {
+    if before.outbox.row(key) is some(was) {
+      is_deleted =
+        before.runs.row((key.0, key.1)) is not none and after.runs.row((key.0, key.1)) is none
+      match after.outbox.row(key) {
+        none => is_deleted or user_id == ""
+        some(now) => not is_deleted and now.letter == was.letter and (now == was or user_id == "")
+      }
+    }
+  }
 }

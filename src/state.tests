@@ -38,6 +38,19 @@ test "only its contractor can share a run" {
   expect not is_allowed("bo", state => state.links.put(("ann", "0"), link))
 }
 
+test "a link doesn't outlast its run" {
+  link = GangLink { hash: [0; 32] }
+  expect not is_allowed("ann", state => state.links.put(("ann", "1"), link))
+
+  var before = State {}, tx = saved_state.fake_tx("ann", Moment.epoch())
+  add_run(edit before, "ann", 0)
+  before.links.put(("ann", "0"), link)
+  var after = copy before
+  after.runs.remove(("ann", "0"))
+  saved_state.run_rules(before, after, edit tx)
+  expect tx.broken_rule is not none
+}
+
 test "a contractor has at most 500 runs" {
   expect is_allowed("ann", state => for i in 1..500 { add_run(edit state, "ann", i) })
   expect not is_allowed("ann", state => for i in 1..501 { add_run(edit state, "ann", i) })
