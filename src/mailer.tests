@@ -229,3 +229,86 @@ test "email goes through a relay that needs a login" {
     expect counts(since) == [0, 0, 1] and not since.was_logged("a-relay-password")
   })
 }
+
+test "an email outlasts nearly a week of a relay that's down or busy" {
+  with_server(() => {
+    ann = contractor("ann")
+    path = plan_run(ann, [farm("Glen", 100)])
+    set_peer("smtp", if each(true, false) { :down } else { :status(451) })
+    _ = ann.post("{path}/rain", `{"date":"2027-03-01"}`)
+    wait(1m)
+    move_clock(day * 7 - 1h)
+    wait(15m)
+
+    since = checkpoint()
+    set_peer("smtp", :ok)
+    wait(15m)
+    expect updates_in(inbox(since, "glen")) == ["1"]
+  })
+}
+
+type Relay = up | down | refusing
+type Turn { relay: Relay, reports: Int where 0 <= it <= 2, loses_power: Bool }
+type Turns = List<Turn> where it.size <= 5
+
+// Compares the relay and the outbox with two plain lists. Every report moves the one farm.
+fn try_turns(turns: [Turn]) {
+  with_server(() => {
+    ann = contractor("ann")
+    path = plan_run(ann, [farm("Glen", 100)])
+    var revision = 0, waiting = List<Text>(), failed = List<Text>()
+    for turn in turns {
+      since = checkpoint()
+      set_peer(
+        "smtp",
+        match turn.relay {
+          :up => :ok
+          :down => :down
+          :refusing => :status(550)
+        },
+        optional: true,
+      )
+      for _ in 0..turn.reports {
+        _ = ann.post("{path}/rain", "\{\"date\":\"2027-03-{(1 + 2 * revision).zero_pad(2)}\"}")
+        revision += 1
+        waiting.push("{revision}")
+      }
+
+      wait(15m, jumps: 15)
+      match turn.relay {
+        :up => expect updates_in(inbox(since, "glen")) == replace(edit waiting, [])
+        :down => {}
+        :refusing => failed.append(replace(edit waiting, []))
+      }
+
+      if turn.loses_power {
+        power_loss()
+        start([])
+      }
+
+      expect outbox_of(ann.get("{path}/outbox"))
+        == failed.map(update => "{update} failed") + waiting.map(update => "{update} waiting")
+    }
+  })
+}
+
+fn outbox_of(reply: Reply) -> List<Text> {
+  List.filled_by(reply.int_at("emails.size"), at => {
+    subject = reply.text_at("emails.{at}.subject")
+    "{subject.trim_prefix("New shearing dates: Autumn, update ")} {reply.text_at("emails.{at}.status")}"
+  })
+}
+
+test "every email is sent once and in order, or else shown as waiting or failed" (turns: Turns) {
+  set_time_limit(5m)
+  try_turns(turns)
+}
+
+test "emails that wait behind one that fails still get their turn" {
+  try_turns([
+    Turn { relay: :down, reports: 2, loses_power: false },
+    Turn { relay: :refusing, reports: 1, loses_power: true },
+    Turn { relay: :down, reports: 2, loses_power: false },
+    Turn { relay: :up, reports: 1, loses_power: false },
+  ])
+}
