@@ -37,6 +37,10 @@ pub fn Viewer.read_run(self, stored: Private<Run>) -> Run? {
   stored.read(@reader)
 }
 
+pub spec fn Viewer.run_in(self, state: State, run_id: Text) -> Run? {
+  state.run_at((@reader.owner, run_id), @reader)
+}
+
 // Someone else's run gets 404, as if it didn't exist.
 pub fn Viewer.find_run(self, state: State, run_id: Str) -> Run {
   error.found(@read_run(error.found(state.runs.get(@key(run_id)))))

@@ -94,7 +94,7 @@ pub State is saved_state.Stored {
   }
 }
 
-spec fn State.run_at(self, key: RunKey, reader: Reader) -> Run? {
+pub spec fn State.run_at(self, key: RunKey, reader: Reader) -> Run? {
   stored = try @runs.row(key)
   stored.read(reader)
 }
