@@ -7,7 +7,7 @@ import server/http
 import server/private_rows { Private, Reader }
 import server/saved_state { Tx }
 import server/store
-import ./outbox { Entry }
+import ./outbox { Entry, LetterKey }
 import ./run { Run }
 import ./state { GangLink, RunKey, State }
 
@@ -52,6 +52,16 @@ pub fn Viewer.revision_of(self, state: State, run_id: Str) -> Int {
 }
 
 pub fn Viewer.unsent_letters(self, state: State, run_id: Str, cursor: Str) -> store.Page<Entry> {
+  // Whatever the cursor, each letter is about this run of the viewer's.
+  claim succeeds == (@run_in(state, run_id) is not none)
+  claim if succeeds {
+    every entry in result.items {
+      any key: LetterKey {
+        key.0 == @reader.owner and key.1 == run_id and state.outbox.row(key) == entry
+      }
+    }
+  }
+
   _ = @find_run(state, run_id)
   state.outbox.page(@contractor(), run_id, cursor)
 }
@@ -61,6 +71,15 @@ pub fn link_for(code: Str) -> GangLink { GangLink { hash: sha256.sha256(code) } 
 // Returns the id and the run that a gang's link is for. A link stops working when it's replaced,
 // and when its contractor is no longer one of `contractors`.
 pub fn run_for_link(state: State, contractors: config.Tokens, code: Str) -> (Text, Run) {
+  claim if succeeds {
+    any key: RunKey {
+      key.1 == result.0
+        and contractors.has(key.0)
+        and state.links.row(key)?.hash == sha256.sha256(code)
+        and state.run_at(key, private_rows.read_as(key.0)) == result.1
+    }
+  }
+
   (key, _) = error.found(state.links.find(it => it.hash, link_for(code).hash))
   (contractor, run_id) = key
   if not contractors.has(contractor) { fail error.not_found() }

@@ -21,6 +21,7 @@ import server/saved_state
 import ./access
 import ./mailer { Mailer }
 import ./outbox
+import ./privacy
 import ./rain
 import ./runs
 import ./soonest
@@ -38,6 +39,10 @@ claim never uses private_rows.read_as except [
 // Every email is one of the outbox's letters, and only the mailer says what became of one.
 claim never uses mail.try_send_smtp except [mailer.Mailer.deliver]
 claim never uses outbox.Outbox.settle except [mailer.Mailer.run]
+
+// Letters have farmers' addresses too, so they're only read for their contractor, or to be sent.
+claim never uses outbox.Outbox.page except [access.Viewer.unsent_letters]
+claim never uses outbox.Outbox.get except [mailer.Mailer.deliver]
 
 fn add_routes(edit router: http.Router<Text>, sending: Mailer) {
   from sending

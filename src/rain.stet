@@ -20,8 +20,8 @@ pub fn add_routes(edit router: http.Router<Text>) {
 }
 
 // `farms` has the numbers that are on the board. If it's left out, it rained at every farm.
-data NewReport { date: RunDate, farms: List<Int>? = none }
-NewReport is Json { null_is_none = false }
+pub data NewReport { date: RunDate, farms: List<Int>? = none }
+pub NewReport is Json { null_is_none = false }
 
 fn NewReport.to_rain(self, planned: Plan) -> Rain {
   claim succeeds == @is_valid_for(planned)
@@ -44,7 +44,7 @@ fn report(caller: SignedIn<Text>, request: Request, id: Str, new: NewReport) -> 
 }
 
 // Returns the run as it's now saved.
-fn add_report(edit state: State, edit tx: Tx, viewer: Viewer, id: Str, new: NewReport) -> Run {
+pub fn add_report(edit state: State, edit tx: Tx, viewer: Viewer, id: Str, new: NewReport) -> Run {
   proved require viewer.contractor() == tx.user_id
 
   // A valid report for one of the contractor's runs is taken while there's room, and saved as
@@ -76,7 +76,13 @@ fn withdraw(caller: SignedIn<Text>, request: Request, id: Str, report_id: Int) -
 }
 
 // Returns the run as it's now saved.
-fn remove_report(edit state: State, edit tx: Tx, viewer: Viewer, id: Str, report_id: Int) -> Run {
+pub fn remove_report(
+  edit state: State,
+  edit tx: Tx,
+  viewer: Viewer,
+  id: Str,
+  report_id: Int,
+) -> Run {
   proved require viewer.contractor() == tx.user_id
 
   // Any of the run's reports can be withdrawn, and no other goes with it.

@@ -5,11 +5,11 @@ import server/http { Created, Reply, Request, Response, SignedIn }
 import server/private_rows { Private }
 import server/updates
 import server/verbs { Verbs }
-import ./access
+import ./access { Viewer }
 import ./board { Board }
 import ./plan { Plan }
 import ./run { Run }
-import ./state { database }
+import ./state { database, State }
 
 pub fn add_routes(edit router: http.Router<Text>) {
   router.with(http.Options { max_body: 512 << 10 }, group => group.write("POST /runs", create))
@@ -36,20 +36,32 @@ data Cursor is http.Query { from: Text = "" }
 
 // The newest come first.
 fn list(caller: SignedIn<Text>, request: Request, cursor: Cursor) -> RunList {
-  database.read(request, state => {
-    viewer = access.viewer_for(caller)
-    rows = state.runs.all().under(viewer.contractor()).reversed()
-    page = rows.page(cursor.from, 50, ((_, id), stored) => {
-      run = try viewer.read_run(stored)
-      RunLine { id, name: run.plan.name, start: run.plan.start }
-    })
+  database.read(request, state => list_for(state, access.viewer_for(caller), cursor))
+}
 
-    RunList { runs: page.items, next: page.next }
+fn list_for(state: State, viewer: Viewer, cursor: Cursor) -> RunList {
+  // Whatever the cursor, each line is about one of the viewer's own runs.
+  claim every line in result.runs {
+    viewer.run_in(state, line.id) is some(run)
+      and line.name == run.plan.name
+      and line.start == run.plan.start
+  }
+
+  rows = state.runs.all().under(viewer.contractor()).reversed()
+  page = rows.page(cursor.from, 50, ((_, id), stored) => {
+    run = try viewer.read_run(stored)
+    RunLine { id, name: run.plan.name, start: run.plan.start }
   })
+
+  RunList { runs: page.items, next: page.next }
 }
 
 fn show(caller: SignedIn<Text>, request: Request, id: Str) -> Board {
-  database.read(request, state => Board.of(id, access.viewer_for(caller).find_run(state, id)))
+  database.read(request, state => board_for(state, access.viewer_for(caller), id))
+}
+
+pub fn board_for(state: State, viewer: Viewer, id: Str) -> Board {
+  Board.of(id, viewer.find_run(state, id))
 }
 
 // Sends an event named `changed` at once, and again whenever the board should be read again.

@@ -7,9 +7,9 @@ import server/config
 import server/http { Anyone, Created, Reply, Request, Response, SignedIn }
 import server/sheets
 import server/verbs { Verbs }
-import ./access
+import ./access { Viewer }
 import ./board { Board }
-import ./state { database }
+import ./state { database, State }
 
 pub fn add_routes(edit router: http.Router<Text>) {
   router.read("GET /runs/:id/sheet", download)
@@ -21,10 +21,11 @@ pub fn add_routes(edit router: http.Router<Text>) {
 }
 
 fn download(caller: SignedIn<Text>, request: Request, id: Str) -> Response {
-  database.read(
-    request,
-    state => sheet_of(Board.of(id, access.viewer_for(caller).find_run(state, id))),
-  )
+  database.read(request, state => sheet_for(state, access.viewer_for(caller), id))
+}
+
+pub fn sheet_for(state: State, viewer: Viewer, id: Str) -> Response {
+  sheet_of(Board.of(id, viewer.find_run(state, id)))
 }
 
 data NewLink is Json { path: Text }
