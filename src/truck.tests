@@ -1,4 +1,5 @@
 import server/scenarios { anonymous, checkpoint, count_writes_containing, kill, start }
+import ./plan { Farm }
 import ./scenes { contractor, farm, plan_run, with_server }
 
 with scenarios
@@ -68,5 +69,33 @@ test "a link ends when it's replaced, its run is deleted or its contractor is re
     }
 
     expect anonymous().get(link).status() == 404
+  })
+}
+
+type Few = Int where 1 <= it <= 6
+type SmallFarms = List<(Few, Few)> where 1 <= it.size <= 4
+type WetDays = List<Few> where it.size <= 2
+
+test "the sheet has a row for each day on the board, and no other" (
+  small: SmallFarms,
+  wet: WetDays,
+) {
+  set_time_limit(5m)
+  with_server(() => {
+    ann = contractor("ann")
+    path = plan_run(ann, small.map(((flock, daily_tally)) => Farm {
+      ..farm("Glen", flock),
+      daily_tally,
+    }))
+
+    for date in wet {
+      _ = ann.post("{path}/rain", "\{\"date\":\"2027-03-0{date}\",\"farms\":[1]}")
+    }
+
+    shown = json.decode<Board>(ann.get(path).body)
+    expect rows_in(ann.get("{path}/sheet"))[1..]
+      == shown.farms.flat_map(line => line.days.map(day => {
+        "{day.date},{line.number},Glen,{day.sheep},{line.flock},{line.start},{line.finish}"
+      }))
   })
 }
