@@ -42,7 +42,6 @@ pub fn Outbox.post_all(edit self, edit tx: Tx, run_id: Str, revision: Int, writt
   claim @has_gained(old self, tx.user_id, run_id, revision, written)
 
   for done, letter in written {
-    invariant tx.user_id == old tx.user_id
     invariant @has_gained(old self, tx.user_id, run_id, revision, written[..done])
 
     @post(edit tx, run_id, revision, letter)

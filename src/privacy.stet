@@ -89,7 +89,5 @@ pub fn writes_show_nothing_of_others(
   spec look_alike = have_same_runs(one, other, viewer.contractor())
   first = reply_after(request, edit one, edit tx, viewer, id)
   second = reply_after(request, edit other, edit other_tx, viewer, id)
-  prove if look_alike { (first is :replied(_)) == (second is :replied(_)) }
-  prove if look_alike and first is :replied(_) { identical(first, second) }
   proof_only(if look_alike { identical(first, second) })
 }

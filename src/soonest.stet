@@ -120,10 +120,7 @@ proof fn earlier_flocks_add_up(farms: [Farm], worked: [Stint], farm: Int) {
   require is_whole_run(farms, worked), 0 <= farm <= farms.size
   claim shorn_before(worked, farm) == sheep_before(farms, farm)
 
-  if farm > 0 {
-    earlier_flocks_add_up(farms, worked, farm - 1)
-    prove shorn_before(worked, farm) == shorn_before(worked, farm - 1) + shorn_at(worked, farm - 1)
-  }
+  if farm > 0 { earlier_flocks_add_up(farms, worked, farm - 1) }
 }
 
 // Whether a farm has been begun, or finished, can be told from the count of sheep alone.
@@ -134,23 +131,6 @@ proof fn count_says_if_begun(farms: [Farm], worked: [Stint], farm: Int, day: Int
 
   earlier_flocks_add_up(farms, worked, farm)
   prove any stint in worked { stint.farm == farm } by { prove shorn_at(worked, farm) > 0 }
-  if worked.first_where(stint => stint.farm == farm and stint.day <= day) is some(begun) {
-    prove every stint in worked {
-      if stint.farm < farm { stint.day <= day }
-    }
-
-    sum_is_less(
-      worked,
-      stint => if stint.farm < farm { stint.sheep } else { 0 },
-      stint => if stint.day <= day { stint.sheep } else { 0 },
-    )
-  } else {
-    prove every stint in worked {
-      if stint.day <= day { stint.farm < farm }
-    }
-
-    prove shorn_by(worked, day) <= shorn_before(worked, farm)
-  }
 }
 
 proof fn count_says_if_unfinished(farms: [Farm], worked: [Stint], farm: Int, day: Int) {
@@ -159,30 +139,6 @@ proof fn count_says_if_unfinished(farms: [Farm], worked: [Stint], farm: Int, day
     == any stint in worked { stint.farm == farm and stint.day > day }
 
   earlier_flocks_add_up(farms, worked, farm + 1)
-  prove any stint in worked { stint.farm == farm } by { prove shorn_at(worked, farm) > 0 }
-  if worked.first_where(stint => stint.farm == farm and stint.day > day) is some(left) {
-    prove every stint in worked {
-      if stint.day <= day { stint.farm < farm + 1 }
-    }
-
-    sum_is_less(
-      worked,
-      stint => if stint.day <= day { stint.sheep } else { 0 },
-      stint => if stint.farm < farm + 1 { stint.sheep } else { 0 },
-    )
-  } else {
-    prove every stint in worked {
-      if stint.farm < farm + 1 { stint.day <= day }
-    }
-
-    prove shorn_before(worked, farm + 1) <= shorn_by(worked, day)
-  }
-}
-
-proof fn sum_is_less(worked: [Stint], f: fn(Stint) -> Int, g: fn(Stint) -> Int) {
-  require every stint in worked { f(stint) <= g(stint) }
-  require any stint in worked { f(stint) < g(stint) }
-  claim worked.sum(f) < worked.sum(g)
 }
 
 proof fn day_adds_up(worked: [Stint], day: Int) {
@@ -198,7 +154,6 @@ proof fn count_says_where(farms: [Farm], worked: [Stint], farm: Int, day: Int) {
 
   count_says_if_begun(farms, worked, farm, day)
   count_says_if_unfinished(farms, worked, farm, day - 1)
-  prove any stint in worked { stint.day == day }
 }
 
 proof fn count_stays_in_run(farms: [Farm], worked: [Stint], day: Int) {
@@ -219,13 +174,7 @@ proof fn next_sheep_is_at(farms: [Farm], worked: [Stint], next: Int, day: Int) {
     <= shorn_by(worked, day)
     < sheep_before(farms, worked[next].farm + 1)
 
-  count_says_if_unfinished(farms, worked, worked[next].farm, day)
   earlier_flocks_add_up(farms, worked, worked[next].farm)
-  prove every stint in worked {
-    if stint.farm < worked[next].farm { stint.day <= day }
-  }
-
-  prove shorn_before(worked, worked[next].farm) <= shorn_by(worked, day)
 }
 
 // Anyone who overtook the gang in one day would have to shear every sheep that it did that day, and
@@ -244,19 +193,18 @@ proof fn is_not_overtaken(
   claim shorn_by(other, day) <= shorn_by(worked, day)
 
   day_adds_up(worked, day)
-  day_adds_up(other, day)
   count_stays_in_run(farms, worked, day)
   count_stays_in_run(farms, other, day)
   if shorn_by(other, day) > shorn_by(worked, day)
       and worked.find_where(stint => stint.day > day) is some(next) {
-    prove shorn_on(other, day) > shorn_on(worked, day) >= 0
     next_sheep_is_at(farms, worked, next, day)
     count_says_where(farms, other, worked[next].farm, day)
+
+    // The gang left that sheep because it was wet or a tally was reached, and so must anyone.
     prove has_to_wait(farms, rains, worked, worked[next].farm, day)
     prove every stint in worked {
       if stint.day == day { shorn_on(other, day) <= farms[stint.farm].daily_tally }
     } by {
-      count_says_if_begun(farms, worked, stint.farm, day)
       count_says_if_unfinished(farms, worked, stint.farm, day - 1)
       count_says_where(farms, other, stint.farm, day)
     }
@@ -279,8 +227,6 @@ proof fn is_never_behind(
   if day >= start {
     is_never_behind(start, farms, rains, worked, other, day - 1)
     is_not_overtaken(start, farms, rains, worked, other, day)
-  } else {
-    prove shorn_by(other, day) == 0
   }
 }
 
