@@ -14,7 +14,8 @@
 3. No day's sheep exceed the gang's daily tally.
 4. Rain pushes the run back only as far as it must, and never brings a farm forward.
 5. A farmer gets one email, with the old dates and the new, for each rain report that moved their dates, and none for one that didn't.
-6. Only its contractor can change a run or see its farmers' addresses.
+6. Only its contractor can change a run or see its farmers' addresses, and one contractor learns nothing of another's runs.
+7. Each change to a run adds one to its revision, and a report's id is never used again.
 
 ## Other rules
 - A rain report may be for any date, past or to come. The service doesn't record what has been shorn, so a late report for a day that the board gave to that farm moves the run as if it had come on time.

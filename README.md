@@ -54,24 +54,47 @@ A run may have 200 farms, 1,000 days of shearing and 1,000 rain reports. A flock
 
 ## What's proved, and what's tested
 
-Proved of the schedule, for every plan and any rain:
+The proofs are about calls that return, so they don't show that scheduling ends or never panics. They rely on Stet's libraries, such as the store and sign-in.
+
+### The schedule and the board
+Proved of every run, for its own plan and rain reports:
 - No farm is shorn on a day it had rain, or on the day after.
 - Farms are shorn in their planned order, and each farm's days add up to its flock.
 - A day's sheep, at all farms together, are within the tally of each farm shorn that day.
-- Work is only left for a later day if the next sheep are wet or the day's tally is reached.
 - A farm's start and finish are its first and last days of shearing.
+- The board has every farm and report, and those four rules hold of the dates that it shows.
+- No way of working that keeps the rules starts or finishes any farm sooner, or has shorn more sheep by any day.
+- A report never brings a farm forward, withdrawing one never puts a farm back, and a repeated report moves nothing.
+- A valid report is taken unless the run has 1,000, and is added with the date and the farms that were given. Any report can be withdrawn, and no other goes with it. The limit on unsent emails can still refuse either.
 
-Also proved:
-- Given the farms' old and new dates, the list of whom to tell has each farmer whose dates changed, once, with those dates, and nobody else.
-- Only its contractor can change a run or make a link to it, and no route can change a saved plan.
+Only tested: reading requests, writing the board as JSON, copying it into the sheet, and that live events arrive. The largest run is tested on the built server.
 
-The proofs rely on Stet's libraries, such as the store and sign-in, and don't show that scheduling ends.
+### Emails
+Proved of every change to the stored data, including those of routes that are added later:
+- A change that moves a farm's start or finish also saves one email to that farmer, which has the farm's old and new dates.
+- No other email is ever saved.
+- A saved email is never reworded. Deleting a run removes its emails, and no other request by a contractor can remove one or mark it as failed.
+
+Proved of the mailer: each try sends the saved email to its one farmer, and counts it as sent only if the relay took it.
 
 Only tested:
-- That no other way of working is faster, and that rain never brings a farm forward. Small runs are compared with a search of every way.
-- Reading requests, and putting the schedule into the board, the sheet and the emails.
-- That each farmer on that list gets one email, in order, through crashes, outages and reports that arrive together. If the relay's confirmation is lost, a second copy goes with the same Message-ID. The relay in these tests is a fake.
-- That contractors can't see each other's runs or emails, that a link shows only its own sheet, and that live events arrive.
-- The largest run, on the built server.
+- The wording, including how dates are written, and that an email names no other farms.
+- That every saved email gets its turn, in order, through crashes, outages and reports that arrive together, and when one is given up. If the relay's confirmation is lost, a second copy goes with the same Message-ID. The relay in these tests is a fake.
 
-The limits above are checked at run time.
+### Who can change or see a run
+Proved of every change to the stored data:
+- Only its contractor can change a run or make a link to it, and a link doesn't outlast its run.
+- A saved plan never changes, and each change to a run adds one to its revision.
+- A change adds at most one report to a run, under an id that no other report of that run has had.
+
+Proved of what's shown, provided that each handler passes on the real caller:
+- The board, the sheet, the revision that live events watch, and whether a report or a withdrawal is taken all depend on the caller's own runs alone. So do their refusals, apart from those for a limit.
+- The list of runs and the outbox have only the caller's own items, whatever the cursor.
+- A gang's link opens only the run that it's saved for, and only while that run's contractor may sign in.
+
+Only tested, by comparing the replies of every route with a secret and without it: that nothing else tells one contractor of another's runs, such as a list's order or its cursor, and that the gang's sheet tells nothing of farmers' addresses.
+
+Timing isn't hidden. A run's id has the time when it was made, and can show that the server made other ids in the same millisecond.
+
+### Checked at run time
+The limits under "Use it" are checked on each request. So are the rules on who changes a run, its plan, its revision and its link, as well as being proved. The rules on saving emails and on report ids are only proved, so that they cost no time.

@@ -4,10 +4,15 @@
 // What must never happen, and what stops it:
 // - Someone changes another contractor's run. `State.rules` refuses that, whichever route tries.
 // - Someone reads another contractor's run. Runs are `Private`, and only access.stet opens them.
+//   privacy.stet proves that replies don't depend on other contractors' runs.
 // - Wet sheep are shorn, a farm is out of order, or a day is over the tally. Every date comes from
-//   `schedule.stints`, whose claims rule those out, and `State.rules` keeps a plan as it was made.
-// - A farmer misses a change, or is emailed for nothing. `moves.by_farmer` has claims about who is
-//   told, and their letters are saved in the same change as the rain.
+//   `Run.stints`, whose claims rule those out, as do those of `Board.of`. `State.rules` keeps a
+//   plan as it was made.
+// - A run is later than it must be, or rain brings a farm forward. soonest.stet rules those out.
+// - A farmer misses a change, or is emailed for nothing. `State.rules` is proved to tie each change
+//   of dates to its letters, whichever route makes it, and to keep them until they're settled.
+// - Two reports share an id, or a farmer's letters are out of order. Both go by the run's revision,
+//   which `State.rules` has each change raise.
 
 import cores
 import settings
