@@ -1,7 +1,7 @@
 import tasks
 import server/scenarios {
-  Checkpoint, Reply, checkpoint, day, kill, last_as_reply, mail_relay_address, move_clock,
-  power_loss, set_peer, start, wait,
+  Checkpoint, Reply, checkpoint, day, kill, last_as_reply, listen_at, mail_relay_address,
+  move_clock, power_loss, set_peer, start, wait, write_bytes,
 }
 import ./plan { Farm }
 import ./scenes { contractor, dates_on, farm, plan_run, with_server }
@@ -311,4 +311,46 @@ test "emails that wait behind one that fails still get their turn" {
     Turn { relay: :down, reports: 2, loses_power: false },
     Turn { relay: :up, reports: 1, loses_power: false },
   ])
+}
+
+// What a relay says as it takes one email, from its greeting to its confirmation.
+const relay_replies: List<Text> = [
+  "220 hello",
+  "250-relay\r\n250 STARTTLS",
+  "220 begin TLS",
+  "250 relay",
+  "250 sender ok",
+  "250 recipient ok",
+  "354 go on",
+  "250 queued",
+]
+
+// Plays a relay that pauses before each of those replies. The fake relay can only delay the last.
+fn expect_delivery_after(pauses: [Duration]) {
+  with_server(() => {
+    kill()
+    listen_at("relay", 2525)
+    start(["SMTP=127.0.0.1:2525"])
+    ann = contractor("ann")
+    path = plan_run(ann, [farm("Glen", 100)])
+    _ = ann.post("{path}/rain", `{"date":"2027-03-01"}`)
+
+    var heard = ""
+    for at, reply in relay_replies {
+      // Hanging up wouldn't help, since the next try would meet the same pauses.
+      expect not write_bytes("relay", [], pauses[at] + 1ms).is_closed()
+      heard.add(write_bytes("relay", "{reply}\r\n", 1s).body)
+    }
+
+    expect heard.count("New dates: Wed 3 Mar 2027") == 1
+    expect ann.get("{path}/outbox").int_at("emails.size") == 0
+  })
+}
+
+test "email goes through a relay that takes half a minute to greet" {
+  expect_delivery_after([30s, 0s, 0s, 0s, 0s, 0s, 0s, 0s])
+}
+
+test "email goes through a relay that takes ten seconds over each reply" {
+  expect_delivery_after([10s; 8])
 }
