@@ -354,3 +354,14 @@ test "email goes through a relay that takes half a minute to greet" {
 test "email goes through a relay that takes ten seconds over each reply" {
   expect_delivery_after([10s; 8])
 }
+
+type Seconds = Int where 0 <= it <= 80
+
+// SMTP lets a relay take five minutes over a reply (RFC 5321, 4.5.3.2). Whichever one is slowest,
+// these add up to less than the 15 minutes that a try may take.
+test "email goes through a slow relay, wherever it pauses" (seconds: [Seconds; 8]) {
+  set_time_limit(5m)
+  var pauses = seconds.map(count => 1s * count)
+  pauses[each(0..8)] = 295s
+  expect_delivery_after(pauses)
+}
