@@ -24,4 +24,5 @@
 - A farmer is an email address, whatever its capitals. Someone with several farms in a run gets one email that lists each that moved.
 - A farmer's emails about a run are sent in order. Each waits until the one before it has gone or failed.
 - An email fails if the relay refuses it for good, or hasn't taken it after a week. It isn't tried again, and stays in the run's outbox until the run is deleted.
+- A slow relay gets five minutes for each reply, and fifteen for them all, before the email is tried again. It gets ten minutes to confirm an email that it has been given.
 - Deleting a run drops its unsent emails.

@@ -9,6 +9,9 @@ import ./state { database }
 
 const keep_trying_for = 168h  // a week
 
+// These are SMTP's own time limits. With shorter ones, a slow relay would be cut off at every try.
+const relay_limits = mail.Options {}
+
 pub unique type Mailer { relay: mail.Relay, sender: smtp.Address }
 
 pub fn from_settings() -> Mailer {
@@ -26,7 +29,7 @@ pub fn Mailer.run(self) {
     :one_peer,
     job => @deliver(job),
     (state, tx, id, outcome) => state.outbox.settle(edit tx, id, outcome),
-    jobs.Options { give_up: :not_ever },
+    jobs.Options { give_up: :not_ever, try_timeout: mail.try_timeout },
   )
 }
 
@@ -49,7 +52,7 @@ fn Mailer.deliver(self, job: jobs.Job<LetterId>) -> Outcome {
   entry = database.state().outbox.get(job.value) else return :canceled
 
   // The key gives every try the same Message-ID, so that a mailbox can hide a second copy.
-  verdict = mail.try_send_smtp(@relay, job.idempotency_key, @email_of(entry.letter))
+  verdict = mail.try_send_smtp(@relay, job.idempotency_key, @email_of(entry.letter), relay_limits)
   is_last_try = verdict is :give_up(_, _) or Clock.now() - entry.posted_at >= keep_trying_for
   jobs.require_sent(verdict) catch e {
     if not is_last_try { fail e }

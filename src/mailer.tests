@@ -343,6 +343,7 @@ fn expect_delivery_after(pauses: [Duration]) {
     }
 
     expect heard.count("New dates: Wed 3 Mar 2027") == 1
+    wait(1s)  // for the server to save that it went
     expect ann.get("{path}/outbox").int_at("emails.size") == 0
   })
 }
