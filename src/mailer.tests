@@ -247,6 +247,25 @@ test "an email outlasts nearly a week of a relay that's down or busy" {
   })
 }
 
+// A 554 may only mean that the account is over its sending limit, so it isn't taken as final.
+test "an email that's unconfirmed or unclearly refused holds up the next for a week at most" {
+  with_server(() => {
+    ann = contractor("ann")
+    path = plan_run(ann, [farm("Glen", 100)])
+    set_peer("smtp", each(:drop, :stall, :status(554)))
+    for date in [1, 3] {
+      _ = ann.post("{path}/rain", "\{\"date\":\"2027-03-0{date}\"}")
+    }
+
+    wait(15m)
+    expect outbox_of(ann.get("{path}/outbox")) == ["1 waiting", "2 waiting"]
+
+    move_clock(day * 7)
+    wait(1h)
+    expect outbox_of(ann.get("{path}/outbox")) == ["1 failed", "2 failed"]
+  })
+}
+
 type Relay = up | down | refusing
 type Turn { relay: Relay, reports: Int where 0 <= it <= 2, loses_power: Bool }
 type Turns = List<Turn> where it.size <= 5
