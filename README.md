@@ -48,7 +48,7 @@ Hill now finishes on the 6th and not the 4th, and Isle moves with it. Both are e
 | `GET /truck/:code` | That link. It downloads the current sheet, which has no addresses, and needs no token |
 | `GET /healthz` | Says that the server is up, and needs no token |
 
-A list comes 50 at a time, so pass its `next` as `?from=` for more. A write that's repeated with the same `Idempotency-Key` header is done once.
+A list comes 50 at a time, so pass its `next` as `?from=` for more. A write that's repeated within a day with the same `Idempotency-Key` header is done once. A gang's link isn't shown twice, so that repeat gets 409.
 
 A run may have 200 farms, 1,000 days of shearing and 1,000 rain reports. A flock or a tally is 1 to 1,000,000 sheep, and dates are in the years 2000 to 2999. A contractor may have 500 runs and 10,000 unsent emails, and a report that would make more emails than that is refused.
 
@@ -71,15 +71,15 @@ Only tested: reading requests, writing the board as JSON, copying it into the sh
 
 ### Emails
 Proved of every change to the stored data, including those of routes that are added later:
-- A change that moves a farm's start or finish also saves one email to that farmer, which has the farm's old and new dates.
+- A change that moves a farm's start or finish also saves one email to that farmer, with a paragraph that's made from the farm's old and new dates.
 - No other email is ever saved.
 - A saved email is never reworded. Deleting a run removes its emails, and no other request by a contractor can remove one or mark it as failed.
 
 Proved of the mailer: each try sends the saved email to its one farmer, and counts it as sent only if the relay took it.
 
 Only tested:
-- The wording, including how dates are written, and that an email names no other farms.
-- That every saved email gets its turn, in order, through crashes, outages and reports that arrive together, and when one is given up. If the relay's confirmation is lost, a second copy goes with the same Message-ID. The relay in these tests is a fake.
+- The wording: that the paragraph gives both sets of dates correctly, and says which is old and which is new, and that an email names no other farms.
+- That every saved email gets its turn, in order, through crashes, outages, a slow relay and reports that arrive together, and when one is given up. If the relay's confirmation is lost, another copy goes with the same Message-ID. The relay in these tests is a fake.
 
 ### Who can change or see a run
 Proved of every change to the stored data:
