@@ -4,14 +4,9 @@ import server/scenarios {
   move_clock, power_loss, set_peer, start, wait, write_bytes,
 }
 import ./plan { Farm }
-import ./scenes { contractor, dates_on, farm, plan_run, with_server }
+import ./scenes { contractor, dates_on, farm, inbox, outbox_of, plan_run, updates_in, with_server }
 
 with scenarios
-
-// The emails that reached NAME@example.com, oldest first.
-fn inbox(since: Checkpoint, name: Str) -> List<Reply> {
-  since.outgoing_calls("MAIL {name}@example.com").map(call => last_as_reply([call]))
-}
 
 fn counts(since: Checkpoint) -> List<Int> {
   ["glen", "hill", "isle"].map(name => Int(inbox(since, name).size))
@@ -77,10 +72,6 @@ test "whatever fails, each farmer gets their email, and any second copy has the 
       expect Set.of(inbox(since, name).map(email => email.header("message-id"))).size == 1
     }
   })
-}
-
-fn updates_in(emails: [Reply]) -> List<Text> {
-  emails.map(email => email.header("subject").trim_prefix("New shearing dates: Autumn, update "))
 }
 
 test "after an outage and a power failure, a farmer's emails arrive in order" {
@@ -308,13 +299,6 @@ fn try_turns(turns: [Turn]) {
       expect outbox_of(ann.get("{path}/outbox"))
         == failed.map(update => "{update} failed") + waiting.map(update => "{update} waiting")
     }
-  })
-}
-
-fn outbox_of(reply: Reply) -> List<Text> {
-  List.filled_by(reply.int_at("emails.size"), at => {
-    subject = reply.text_at("emails.{at}.subject")
-    "{subject.trim_prefix("New shearing dates: Autumn, update ")} {reply.text_at("emails.{at}.status")}"
   })
 }
 

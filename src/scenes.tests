@@ -1,19 +1,35 @@
 // Helpers for the tests that run the real server on a simulated network, disk and clock.
 import json
 import server/access_test
-import server/scenarios { Reply, TestClient, as_user, mail_relay_address }
+import server/scenarios {
+  Checkpoint, Reply, TestClient, as_user, last_as_reply, mail_relay_address,
+}
 import ./main
 import ./plan { Farm }
+import ./relay
 
 fn token_of(name: Str) -> Text { "a-long-token-for-{name}" }
 
-pub fn with_server(scene: fn()) {
+fn contractors() -> Text {
   names = ["ann", "bo", access_test.names[0], access_test.names[1]]
-  contractors = names.map(name => "{name}:{token_of(name)}").join(",")
-  relay = mail_relay_address("smtp")
+  "CONTRACTORS={names.map(name => "{name}:{token_of(name)}").join(",")}"
+}
+
+pub fn with_server(scene: fn()) {
+  address = mail_relay_address("smtp")
   scenarios.run(
     main.main,
-    settings: ["CONTRACTORS={contractors}", "SMTP={relay}", "MAIL_FROM=gang@example.com"],
+    settings: [contractors(), "SMTP={address}", "MAIL_FROM=gang@example.com"],
+    scene,
+  )
+}
+
+// The same, but email goes to the relay in relay.tests.
+pub fn with_faulty_relay(scene: fn()) {
+  scenarios.run(
+    main.main,
+    settings: [contractors(), relay.address, relay.login, "MAIL_FROM=gang@example.com"],
+    beside: relay.serve,
     scene,
   )
 }
@@ -43,5 +59,31 @@ pub fn plan_run(client: TestClient, farms: List<Farm> = three_farms()) -> Text {
 pub fn dates_on(board: Reply) -> List<Text> {
   List.filled_by(board.int_at("farms.size"), at => {
     "{board.text_at("farms.{at}.start")}..{board.text_at("farms.{at}.finish")}".replace("2027-", "")
+  })
+}
+
+// A run of Glen alone, which each call of `enter_rain` moves.
+pub fn plan_glen(client: TestClient) -> Text { plan_run(client, [farm("Glen", 100)]) }
+
+// Enters the rain that makes this update: March 1 for update 1, March 3 for update 2, and so on.
+pub fn enter_rain(client: TestClient, path: Str, update: Int) {
+  date = "2027-03-{(2 * update - 1).zero_pad(2)}"
+  expect client.post("{path}/rain", json.object().put("date", date).finish()).status() == 201
+}
+
+// The emails that reached NAME@example.com, oldest first.
+pub fn inbox(since: Checkpoint, name: Str) -> List<Reply> {
+  since.outgoing_calls("MAIL {name}@example.com").map(call => last_as_reply([call]))
+}
+
+pub fn updates_in(emails: [Reply]) -> List<Text> {
+  emails.map(email => email.header("subject").trim_prefix("New shearing dates: Autumn, update "))
+}
+
+// Each email in an outbox, as in "2 waiting".
+pub fn outbox_of(reply: Reply) -> List<Text> {
+  List.filled_by(reply.int_at("emails.size"), at => {
+    subject = reply.text_at("emails.{at}.subject")
+    "{subject.trim_prefix("New shearing dates: Autumn, update ")} {reply.text_at("emails.{at}.status")}"
   })
 }

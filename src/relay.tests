@@ -1,0 +1,97 @@
+// A mail relay that can go wrong at any step. The one from `mail_relay_address` can't refuse a
+// greeting, a sign-in or a sender, or treat one email differently from another.
+import net
+import streams
+import tasks
+
+// The server's settings for this relay.
+pub const address = "SMTP=127.0.0.1:2525"
+pub const login = "SMTP_LOGIN=gang:a-relay-password@127.0.0.1"
+
+// What the relay replies to. `data` is the command that comes before the text.
+pub type Step = greeting | sign_in | sender | recipient | data | text
+
+pub type Answer = reply(Text) | hang_up | silence
+
+// If `subject` isn't empty, the fault is only for an email whose subject ends with it.
+pub data Fault { step: Step, answer: Answer, subject: Text = "" }
+
+// An email whose whole text the relay was given.
+pub data Copy { subject: Text = "", message_id: Text = "", text: Text = "", is_taken: Bool = false }
+
+// Each connection meets the first of `next_faults`, or `fault` once they've run out.
+pub shared type FakeRelay {
+  pub fault: Fault? = none,
+  pub next_faults: List<Fault?> = [],
+  pub copies: List<Copy> = [],
+}
+
+pub port Relay {
+  begin() -> Fault?
+  record(take email: Copy)
+}
+
+pub FakeRelay is Relay {
+  fn begin(edit self) -> Fault? {
+    if @next_faults.is_empty() { @fault } else { @next_faults.remove(0) }
+  }
+
+  fn record(edit self, take email: Copy) { @copies.push(email) }
+}
+
+// Pass this to `scenarios.run` as `beside`.
+pub fn serve() {
+  listener = net.listen("127.0.0.1", 2525) catch e { panic("the relay can't listen: {e}") }
+  tasks.workers(() => listener.next_client(), client => talk_to(client) catch _ {})
+}
+
+fn talk_to(client: net.Conn) {
+  fault = Relay.begin()
+  var lines = streams.LineReader.new_fail_fast(1_000)
+  var answer = answer_to(:greeting, fault, "220 hello")
+  loop {
+    match answer {
+      :reply(reply) => client.add("{reply}\r\n")
+      :hang_up => return
+      :silence => {}
+    }
+
+    if answer == :reply("354 go on") {
+      var email = read_email(client, edit lines) else return
+      is_its_fault = email.subject.ends_with(fault?.subject else "")
+      answer = answer_to(:text, if is_its_fault { fault } else { none }, "250 queued")
+      email.is_taken = answer == :reply("250 queued")
+      Relay.record(email)
+      continue
+    }
+
+    if not client.next_line(edit lines) { return }
+    answer = match lines.line().utf8_lossy().first_bytes(4) {
+      "EHLO" => :reply("250-relay\r\n250-STARTTLS\r\n250 AUTH PLAIN")
+      "STAR" => :reply("220 begin TLS")
+      "AUTH" => answer_to(:sign_in, fault, "235 signed in")
+      "MAIL" => answer_to(:sender, fault, "250 sender ok")
+      "RCPT" => answer_to(:recipient, fault, "250 recipient ok")
+      "DATA" => answer_to(:data, fault, "354 go on")
+      else => :hang_up
+    }
+  }
+}
+
+fn answer_to(step: Step, fault: Fault?, usual: Str) -> Answer {
+  if fault is some(it) and it.step == step { it.answer } else { :reply(usual) }
+}
+
+// Returns none if the connection ends before the text does.
+fn read_email(client: net.Conn, edit lines: streams.LineReader) -> Copy? {
+  var email = Copy {}
+  while client.next_line(edit lines) {
+    line = lines.line().utf8_lossy()
+    if line == "." { return email }
+    if line.strip_prefix("Subject: ") is some(subject) { email.subject = subject }
+    if line.strip_prefix("Message-ID: ") is some(id) { email.message_id = id }
+    email.text.add("{line}\n")
+  }
+
+  none
+}
