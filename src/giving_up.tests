@@ -1,8 +1,9 @@
 // When an email that won't go is given up, and when it isn't.
 import server/scenarios { checkpoint, day, set_peer, wait }
-import ./relay { FakeRelay, Fault, Relay }
+import ./relay { Answer, FakeRelay, Fault, Relay, Step }
 import ./scenes {
-  contractor, enter_rain, inbox, outbox_of, plan_glen, updates_in, with_faulty_relay, with_server,
+  contractor, enter_rain, farm, inbox, outbox_of, plan_glen, plan_run, updates_in,
+  with_faulty_relay, with_server,
 }
 
 with scenarios, Relay = FakeRelay {}
@@ -87,5 +88,86 @@ test "a refused sender gives up nothing, even with the code for an email that's 
     enter_rain(ann, path, 1)
     wait(1h)
     expect outbox_of(ann.get("{path}/outbox")) == ["1 waiting"]
+  })
+}
+
+// ## Every answer at every step
+
+// What the relay may say in place of going on.
+table Trouble   | answer: Answer {
+  spam          | :reply("554 5.7.1 spam")
+  unknown_user  | :reply("550 5.1.1 no such user")
+  too_large     | :reply("552 5.3.4 too large")
+  not_signed_in | :reply("530 5.7.0 sign in first")
+  unknown_code  | :reply("599 no")
+  deferred      | :reply("451 4.3.0 try later")
+  closing       | :reply("421 closing")
+  nonsense      | :reply("nonsense")
+  hang_up       | :hang_up
+}
+
+// Whether the relay refused the email itself, with a 5xx.
+fn is_refusal(step: Step, trouble: Trouble) -> Bool {
+  step is :recipient | :data | :text and trouble.answer is :reply(reply) and reply.starts_with("5")
+}
+
+// Whether it said that the address or the message is bad, which ends even a farmer's newest email.
+table is_final(step: Step, trouble: Trouble) -> Bool {
+  :recipient                   | :unknown_user => true
+  :recipient or :data or :text | :too_large    => true
+  _                            | _             => false
+}
+
+// This refuses nothing and takes nothing, so it keeps every email where it is.
+const outage = Fault { step: :greeting, answer: :hang_up }
+
+test "a refusal of the email makes way for a newer one, and no other trouble does" {
+  set_time_limit(5m)
+  (step, trouble, has_newer) = (each(Step.all), each(Trouble.all), each(false, true))
+  Relay.pipelines = each(false, true)
+  with_faulty_relay(() => {
+    ann = contractor("ann")
+    path = plan_glen(ann)
+    Relay.fault = outage
+    enter_rain(ann, path, 1)
+    if has_newer { enter_rain(ann, path, 2) }
+    Relay.next_faults = [some(Fault { step, answer: trouble.answer })]
+    Relay.fault = none
+    wait(15m, jumps: 5)
+
+    fails_first = is_final(step, trouble) or (has_newer and is_refusal(step, trouble))
+    updates: List<Text> = if has_newer { ["1", "2"] } else { ["1"] }
+    expect taken() == if fails_first { updates[1..] } else { updates }
+    expect outbox_of(ann.get("{path}/outbox")) == if fails_first { ["1 failed"] } else { [] }
+  })
+}
+
+test "another farmer's or another run's email doesn't count as a newer one" {
+  with_faulty_relay(() => {
+    ann = contractor("ann")
+    paths = [plan_run(ann, [farm("Glen", 100), farm("Hill", 100)]), plan_glen(ann)]
+    Relay.fault = Fault { step: :text, answer: :reply("554 refused") }
+    for path in paths { enter_rain(ann, path, 1) }
+    _ = ann.post("{paths[0]}/rain", `{"date":"2027-03-04","farms":[2]}`)
+    wait(1h)
+    expect outbox_of(ann.get("{paths[0]}/outbox")) == ["1 waiting", "1 failed", "2 waiting"]
+    expect outbox_of(ann.get("{paths[1]}/outbox")) == ["1 waiting"]
+  })
+}
+
+// The queue slows down while tries fail, which mustn't use up the 15 minutes.
+test "refused emails make way within 15 minutes, though a thousand are being refused" {
+  set_time_limit(5m)
+  trouble: Trouble = each(:spam, :not_signed_in)
+  with_faulty_relay(() => {
+    ann = contractor("ann")
+    farms = List.filled_by(200, at => farm("Glen{at}", 100))
+    paths = List.filled_by(5, _ => plan_run(ann, farms))
+    Relay.fault = Fault { step: :text, answer: trouble.answer, subject: "update 1" }
+    for path in paths { enter_rain(ann, path, 1) }
+    wait(1m)
+    enter_rain(ann, paths[4], 2)
+    wait(15m, jumps: 15)
+    expect taken() == List.filled(200, "2")
   })
 }

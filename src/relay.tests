@@ -19,15 +19,18 @@ pub data Fault { step: Step, answer: Answer, subject: Text = "" }
 // An email whose whole text the relay was given.
 pub data Copy { subject: Text = "", message_id: Text = "", text: Text = "", is_taken: Bool = false }
 
-// Each connection meets the first of `next_faults`, or `fault` once they've run out.
+// Each connection meets the first of `next_faults`, or `fault` once they've run out. With
+// `pipelines`, the server may send its next commands before it hears that one was refused.
 pub shared type FakeRelay {
   pub fault: Fault? = none,
   pub next_faults: List<Fault?> = [],
+  pub pipelines: Bool = false,
   pub copies: List<Copy> = [],
 }
 
 pub port Relay {
   begin() -> Fault?
+  allows_pipelining() -> Bool
   record(take email: Copy)
 }
 
@@ -35,6 +38,8 @@ pub FakeRelay is Relay {
   fn begin(edit self) -> Fault? {
     if @next_faults.is_empty() { @fault } else { @next_faults.remove(0) }
   }
+
+  fn allows_pipelining(self) -> Bool { @pipelines }
 
   fn record(edit self, take email: Copy) { @copies.push(email) }
 }
@@ -49,6 +54,7 @@ fn talk_to(client: net.Conn) {
   fault = Relay.begin()
   var lines = streams.LineReader.new_fail_fast(1_000)
   var answer = answer_to(:greeting, fault, "220 hello")
+  extensions = if Relay.allows_pipelining() { "250-PIPELINING\r\n" } else { "" }
   loop {
     match answer {
       :reply(reply) => client.add("{reply}\r\n")
@@ -67,11 +73,13 @@ fn talk_to(client: net.Conn) {
 
     if not client.next_line(edit lines) { return }
     answer = match lines.line().utf8_lossy().first_bytes(4) {
-      "EHLO" => :reply("250-relay\r\n250-STARTTLS\r\n250 AUTH PLAIN")
+      "EHLO" => :reply("250-relay\r\n{extensions}250-STARTTLS\r\n250 AUTH PLAIN")
       "STAR" => :reply("220 begin TLS")
       "AUTH" => answer_to(:sign_in, fault, "235 signed in")
       "MAIL" => answer_to(:sender, fault, "250 sender ok")
+      "RCPT" if fault?.step == :sender => :reply("503 5.5.1 no sender")
       "RCPT" => answer_to(:recipient, fault, "250 recipient ok")
+      "DATA" if fault?.step is some(:sender | :recipient) => :reply("554 5.5.1 no recipients")
       "DATA" => answer_to(:data, fault, "354 go on")
       else => :hang_up
     }
