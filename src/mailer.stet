@@ -1,5 +1,8 @@
 // Sends the outbox's letters through the mail relay, in the background.
+import codec
+import error
 import settings
+import sha256
 import smtp
 import server/jobs { Queue }
 import server/mail
@@ -8,6 +11,9 @@ import ./outbox { Deliveries, LetterId, Outbox, Outcome }
 import ./state { database }
 
 const keep_trying_for = 168h  // a week
+
+// A refused letter makes way for a newer one at its next try, which has to be within 15 minutes.
+const wait_after_refusal = 5m
 
 // These are SMTP's own time limits. With shorter ones, a slow relay would be cut off at every try.
 const relay_limits = mail.Options {}
@@ -35,42 +41,83 @@ pub fn Mailer.run(self) {
 
 // Fails if the letter should be tried again.
 fn Mailer.deliver(self, job: jobs.Job<LetterId>) -> Outcome {
-  // It sends this job's letter, once, to its one farmer, and under the same key at every try.
-  claim mail.try_send_smtp.calls.size <= 1
-  claim before mail.try_send_smtp(_, key, email, _, _) {
-    key == job.idempotency_key
+  // It sends this job's letter, once, to its one farmer, and under the same id at every try.
+  claim mail.send.calls.size <= 1
+  claim before mail.send(_, email, _) {
+    email.message_id == message_id(@sender, job.idempotency_key)
       and any Outbox.get(_, id) returned found {
         id == job.value and found is some(entry) and carries(email, entry.letter)
       }
   }
 
   // A letter only counts as sent if the relay took it, and is only dropped untried if it's gone.
-  claim if succeeds { (result is :sent) == mail.try_send_smtp returned :done(_) }
+  claim if succeeds { (result is :sent) == mail.verdict returned :done(_) }
+  claim before mail.verdict(given) {
+    any mail.send returned sent { identical(sent, given) }
+  }
+
   claim if succeeds { (result is :canceled) == Outbox.get returned none }
-  claim if succeeds and result is :failed { mail.try_send_smtp called }
+  claim if succeeds and result is :failed { mail.send called }
 
   entry = database.state().outbox.get(job.value) else return :canceled
+  sent = mail.send(@relay, @email_of(entry.letter, job.idempotency_key), relay_limits)
+  refusal = refusal_in(sent)
+  verdict: error.Verdict<Text> = match mail.verdict(sent) {
+    :give_up(e, _) if refusal == :of_sender => :retry(e)
+    other => other
+  }
 
-  // The key gives every try the same Message-ID, so that a mailbox can hide a second copy.
-  verdict = mail.try_send_smtp(@relay, job.idempotency_key, @email_of(entry.letter), relay_limits)
-  is_last_try = verdict is :give_up(_, _) or Clock.now() - entry.posted_at >= keep_trying_for
+  // The outbox is read again, since a newer letter may have been posted during the try.
+  is_last_try = verdict is :give_up(_, _)
+    or (refusal == :of_letter and database.state().outbox.has_newer(job.value))
+    or Clock.now() - entry.posted_at >= keep_trying_for
   jobs.require_sent(verdict) catch e {
-    if not is_last_try { fail e }
-    Log.line("gave up on an email for run {job.value.run_id}: {e}")
-    return :failed
+    if is_last_try {
+      Log.line("gave up on an email for run {job.value.run_id}: {e}")
+      return :failed
+    }
+
+    if refusal != :of_letter { fail e }
+
+    // Failing with `e` would slow the whole queue, and refused letters would make way too late.
+    Log.line("an email for run {job.value.run_id} will be retried: {e}")
+    fail jobs.again_in(wait_after_refusal)
   }
 
   :sent
 }
 
-fn Mailer.email_of(self, letter: Letter) -> smtp.Mail {
+// What a 5xx reply was to. The sender stands for all that comes before the recipient, where a
+// refusal is of this service and says nothing about one letter.
+type Refusal = of_sender | of_letter
+
+fn refusal_in(sent: mail.SendResult) -> Refusal? {
+  receipt = match sent {
+    :rejected(it) | :retry(it) => it
+    :accepted(_) | :partly_accepted(_) | :outcome_unknown(_) => return none
+  }
+
+  if receipt.code is not 500..=599 { return none }
+  if receipt.stage is :recipients | :data | :body | :end_of_data { :of_letter } else { :of_sender }
+}
+
+fn Mailer.email_of(self, letter: Letter, key: Str) -> smtp.Mail {
   address = smtp.Address.parse(letter.to) else panic("a plan's addresses were checked")
   smtp.Mail {
     sender: smtp.Mailbox { name: "", address: @sender },
     to: [smtp.Mailbox { name: "", address }],
     subject: letter.subject,
     text: letter.text,
+    message_id: message_id(@sender, key),
   }
+}
+
+// Every try has the same id, so that a mailbox can hide a second copy. Keep this formula, since a
+// letter that's waiting may have been tried by an earlier release.
+fn message_id(sender: smtp.Address, key: Str) -> Text {
+  (_, domain) = sender.as_str().cut_last('@')
+  hash = sha256.sha256("{sender.as_str()} {key}")
+  "{codec.hex(hash[..16])}@{domain else panic("an address has an @")}"
 }
 
 spec fn carries(email: smtp.Mail, letter: Letter) -> Bool {

@@ -1,7 +1,7 @@
 import tasks
 import server/scenarios {
-  Checkpoint, Reply, checkpoint, day, kill, last_as_reply, listen_at, mail_relay_address,
-  move_clock, power_loss, set_peer, start, wait, write_bytes,
+  Checkpoint, PeerResponse, Reply, checkpoint, day, kill, last_as_reply, listen_at,
+  mail_relay_address, move_clock, power_loss, set_peer, start, wait, write_bytes,
 }
 import ./plan { Farm }
 import ./scenes { contractor, dates_on, farm, inbox, outbox_of, plan_run, updates_in, with_server }
@@ -221,11 +221,12 @@ test "email goes through a relay that needs a login" {
   })
 }
 
-test "an email outlasts nearly a week of a relay that's down or busy" {
+// A 554 may only mean that the account is over its sending limit, so it isn't taken as final.
+test "a farmer's newest email outlasts nearly a week of a relay that's down, busy or refusing" {
   with_server(() => {
     ann = contractor("ann")
     path = plan_run(ann, [farm("Glen", 100)])
-    set_peer("smtp", if each(true, false) { :down } else { :status(451) })
+    set_peer("smtp", each(:down, :status(451), :status(554)))
     _ = ann.post("{path}/rain", `{"date":"2027-03-01"}`)
     wait(1m)
     move_clock(day * 7 - 1h)
@@ -238,18 +239,21 @@ test "an email outlasts nearly a week of a relay that's down or busy" {
   })
 }
 
-// A 554 may only mean that the account is over its sending limit, so it isn't taken as final.
-test "an email that's unconfirmed or unclearly refused holds up the next for a week at most" {
+test "an email that's unconfirmed or unclearly refused is given up after a week at most" {
   with_server(() => {
     ann = contractor("ann")
     path = plan_run(ann, [farm("Glen", 100)])
-    set_peer("smtp", each(:drop, :stall, :status(554)))
+    response: PeerResponse = each(:drop, :stall, :status(554))
+    set_peer("smtp", response)
     for date in [1, 3] {
       _ = ann.post("{path}/rain", "\{\"date\":\"2027-03-0{date}\"}")
     }
 
     wait(15m)
-    expect outbox_of(ann.get("{path}/outbox")) == ["1 waiting", "2 waiting"]
+    expect outbox_of(ann.get("{path}/outbox")) == match response {
+      :status(_) => ["1 failed", "2 waiting"]
+      else => ["1 waiting", "2 waiting"]
+    }
 
     move_clock(day * 7)
     wait(1h)
@@ -368,4 +372,10 @@ test "email goes through a slow relay, wherever it pauses" (seconds: [Seconds; 8
   var pauses = seconds.map(count => 1s * count)
   pauses[each(0..8)] = 295s
   expect_delivery_after(pauses)
+}
+
+test "an email has the Message-ID that earlier releases gave it" {
+  sender = smtp.Address.parse("Gang@Example.COM") else panic("it's an address")
+  expect message_id(sender, "7b6443f49d736dedce998b24f4157927")
+    == "710ee708c87fbea744924e1dcf728f84@Example.COM"
 }

@@ -42,7 +42,7 @@ claim never uses private_rows.read_as except [
 ]
 
 // Every email is one of the outbox's letters, and only the mailer says what became of one.
-claim never uses mail.try_send_smtp except [mailer.Mailer.deliver]
+claim never uses mail.send except [mailer.Mailer.deliver]
 claim never uses outbox.Outbox.settle except [mailer.Mailer.run]
 
 // Letters have farmers' addresses too, so they're only read for their contractor, or to be sent.

@@ -80,6 +80,16 @@ fn Outbox.post(edit self, edit tx: Tx, run_id: Str, revision: Int, take letter: 
 // Returns none if the letter's run has been deleted.
 pub fn Outbox.get(self, id: LetterId) -> Entry? { @entries.get(id.key()) }
 
+// Whether a newer letter to this farmer about this run is waiting.
+pub fn Outbox.has_newer(self, id: LetterId) -> Bool { @next_after(id) is not none }
+
+// Letters are settled in order, so any that follows a waiting one is waiting too.
+fn Outbox.next_after(self, id: LetterId) -> LetterId? {
+  next = @entries.all().under(id.farmer()).after(id.key()).limit(1).keys()
+  [(_, _, _, revision)] = next else return none
+  LetterId { ..id, revision }
+}
+
 // A letter that failed is kept, so that the contractor can tell the farmer another way.
 pub fn Outbox.settle(edit self, edit tx: Tx, id: LetterId, outcome: Outcome) {
   match outcome {
@@ -87,10 +97,7 @@ pub fn Outbox.settle(edit self, edit tx: Tx, id: LetterId, outcome: Outcome) {
     :failed => _ = @entries.update(id.key(), entry => entry.has_failed = true)
   }
 
-  next = @entries.all().under(id.farmer()).after(id.key()).limit(1).keys()
-  if next is [(_, _, _, revision)] {
-    Deliveries {}.add(edit tx, id.contractor, LetterId { ..id, revision })
-  }
+  if @next_after(id) is some(next) { Deliveries {}.add(edit tx, id.contractor, next) }
 }
 
 pub fn Outbox.page(self, contractor: Str, run_id: Str, cursor: Str) -> store.Page<Entry> {
