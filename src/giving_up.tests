@@ -1,5 +1,5 @@
 // When an email that won't go is given up, and when it isn't.
-import server/scenarios { checkpoint, day, set_peer, wait }
+import server/scenarios { checkpoint, day, send_sigterm, set_peer, start, wait, wait_for }
 import ./relay { Answer, FakeRelay, Fault, Relay, Step }
 import ./scenes {
   contractor, enter_rain, farm, inbox, outbox_of, plan_glen, plan_run, updates_in,
@@ -7,6 +7,12 @@ import ./scenes {
 }
 
 with scenarios, Relay = FakeRelay {}
+
+// This refuses nothing and takes nothing, so it keeps every email where it is.
+const outage = Fault { step: :greeting, answer: :hang_up }
+
+// The updates whose whole text the relay has been given, oldest first.
+fn given() -> List<Text> { Relay.copies.map(email => email.subject.last_bytes(1)) }
 
 // The updates that the relay has taken, oldest first.
 fn taken() -> List<Text> {
@@ -91,6 +97,40 @@ test "a refused sender gives up nothing, even with the code for an email that's 
   })
 }
 
+test "an email that's never confirmed is given up after five copies, even across a restart" {
+  with_faulty_relay(() => {
+    ann = contractor("ann")
+    path = plan_glen(ann)
+    Relay.fault = Fault { step: :text, answer: :hang_up, subject: "update 1" }
+    for update in 1..=2 { enter_rain(ann, path, update) }
+    wait_for(1m, () => given().size == 2)
+    send_sigterm()
+    expect given().size == 2
+    start([])
+
+    wait(1h)
+    expect given() == ["1", "1", "1", "1", "1", "2"]
+    expect Set.of(Relay.copies[..5].map(email => email.message_id)).size == 1
+    expect outbox_of(ann.get("{path}/outbox")) == ["1 failed"]
+  })
+}
+
+test "an email that's confirmed at its fifth copy counts as sent, after any number of other tries" {
+  with_faulty_relay(() => {
+    ann = contractor("ann")
+    path = plan_glen(ann)
+    Relay.fault = outage
+    enter_rain(ann, path, 1)
+    wait(1h)
+    Relay.next_faults = List.filled(4, some(Fault { step: :text, answer: :hang_up }))
+    Relay.fault = none
+
+    wait(1h)
+    expect given().size == 5 and taken() == ["1"]
+    expect outbox_of(ann.get("{path}/outbox")).is_empty()
+  })
+}
+
 // ## Every answer at every step
 
 // What the relay may say in place of going on.
@@ -117,9 +157,6 @@ table is_final(step: Step, trouble: Trouble) -> Bool {
   :recipient or :data or :text | :too_large    => true
   _                            | _             => false
 }
-
-// This refuses nothing and takes nothing, so it keeps every email where it is.
-const outage = Fault { step: :greeting, answer: :hang_up }
 
 test "a refusal of the email makes way for a newer one, and no other trouble does" {
   set_time_limit(5m)
