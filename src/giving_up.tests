@@ -1,5 +1,7 @@
 // When an email that won't go is given up, and when it isn't.
-import server/scenarios { checkpoint, day, send_sigterm, set_peer, start, wait, wait_for }
+import server/scenarios {
+  checkpoint, day, power_loss, send_sigterm, set_disk_fault, set_peer, start, wait, wait_for,
+}
 import ./relay { Answer, FakeRelay, Fault, Relay, Step }
 import ./scenes {
   contractor, enter_rain, farm, inbox, outbox_of, plan_glen, plan_run, updates_in,
@@ -206,5 +208,144 @@ test "refused emails make way within 15 minutes, though a thousand are being ref
     enter_rain(ann, paths[4], 2)
     wait(15m, jumps: 15)
     expect taken() == List.filled(200, "2")
+  })
+}
+
+// ## Troubles in any order
+
+// The relay meets several tries in a row with the same trouble. Most steps can't leave a copy, so
+// the text is drawn by itself too.
+type Meeting = takes | at_text(Trouble) | at(Step, Trouble)
+type Spell { meeting: Meeting, tries: Int where 1 <= it <= 6, then_restarts: Bool }
+type Spells = List<Spell> where it.size <= 4
+
+// The ticket's rules, on plain lists of a farmer's updates.
+type Model {
+  waiting: List<Text>,
+  failed: List<Text> = [],
+  given: List<Text> = [],
+  unconfirmed: Int = 0,
+}
+
+fn Model.try_once(edit self, trouble_at: (Step, Trouble)?) {
+  update = copy @waiting[0]
+  (step, trouble) = trouble_at else {
+    @given.push(update)
+    return @go_on()
+  }
+
+  if step is :text { @given.push(update) }
+  if step is :text and trouble is :hang_up | :nonsense { @unconfirmed += 1 }
+  if @unconfirmed == 5
+      or is_final(step, trouble)
+      or (is_refusal(step, trouble) and @waiting.size > 1) {
+    @failed.push(update)
+    @go_on()
+  }
+}
+
+fn Model.go_on(edit self) {
+  _ = @waiting.remove(0)
+  @unconfirmed = 0
+}
+
+fn try_spells(spells: [Spell]) {
+  with_faulty_relay(() => {
+    ann = contractor("ann")
+    path = plan_glen(ann)
+    Relay.fault = outage
+    for update in 1..=3 { enter_rain(ann, path, update) }
+    var model = Model { waiting: ["1", "2", "3"] }
+
+    for spell in spells {
+      trouble_at = match spell.meeting {
+        :takes => none
+        :at_text(trouble) => some((Step.text, trouble))
+        :at(step, trouble) => some((step, trouble))
+      }
+
+      for _ in 0..spell.tries {
+        if model.waiting.is_empty() { break }
+        model.try_once(trouble_at)
+        Relay.next_faults.push(trouble_at.map(((step, it)) => Fault { step, answer: it.answer }))
+      }
+
+      for _ in 0..spell.tries {
+        if not Relay.next_faults.is_empty() { wait(15m, jumps: 2) }
+      }
+
+      wait(1s)  // for the server to save what became of the last try
+      if spell.then_restarts {
+        power_loss()
+        start([])
+      }
+
+      expect Relay.next_faults.is_empty() and given() == model.given
+      expect outbox_of(ann.get("{path}/outbox"))
+        == model.failed.map(it => "{it} failed") + model.waiting.map(it => "{it} waiting")
+    }
+
+    // Each email has its own Message-ID, which all of its copies share.
+    for one in Relay.copies {
+      expect Relay.copies.all(
+        it => (it.subject == one.subject) == (it.message_id == one.message_id)
+      )
+    }
+  })
+}
+
+test "whatever the relay does, it gets just the copies that the rules say" (spells: Spells) {
+  set_time_limit(5m)
+
+  // However the spells leave the count, hanging up from then on shows what it is.
+  try_spells(spells + [Spell { meeting: :at_text(:hang_up), tries: 5, then_restarts: false }])
+}
+
+test "no other trouble adds to the count of copies, or starts it again" {
+  set_time_limit(5m)
+  try_spells([
+    Spell { meeting: :at_text(:hang_up), tries: 3, then_restarts: false },
+    Spell {
+      meeting: :at(each(Step.all), each(:deferred, :hang_up)),
+      tries: 2,
+      then_restarts: true,
+    },
+    Spell { meeting: :at_text(:nonsense), tries: 6, then_restarts: false },
+  ])
+}
+
+test "a copy counts if the relay stays silent, even if a shutdown ends the wait" {
+  stops_after = each(0..=5)
+  with_faulty_relay(() => {
+    ann = contractor("ann")
+    path = plan_glen(ann)
+    Relay.fault = Fault { step: :text, answer: :silence, subject: "update 1" }
+    for update in 1..=2 { enter_rain(ann, path, update) }
+    if stops_after > 0 {
+      while given().size < stops_after { wait(5m, jumps: 2) }
+      send_sigterm()
+      start([])
+    }
+
+    wait(2h, jumps: 24)
+    expect given() == ["1", "1", "1", "1", "1", "2"]
+    expect outbox_of(ann.get("{path}/outbox")) == ["1 failed"]
+  })
+}
+
+test "a full disk lets no more copies through" {
+  with_faulty_relay(() => {
+    ann = contractor("ann")
+    path = plan_glen(ann)
+    Relay.fault = Fault { step: :text, answer: :hang_up }
+    enter_rain(ann, path, 1)
+    wait_for(1m, () => given().size == 2)
+    set_disk_fault(:full)
+    wait(1h)
+    set_disk_fault(:ok)
+
+    wait(1h)
+    expect given().size == 5
+    expect outbox_of(ann.get("{path}/outbox")) == ["1 failed"]
   })
 }

@@ -363,6 +363,10 @@ test "email goes through a relay that takes ten seconds over each reply" {
   expect_delivery_after([10s; 8])
 }
 
+test "a relay that has used most of a try's time still gets ten minutes to confirm" {
+  expect_delivery_after([4m, 4m, 4m, 0s, 0s, 0s, 0s, 9m])
+}
+
 type Seconds = Int where 0 <= it <= 80
 
 // SMTP lets a relay take five minutes over a reply (RFC 5321, 4.5.3.2). Whichever one is slowest,
