@@ -6,7 +6,6 @@
 - **Does the gang take days off?** Not here. It works every day that it can, weekends too.
 - **May a plan be edited?** Not here, since the spec only lets rain move a run. The contractor deletes the run and plans the rest of it again, and neither of those emails anyone.
 - **May a rain report be taken back?** The spec doesn't say. It may here, since one mistyped date would otherwise spoil the run. The farmers whose dates then move back are emailed once.
-- **Is a second copy of an email worse than none?** Taken as no. If the relay takes an email and its confirmation is lost, the email is sent again with the same Message-ID, which most mailboxes show once. A relay that never confirms gets a copy every ten minutes for a week, while that farmer's later emails wait. The alternative is to mark it as failed after a few copies.
 - **Should a late report move a farm that's already finished?** It does here, since the service doesn't record what has been shorn. Rain on January 2 that's entered on the 7th emails a farmer that they now finish on the 4th, and moves every later farm. Withdrawing an old report can give past dates too. The alternative is to fix the days that have passed, which needs the gang's time zone.
 - **Can a farm be in a run twice, or a gang in two runs at once?** Both are accepted here, and nothing links them. Rain has to be entered for each of the farm's numbers and in each run, or it may be shorn wet, and two runs may each use a day's whole tally. The alternative is to refuse such plans, or to give farms ids.
 - **Should unsent emails ever stop a rain report?** They do here, at 10,000, and the board then still shows wet days as work. Failed emails count, and only deleting their run clears them. The alternative is to let them be cleared or sent again.
@@ -31,6 +30,7 @@
 - A farmer's emails about a run are sent in order. Each waits until the one before it has gone or failed.
 - An email fails at once if the relay answers its recipient or its text by saying that the address or the message is bad, as with `550 5.1.1`.
 - After any other 5xx reply to its recipient or its text, an email is tried every five minutes. It fails if it's refused while a newer one to that farmer about that run is waiting. A reply to the DATA command counts as one to the text.
+- If the relay is given an email's whole text and neither confirms nor refuses it, the email is sent again with the same Message-ID, and fails after five such tries. A 4xx reply counts as refusing. The count is kept through a restart, apart from a try that a crash cut short, or that the disk couldn't record before a shutdown.
 - An email fails if it hasn't gone after a week. A relay that's down, a 4xx reply, and a refusal of the greeting, the sign-in or the sender fail nothing sooner.
 - A failed email isn't tried again, and stays in the run's outbox until the run is deleted.
 - A slow relay gets five minutes for each reply, and fifteen for them all, before the email is tried again. It gets ten minutes to confirm an email that it has been given.

@@ -333,19 +333,33 @@ test "a copy counts if the relay stays silent, even if a shutdown ends the wait"
   })
 }
 
-test "a full disk lets no more copies through" {
+test "a full or failing disk lets no more copies through" {
   with_faulty_relay(() => {
     ann = contractor("ann")
     path = plan_glen(ann)
     Relay.fault = Fault { step: :text, answer: :hang_up }
     enter_rain(ann, path, 1)
     wait_for(1m, () => given().size == 2)
-    set_disk_fault(:full)
+    set_disk_fault(each(:full, :error))
     wait(1h)
     set_disk_fault(:ok)
 
     wait(1h)
     expect given().size == 5
     expect outbox_of(ann.get("{path}/outbox")) == ["1 failed"]
+  })
+}
+
+test "a shutdown doesn't wait for a full disk to count a copy" {
+  with_faulty_relay(() => {
+    ann = contractor("ann")
+    Relay.fault = Fault { step: :text, answer: :hang_up }
+    enter_rain(ann, plan_glen(ann), 1)
+    set_disk_fault(:full)
+    wait(1h)
+
+    since = checkpoint()
+    send_sigterm()
+    expect since.exit_codes() == [0] and checkpoint().at - since.at < 30_000
   })
 }

@@ -1,16 +1,22 @@
 // Sends the outbox's letters through the mail relay, in the background.
+import backoff
 import codec
 import error
+import serving
 import settings
 import sha256
 import smtp
+import system
+import tasks
 import server/jobs { Queue }
 import server/mail
+import server/rules
 import ./letters { Letter }
 import ./outbox { Deliveries, LetterId, Outbox, Outcome }
 import ./state { database }
 
 const keep_trying_for = 168h  // a week
+const max_copies = 5
 
 // A refused letter makes way for a newer one at its next try, which has to be within 15 minutes.
 const wait_after_refusal = 5m
@@ -57,10 +63,23 @@ fn Mailer.deliver(self, job: jobs.Job<LetterId>) -> Outcome {
   }
 
   claim if succeeds { (result is :canceled) == Outbox.get returned none }
-  claim if succeeds and result is :failed { mail.send called }
+  claim if succeeds and result is :failed {
+    mail.send called
+      or any Outbox.get returned found { found is some(entry) and entry.unconfirmed_copies >= 5 }
+  }
 
   entry = database.state().outbox.get(job.value) else return :canceled
+
+  // The last copy was counted, but the server stopped before it could save the outcome.
+  if entry.unconfirmed_copies >= max_copies { return :failed }
+
   sent = mail.send(@relay, @email_of(entry.letter, job.idempotency_key), relay_limits)
+  var copies = entry.unconfirmed_copies
+  if sent is :outcome_unknown(_) {
+    copies += 1
+    save_count(job.value, copies)
+  }
+
   refusal = refusal_in(sent)
   verdict: error.Verdict<Text> = match mail.verdict(sent) {
     :give_up(e, _) if refusal == :of_sender => :retry(e)
@@ -70,6 +89,7 @@ fn Mailer.deliver(self, job: jobs.Job<LetterId>) -> Outcome {
   // The outbox is read again, since a newer letter may have been posted during the try.
   is_last_try = verdict is :give_up(_, _)
     or (refusal == :of_letter and database.state().outbox.has_newer(job.value))
+    or copies >= max_copies
     or Clock.now() - entry.posted_at >= keep_trying_for
   jobs.require_sent(verdict) catch e {
     if is_last_try {
@@ -85,6 +105,22 @@ fn Mailer.deliver(self, job: jobs.Job<LetterId>) -> Outcome {
   }
 
   :sent
+}
+
+// This waits out a full or failing disk, even past the try's time limit, or copies would go
+// uncounted for as long as that lasted. It also counts a try whose wait a shutdown has canceled.
+fn save_count(id: LetterId, copies: Int) {
+  tasks.uncanceled(
+    forever,
+    () => backoff.retry(
+      () => database.change(rules.no_caller(), (state, tx) => {
+        tx.allow_when_full()
+        state.outbox.set_unconfirmed_copies(id, copies)
+      }),
+      should_retry: _ => not serving.is_shutting_down(),
+      max_attempts: system.no_limit,
+    ),
+  )
 }
 
 // What a 5xx reply was to. The sender stands for all that comes before the recipient, where a

@@ -251,6 +251,7 @@ test "an email that's unconfirmed or unclearly refused is given up after a week 
 
     wait(15m)
     expect outbox_of(ann.get("{path}/outbox")) == match response {
+      :drop => ["1 failed", "2 failed"]
       :status(_) => ["1 failed", "2 waiting"]
       else => ["1 waiting", "2 waiting"]
     }

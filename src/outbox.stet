@@ -25,7 +25,13 @@ pub Deliveries is jobs.Queue {
   Value = LetterId
 }
 
-pub data Entry { letter: Letter, posted_at: Moment, has_failed: Bool = false }
+pub data Entry {
+  letter: Letter,
+  posted_at: Moment,
+  has_failed: Bool = false,
+  unconfirmed_copies: Int = 0,  // tries that gave the relay the whole text, and got no answer
+}
+
 pub type Outcome = sent | canceled | failed
 
 // The table is private, so that a letter can't be left without a job that leads to it.
@@ -79,6 +85,10 @@ fn Outbox.post(edit self, edit tx: Tx, run_id: Str, revision: Int, take letter: 
 
 // Returns none if the letter's run has been deleted.
 pub fn Outbox.get(self, id: LetterId) -> Entry? { @entries.get(id.key()) }
+
+pub fn Outbox.set_unconfirmed_copies(edit self, id: LetterId, copies: Int) {
+  _ = @entries.update(id.key(), entry => entry.unconfirmed_copies = copies)
+}
 
 // Whether a newer letter to this farmer about this run is waiting.
 pub fn Outbox.has_newer(self, id: LetterId) -> Bool { @next_after(id) is not none }
