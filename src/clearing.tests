@@ -1,0 +1,62 @@
+// Clearing a run's failed emails.
+import json
+import time
+import server/scenarios { anonymous, checkpoint, send_sigterm, set_peer, start, wait }
+import ./scenes {
+  contractor, enter_rain, farm, inbox, outbox_of, plan_glen, plan_run, updates_in, with_server,
+}
+
+with scenarios
+
+test "a run's contractor can clear its failed emails, and a waiting one still goes" {
+  with_server(() => {
+    ann = contractor("ann")
+    path = plan_glen(ann)
+    set_peer("smtp", :status(550))
+    enter_rain(ann, path, 1)
+    wait(1m)
+    set_peer("smtp", :down)
+    enter_rain(ann, path, 2)
+
+    expect contractor("bo").delete("{path}/outbox").status() == 404
+    expect anonymous().delete("{path}/outbox").status() == 401
+    cleared = ann.delete("{path}/outbox")
+    expect cleared.status() == 200 and cleared.body == `{"cleared":1}`
+    expect ann.delete("{path}/outbox").body == `{"cleared":0}`
+    expect ann.get(path).int_at("revision") == 2
+
+    send_sigterm()
+    start([])
+    expect outbox_of(ann.get("{path}/outbox")) == ["2 waiting"]
+    since = checkpoint()
+    set_peer("smtp", :ok)
+    wait(15m)
+    expect updates_in(inbox(since, "glen")) == ["2"]
+  })
+}
+
+test "clearing 10,000 failed emails lets rain be entered in another run" {
+  set_time_limit(10m)
+  with_server(() => {
+    ann = contractor("ann")
+    other = plan_run(ann, List.filled_by(200, at => farm("Nobody{at}", 100)))
+    set_peer("smtp", :status(550))
+    for count in 0..50 {
+      date = time.Date { year: 2027, month: 3, day: 1 }.plus_days(2 * count) else panic("in range")
+      expect ann.post("{other}/rain", json.object().put("date", date).finish()).status() == 201
+    }
+
+    wait(5m)
+    set_peer("smtp", :ok)
+    (path, since) = (plan_glen(ann), checkpoint())
+    refused = ann.post("{path}/rain", `{"date":"2027-03-01"}`)
+    expect refused.status() == 409 and refused.contains("clear")
+
+    expect ann.delete("{path}/outbox").int_at("cleared") == 0
+    expect ann.delete("{other}/outbox").int_at("cleared") == 10_000
+    taken = ann.post("{path}/rain", `{"date":"2027-03-01"}`)
+    expect taken.status() == 201 and taken.int_at("revision") == 1
+    wait(1m)
+    expect updates_in(inbox(since, "glen")) == ["1"]
+  })
+}
