@@ -1,5 +1,6 @@
 // Clearing a run's failed emails.
 import json
+import tasks
 import time
 import server/scenarios { anonymous, checkpoint, send_sigterm, set_peer, start, wait }
 import ./scenes {
@@ -58,5 +59,43 @@ test "clearing 10,000 failed emails lets rain be entered in another run" {
     expect taken.status() == 201 and taken.int_at("revision") == 1
     wait(1m)
     expect updates_in(inbox(since, "glen")) == ["1"]
+  })
+}
+
+test "clearing leaves other runs alone, and a repeat with the same key clears nothing more" {
+  with_server(() => {
+    (ann, bo) = (contractor("ann"), contractor("bo"))
+    (path, hers, his) = (plan_glen(ann), plan_glen(ann), plan_glen(bo))
+    set_peer("smtp", :status(550))
+    for (owner, run) in [(ann, path), (ann, hers), (bo, his)] { enter_rain(owner, run, 1) }
+    wait(1m)
+    retrying = ann.with_header("idempotency-key", "rung")
+    expect retrying.delete("{path}/outbox").int_at("cleared") == 1
+
+    enter_rain(ann, path, 2)
+    wait(1m)
+    expect retrying.delete("{path}/outbox").int_at("cleared") == 1
+    expect outbox_of(ann.get("{path}/outbox")) == ["2 failed"]
+    expect outbox_of(ann.get("{hers}/outbox")) == ["1 failed"]
+    expect outbox_of(bo.get("{his}/outbox")) == ["1 failed"]
+    expect ann.delete("/runs/missing/outbox").status() == 404
+  })
+}
+
+test "as emails fail and are cleared at the same time, each is cleared once or is still shown" {
+  with_server(() => {
+    ann = contractor("ann")
+    path = plan_run(ann, [farm("Glen", 1_000)])  // so that each report moves it, in any order
+    set_peer("smtp", :status(550))
+    counts = simulate(only: [], () => tasks.map_index(3, i => {
+      enter_rain(ann, path, i + 1)
+      wait(1ms * i)
+      ann.delete("{path}/outbox").int_at("cleared")
+    }))
+
+    wait(1m)
+    shown = outbox_of(ann.get("{path}/outbox"))
+    expect shown.all(email => email.ends_with("failed"))
+    expect counts.sum() + shown.size == 3
   })
 }

@@ -263,7 +263,7 @@ test "an email that's unconfirmed or unclearly refused is given up after a week 
 }
 
 type Relay = up | down | refusing
-type Turn { relay: Relay, reports: Int where 0 <= it <= 2, loses_power: Bool }
+type Turn { relay: Relay, reports: Int where 0 <= it <= 2, clears: Bool, loses_power: Bool }
 type Turns = List<Turn> where it.size <= 5
 
 // Compares the relay and the outbox with two plain lists. Every report moves the one farm.
@@ -296,6 +296,11 @@ fn try_turns(turns: [Turn]) {
         :refusing => failed.append(replace(edit waiting, []))
       }
 
+      if turn.clears {
+        expect ann.delete("{path}/outbox").int_at("cleared") == failed.size
+        failed.clear()
+      }
+
       if turn.loses_power {
         power_loss()
         start([])
@@ -307,17 +312,28 @@ fn try_turns(turns: [Turn]) {
   })
 }
 
-test "every email is sent once and in order, or else shown as waiting or failed" (turns: Turns) {
+test "every email is sent once and in order, or shown as waiting or failed until it's cleared" (
+  turns: Turns,
+) {
   set_time_limit(5m)
   try_turns(turns)
 }
 
 test "emails that wait behind one that fails still get their turn" {
   try_turns([
-    Turn { relay: :down, reports: 2, loses_power: false },
-    Turn { relay: :refusing, reports: 1, loses_power: true },
-    Turn { relay: :down, reports: 2, loses_power: false },
-    Turn { relay: :up, reports: 1, loses_power: false },
+    Turn { relay: :down, reports: 2, clears: false, loses_power: false },
+    Turn { relay: :refusing, reports: 1, clears: false, loses_power: true },
+    Turn { relay: :down, reports: 2, clears: false, loses_power: false },
+    Turn { relay: :up, reports: 1, clears: false, loses_power: false },
+  ])
+}
+
+test "emails that are posted before or after a clearing still get their turn" {
+  try_turns([
+    Turn { relay: :refusing, reports: 2, clears: true, loses_power: true },
+    Turn { relay: :refusing, reports: 1, clears: false, loses_power: false },
+    Turn { relay: :down, reports: 2, clears: true, loses_power: false },
+    Turn { relay: :up, reports: 1, clears: true, loses_power: false },
   ])
 }
 
