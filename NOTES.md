@@ -8,7 +8,6 @@
 - **May a rain report be taken back?** The spec doesn't say. It may here, since one mistyped date would otherwise spoil the run. The farmers whose dates then move back are emailed once.
 - **Should a late report move a farm that's already finished?** It does here, since the service doesn't record what has been shorn. Rain on January 2 that's entered on the 7th emails a farmer that they now finish on the 4th, and moves every later farm. Withdrawing an old report can give past dates too. The alternative is to fix the days that have passed, which needs the gang's time zone.
 - **Can a farm be in a run twice, or a gang in two runs at once?** Both are accepted here, and nothing links them. Rain has to be entered for each of the farm's numbers and in each run, or it may be shorn wet, and two runs may each use a day's whole tally. The alternative is to refuse such plans, or to give farms ids.
-- **Should unsent emails ever stop a rain report?** They do here, at 10,000, and the board then still shows wet days as work. Failed emails count, and only deleting their run clears them. The alternative is to let them be cleared or sent again.
 - **Can contractors be trusted to share the server's memory?** Taken as yes. The limits count emails and not bytes, so one contractor's longest emails can take 1 GB. If that fills the memory, everyone's reports get 507 until that run is deleted. The alternative is a limit in bytes.
 
 ## Rules that must always hold
@@ -20,6 +19,8 @@
 6. Only its contractor can change a run or see its farmers' addresses, and one contractor learns nothing of another's runs.
 7. Each change to a run adds one to its revision, and a report's id is never used again.
 8. Once a farmer's newer email about a run has been offered to the relay, an older one is never offered again.
+9. Every email that a farmer is owed is sent, or is in the outbox as waiting or failed, until the contractor clears it as failed or deletes its run.
+10. Only a run's contractor can clear its emails, and a waiting email is never cleared.
 
 ## Other rules
 - A rain report may be for any date, past or to come.
@@ -32,6 +33,6 @@
 - After any other 5xx reply to its recipient or its text, an email is tried every five minutes. It fails if it's refused while a newer one to that farmer about that run is waiting. A reply to the DATA command counts as one to the text.
 - If the relay is given an email's whole text and neither confirms nor refuses it, the email is sent again with the same Message-ID, and fails after five such tries. A 4xx reply counts as refusing. The count is kept through a restart, apart from a try that a crash cut short, or that the disk couldn't record before a shutdown.
 - An email fails if it hasn't gone after a week. A relay that's down, a 4xx reply, and a refusal of the greeting, the sign-in or the sender fail nothing sooner.
-- A failed email isn't tried again, and stays in the run's outbox until the run is deleted.
+- A failed email isn't tried again, and stays in the run's outbox until the contractor clears it or deletes the run.
 - A slow relay gets five minutes for each reply, and fifteen for them all, before the email is tried again. It gets ten minutes to confirm an email that it has been given.
 - Deleting a run drops its unsent emails. Removing its contractor doesn't.

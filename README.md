@@ -43,6 +43,7 @@ Hill now finishes on the 6th and not the 4th, and Isle moves with it. Both are e
 | `DELETE /runs/:id/rain/:report_id` | Withdraws a mistaken report, and emails the farmers who move back |
 | `GET /runs/:id/events` | Sends a server-sent event named `changed` whenever the board should be read again |
 | `GET /runs/:id/outbox` | Lists the emails that are `waiting` or have `failed`, so that you can ring those farmers |
+| `DELETE /runs/:id/outbox` | Clears the run's `failed` emails, and returns how many, as in `{"cleared": 2}`. It leaves the waiting ones, and emails nobody |
 | `GET /runs/:id/sheet` | Downloads the run as CSV, with a row for each day at each farm |
 | `POST /runs/:id/gang-link` | Returns the `path` of a new link for the gang, and ends the old one |
 | `GET /truck/:code` | That link. It downloads the current sheet, which has no addresses, and needs no token |
@@ -50,7 +51,7 @@ Hill now finishes on the 6th and not the 4th, and Isle moves with it. Both are e
 
 A list comes 50 at a time, so pass its `next` as `?from=` for more. A write that's repeated within a day with the same `Idempotency-Key` header is done once. A gang's link isn't shown twice, so that repeat gets 409.
 
-A run may have 200 farms, 1,000 days of shearing and 1,000 rain reports. A flock or a tally is 1 to 1,000,000 sheep, and dates are in the years 2000 to 2999. A contractor may have 500 runs and 10,000 unsent emails, and a report that would make more emails than that is refused.
+A run may have 200 farms, 1,000 days of shearing and 1,000 rain reports. A flock or a tally is 1 to 1,000,000 sheep, and dates are in the years 2000 to 2999. A contractor may have 500 runs and 10,000 unsent emails, and a report that would make more emails than that is refused. Failed emails count until they're cleared.
 
 ## What's proved, and what's tested
 

@@ -11,6 +11,10 @@
 // - A run is later than it must be, or rain brings a farm forward. soonest.stet rules those out.
 // - A farmer misses a change, or is emailed for nothing. `State.rules` is proved to tie each change
 //   of dates to its letters, whichever route makes it, and to keep them until they're settled.
+// - A waiting letter is cleared, or someone clears another's failed one. `State.rules` is proved to
+//   rule both out.
+// - A farmer's older letter follows a newer one. Only their oldest waiting letter has a job, and
+//   giving_up.tests compares what the relay gets with a plain model.
 // - Two reports share an id, or a farmer's letters are out of order. Both go by the run's revision,
 //   which `State.rules` has each change raise.
 

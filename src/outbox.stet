@@ -114,6 +114,41 @@ pub fn Outbox.page(self, contractor: Str, run_id: Str, cursor: Str) -> store.Pag
   @entries.all().under((contractor, run_id)).page(cursor, 50, (_, entry) => entry)
 }
 
+// Removes a run's failed letters, and returns how many there were. None of them has a job.
+pub fn Outbox.clear_failed(edit self, tx: Tx, run_id: Str) -> Int {
+  claim every key: LetterKey {
+    if key.0 == tx.user_id and key.1 == run_id and (old self).row(key)?.has_failed == true {
+      @row(key) is none
+    } else {
+      @row(key) == (old self).row(key)
+    }
+  }
+
+  claim result
+    == (old @entries).count_in(:under(tx.user_id)) - @entries.count_in(:under(tx.user_id))
+
+  keys = @entries.keys_in(:under((tx.user_id, run_id)))
+  var cleared = 0
+  for done, key in keys {
+    invariant cleared
+      == (old @entries).count_in(:under(tx.user_id)) - @entries.count_in(:under(tx.user_id))
+    invariant every any_key: LetterKey {
+      if keys[..done].has(any_key) and (old self).row(any_key)?.has_failed == true {
+        @row(any_key) is none
+      } else {
+        @row(any_key) == (old self).row(any_key)
+      }
+    }
+
+    if @entries.read(key, entry => entry.has_failed) == true {
+      @entries.remove(key)
+      cleared += 1
+    }
+  }
+
+  cleared
+}
+
 // The run's jobs stay, and end when they find no letter.
 pub fn Outbox.discard_run(edit self, tx: Tx, run_id: Str) {
   _ = @entries.remove_range(:under((tx.user_id, run_id)))

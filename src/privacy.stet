@@ -1,6 +1,7 @@
 // Proves that what a contractor is told about a run depends on their own runs alone. Nothing calls
 // this code. The two paged lists can't be compared in this way, so `runs.list_for` and
-// `Viewer.unsent_letters` have claims about their items, and privacy.tests compares the rest.
+// `Viewer.unsent_letters` have claims about their items. `Outbox.clear_failed` has one about its
+// count, which depends on letters and not runs. privacy.tests compares the rest.
 import error
 import server/http
 import server/saved_state { Tx }

@@ -17,6 +17,7 @@ pub fn add_routes(edit router: http.Router<Text>) {
   router.read("GET /runs/:id", show)
   router.stream("GET /runs/:id/events", watch)
   router.read("GET /runs/:id/outbox", show_outbox)
+  router.write("DELETE /runs/:id/outbox", clear_outbox)
   router.write("DELETE /runs/:id", delete)
 }
 
@@ -87,6 +88,15 @@ fn show_outbox(caller: SignedIn<Text>, request: Request, id: Str, cursor: Cursor
     })
 
     EmailList { emails, next: page.next }
+  })
+}
+
+data Cleared is Json { cleared: Int }
+
+fn clear_outbox(caller: SignedIn<Text>, request: Request, id: Str) -> Response {
+  database.write(request, caller, (state, tx) => {
+    _ = access.writer_for(tx).find_run(state, id)
+    http.json_of(200, Cleared { cleared: state.outbox.clear_failed(tx, id) })
   })
 }
 

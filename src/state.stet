@@ -80,7 +80,7 @@ pub State is saved_state.Stored {
     tx.guard_rule(
       "a contractor has at most 10,000 unsent emails",
       outbox.count_for(tx.user_id) <= 10_000,
-      message: "You have too many unsent emails. Wait for them to go, or delete an old run.",
+      message: "You have too many unsent emails. Wait for them to go, clear the failed ones from a run's outbox, or delete an old run.",
     )
 
     // The rest are only proved, since testing them would slow every change.
@@ -154,15 +154,16 @@ pub spec fn is_due(key: LetterKey, entry: Entry, was: Run, now: Run) -> Bool {
     }
 }
 
-// A letter goes when its run is deleted. Until then it's never reworded, and no contractor's change
-// can remove it or mark it as failed. The mailer's changes are made for nobody, and can.
+// A letter goes when its run is deleted, or when it has failed and its own contractor clears it.
+// Until then it's never reworded, and no contractor's change can remove it or mark it as failed.
+// The mailer's changes are made for nobody, and can.
 spec fn keeps_letters(before: State, after: State, user_id: Str) -> Bool {
   every key: LetterKey {
     if before.outbox.row(key) is some(was) {
       is_deleted =
         before.runs.row((key.0, key.1)) is not none and after.runs.row((key.0, key.1)) is none
       match after.outbox.row(key) {
-        none => is_deleted or user_id == ""
+        none => is_deleted or (was.has_failed and user_id == key.0) or user_id == ""
         some(now) => not is_deleted and now.letter == was.letter and (now == was or user_id == "")
       }
     }
