@@ -53,6 +53,10 @@ A list comes 50 at a time, so pass its `next` as `?from=` for more. A write that
 
 A run may have 200 farms, 1,000 days of shearing and 1,000 rain reports. A flock or a tally is 1 to 1,000,000 sheep, and dates are in the years 2000 to 2999. A contractor may have 500 runs and 10,000 unsent emails, and a report that would make more emails than that is refused. Failed emails count until they're cleared.
 
+Two more limits are yours to watch:
+- A farm that's listed twice, or is in two runs, isn't linked. Enter its rain for each of its numbers and in each run, or it may be shorn wet. Two runs may each use a day's whole tally.
+- Contractors are trusted to share the server's memory. The limits count emails and not bytes, so one contractor's longest emails can take 1 GB. If that fills the memory, everyone's reports get 507 until those emails are sent, cleared or deleted with their run.
+
 ## What's proved, and what's tested
 
 The proofs are about calls that return, so they don't show that scheduling ends or never panics. They rely on Stet's libraries, such as the store and sign-in.
@@ -74,13 +78,16 @@ Only tested: reading requests, writing the board as JSON, copying it into the sh
 Proved of every change to the stored data, including those of routes that are added later:
 - A change that moves a farm's start or finish also saves one email to that farmer, with a paragraph that's made from the farm's old and new dates.
 - No other email is ever saved.
-- A saved email is never reworded. Deleting a run removes its emails, and no other request by a contractor can remove one or mark it as failed.
+- A saved email is never reworded. Deleting a run removes its emails. No other request by a contractor can mark one as failed, or remove one that's waiting or is someone else's.
+
+Proved of clearing: it removes all of that run's failed emails and no others, and counts them correctly. Its route's replies are only tested.
 
 Proved of the mailer: each try sends the saved email to its one farmer, and counts it as sent only if the relay took it.
 
 Only tested:
 - The wording: that the paragraph gives both sets of dates correctly, and says which is old and which is new, and that an email names no other farms.
-- That every saved email gets its turn, in order, through crashes, outages, a slow relay and reports that arrive together, and when one is given up. If the relay's confirmation is lost, another copy goes with the same Message-ID. The relay in these tests is a fake.
+- That every saved email gets its turn, in order, through crashes, outages, a slow relay and reports that arrive together, and that an older one is never offered after a newer one. The relay in these tests is a fake.
+- When an email is given up, with the relay going wrong at each step: that a refused one makes way for a newer one within 15 minutes, and that an unconfirmed one gets five copies, with one Message-ID.
 
 ### Who can change or see a run
 Proved of every change to the stored data:
