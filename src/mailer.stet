@@ -56,12 +56,13 @@ fn Mailer.deliver(self, job: jobs.Job<LetterId>) -> Outcome {
       }
   }
 
-  // A letter only counts as sent if the relay took it, and is only dropped untried if it's gone.
+  // A letter only counts as sent if the relay took it.
   claim if succeeds { (result is :sent) == mail.verdict returned :done(_) }
   claim before mail.verdict(given) {
     any mail.send returned sent { identical(sent, given) }
   }
 
+  // It's only settled without a try if it's gone, or has had its five copies.
   claim if succeeds { (result is :canceled) == Outbox.get returned none }
   claim if succeeds and result is :failed {
     mail.send called
@@ -80,6 +81,7 @@ fn Mailer.deliver(self, job: jobs.Job<LetterId>) -> Outcome {
     save_count(job.value, copies)
   }
 
+  // The library gives up at a 552 to the sender, which may only mean a full quota.
   refusal = refusal_in(sent)
   verdict: error.Verdict<Text> = match mail.verdict(sent) {
     :give_up(e, _) if refusal == :of_sender => :retry(e)
