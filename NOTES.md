@@ -4,26 +4,32 @@
 None.
 
 ## Rules that must always hold
-1. No farm is shorn on a day it had rain, or on the day after.
-2. Farms keep their planned order, and every sheep is shorn once.
-3. No day's sheep exceed the gang's daily tally.
-4. Rain pushes the run back only as far as it must, and never brings a farm forward.
-5. A farmer gets one email, with the old dates and the new, for each rain report that moved their dates, and none for one that didn't.
+1. No farm is planned for a day it had rain, or for the day after, even if the rain was on a closed day. A count is a fact, and is taken on a wet day too.
+2. Farms keep their planned order, and each farm's days add up to its flock.
+3. No planned day's sheep exceed the gang's daily tally. A count's may.
+4. Planned days are as early as they can be, from the day after the latest count. So rain pushes the run back only as far as it must, and never brings a farm forward.
+5. Each change to a run's reports or counts sends one email, with the old dates and the new, to each farmer with a farm that it moved and that's unfinished after it, and none to anyone else.
 6. Only its contractor can change a run or see its farmers' addresses, and one contractor learns nothing of another's runs.
 7. Each change to a run adds one to its revision, and a report's id is never used again.
 8. Once a farmer's newer email about a run has been offered to the relay, an older one is never offered again.
 9. Every email that a farmer is owed is sent, or is in the outbox as waiting or failed, until the contractor clears it as failed or deletes its run.
 10. Only a run's contractor can clear its emails, and a waiting email is never cleared.
+11. A count closes its date and all before it. A closed day never changes, unless the count that closed it is replaced or withdrawn.
 
 ## Other rules
 - Each farm has its own daily tally.
 - Farms may share a day, with no time for travel. A shared day is held to the lowest tally of its farms.
 - The gang takes no days off.
-- A plan isn't edited. The contractor deletes the run and plans the rest of it again, and neither of those emails anyone.
+- A plan isn't edited, though a count may change a flock. The contractor deletes the run and plans the rest of it again, and neither of those emails anyone.
 - A rain report may be withdrawn, and the farmers whose dates then move back are emailed once.
-- A rain report may be for any date, past or to come. A late report or withdrawal may move a farm that has already finished, and email its farmer dates in the past.
+- A rain report may be for any date, past or to come. A late report or withdrawal moves any day that no count has closed, so it may email a farmer dates in the past.
 - A report that repeats an earlier one is kept, and moves nothing.
 - The gang waits for a wet farm, even if a later farm is dry.
+- A count may be for any date from the run's start, past or to come, even after the last farm is finished.
+- A farm is finished when the closed days, counted or assumed, leave it no sheep. Today's date doesn't finish one.
+- A count's farms are taken in the order given, so a list that's out of order or repeats a farm gets 409. A `left` of null gets 400.
+- A replacement is judged as if the count that it replaces had never been entered, apart from the earlier days that it recorded. One that changes nothing still adds one to the revision.
+- The limit of 1,000 days of shearing goes by whole flocks, shorn sheep included, and each farm's tally. It doesn't go by the days that the gang took.
 - A farmer is an email address, whatever its capitals. Someone with several farms in a run gets one email that lists each that moved.
 - Every farm needs an address, which has to be ASCII.
 - A farmer's emails about a run are sent in order. Each waits until the one before it has gone or failed.
