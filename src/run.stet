@@ -2,7 +2,9 @@
 // they're needed, so they can't be out of date.
 import error
 import ./plan { Plan }
-import ./schedule { Dates, Rain, Stint, are_dates_of, in_order, never_idle, shorn_at, shorn_on }
+import ./schedule {
+  Dates, Rain, Stint, Workload, are_dates_of, in_order, never_idle, shorn_at, shorn_on,
+}
 
 const max_reports = 1_000
 
@@ -33,9 +35,13 @@ pub fn Run.stints(self) -> List<Stint> {
     shorn_on(result, stint.day) <= @plan.farms[stint.farm].daily_tally
   }
 
-  claim never_idle(@plan.start.day_number(), @plan.farms, @rains(), result)
+  claim never_idle(@plan.start.day_number(), @workloads(), @rains(), result)
 
-  schedule.stints(@plan.start.day_number(), @plan.farms, @reports.map(report => report.rain))
+  schedule.stints(@plan.start.day_number(), @workloads(), @reports.map(report => report.rain))
+}
+
+pub fn Run.workloads(self) -> List<Workload> {
+  @plan.farms.map(farm => Workload { sheep: farm.flock, daily_tally: farm.daily_tally })
 }
 
 pub spec fn Run.rains(self) -> [Rain] { @reports.map(report => report.rain) }

@@ -1,6 +1,6 @@
 // Works out which sheep are shorn on which day. Nothing here knows about requests or the store.
 import time
-import ./plan { Farm, Sheep }
+import ./plan { Sheep }
 
 // Days are counted from 1970 here, so that the rules are plain arithmetic.
 pub type Day = time.DayNumber
@@ -8,12 +8,17 @@ pub type Day = time.DayNumber
 // It rained on `day` at these farms, which are positions in the plan, from 0.
 pub data Rain { day: Day, farms: List<Size> }
 
-// A day's work at one farm.
-pub data Stint { farm: Size, day: Day, sheep: Sheep }
+pub type SheepLeft = Int where 0 <= it <= 1_000_000
 
-// Returns the run's stints in the order that they're worked. The gang always shears as much as it
-// may of the first farm that isn't finished.
-pub fn stints(start: Day, farms: [Farm], rains: [Rain]) -> List<Stint> {
+// What there is to do at one farm. A finished farm has no sheep.
+pub data Workload { sheep: SheepLeft, daily_tally: Sheep }
+
+// A day's work at one farm, and how many sheep it `left` there.
+pub data Stint { farm: Size, day: Day, sheep: Sheep, left: SheepLeft }
+
+// Returns the stints from `start` on, in the order that they're worked. The gang always shears as
+// much as it may of the first farm that isn't finished.
+pub fn stints(start: Day, farms: [Workload], rains: [Rain]) -> List<Stint> {
   claim every stint in result { stint.farm < farms.size and stint.day >= start }
 
   // **Dry sheep.** No farm is shorn on a day it had rain, or on the day after.
@@ -25,7 +30,8 @@ pub fn stints(start: Day, farms: [Farm], rains: [Rain]) -> List<Stint> {
   claim in_order(result)
 
   // **Every sheep once.**
-  claim every at, farm in farms { shorn_at(result, at) == farm.flock }
+  claim every at, farm in farms { shorn_at(result, at) == farm.sheep }
+  claim counts_down(farms, result)
 
   // **The tally.** A day's sheep, at all farms together, are within the tally of each of them.
   claim every stint in result { shorn_on(result, stint.day) <= farms[stint.farm].daily_tally }
@@ -37,15 +43,15 @@ pub fn stints(start: Day, farms: [Farm], rains: [Rain]) -> List<Stint> {
   var done = List<Stint>(), day = start
   var shorn_today = 0, lowest_tally_today = Int.max_value()
   for at, farm in farms {
-    invariant every other in 0..at { shorn_at(done, other) == farms[other].flock }
+    invariant every other in 0..at { shorn_at(done, other) == farms[other].sheep }
     invariant shorn_today == shorn_on(done, day)
     invariant every stint in done { shorn_on(done, stint.day) <= farms[stint.farm].daily_tally }
     invariant day == free_from(start, done, done.size)
 
-    var left: Int = farm.flock
+    var left: Int = farm.sheep
     while left > 0 {
       invariant every stint in done { stint.farm <= at and start <= stint.day <= day }
-      invariant left >= 0 and shorn_at(done, at) + left == farm.flock
+      invariant left >= 0 and shorn_at(done, at) + left == farm.sheep
       invariant shorn_today == shorn_on(done, day)
       invariant every stint in done {
         if stint.day == day { lowest_tally_today <= farms[stint.farm].daily_tally }
@@ -69,8 +75,8 @@ pub fn stints(start: Day, farms: [Farm], rains: [Rain]) -> List<Stint> {
       }
 
       sheep = min(left, tally - shorn_today)
-      done.push(Stint { farm: at, day, sheep })
       left -= sheep
+      done.push(Stint { farm: at, day, sheep, left })
       shorn_today += sheep
       lowest_tally_today = tally
     }
@@ -122,11 +128,19 @@ pub spec fn shorn_at(worked: [Stint], farm: Int) -> Int {
   worked.sum(stint => if stint.farm == farm { stint.sheep } else { 0 })
 }
 
+// Each stint's `left` is what its farm had, less what has been shorn there so far.
+pub spec fn counts_down(farms: [Workload], worked: [Stint]) -> Bool {
+  every i, stint in worked {
+    farms.get(stint.farm) is some(farm)
+      and stint.left == farm.sheep - shorn_at(worked[..i + 1], stint.farm)
+  }
+}
+
 pub spec fn shorn_on(worked: [Stint], day: Int) -> Int {
   worked.sum(stint => if stint.day == day { stint.sheep } else { 0 })
 }
 
-pub spec fn never_idle(start: Day, farms: [Farm], rains: [Rain], worked: [Stint]) -> Bool {
+pub spec fn never_idle(start: Day, farms: [Workload], rains: [Rain], worked: [Stint]) -> Bool {
   every i in 0..worked.size {
     every day in free_from(start, worked, i)..worked[i].day {
       has_to_wait(farms, rains, worked, worked[i].farm, day)
@@ -140,7 +154,7 @@ spec fn free_from(start: Day, worked: [Stint], count: Int) -> Int {
 }
 
 pub spec fn has_to_wait(
-  farms: [Farm],
+  farms: [Workload],
   rains: [Rain],
   worked: [Stint],
   farm: Size,
@@ -154,6 +168,6 @@ pub spec fn has_to_wait(
     }
 }
 
-spec fn reaches_tally(farms: [Farm], farm: Size, sheep: Int) -> Bool {
+spec fn reaches_tally(farms: [Workload], farm: Size, sheep: Int) -> Bool {
   farm < farms.size and sheep >= farms[farm].daily_tally
 }

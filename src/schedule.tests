@@ -1,9 +1,7 @@
-fn farm(flock: Sheep, daily_tally: Sheep = 100) -> Farm {
-  Farm { name: "Glen", email: "glen@example.com", flock, daily_tally }
-}
+fn farm(sheep: SheepLeft, daily_tally: Sheep = 100) -> Workload { Workload { sheep, daily_tally } }
 
 // Each stint as (farm, day, sheep), in a run that starts on day 1.
-fn worked(farms: [Farm], rains: [Rain] = []) -> List<(Int, Int, Int)> {
+fn worked(farms: [Workload], rains: [Rain] = []) -> List<(Int, Int, Int)> {
   stints(1, farms, rains).map(stint => (Int(stint.farm), Int(stint.day), Int(stint.sheep)))
 }
 
@@ -36,29 +34,40 @@ test "rain moves nothing if the gang has left that farm, or it dries before they
   expect worked(farms, [Rain { day: 3, farms: [0] }, Rain { day: 1, farms: [1] }]) == worked(farms)
 }
 
+test "a finished farm holds nobody up, however wet it is or low its tally" {
+  expect worked([farm(0, 10), farm(100)], [Rain { day: 1, farms: [0] }]) == [(1, 1, 100)]
+}
+
+test "each stint says how many sheep it leaves at its farm" {
+  expect stints(1, [farm(250), farm(60)], []).map(stint => Int(stint.left)) == [150, 50, 0, 10, 0]
+}
+
 // A small run, in which rain and shared days often meet.
 type Few = Int where 1 <= it <= 6
 type EarlyDay = Int where 0 <= it <= 9
 type Position = Int where 0 <= it <= 3
-type SmallFarms = List<(Few, Few)> where it.size <= 4
+type FewOrNone = Int where 0 <= it <= 6
+type SmallFarms = List<(FewOrNone, Few)> where it.size <= 4
 type SmallRains = List<(EarlyDay, List<Position>)> where it.size <= 6
 
-fn farms_of(small: SmallFarms) -> List<Farm> { small.map(((flock, tally)) => farm(flock, tally)) }
+fn farms_of(small: SmallFarms) -> List<Workload> {
+  small.map(((flock, tally)) => farm(flock, tally))
+}
 
 fn rains_of(small: SmallRains) -> List<Rain> {
   small.map(((day, farms)) => Rain { day, farms: farms.map(at => Size(at)) })
 }
 
 // The day on which each sheep is shorn, in order.
-fn day_of_each_sheep(farms: [Farm], rains: [Rain]) -> List<Int> {
+fn day_of_each_sheep(farms: [Workload], rains: [Rain]) -> List<Int> {
   stints(1, farms, rains).flat_map(stint => List.filled(stint.sheep, Int(stint.day)))
 }
 
 // Tries every way of working that the rules allow, including those that hold sheep back, and
 // returns the first day on which any of them shears each sheep.
-fn soonest_possible(farms: [Farm], rains: [Rain]) -> List<Int> {
+fn soonest_possible(farms: [Workload], rains: [Rain]) -> List<Int> {
   var homes = List<Size>()
-  for at, each in farms { homes.grow_by(each.flock, at) }
+  for at, each in farms { homes.grow_by(each.sheep, at) }
 
   var soonest = List<Int>(), day = 1
   while soonest.size < homes.size {

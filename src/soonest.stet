@@ -1,21 +1,20 @@
 // Proves that rain pushes a run back only as far as it must, and never brings a farm forward.
 // Nothing here runs.
-import ./plan { Farm }
 import ./run { Run }
 import ./schedule {
-  Dates, Day, Rain, Stint, are_dates_of, had_rain, has_to_wait, in_order, never_idle, shorn_at,
-  shorn_on,
+  Dates, Day, Rain, Stint, Workload, are_dates_of, had_rain, has_to_wait, in_order, never_idle,
+  shorn_at, shorn_on,
 }
 
 // **Only as far as it must.** No way of working that keeps the rules has shorn more sheep by the
 // end of any day, or starts or finishes any farm sooner.
 pub proof fn no_way_is_sooner(run: Run, other: [Stint], day: Int, farm: Size, other_dates: Dates) {
-  require is_allowed(run.plan.start.day_number(), run.plan.farms, run.rains(), other)
+  require is_allowed(run.plan.start.day_number(), run.workloads(), run.rains(), other)
 
   claim if run.stints() returns worked { shorn_by(other, day) <= shorn_by(worked, day) } by {
     is_never_behind(
       run.plan.start.day_number(),
-      run.plan.farms,
+      run.workloads(),
       run.rains(),
       run.stints(),
       other,
@@ -28,7 +27,7 @@ pub proof fn no_way_is_sooner(run: Run, other: [Stint], day: Int, farm: Size, ot
   } by {
     dates_are_no_later(
       run.plan.start.day_number(),
-      run.plan.farms,
+      run.workloads(),
       run.rains(),
       run.stints(),
       other,
@@ -84,7 +83,7 @@ spec fn are_no_later(these: [Dates], others: [Dates]) -> Bool {
 }
 
 // A way of working that breaks no rule. It may leave the gang idle.
-spec fn is_allowed(start: Day, farms: [Farm], rains: [Rain], worked: [Stint]) -> Bool {
+spec fn is_allowed(start: Day, farms: [Workload], rains: [Rain], worked: [Stint]) -> Bool {
   is_whole_run(farms, worked) and every stint in worked {
     stint.day >= start
       and not had_rain(rains, stint.farm, stint.day)
@@ -94,10 +93,10 @@ spec fn is_allowed(start: Day, farms: [Farm], rains: [Rain], worked: [Stint]) ->
 }
 
 // The stints shear every sheep once, in the planned order.
-spec fn is_whole_run(farms: [Farm], worked: [Stint]) -> Bool {
+spec fn is_whole_run(farms: [Workload], worked: [Stint]) -> Bool {
   in_order(worked)
     and (every stint in worked { stint.farm < farms.size })
-    and every at, farm in farms { shorn_at(worked, at) == farm.flock }
+    and every at, farm in farms { shorn_at(worked, at) == farm.sheep }
 }
 
 // How many sheep have been shorn by the end of a day.
@@ -108,15 +107,15 @@ spec fn shorn_by(worked: [Stint], day: Int) -> Int {
 // ## The proof
 // Sheep are shorn in a fixed order, so the count that's been shorn says where the gang is.
 
-spec fn sheep_before(farms: [Farm], farm: Int) -> Int {
-  if 0 < farm <= farms.size { sheep_before(farms, farm - 1) + farms[farm - 1].flock } else { 0 }
+spec fn sheep_before(farms: [Workload], farm: Int) -> Int {
+  if 0 < farm <= farms.size { sheep_before(farms, farm - 1) + farms[farm - 1].sheep } else { 0 }
 }
 
 spec fn shorn_before(worked: [Stint], farm: Int) -> Int {
   worked.sum(stint => if stint.farm < farm { stint.sheep } else { 0 })
 }
 
-proof fn earlier_flocks_add_up(farms: [Farm], worked: [Stint], farm: Int) {
+proof fn earlier_flocks_add_up(farms: [Workload], worked: [Stint], farm: Int) {
   require is_whole_run(farms, worked), 0 <= farm <= farms.size
   claim shorn_before(worked, farm) == sheep_before(farms, farm)
 
@@ -124,7 +123,7 @@ proof fn earlier_flocks_add_up(farms: [Farm], worked: [Stint], farm: Int) {
 }
 
 // Whether a farm has been begun, or finished, can be told from the count of sheep alone.
-proof fn count_says_if_begun(farms: [Farm], worked: [Stint], farm: Int, day: Int) {
+proof fn count_says_if_begun(farms: [Workload], worked: [Stint], farm: Int, day: Int) {
   require is_whole_run(farms, worked), 0 <= farm < farms.size
   claim (shorn_by(worked, day) > sheep_before(farms, farm))
     == any stint in worked { stint.farm == farm and stint.day <= day }
@@ -133,7 +132,7 @@ proof fn count_says_if_begun(farms: [Farm], worked: [Stint], farm: Int, day: Int
   prove any stint in worked { stint.farm == farm } by { prove shorn_at(worked, farm) > 0 }
 }
 
-proof fn count_says_if_unfinished(farms: [Farm], worked: [Stint], farm: Int, day: Int) {
+proof fn count_says_if_unfinished(farms: [Workload], worked: [Stint], farm: Int, day: Int) {
   require is_whole_run(farms, worked), 0 <= farm < farms.size
   claim (shorn_by(worked, day) < sheep_before(farms, farm + 1))
     == any stint in worked { stint.farm == farm and stint.day > day }
@@ -146,7 +145,7 @@ proof fn day_adds_up(worked: [Stint], day: Int) {
 }
 
 // A day's work includes a farm if the counts on either side of it overlap that farm's sheep.
-proof fn count_says_where(farms: [Farm], worked: [Stint], farm: Int, day: Int) {
+proof fn count_says_where(farms: [Workload], worked: [Stint], farm: Int, day: Int) {
   require is_whole_run(farms, worked), 0 <= farm < farms.size, shorn_on(worked, day) > 0
   require shorn_by(worked, day) > sheep_before(farms, farm)
   require shorn_by(worked, day - 1) < sheep_before(farms, farm + 1)
@@ -156,7 +155,7 @@ proof fn count_says_where(farms: [Farm], worked: [Stint], farm: Int, day: Int) {
   count_says_if_unfinished(farms, worked, farm, day - 1)
 }
 
-proof fn count_stays_in_run(farms: [Farm], worked: [Stint], day: Int) {
+proof fn count_stays_in_run(farms: [Workload], worked: [Stint], day: Int) {
   require is_whole_run(farms, worked)
   claim shorn_by(worked, day) <= sheep_before(farms, farms.size)
   claim if every stint in worked { stint.day <= day } {
@@ -167,7 +166,7 @@ proof fn count_stays_in_run(farms: [Farm], worked: [Stint], day: Int) {
 }
 
 // The next sheep after a day's work is at the farm of the first later stint.
-proof fn next_sheep_is_at(farms: [Farm], worked: [Stint], next: Int, day: Int) {
+proof fn next_sheep_is_at(farms: [Workload], worked: [Stint], next: Int, day: Int) {
   require is_whole_run(farms, worked), 0 <= next < worked.size, worked[next].day > day
   require every i in 0..next { worked[i].day <= day }
   claim sheep_before(farms, worked[next].farm)
@@ -181,7 +180,7 @@ proof fn next_sheep_is_at(farms: [Farm], worked: [Stint], next: Int, day: Int) {
 // the one that it had to leave.
 proof fn is_not_overtaken(
   start: Day,
-  farms: [Farm],
+  farms: [Workload],
   rains: [Rain],
   worked: [Stint],
   other: [Stint],
@@ -213,7 +212,7 @@ proof fn is_not_overtaken(
 
 proof fn is_never_behind(
   start: Day,
-  farms: [Farm],
+  farms: [Workload],
   rains: [Rain],
   worked: [Stint],
   other: [Stint],
@@ -232,7 +231,7 @@ proof fn is_never_behind(
 
 proof fn dates_are_no_later(
   start: Day,
-  farms: [Farm],
+  farms: [Workload],
   rains: [Rain],
   worked: [Stint],
   other: [Stint],
@@ -266,13 +265,13 @@ proof fn less_rain_is_no_later(drier: Run, wetter: Run) {
   spec start = drier.plan.start.day_number()
   spec sooner = drier.dates()
   spec later = wetter.dates()
-  prove is_allowed(start, drier.plan.farms, drier.rains(), wetter.stints())
+  prove is_allowed(start, drier.workloads(), drier.rains(), wetter.stints())
   prove every at, dates in sooner {
     dates.start <= later[at].start and dates.finish <= later[at].finish
   } by {
     dates_are_no_later(
       start,
-      drier.plan.farms,
+      drier.workloads(),
       drier.rains(),
       drier.stints(),
       wetter.stints(),
