@@ -1,20 +1,38 @@
-// A run as it's stored. Its dates aren't stored, but worked out from the plan and the rain whenever
-// they're needed, so they can't be out of date.
+// A run as it's stored. Only its closed days are recorded. The rest are worked out from those, the
+// plan and the rain whenever they're needed, so they can't be out of date.
 import error
+import ./closed { Closed }
+import ./count { Count }
 import ./plan { Plan }
 import ./schedule {
-  Dates, Rain, Stint, Workload, are_dates_of, in_order, never_idle, shorn_at, shorn_on,
+  Dates, Day, Rain, Stint, Workload, are_dates_of, in_order, never_idle, shorn_at, shorn_on,
 }
 
 const max_reports = 1_000
+const max_counts = 1_000
 
 // `revision` goes up by one with each change.
-pub data Run { plan: Plan, reports: List<Report> = [], revision: Int = 0 }
+pub data Run {
+  plan: Plan,
+  reports: List<Report> = [],
+  revision: Int = 0,
+  closed: Closed = Closed(),
+}
 
 // A report's `id` is the revision that it made.
 pub data Report { id: Int, rain: Rain }
 
+// All of the run's work, closed and planned.
 pub fn Run.stints(self) -> List<Stint> {
+  claim result == @closed.stints + @planned()
+  claim in_order(result)
+  claim every at in 0..@plan.farms.size { shorn_at(result, at) == @flock_at(at) }
+
+  @closed.stints + @planned()
+}
+
+// The work after the latest count.
+pub fn Run.planned(self) -> List<Stint> {
   // The gang is never sent to sheep that any of the run's reports left wet.
   claim every report in @reports {
     every stint in result {
@@ -26,23 +44,37 @@ pub fn Run.stints(self) -> List<Stint> {
 
   // The schedule's other rules hold of this run's own start, farms and reports.
   claim every stint in result {
-    stint.farm < @plan.farms.size and stint.day >= @plan.start.day_number()
+    stint.farm < @plan.farms.size and stint.day >= @first_open_day()
   }
 
   claim in_order(result)
-  claim every at, farm in @plan.farms { shorn_at(result, at) == farm.flock }
+  claim every at in 0..@plan.farms.size { shorn_at(result, at) == @left_at(at) }
   claim every stint in result {
     shorn_on(result, stint.day) <= @plan.farms[stint.farm].daily_tally
   }
 
-  claim never_idle(@plan.start.day_number(), @workloads(), @rains(), result)
+  claim never_idle(@first_open_day(), @workloads(), @rains(), result)
 
-  schedule.stints(@plan.start.day_number(), @workloads(), @reports.map(report => report.rain))
+  schedule.stints(@first_open_day(), @workloads(), @reports.map(report => report.rain))
 }
 
 pub fn Run.workloads(self) -> List<Workload> {
-  @plan.farms.map(farm => Workload { sheep: farm.flock, daily_tally: farm.daily_tally })
+  List.filled_by(@plan.farms.size, at => Workload {
+    sheep: @left_at(at),
+    daily_tally: @plan.farms[at].daily_tally,
+  })
 }
+
+pub fn Run.first_open_day(self) -> Day {
+  latest = @closed.count_days.last() else return @plan.start.day_number()
+  latest + 1
+}
+
+pub fn Run.left_at(self, at: Size) -> schedule.SheepLeft {
+  closed.left_at(@closed.stints, at, @plan.farms[at])
+}
+
+pub fn Run.flock_at(self, at: Size) -> Int { closed.flock_at(@closed.stints, at, @plan.farms[at]) }
 
 pub spec fn Run.rains(self) -> [Rain] { @reports.map(report => report.rain) }
 
@@ -70,7 +102,7 @@ pub fn Run.with_rain(self, take rain: Rain) -> Run {
   }
 
   revision = @revision + 1
-  Run { plan: @plan, reports: @reports + [Report { id: revision, rain }], revision }
+  Run { ..self, reports: @reports + [Report { id: revision, rain }], revision }
 }
 
 pub fn Run.report(self, id: Int) -> Report? {
@@ -87,7 +119,34 @@ pub fn Run.without_report(self, id: Int) -> Run {
   claim result.plan == @plan and result.revision == @revision + 1
   claim if @has_ids_in_order() { result.has_ids_in_order() }
 
-  Run { plan: @plan, reports: @reports.filter(report => report.id != id), revision: @revision + 1 }
+  Run { ..self, reports: @reports.filter(report => report.id != id), revision: @revision + 1 }
+}
+
+// A count for the latest count's day replaces it.
+pub fn Run.with_count(self, entered: Count) -> Run {
+  if @closed.count_days.last() is some(latest) and entered.day < latest {
+    fail error.conflict("There's a count for a later date. Withdraw that first.")
+  }
+
+  // A replaced count's earlier days are closed, so this keeps them as they were recorded.
+  earlier = @stints().filter(stint => stint.day < entered.day)
+  worked = earlier + entered.stints_after(earlier, @plan.farms)
+  count.check_flocks(worked, @plan.farms)
+  now_closed = @closed.up_to(entered.day, worked)
+  if now_closed.count_days.size > max_counts {
+    fail error.conflict("This run has 1,000 counts, which is the most that it can.")
+  }
+
+  Run { ..self, closed: now_closed, revision: @revision + 1 }
+}
+
+pub fn Run.without_count(self, day: Day) -> Run {
+  if not @closed.count_days.has(day) { fail error.not_found() }
+  if @closed.count_days.last() != day {
+    fail error.conflict("Only the latest count can be withdrawn.")
+  }
+
+  Run { ..self, closed: @closed.without_latest(), revision: @revision + 1 }
 }
 
 // Reports' ids go up, and none is ahead of the revision. So an id names just one report.

@@ -9,24 +9,17 @@ import ./schedule {
 // **Only as far as it must.** No way of working that keeps the rules has shorn more sheep by the
 // end of any day, or starts or finishes any farm sooner.
 pub proof fn no_way_is_sooner(run: Run, other: [Stint], day: Int, farm: Size, other_dates: Dates) {
-  require is_allowed(run.plan.start.day_number(), run.workloads(), run.rains(), other)
+  require is_allowed(run.first_open_day(), run.workloads(), run.rains(), other)
 
   claim if run.stints() returns worked { shorn_by(other, day) <= shorn_by(worked, day) } by {
-    is_never_behind(
-      run.plan.start.day_number(),
-      run.workloads(),
-      run.rains(),
-      run.stints(),
-      other,
-      day,
-    )
+    is_never_behind(run.first_open_day(), run.workloads(), run.rains(), run.stints(), other, day)
   }
 
   claim if run.dates() returns dates and are_dates_of(other, farm, other_dates) {
     dates[farm].start <= other_dates.start and dates[farm].finish <= other_dates.finish
   } by {
     dates_are_no_later(
-      run.plan.start.day_number(),
+      run.first_open_day(),
       run.workloads(),
       run.rains(),
       run.stints(),
@@ -262,7 +255,7 @@ proof fn less_rain_is_no_later(drier: Run, wetter: Run) {
 
   claim are_no_later(drier.dates(), wetter.dates())
 
-  spec start = drier.plan.start.day_number()
+  spec start = drier.first_open_day()
   spec sooner = drier.dates()
   spec later = wetter.dates()
   prove is_allowed(start, drier.workloads(), drier.rains(), wetter.stints())

@@ -1,0 +1,53 @@
+// The days of a run that its counts have closed. They're a record, so rain can't change them.
+import server/store
+import ./plan { Farm }
+import ./schedule { Day, SheepLeft, Stint }
+
+// `stints` has all the work up to the latest count. What's on one of the `count_days` was counted,
+// and the rest was recorded from the board.
+pub type Closed { pub readonly count_days: List<Day> = [], pub readonly stints: List<Stint> = [] }
+  claim every i in 1..@count_days.size { @count_days[i - 1] < @count_days[i] }
+  claim every i in 1..@stints.size {
+    @stints[i - 1].farm <= @stints[i].farm and @stints[i - 1].day <= @stints[i].day
+  }
+  claim every stint in @stints { @count_days.last() is some(latest) and stint.day <= latest }
+
+pub Closed is store.Row
+
+pub fn Closed.new() -> Closed { Closed {} }
+
+// Closes `day`, in place of any count that it has. `worked` is all of the run's work up to its end.
+pub fn Closed.up_to(self, day: Day, take worked: List<Stint>) -> Closed {
+  proved require schedule.in_order(worked) and every stint in worked { stint.day <= day }
+
+  Closed { count_days: @count_days.filter(earlier => earlier < day) + [day], stints: worked }
+}
+
+pub fn Closed.without_latest(self) -> Closed {
+  require not @count_days.is_empty()
+
+  count_days = copy @count_days[..@count_days.size - 1]
+  latest = count_days.last() else return Closed {}
+  Closed { count_days, stints: @stints.filter(stint => stint.day <= latest) }
+}
+
+// How many farms are finished after this work. They're always the first ones in the plan.
+pub fn farms_finished(worked: [Stint]) -> Int {
+  last = worked.last() else return 0
+  if last.left == 0 { last.farm + 1 } else { last.farm }
+}
+
+// How many sheep the farm at this position still has to shear after this work.
+pub fn left_at(worked: [Stint], at: Size, farm: Farm) -> SheepLeft {
+  match worked.last() {
+    some(last) if at < last.farm => 0
+    some(last) if at == last.farm => last.left
+    else => farm.flock
+  }
+}
+
+// Its shorn sheep plus those left, which a count may have made more or fewer than were booked.
+pub fn flock_at(worked: [Stint], at: Size, farm: Farm) -> Int {
+  worked.sum(stint => if stint.farm == at { Int(stint.sheep) } else { 0 })
+    + left_at(worked, at, farm)
+}
