@@ -1,6 +1,7 @@
 // A run as its contractor sees it. Here farms are numbered from 1, and days are dates.
 import json { Json }
 import time { Date }
+import ./closed { Closed, Status }
 import ./plan { Farm }
 import ./run { Report, Run }
 import ./schedule { Dates, Day, Stint, are_dates_of, shorn_at }
@@ -11,6 +12,7 @@ pub data Board is Json {
   revision: Int,
   farms: List<FarmLine>,
   rain: List<RainLine>,
+  counts: List<CountLine>,
 }
 
 pub data FarmLine {
@@ -24,27 +26,36 @@ pub data FarmLine {
   days: List<DayLine>,
 }
 
-pub data DayLine { date: Date, sheep: Int }
+pub data DayLine { date: Date, sheep: Int, status: Status }
 pub data RainLine { id: Int, date: Date, farms: List<Int> }
+pub data CountLine { date: Date, farms: List<ShornLine> }
+pub data ShornLine { number: Int, sheep: Int, left: Int }
 
 pub fn Board.of(id: Str, run: Run) -> Board {
   // The board has the run's farms in their planned order, with the dates that the emails give.
   claim result.id == id and result.name == run.plan.name and result.revision == run.revision
   claim result.farms.size == run.plan.farms.size
-  claim every at, line in result.farms { line.number == at + 1 and line.is_for(run.plan.farms[at]) }
+  claim every at, line in result.farms { line.number == at + 1 and line.is_for(run, at) }
 
   claim every at, line in result.farms { are_dates_of(run.stints(), at, line.dates()) }
 
-  // It lists every report.
+  // A day is counted if it has a count, planned if it's after them all, and otherwise assumed.
+  claim every line in result.farms {
+    every day in line.days { day.status == run.closed.status_of(day.date.day_number()) }
+  }
+
+  // It lists every report and every count.
   claim result.rain.size == run.reports.size
   claim every at, line in result.rain { line.is_for(run.reports[at]) }
+  claim result.counts.size == run.closed.count_days.size
+  claim every at, line in result.counts { line.date.day_number() == run.closed.count_days[at] }
 
   // The rest are the rules as someone would check them who had only the board.
   // **Dry sheep.**
   claim every rain in result.rain {
     every line in result.farms {
       every day in line.days {
-        if rain.farms.has(line.number) {
+        if day.status is :planned and rain.farms.has(line.number) {
           day.date.day_number() < rain.date.day_number()
             or day.date.day_number() >= rain.date.day_number() + 2
         }
@@ -66,21 +77,23 @@ pub fn Board.of(id: Str, run: Run) -> Board {
   // **The tally.**
   claim every line in result.farms {
     every day in line.days {
-      sheep_on(result.farms, day.date.day_number()) <= line.daily_tally
+      if day.status is :planned {
+        sheep_on(result.farms, day.date.day_number()) <= line.daily_tally
+      }
     }
   }
 
   worked = run.stints()
   var farms = List<FarmLine>()
-  for at, farm in run.plan.farms {
+  for at in 0..run.plan.farms.size {
     invariant farms.size == at
-    invariant every i, line in farms { line.shows(i, run.plan.farms[i], worked) }
+    invariant every i, line in farms { line.shows(run, i, worked) }
     invariant every day: Day {
       sheep_on(farms, day)
         == worked.sum(stint => if stint.day == day and stint.farm < at { stint.sheep } else { 0 })
     }
 
-    farms.push(FarmLine.of(at, farm, worked))
+    farms.push(FarmLine.of(run, at, worked))
   }
 
   rain = run.reports.map(report => RainLine {
@@ -89,37 +102,51 @@ pub fn Board.of(id: Str, run: Run) -> Board {
     farms: report.rain.farms.map(at => at + 1),
   })
 
-  Board { id, name: run.plan.name, revision: run.revision, farms, rain }
+  counts = run.closed.count_days.map(day => CountLine.of(day, run.closed.stints))
+  Board { id, name: run.plan.name, revision: run.revision, farms, rain, counts }
 }
 
-fn FarmLine.of(at: Size, farm: Farm, worked: [Stint]) -> FarmLine {
-  claim result.shows(at, farm, worked)
+fn CountLine.of(day: Day, worked: [Stint]) -> CountLine {
+  CountLine {
+    date: Date.from_day_number(day),
+    farms: worked
+      .filter(stint => stint.day == day)
+      .map(stint => ShornLine { number: stint.farm + 1, sheep: stint.sheep, left: stint.left }),
+  }
+}
+
+fn FarmLine.of(run: Run, at: Size, worked: [Stint]) -> FarmLine {
+  claim result.shows(run, at, worked)
   claim every day: Day {
     result.sheep_on(day)
       == worked.sum(stint => if stint.day == day and stint.farm == at { stint.sheep } else { 0 })
   }
 
+  farm = run.plan.farms[at]
   dates = schedule.dates_at(worked, at)
   FarmLine {
     number: at + 1,
     name: farm.name,
     email: farm.email,
-    flock: farm.flock,
+    flock: run.flock_at(at),
     daily_tally: farm.daily_tally,
     start: Date.from_day_number(dates.start),
     finish: Date.from_day_number(dates.finish),
-    days: worked
-      .filter(stint => stint.farm == at)
-      .map(stint => DayLine { date: Date.from_day_number(stint.day), sheep: stint.sheep }),
+    days: worked.filter(stint => stint.farm == at).map(stint => DayLine {
+      date: Date.from_day_number(stint.day),
+      sheep: stint.sheep,
+      status: run.closed.status_of(stint.day),
+    }),
   }
 }
 
 // ## The terms that the claims use
 
-spec fn FarmLine.is_for(self, farm: Farm) -> Bool {
+spec fn FarmLine.is_for(self, run: Run, at: Size) -> Bool {
+  farm = run.plan.farms.get(at) else return false
   @name == farm.name
     and @email == farm.email
-    and @flock == farm.flock
+    and @flock == run.flock_at(at)
     and @daily_tally == farm.daily_tally
 }
 
@@ -142,14 +169,15 @@ spec fn FarmLine.dates(self) -> Dates {
   Dates { start: @start.day_number(), finish: @finish.day_number() }
 }
 
-spec fn FarmLine.shows(self, at: Int, farm: Farm, worked: [Stint]) -> Bool {
+spec fn FarmLine.shows(self, run: Run, at: Size, worked: [Stint]) -> Bool {
   @number == at + 1
-    and @is_for(farm)
+    and @is_for(run, at)
     and are_dates_of(worked, at, @dates())
     and @spans_its_days()
     and @days.sum(day => day.sheep) == shorn_at(worked, at)
     and every day in @days {
-      any stint in worked { stint.farm == at and stint.day == day.date.day_number() }
+      day.status == run.closed.status_of(day.date.day_number())
+        and any stint in worked { stint.farm == at and stint.day == day.date.day_number() }
     }
 }
 

@@ -16,6 +16,18 @@ pub Closed is store.Row
 
 pub fn Closed.new() -> Closed { Closed {} }
 
+pub type Status = counted | assumed | planned
+
+pub fn Closed.status_of(self, day: Day) -> Status {
+  claim (result is :counted) == @count_days.has(day)
+  claim (result is :planned) == every counted in @count_days { counted < day }
+
+  match @count_days.first_where(counted => counted >= day) {
+    some(closing) => if closing == day { :counted } else { :assumed }
+    none => :planned
+  }
+}
+
 // Closes `day`, in place of any count that it has. `worked` is all of the run's work up to its end.
 pub fn Closed.up_to(self, day: Day, take worked: List<Stint>) -> Closed {
   proved require schedule.in_order(worked) and every stint in worked { stint.day <= day }

@@ -57,7 +57,9 @@ test "the board shows each farm's dates and days" {
     expect shown.json_at("farms.1")
       == `{"number":2,"name":"Hill","email":"hill@example.com","flock":150,"daily_tally":100,`
         + `"start":"2027-03-03","finish":"2027-03-04",`
-        + `"days":[{"date":"2027-03-03","sheep":100},{"date":"2027-03-04","sheep":50}]}`
+        + `"days":[{"date":"2027-03-03","sheep":100,"status":"planned"},`
+        + `{"date":"2027-03-04","sheep":50,"status":"planned"}]}`
+    expect shown.json_at("counts") == "[]"
   })
 }
 

@@ -53,7 +53,7 @@ fn download_by_link(_: Anyone, request: Request, code: Str) -> Response {
 // One row for each day at each farm. The sheet gets passed around, so it has no addresses.
 fn sheet_of(shown: Board) -> Response {
   var sheet = csv.Writer.for_people(',', [:general, :general, :words])
-  sheet.write_row(["Date", "Number", "Farm", "Sheep", "Flock", "Start", "Finish"])
+  sheet.write_row(["Date", "Number", "Farm", "Sheep", "Flock", "Start", "Finish", "Status"])
   for farm in shown.farms {
     for day in farm.days {
       sheet.write_row([
@@ -64,6 +64,7 @@ fn sheet_of(shown: Board) -> Response {
         "{farm.flock}",
         "{farm.start}",
         "{farm.finish}",
+        day.status.name,
       ])
     }
   }

@@ -18,12 +18,12 @@ test "the sheet has each day's work, as it stands after rain" {
     expect sheet.header("content-type") == sheets.content_type
     expect sheet.header("content-disposition").contains("run-update-1.csv")
     expect rows_in(sheet) == [
-      "Date,Number,Farm,Sheep,Flock,Start,Finish",
-      "2027-03-01,1,Glen,100,200,2027-03-01,2027-03-04",
-      "2027-03-04,1,Glen,100,200,2027-03-01,2027-03-04",
-      "2027-03-05,2,Hill,100,150,2027-03-05,2027-03-06",
-      "2027-03-06,2,Hill,50,150,2027-03-05,2027-03-06",
-      "2027-03-06,3,Isle,50,50,2027-03-06,2027-03-06",
+      "Date,Number,Farm,Sheep,Flock,Start,Finish,Status",
+      "2027-03-01,1,Glen,100,200,2027-03-01,2027-03-04,planned",
+      "2027-03-04,1,Glen,100,200,2027-03-01,2027-03-04,planned",
+      "2027-03-05,2,Hill,100,150,2027-03-05,2027-03-06,planned",
+      "2027-03-06,2,Hill,50,150,2027-03-05,2027-03-06,planned",
+      "2027-03-06,3,Isle,50,50,2027-03-06,2027-03-06,planned",
     ]
   })
 }
@@ -95,7 +95,7 @@ test "the sheet has a row for each day on the board, and no other" (
     shown = json.decode<Board>(ann.get(path).body)
     expect rows_in(ann.get("{path}/sheet"))[1..]
       == shown.farms.flat_map(line => line.days.map(day => {
-        "{day.date},{line.number},Glen,{day.sheep},{line.flock},{line.start},{line.finish}"
+        "{day.date},{line.number},Glen,{day.sheep},{line.flock},{line.start},{line.finish},{day.status}"
       }))
   })
 }
