@@ -8,16 +8,23 @@ import ./schedule { Dates, Day }
 
 pub data Letter { to: Text, subject: Text, text: Text }
 
-pub type Cause = rain(Day) | withdrawn_report(Day)
+pub type Cause = rain(Day) | withdrawn_report(Day) | count(Day) | withdrawn_count(Day)
 
-// Returns a letter for each farmer whose dates differ between the two revisions of a run.
+// Returns a letter for each farmer with an unfinished farm whose dates differ between the two
+// revisions of a run.
 pub fn for_change(before: Run, after: Run, cause: Cause) -> List<Letter> {
-  // **Nobody is missed.** A farm whose dates changed is in a letter to its farmer.
-  claim miss_nobody(result, after.plan.farms, before.dates(), after.dates())
+  // **Nobody is missed.** An unfinished farm whose dates changed is in a letter to its farmer.
+  claim miss_nobody(result, after.plan.farms, after.farms_finished(), before.dates(), after.dates())
 
   // **No false alarm.** Each letter is to a farmer whose dates did change.
   claim every letter in result {
-    is_owed(letter.address(), after.plan.farms, before.dates(), after.dates())
+    is_owed(
+      letter.address(),
+      after.plan.farms,
+      after.farms_finished(),
+      before.dates(),
+      after.dates(),
+    )
   }
 
   // **One each.**
@@ -26,7 +33,7 @@ pub fn for_change(before: Run, after: Run, cause: Cause) -> List<Letter> {
   }
 
   (was, now) = (before.dates(), after.dates())
-  told = moves.by_farmer(after.plan.farms, was, now)
+  told = moves.by_farmer(after.plan.farms, after.farms_finished(), was, now)
   written = told.map((_, moved) => letter_about(after, moved, cause))
   prove every i, entry in told.entry_list() {
     written[i].address() == entry.key and every move in entry.value {
@@ -64,6 +71,9 @@ fn opening(cause: Cause) -> Text {
     :rain(day) => "Rain on {long_date(day)} has moved your shearing."
     :withdrawn_report(day) =>
       "A report of rain on {long_date(day)} was withdrawn, so your shearing is earlier."
+    :count(day) => "The gang's count for {long_date(day)} has moved your shearing."
+    :withdrawn_count(day) =>
+      "The gang's count for {long_date(day)} was withdrawn, which has moved your shearing."
   }
 }
 
@@ -90,17 +100,29 @@ pub spec fn Letter.tells_of(self, farm: Farm, was: Dates, now: Dates) -> Bool {
     and if describe(farm.name, was, now) returns paragraph { @text.contains(paragraph) }
 }
 
-spec fn miss_nobody(written: [Letter], farms: [Farm], was: [Dates], now: [Dates]) -> Bool {
+spec fn miss_nobody(
+  written: [Letter],
+  farms: [Farm],
+  finished: Int,
+  was: [Dates],
+  now: [Dates],
+) -> Bool {
   was.size == farms.size and now.size == farms.size and every at, farm in farms {
-    if was[at] != now[at] {
+    if at >= finished and was[at] != now[at] {
       any letter in written { letter.tells_of(farm, was[at], now[at]) }
     }
   }
 }
 
-// Whether any of this farmer's dates changed. `was` and `now` have each farm's.
-pub spec fn is_owed(address: [u8], farms: [Farm], was: [Dates], now: [Dates]) -> Bool {
+// Whether any of this farmer's unfinished farms moved. `was` and `now` have each farm's dates.
+pub spec fn is_owed(
+  address: [u8],
+  farms: [Farm],
+  finished: Int,
+  was: [Dates],
+  now: [Dates],
+) -> Bool {
   any at, farm in farms {
-    farm.email.lower_ascii() == address and was.get(at) != now.get(at)
+    farm.email.lower_ascii() == address and at >= finished and was.get(at) != now.get(at)
   }
 }

@@ -30,6 +30,13 @@ test "a letter has the old and new dates of each of the farmer's farms that move
   ]
 }
 
+test "a letter about a count says whether it was entered or withdrawn" {
+  day = Date { year: 2027, month: 3, day: 1 }.day_number()
+  expect opening(:count(day)) == "The gang's count for Mon 1 Mar 2027 has moved your shearing."
+  expect opening(:withdrawn_count(day))
+    == "The gang's count for Mon 1 Mar 2027 was withdrawn, which has moved your shearing."
+}
+
 test "dates are right across a new year and a leap day" {
   first_day = Date { year: 2027, month: 12, day: 31 }.day_number()
   expect span(Dates { start: first_day, finish: first_day + 1 })

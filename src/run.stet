@@ -70,6 +70,13 @@ pub fn Run.first_open_day(self) -> Day {
   latest + 1
 }
 
+// How many farms are finished, which are the first ones in the plan.
+pub fn Run.farms_finished(self) -> Int {
+  claim every at in 0..@plan.farms.size { (at < result) == (@left_at(at) == 0) }
+
+  closed.farms_finished(@closed.stints)
+}
+
 pub fn Run.left_at(self, at: Size) -> schedule.SheepLeft {
   closed.left_at(@closed.stints, at, @plan.farms[at])
 }

@@ -111,8 +111,9 @@ spec fn keeps_report_ids(before: State, after: State, reader: Reader) -> Bool {
   }
 }
 
-// **Nobody is missed.** A change that moves a farm also saves a new letter to its farmer, with the
-// old dates and the new. Its key has their address and the revision, so there can't be a second.
+// **Nobody is missed.** A change that moves a farm, and leaves it unfinished, also saves a new
+// letter to its farmer, with the old dates and the new. Its key has their address and the revision,
+// so there can't be a second.
 spec fn tells_all_who_moved(before: State, after: State, reader: Reader) -> Bool {
   every key: RunKey {
     if before.run_at(key, reader) is some(was) and after.run_at(key, reader) is some(now) {
@@ -124,7 +125,10 @@ spec fn tells_all_who_moved(before: State, after: State, reader: Reader) -> Bool
 pub spec fn has_letters(before: Outbox, after: Outbox, key: RunKey, was: Run, now: Run) -> Bool {
   if was.dates() returns old_dates and now.dates() returns new_dates {
     every at, farm in now.plan.farms {
-      if old_dates.get(at) is some(from) and new_dates.get(at) is some(to) and from != to {
+      if old_dates.get(at) is some(from)
+          and new_dates.get(at) is some(to)
+          and from != to
+          and at >= now.farms_finished() {
         letter_key = (key.0, key.1, farm.email.lower_ascii(), now.revision)
         before.row(letter_key) is none
           and after.row(letter_key) is some(entry)
@@ -135,7 +139,8 @@ pub spec fn has_letters(before: Outbox, after: Outbox, key: RunKey, was: Run, no
   }
 }
 
-// **No false alarm.** A letter is only saved by the change that moved one of that farmer's farms.
+// **No false alarm.** A letter is only saved by a change that moved one of that farmer's farms, and
+// left it unfinished.
 spec fn tells_nobody_else(before: State, after: State, reader: Reader) -> Bool {
   every key: LetterKey {
     if before.outbox.row(key) is none and after.outbox.row(key) is some(entry) {
@@ -150,7 +155,7 @@ pub spec fn is_due(key: LetterKey, entry: Entry, was: Run, now: Run) -> Bool {
   key.2 == entry.letter.address()
     and key.3 == now.revision
     and if was.dates() returns old_dates and now.dates() returns new_dates {
-      is_owed(key.2, now.plan.farms, old_dates, new_dates)
+      is_owed(key.2, now.plan.farms, now.farms_finished(), old_dates, new_dates)
     }
 }
 
