@@ -28,6 +28,7 @@ import server/mail
 import server/private_rows
 import server/saved_state
 import ./access
+import ./counts
 import ./mailer { Mailer }
 import ./outbox
 import ./privacy
@@ -59,6 +60,7 @@ fn add_routes(edit router: http.Router<Text>, sending: Mailer) {
 
   runs.add_routes(edit router)
   rain.add_routes(edit router)
+  counts.add_routes(edit router)
   truck.add_routes(edit router)
   router.background(() => sending.run())
   router.health("/healthz", () => true)

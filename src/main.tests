@@ -13,6 +13,9 @@ fn set_up_customer(name: Str) -> Customer {
   // The relay refuses these emails, so that the outbox has something to show.
   set_peer("smtp", :status(550))
   _ = owner.post("{path}/rain", `{"date":"2027-03-02","farms":[1]}`)
+  count =
+    `{"date":"2027-03-01","farms":[{"number":1,"sheep":200},{"number":2,"sheep":10,"left":150}]}`
+  expect owner.post("{path}/counts", count).status() == 201
   wait(2s)
   set_peer("smtp", :ok)
   _ = anonymous().get(owner.post("{path}/gang-link", "").text_at("path"))

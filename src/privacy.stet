@@ -6,6 +6,7 @@ import error
 import server/http
 import server/saved_state { Tx }
 import ./access { Viewer }
+import ./counts { NewCount }
 import ./rain { NewReport }
 import ./run { Run }
 import ./runs
@@ -50,8 +51,9 @@ pub fn reads_show_nothing_of_others(
   proof_only(if have_same_runs(one, other, viewer.contractor()) { identical(first, second) })
 }
 
-// The same for a change to a run's reports. Its reply is the board of the run that it returns.
-pub type Write = report(NewReport) | withdraw(report_id: Int)
+// The same for a change to a run's reports or counts. Its reply is the board of the run that it
+// returns.
+pub type Write = report(NewReport) | withdraw(report_id: Int) | count(NewCount)
 
 inline fn reply_after(
   request: Write,
@@ -65,6 +67,7 @@ inline fn reply_after(
   run = match request {
     :report(new) => rain.add_report(edit state, edit tx, viewer, id, new)
     :withdraw(report_id) => rain.remove_report(edit state, edit tx, viewer, id, report_id)
+    :count(new) => counts.add_count(edit state, edit tx, viewer, id, new)
   } catch refusal {
     return :refused(refusal)
   }

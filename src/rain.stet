@@ -103,7 +103,14 @@ pub fn remove_report(
 }
 
 // The letters are saved in the same change as the new dates, so a crash keeps both or neither.
-fn revise(edit state: State, edit tx: Tx, id: Str, before: Run, after: Run, cause: letters.Cause) {
+pub fn revise(
+  edit state: State,
+  edit tx: Tx,
+  id: Str,
+  before: Run,
+  after: Run,
+  cause: letters.Cause,
+) {
   claim has_letters(old state.outbox, state.outbox, (tx.user_id, id), before, after)
   claim every key: LetterKey {
     state.outbox.row(key) == (old state).outbox.row(key)

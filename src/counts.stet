@@ -1,0 +1,58 @@
+// The contractor's routes for entering what the gang really shore.
+import error
+import json { Json }
+import server/http { Created, Reply, Request, Response, SignedIn }
+import server/saved_state { Tx }
+import server/verbs { Verbs }
+import ./access { Viewer }
+import ./board { Board }
+import ./count { Count, Shorn }
+import ./plan { Plan, RunDate, Sheep }
+import ./rain { revise }
+import ./run { Run }
+import ./schedule { SheepLeft }
+import ./state { database, State }
+
+pub fn add_routes(edit router: http.Router<Text>) { router.write("POST /runs/:id/counts", enter) }
+
+// `farms` has all of that day's work, by the numbers that are on the board.
+pub data NewCount is Json { date: RunDate, farms: List<NewShorn> }
+pub data NewShorn { number: Int, sheep: Sheep, left: SheepLeft? = none }
+pub NewShorn is Json { null_is_none = false }
+
+fn NewCount.to_count(self, planned: Plan) -> Count {
+  if @date.day_number() < planned.start.day_number() {
+    fail error.with_field(error.bad_request("can't be before the run's start"), "date")
+  }
+
+  if not @farms.all(shorn => 1 <= shorn.number <= planned.farms.size) {
+    fail error.with_field(error.bad_request("must be numbers from this run's board"), "farms")
+  }
+
+  Count {
+    day: @date.day_number(),
+    farms: @farms.map(shorn => Shorn {
+      farm: shorn.number - 1,
+      sheep: shorn.sheep,
+      left: shorn.left,
+    }),
+  }
+}
+
+fn enter(caller: SignedIn<Text>, request: Request, id: Str, new: NewCount) -> Response {
+  database.write(request, caller, (state, tx) => {
+    run = add_count(edit state, edit tx, access.writer_for(tx), id, new)
+    Created(Board.of(id, run)).respond()
+  })
+}
+
+// Returns the run as it's now saved.
+pub fn add_count(edit state: State, edit tx: Tx, viewer: Viewer, id: Str, new: NewCount) -> Run {
+  proved require viewer.contractor() == tx.user_id
+
+  before = viewer.find_run(state, id)
+  entered = new.to_count(before.plan)
+  after = before.with_count(entered)
+  revise(edit state, edit tx, id, before, after, :count(entered.day))
+  after
+}

@@ -1,0 +1,166 @@
+// The tests whose titles have numbers are the ticket's cases. All dates are in March 2027.
+import server/scenarios { Checkpoint, TestClient, anonymous, checkpoint, kill, start, wait }
+import ./plan { Farm }
+import ./scenes { contractor, farm, inbox, plan_run, with_server }
+
+with scenarios
+
+// Glen is planned for March 1 to 2, Hill for 3 to 4, and Isle for 4.
+fn plan_autumn(client: TestClient) -> Text {
+  farms = [farm("Glen", 1_600), farm("Hill", 1_200), farm("Isle", 400)]
+  plan_run(client, farms.map(booked => Farm { ..booked, daily_tally: 800 }))
+}
+
+fn shore(number: Int, sheep: Int, left: Int? = none) -> Text {
+  line = json.object().put("number", number).put("sheep", sheep)
+  if left is some(given) { line.put("left", given).finish() } else { line.finish() }
+}
+
+fn count_json(date: Int, farms: [Text]) -> Text {
+  "\{\"date\":\"2027-03-{date.zero_pad(2)}\",\"farms\":[{farms.join(",")}]}"
+}
+
+fn enter_count(client: TestClient, path: Str, date: Int, farms: [Text]) -> Board {
+  reply = client.post("{path}/counts", count_json(date, farms))
+  expect reply.status() == 201
+  json.decode<Board>(reply.body)
+}
+
+fn board_at(client: TestClient, path: Str) -> Board { json.decode<Board>(client.get(path).body) }
+
+// Each farm's days, as in "1: 650 counted, 2: 800". A day is planned unless it's marked.
+fn Board.days(self) -> List<Text> {
+  @farms.map(line => {
+    days = line.days.map(day => "{day.date.day}: {day.sheep} {day.status}".replace(" planned", ""))
+    days.join(", ")
+  })
+}
+
+// Reads "Mon 1 Mar 2027 to Tue 2 Mar 2027" as "1 to 2".
+fn dates_after(label: Str, email: scenarios.Reply) -> Text {
+  line = email.body.lines().first_where(each => each.starts_with(label)) else panic("no dates")
+  line.words().filter(word => word == "to" or word.to_int() is some(1..=31)).join(" ")
+}
+
+// The emails that were sent since this was last called, as in "glen: 1 to 2, now 1 to 3".
+fn new_emails(edit since: Checkpoint, opening: Str = "") -> List<Text> {
+  wait(1m)
+  var sent = List<Text>()
+  for name in ["glen", "hill", "isle"] {
+    for email in inbox(since, name) {
+      expect email.contains(opening)
+      sent.push("{name}: {dates_after("Old dates", email)}, now {dates_after("New dates", email)}")
+    }
+  }
+
+  since = checkpoint()
+  sent
+}
+
+test "1. a slow day, then a fast one" {
+  with_server(() => {
+    var ann = contractor("ann"), since = checkpoint()
+    path = plan_autumn(ann)
+    slow = enter_count(ann, path, 1, [shore(1, 650)])
+    expect slow.revision == 1
+    expect slow.days() == ["1: 650 counted, 2: 800, 3: 150", "3: 650, 4: 550", "4: 250, 5: 150"]
+    expect ann.get(path).json_at("counts")
+      == `[{"date":"2027-03-01","farms":[{"number":1,"sheep":650,"left":950}]}]`
+    expect new_emails(edit since, "The gang's count for Mon 1 Mar 2027 has moved your shearing.")
+      == ["glen: 1 to 2, now 1 to 3", "isle: 4, now 4 to 5"]
+
+    expect enter_count(ann, path, 2, [shore(1, 950)]).days()
+      == ["1: 650 counted, 2: 950 counted", "3: 800, 4: 400", "4: 400"]
+    expect new_emails(edit since) == ["isle: 4 to 5, now 4"]
+  })
+}
+
+test "2. a short flock" {
+  with_server(() => {
+    var ann = contractor("ann"), since = checkpoint()
+    path = plan_autumn(ann)
+    link = ann.post("{path}/gang-link", "").text_at("path")
+    _ = enter_count(ann, path, 1, [shore(1, 1_000)])
+    expect new_emails(edit since) == ["hill: 3 to 4, now 2 to 4"]
+
+    short = enter_count(ann, path, 2, [shore(1, 500, left: 0), shore(2, 1_200)])
+    expect short.farms[0].flock == 1_500 and short.days()[2] == "3: 400"
+    expect new_emails(edit since) == ["isle: 4, now 3"]
+
+    sheet = ann.get("{path}/sheet").body
+    expect sheet.trim_prefix("\u{feff}").lines() == [
+      "Date,Number,Farm,Sheep,Flock,Start,Finish,Status",
+      "2027-03-01,1,Glen,1000,1500,2027-03-01,2027-03-02,counted",
+      "2027-03-02,1,Glen,500,1500,2027-03-01,2027-03-02,counted",
+      "2027-03-02,2,Hill,1200,1200,2027-03-02,2027-03-02,counted",
+      "2027-03-03,3,Isle,400,400,2027-03-03,2027-03-03,planned",
+    ]
+    expect anonymous().get(link).body == sheet
+
+    kill()
+    start([])
+    expect anonymous().get(link).body == sheet
+  })
+}
+
+test "3. afternoon rain" {
+  is_rain_first = each(true, false)
+  with_server(() => {
+    var ann = contractor("ann"), since = checkpoint()
+    path = plan_autumn(ann)
+    rain = `{"date":"2027-03-01","farms":[1]}`
+    if is_rain_first {
+      _ = ann.post("{path}/rain", rain)
+      expect board_at(ann, path).days()[0] == "3: 800, 4: 800"
+      _ = new_emails(edit since)
+      _ = enter_count(ann, path, 1, [shore(1, 800)])
+      expect new_emails(edit since)
+        == ["glen: 3 to 4, now 1 to 3", "hill: 5 to 6, now 4 to 5", "isle: 6, now 5"]
+    } else {
+      _ = enter_count(ann, path, 1, [shore(1, 800)])
+      expect new_emails(edit since).is_empty()
+      _ = ann.post("{path}/rain", rain)
+    }
+
+    wet = board_at(ann, path)
+    expect wet.days() == ["1: 800 counted, 3: 800", "4: 800, 5: 400", "5: 400"]
+    _ = ann.delete("{path}/rain/{wet.rain[0].id}")
+    expect board_at(ann, path).days() == ["1: 800 counted, 2: 800", "3: 800, 4: 400", "4: 400"]
+  })
+}
+
+test "6. refused counts say why, and change nothing" {
+  with_server(() => {
+    var ann = contractor("ann"), since = checkpoint()
+    path = plan_autumn(ann)
+    good = count_json(1, [shore(1, 800)])
+    for (bad, status, why) in [
+      (count_json(1, [shore(2, 100)]), 409, "out of turn"),
+      (count_json(1, [shore(1, 1_600), shore(3, 100)]), 409, "out of turn"),
+      (count_json(1, [shore(1, 1_600), shore(1, 100, left: 0)]), 409, "out of turn"),
+      (count_json(1, [shore(2, 100), shore(1, 1_600)]), 409, "out of turn"),
+      (count_json(1, [shore(1, 800), shore(2, 100)]), 409, "800 sheep left"),
+      (count_json(1, [shore(1, 1_601)]), 409, "only 1600 sheep left"),
+      (count_json(1, [shore(1, 800, left: 900_000)]), 409, "over 1,000 days"),
+      (count_json(1, [shore(1, 800, left: 1_000_000)]), 409, "over 1,000,000 sheep"),
+      (count_json(1, [shore(4, 100)]), 400, "farms"),
+      (count_json(1, [shore(2, 100), shore(0, 100)]), 400, "farms"),
+      (count_json(1, [shore(Int.min_value(), 100)]), 400, "farms"),
+      (count_json(1, [shore(1, 0)]), 400, "farms[0].sheep"),
+      (count_json(1, [shore(1, 1_000_001, left: 0)]), 400, "farms[0].sheep"),
+      (count_json(1, [shore(1, 800, left: -1)]), 400, "farms[0].left"),
+      (count_json(1, [shore(1, 800, left: 1_000_001)]), 400, "farms[0].left"),
+      (good.replace("800", `800,"left":null`), 400, "farms[0].left"),
+      (`{"date":"2027-03-01"}`, 400, "farms"),
+      (`{"date":"2027-03-01","farms":null}`, 400, "farms"),
+      (good.replace("03-01", "02-28"), 400, "before the run's start"),
+    ] {
+      reply = ann.post("{path}/counts", bad)
+      expect reply.status() == status and reply.contains(why)
+    }
+
+    expect contractor("bo").post("{path}/counts", good).status() == 404
+    expect anonymous().post("{path}/counts", good).status() == 401
+    expect board_at(ann, path).revision == 0 and new_emails(edit since).is_empty()
+  })
+}
