@@ -1,4 +1,5 @@
-// The contractor's routes for entering what the gang really shore.
+// The contractor's routes for entering what the gang really shore, and for taking back a count that
+// was a mistake.
 import error
 import json { Json }
 import server/http { Created, Reply, Request, Response, SignedIn }
@@ -10,10 +11,13 @@ import ./count { Count, Shorn }
 import ./plan { Plan, RunDate, Sheep }
 import ./rain { revise }
 import ./run { Run }
-import ./schedule { SheepLeft }
+import ./schedule { Day, SheepLeft }
 import ./state { database, State }
 
-pub fn add_routes(edit router: http.Router<Text>) { router.write("POST /runs/:id/counts", enter) }
+pub fn add_routes(edit router: http.Router<Text>) {
+  router.write("POST /runs/:id/counts", enter)
+  router.write("DELETE /runs/:id/counts/:date", withdraw)
+}
 
 // `farms` has all of that day's work, by the numbers that are on the board.
 pub data NewCount is Json { date: RunDate, farms: List<NewShorn> }
@@ -54,5 +58,22 @@ pub fn add_count(edit state: State, edit tx: Tx, viewer: Viewer, id: Str, new: N
   entered = new.to_count(before.plan)
   after = before.with_count(entered)
   revise(edit state, edit tx, id, before, after, :count(entered.day))
+  after
+}
+
+fn withdraw(caller: SignedIn<Text>, request: Request, id: Str, date: RunDate) -> Response {
+  database.write(request, caller, (state, tx) => {
+    run = remove_count(edit state, edit tx, access.writer_for(tx), id, date.day_number())
+    http.json_of(200, Board.of(id, run))
+  })
+}
+
+// Returns the run as it's now saved.
+pub fn remove_count(edit state: State, edit tx: Tx, viewer: Viewer, id: Str, day: Day) -> Run {
+  proved require viewer.contractor() == tx.user_id
+
+  before = viewer.find_run(state, id)
+  after = before.without_count(day)
+  revise(edit state, edit tx, id, before, after, :withdrawn_count(day))
   after
 }

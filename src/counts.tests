@@ -1,5 +1,8 @@
 // The tests whose titles have numbers are the ticket's cases. All dates are in March 2027.
-import server/scenarios { Checkpoint, TestClient, anonymous, checkpoint, kill, start, wait }
+import tasks
+import server/scenarios {
+  Checkpoint, TestClient, anonymous, checkpoint, kill, power_loss, set_peer, start, wait,
+}
 import ./plan { Farm }
 import ./scenes { contractor, farm, inbox, plan_run, with_server }
 
@@ -23,6 +26,12 @@ fn count_json(date: Int, farms: [Text]) -> Text {
 fn enter_count(client: TestClient, path: Str, date: Int, farms: [Text]) -> Board {
   reply = client.post("{path}/counts", count_json(date, farms))
   expect reply.status() == 201
+  json.decode<Board>(reply.body)
+}
+
+fn withdraw_count(client: TestClient, path: Str, date: Int) -> Board {
+  reply = client.delete("{path}/counts/2027-03-{date.zero_pad(2)}")
+  expect reply.status() == 200
   json.decode<Board>(reply.body)
 }
 
@@ -129,6 +138,51 @@ test "3. afternoon rain" {
   })
 }
 
+test "4. a breakdown, and late rain" {
+  with_server(() => {
+    var ann = contractor("ann"), since = checkpoint()
+    path = plan_autumn(ann)
+    glen = "1: 800 assumed, 2: 800 assumed"
+    idle = enter_count(ann, path, 3, [])
+    expect idle.days() == [glen, "4: 800, 5: 400", "5: 400"]
+    expect new_emails(edit since) == ["hill: 3 to 4, now 4 to 5", "isle: 4, now 5"]
+
+    expect ann.post("{path}/rain", `{"date":"2027-03-01"}`).status() == 201
+    expect board_at(ann, path).farms == idle.farms and new_emails(edit since).is_empty()
+
+    expect enter_count(ann, path, 3, [shore(2, 800)]).days()
+      == [glen, "3: 800 counted, 4: 400", "4: 400"]
+    expect new_emails(edit since) == ["hill: 4 to 5, now 3 to 4", "isle: 5, now 4"]
+
+    reopened = withdraw_count(ann, path, 3)
+    expect reopened.revision == 4 and reopened.counts.is_empty()
+    expect reopened.days() == ["3: 800, 4: 800", "5: 800, 6: 400", "6: 400"]
+    opening = "The gang's count for Wed 3 Mar 2027 was withdrawn, which has moved your shearing."
+    expect new_emails(edit since, opening)
+      == ["glen: 1 to 2, now 3 to 4", "hill: 3 to 4, now 5 to 6", "isle: 4, now 6"]
+  })
+}
+
+test "5. more sheep than were booked" {
+  with_server(() => {
+    var ann = contractor("ann"), since = checkpoint()
+    path = plan_autumn(ann)
+    first_planned = board_at(ann, path)
+    more = enter_count(ann, path, 2, [shore(1, 800, left: 900)])
+    expect more.farms[0].flock == 2_500
+    expect more.days()
+      == ["1: 800 assumed, 2: 800 counted, 3: 800, 4: 100", "4: 700, 5: 500", "5: 300, 6: 100"]
+    _ = new_emails(edit since)
+
+    fewer = enter_count(ann, path, 2, [shore(1, 800, left: 100)])
+    expect fewer.revision == 2 and fewer.counts.size == 1 and fewer.farms[0].flock == 1_700
+    expect new_emails(edit since)
+      == ["glen: 1 to 4, now 1 to 3", "hill: 4 to 5, now 3 to 4", "isle: 5 to 6, now 4 to 5"]
+
+    expect withdraw_count(ann, path, 2).farms == first_planned.farms
+  })
+}
+
 test "6. refused counts say why, and change nothing" {
   with_server(() => {
     var ann = contractor("ann"), since = checkpoint()
@@ -162,5 +216,93 @@ test "6. refused counts say why, and change nothing" {
     expect contractor("bo").post("{path}/counts", good).status() == 404
     expect anonymous().post("{path}/counts", good).status() == 401
     expect board_at(ann, path).revision == 0 and new_emails(edit since).is_empty()
+  })
+}
+
+test "7. only the latest count can change" {
+  with_server(() => {
+    var ann = contractor("ann"), since = checkpoint()
+    path = plan_autumn(ann)
+    for date in [1, 2] { _ = enter_count(ann, path, date, [shore(1, 800)]) }
+    expect new_emails(edit since).is_empty()
+
+    expect ann.post("{path}/counts", count_json(1, [shore(1, 800)])).status() == 409
+    expect ann.post("{path}/counts", count_json(1, [shore(4, 800)])).status() == 400
+    expect ann.delete("{path}/counts/2027-03-01").status() == 409
+    for date in ["2027-03-03", "2027-02-30", "9999-01-01", "latest"] {
+      expect ann.delete("{path}/counts/{date}").status() == 404
+    }
+
+    expect ann.post("{path}/counts", count_json(3, [shore(1, 10, left: 0)])).status() == 409
+    expect contractor("bo").delete("{path}/counts/2027-03-02").status() == 404
+    expect anonymous().delete("{path}/counts/2027-03-02").status() == 401
+
+    _ = withdraw_count(ann, path, 2)
+    expect withdraw_count(ann, path, 1).revision == 4
+  })
+}
+
+test "a count or a withdrawal is done once for each idempotency key, and an open board hears" {
+  with_server(() => {
+    ann = contractor("ann")
+    path = plan_autumn(ann)
+    live = ann.stream("{path}/events")
+    expect live.next(2s).contains("changed")
+
+    for _ in 0..2 {
+      expect enter_count(ann.with_header("idempotency-key", "a"), path, 1, []).revision == 1
+    }
+
+    expect live.next(2s).contains("changed")
+    for _ in 0..2 {
+      expect withdraw_count(ann.with_header("idempotency-key", "b"), path, 1).revision == 2
+    }
+
+    expect live.next(2s).contains("changed")
+  })
+}
+
+test "a count and its emails outlast a power failure" {
+  with_server(() => {
+    ann = contractor("ann")
+    path = plan_autumn(ann)
+    set_peer("smtp", :down)
+    counted = enter_count(ann, path, 3, [])
+
+    power_loss()
+    var since = checkpoint()
+    set_peer("smtp", :ok)
+    start([])
+    expect board_at(ann, path) == counted
+    expect new_emails(edit since) == ["hill: 3 to 4, now 4 to 5", "isle: 4, now 5"]
+  })
+}
+
+test "counts, rain and withdrawals that arrive together are taken one at a time" {
+  with_server(() => {
+    ann = contractor("ann")
+    path = plan_autumn(ann)
+    _ = enter_count(ann, path, 2, [])
+    statuses = simulate(only: [], () => tasks.map_index(4, i => {
+      reply = match i {
+        0 => ann.post("{path}/rain", `{"date":"2027-03-03"}`)
+        1 => ann.post("{path}/counts", count_json(3, [shore(1, 100)]))
+        else => ann.delete("{path}/counts/2027-03-02")
+      }
+
+      Int(reply.status())
+    }))
+
+    // If March 2 was withdrawn first, Glen was assumed to finish then, so the count is refused.
+    shown = board_at(ann, path)
+    if statuses[1] == 201 {
+      expect statuses == [201, 201, 409, 409]
+      expect shown.days()[0] == "1: 800 assumed, 3: 100 counted, 5: 700"
+    } else {
+      expect statuses[..2] == [201, 409] and statuses[2..].sorted() == [200, 404]
+      expect shown.days()[0] == "1: 800, 2: 800"
+    }
+
+    expect shown.revision == 3
   })
 }

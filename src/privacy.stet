@@ -10,6 +10,7 @@ import ./counts { NewCount }
 import ./rain { NewReport }
 import ./run { Run }
 import ./runs
+import ./schedule { Day }
 import ./state { State }
 import ./truck
 
@@ -53,7 +54,11 @@ pub fn reads_show_nothing_of_others(
 
 // The same for a change to a run's reports or counts. Its reply is the board of the run that it
 // returns.
-pub type Write = report(NewReport) | withdraw(report_id: Int) | count(NewCount)
+pub type Write =
+  | report(NewReport)
+  | withdraw(report_id: Int)
+  | count(NewCount)
+  | withdraw_count(Day)
 
 inline fn reply_after(
   request: Write,
@@ -68,6 +73,7 @@ inline fn reply_after(
     :report(new) => rain.add_report(edit state, edit tx, viewer, id, new)
     :withdraw(report_id) => rain.remove_report(edit state, edit tx, viewer, id, report_id)
     :count(new) => counts.add_count(edit state, edit tx, viewer, id, new)
+    :withdraw_count(day) => counts.remove_count(edit state, edit tx, viewer, id, day)
   } catch refusal {
     return :refused(refusal)
   }
