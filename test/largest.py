@@ -37,9 +37,11 @@ def start():
     return server
 
 
-def call(method, path, body=None, status=200):
+def call(method, path, body=None, status=200, key=None):
     global slowest
     headers = {"authorization": f"Bearer {TOKEN}", "content-type": "application/json"}
+    if key:
+        headers["idempotency-key"] = key
     data = None if body is None else json.dumps(body).encode()
     request = urllib.request.Request(os.environ["URL"] + path, data, headers, method=method)
     began = time.monotonic()
@@ -67,6 +69,15 @@ def report_rain(run, count, status=201):
     """Each report moves every farm by two days."""
     date = START + datetime.timedelta(days=2 * count)
     return call("POST", f"{run}/rain", {"date": str(date)}, status)
+
+
+def enter_count(run, day, farms, status=201, key=None):
+    count = {"date": str(START + datetime.timedelta(days=day)), "farms": farms}
+    return call("POST", f"{run}/counts", count, status, key)
+
+
+def withdraw_count(run, day, status=200):
+    return call("DELETE", f"{run}/counts/{START + datetime.timedelta(days=day)}", status=status)
 
 
 class RefusingRelay(socketserver.BaseRequestHandler):
@@ -119,6 +130,25 @@ try:
     assert json.loads(call("GET", f"{run}/outbox"))["emails"][0]["text"].count("New dates") == 200
     link = json.loads(call("POST", f"{run}/gang-link", status=201))["path"]
     assert len(call("GET", link).splitlines()) == 1001
+
+    # The longest count, which finishes every farm in a day.
+    everything = [{"number": i + 1, "sheep": 1_000_000, "left": 0} for i in range(200)]
+    assert json.loads(enter_count(run, 0, everything))["farms"][-1]["finish"] == str(START)
+    withdraw_count(run, 0)
+
+    # The most counts, on top of the most rain. Each is of one sheep, and adds a row to the sheet.
+    for day in range(1000):
+        enter_count(run, day, [{"number": 1, "sheep": 1}])
+    enter_count(run, 1000, [], 409)
+    board = enter_count(run, 999, [{"number": 1, "sheep": 2}], key="replace")
+    assert enter_count(run, 999, [{"number": 1, "sheep": 2}], key="replace") == board
+
+    server.kill()
+    server.wait()
+    server = start()
+    assert call("GET", run) == board
+    assert call("GET", link).count(b",counted") == 1000
+    withdraw_count(run, 999)
     call("DELETE", f"{run}/rain/1")
     call("DELETE", run, status=204)
 
@@ -128,6 +158,18 @@ try:
         report_rain(run, count)
     report_rain(run, 50, 409)
     assert json.loads(call("DELETE", f"{run}/outbox")) == {"cleared": 0}
+    call("DELETE", run, status=204)
+
+    # The most days that one count can record, which moves nobody.
+    run = plan_run(lambda i: f"farmer{i}@example.com")
+    assert enter_count(run, 2000, []).count(b'"assumed"') == 1000
+    withdraw_count(run, 2000)
+
+    # Each idle day moves every farm, until there's no room for a count's emails or a withdrawal's.
+    for day in range(50):
+        enter_count(run, day, [])
+    assert b"unsent emails" in enter_count(run, 50, [], 409)
+    assert b"unsent emails" in withdraw_count(run, 49, 409)
     call("DELETE", run, status=204)
 
     # The most failed emails.
