@@ -103,6 +103,16 @@ pub fn Board.of(id: Str, run: Run) -> Board {
   })
 
   counts = run.closed.count_days.map(day => CountLine.of(day, run.closed.stints))
+  prove every stint in worked {
+    if run.closed.status_of(stint.day) is :planned {
+      schedule.shorn_on(worked, stint.day) <= run.plan.farms[stint.farm].daily_tally
+    }
+  } by {
+    prove every other in run.closed.stints { other.day < stint.day }
+    prove schedule.shorn_on(run.closed.stints, stint.day) == 0
+  }
+
+  prove every day: Day { sheep_on(farms, day) <= schedule.shorn_on(worked, day) }
   Board { id, name: run.plan.name, revision: run.revision, farms, rain, counts }
 }
 
@@ -124,6 +134,22 @@ fn FarmLine.of(run: Run, at: Size, worked: [Stint]) -> FarmLine {
 
   farm = run.plan.farms[at]
   dates = schedule.dates_at(worked, at)
+  stints = worked.filter(stint => stint.farm == at)
+  days = stints.map(stint => DayLine {
+    date: Date.from_day_number(stint.day),
+    sheep: stint.sheep,
+    status: run.closed.status_of(stint.day),
+  })
+
+  prove every i, line in days {
+    line.date.day_number() == stints[i].day and line.sheep == stints[i].sheep
+  }
+
+  prove every day: Day {
+    days.sum(line => if line.date.day_number() == day { line.sheep } else { 0 })
+      == schedule.shorn_on(stints, day)
+  }
+
   FarmLine {
     number: at + 1,
     name: farm.name,
@@ -132,11 +158,7 @@ fn FarmLine.of(run: Run, at: Size, worked: [Stint]) -> FarmLine {
     daily_tally: farm.daily_tally,
     start: Date.from_day_number(dates.start),
     finish: Date.from_day_number(dates.finish),
-    days: worked.filter(stint => stint.farm == at).map(stint => DayLine {
-      date: Date.from_day_number(stint.day),
-      sheep: stint.sheep,
-      status: run.closed.status_of(stint.day),
-    }),
+    days,
   }
 }
 

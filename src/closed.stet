@@ -19,6 +19,7 @@ pub fn Closed.new() -> Closed { Closed {} }
 pub type Status = counted | assumed | planned
 
 pub fn Closed.status_of(self, day: Day) -> Status {
+  claim never panics
   claim (result is :counted) == @count_days.has(day)
   claim (result is :planned) == every counted in @count_days { counted < day }
 
@@ -32,11 +33,16 @@ pub fn Closed.status_of(self, day: Day) -> Status {
 pub fn Closed.up_to(self, day: Day, take worked: List<Stint>) -> Closed {
   proved require schedule.in_order(worked) and every stint in worked { stint.day <= day }
 
+  claim result.count_days == @count_days.filter(earlier => earlier < day) + [day]
+  claim result.count_days.last() == day and result.stints == old worked
+
   Closed { count_days: @count_days.filter(earlier => earlier < day) + [day], stints: worked }
 }
 
 pub fn Closed.without_latest(self) -> Closed {
   require not @count_days.is_empty()
+
+  claim result.is_without_latest_of(self)
 
   count_days = copy @count_days[..@count_days.size - 1]
   latest = count_days.last() else return Closed {}
@@ -60,6 +66,76 @@ pub fn left_at(worked: [Stint], at: Size, farm: Farm) -> SheepLeft {
 
 // Its shorn sheep plus those left, which a count may have made more or fewer than were booked.
 pub fn flock_at(worked: [Stint], at: Size, farm: Farm) -> Int {
+  claim result == schedule.shorn_at(worked, at) + left_at(worked, at, farm)
+
   worked.sum(stint => if stint.farm == at { Int(stint.sheep) } else { 0 })
     + left_at(worked, at, farm)
+}
+
+// ## The terms that the claims use
+
+// It has the same counts but the latest, and the same work on the days that those closed.
+pub spec fn Closed.is_without_latest_of(self, fuller: Closed) -> Bool {
+  fuller.count_days.size > 0
+    and @count_days == fuller.count_days[..fuller.count_days.size - 1]
+    and match @count_days.last() {
+      some(latest) => @stints == fuller.stints.filter(stint => stint.day <= latest)
+      none => @stints.is_empty()
+    }
+}
+
+// It has the same counts, and the same work before the latest one's day.
+pub spec fn Closed.replaces_latest_of(self, other: Closed) -> Bool {
+  @count_days == other.count_days
+    and @count_days.last() is some(latest)
+    and @stints.filter(stint => stint.day < latest)
+      == other.stints.filter(stint => stint.day < latest)
+}
+
+// Closing a later day only adds to the record, and closing the latest again only changes that day.
+pub proof fn keeps_earlier_days(
+  was: Closed,
+  now: Closed,
+  day: Day,
+  planned: [Stint],
+  counted: [Stint],
+) {
+  require every closing in was.count_days {
+    closing <= day and every stint in planned { stint.day > closing }
+  }
+
+  require every stint in counted { stint.day == day }
+  require now.count_days == was.count_days.filter(earlier => earlier < day) + [day]
+  require now.stints == (was.stints + planned).filter(stint => stint.day < day) + counted
+
+  claim was.is_without_latest_of(now) or now.replaces_latest_of(was)
+
+  is_in_order(was)
+  spec earlier_work = (was.stints + planned).filter(stint => stint.day < day)
+  if was.count_days.last() == day {
+    prove was.count_days.filter(earlier => earlier < day)
+      == was.count_days[..was.count_days.size - 1]
+    prove now.count_days == was.count_days
+    prove earlier_work == was.stints.filter(stint => stint.day < day)
+    prove now.stints.filter(stint => stint.day < day) == earlier_work
+    prove now.replaces_latest_of(was)
+  } else {
+    prove was.count_days.filter(earlier => earlier < day) == was.count_days
+    prove earlier_work == was.stints + planned.filter(stint => stint.day < day)
+    if was.count_days.last() is some(latest) {
+      prove was.stints.filter(stint => stint.day <= latest) == was.stints
+      prove earlier_work.filter(stint => stint.day <= latest) == was.stints
+      prove counted.filter(stint => stint.day <= latest).is_empty()
+      prove now.stints.filter(stint => stint.day <= latest) == was.stints
+    }
+
+    prove was.is_without_latest_of(now)
+  }
+}
+
+pub proof fn is_in_order(record: Closed) {
+  claim schedule.in_order(record.stints)
+  claim every j, later in record.count_days {
+    every i in 0..j { record.count_days[i] < later }
+  }
 }

@@ -13,6 +13,14 @@ pub data Shorn { farm: Size, sheep: Sheep, left: SheepLeft? = none }
 pub fn Count.stints_after(self, earlier: [Stint], farms: [Farm]) -> List<Stint> {
   require every shorn in @farms { shorn.farm < farms.size }
 
+  // It's taken if it goes on from where the gang was, whatever the weather and the tally.
+  claim succeeds == @can_follow(earlier, farms)
+  claim if succeeds {
+    result.size == @farms.size and every i, stint in result {
+      stint.day == @day and @farms[i].is_recorded_by(stint, earlier, farms)
+    }
+  }
+
   var counted = List<Stint>()
   for i, shorn in @farms {
     number = shorn.farm + 1
@@ -41,6 +49,10 @@ pub fn Count.stints_after(self, earlier: [Stint], farms: [Farm]) -> List<Stint> 
 
 // Fails unless a plan could have the flocks that this work leaves.
 pub fn check_flocks(worked: [Stint], farms: [Farm]) {
+  claim if succeeds {
+    every at, farm in farms { 1 <= flock_at(worked, at, farm) <= 1_000_000 }
+  }
+
   var recounted = List<Farm>()
   for at, farm in farms {
     flock = Sheep.of(flock_at(worked, at, farm))
@@ -51,4 +63,25 @@ pub fn check_flocks(worked: [Stint], farms: [Farm]) {
   if Farms.of(recounted) is none {
     fail error.conflict("The run would have over 1,000 days of shearing.")
   }
+}
+
+// ## The terms that the claims use
+
+// Its farms are consecutive from the first that's unfinished, and only the last has sheep left.
+pub spec fn Count.can_follow(self, earlier: [Stint], farms: [Farm]) -> Bool {
+  every i, shorn in @farms {
+    shorn.farm == farms_finished(earlier) + i
+      and shorn.left_after(earlier, farms) >= 0
+      and (shorn.left_after(earlier, farms) == 0 or i == @farms.size - 1)
+  }
+}
+
+spec fn Shorn.left_after(self, earlier: [Stint], farms: [Farm]) -> Int {
+  if @left is some(given) { return given }
+  farm = farms.get(@farm) else return -1
+  left_at(earlier, @farm, farm) - @sheep
+}
+
+pub spec fn Shorn.is_recorded_by(self, stint: Stint, earlier: [Stint], farms: [Farm]) -> Bool {
+  stint.farm == @farm and stint.sheep == @sheep and stint.left == @left_after(earlier, farms)
 }

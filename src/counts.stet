@@ -25,6 +25,19 @@ pub data NewShorn { number: Int, sheep: Sheep, left: SheepLeft? = none }
 pub NewShorn is Json { null_is_none = false }
 
 fn NewCount.to_count(self, planned: Plan) -> Count {
+  claim succeeds
+    == (@date.day_number() >= planned.start.day_number()
+      and every shorn in @farms { 1 <= shorn.number <= planned.farms.size })
+  claim if succeeds {
+    result.day == @date.day_number()
+      and result.farms.size == @farms.size
+      and every i, shorn in result.farms {
+        shorn.farm == @farms[i].number - 1
+          and shorn.sheep == @farms[i].sheep
+          and shorn.left == @farms[i].left
+      }
+  }
+
   if @date.day_number() < planned.start.day_number() {
     fail error.with_field(error.bad_request("can't be before the run's start"), "date")
   }
@@ -54,6 +67,12 @@ fn enter(caller: SignedIn<Text>, request: Request, id: Str, new: NewCount) -> Re
 pub fn add_count(edit state: State, edit tx: Tx, viewer: Viewer, id: Str, new: NewCount) -> Run {
   proved require viewer.contractor() == tx.user_id
 
+  claim if succeeds {
+    viewer.run_in(state, id) == result
+      and viewer.run_in(old state, id) is some(was)
+      and result == was.with_count(new.to_count(was.plan))
+  }
+
   before = viewer.find_run(state, id)
   entered = new.to_count(before.plan)
   after = before.with_count(entered)
@@ -71,6 +90,15 @@ fn withdraw(caller: SignedIn<Text>, request: Request, id: Str, date: RunDate) ->
 // Returns the run as it's now saved.
 pub fn remove_count(edit state: State, edit tx: Tx, viewer: Viewer, id: Str, day: Day) -> Run {
   proved require viewer.contractor() == tx.user_id
+
+  // The latest count can always be withdrawn, and no other.
+  claim succeeds
+    == (viewer.run_in(old state, id) is some(was) and was.closed.count_days.last() == day)
+  claim if succeeds {
+    viewer.run_in(state, id) == result
+      and viewer.run_in(old state, id) is some(was)
+      and result.closed.is_without_latest_of(was.closed)
+  }
 
   before = viewer.find_run(state, id)
   after = before.without_count(day)

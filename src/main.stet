@@ -29,6 +29,7 @@ import server/private_rows
 import server/saved_state
 import ./access
 import ./counts
+import ./flocks
 import ./mailer { Mailer }
 import ./outbox
 import ./privacy

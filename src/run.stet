@@ -24,9 +24,16 @@ pub data Report { id: Int, rain: Rain }
 
 // All of the run's work, closed and planned.
 pub fn Run.stints(self) -> List<Stint> {
-  claim result == @closed.stints + @planned()
+  claim if @has_counts_in_plan() {
+    every stint in result {
+      stint.farm < @plan.farms.size and stint.day >= @plan.start.day_number()
+    }
+  }
+
   claim in_order(result)
-  claim every at in 0..@plan.farms.size { shorn_at(result, at) == @flock_at(at) }
+  claim every at in 0..@plan.farms.size {
+    if @flock_at(at) returns flock { shorn_at(result, at) == flock }
+  }
 
   @closed.stints + @planned()
 }
@@ -53,6 +60,7 @@ pub fn Run.planned(self) -> List<Stint> {
     shorn_on(result, stint.day) <= @plan.farms[stint.farm].daily_tally
   }
 
+  claim schedule.counts_down(@workloads(), result)
   claim never_idle(@first_open_day(), @workloads(), @rains(), result)
 
   schedule.stints(@first_open_day(), @workloads(), @reports.map(report => report.rain))
@@ -66,6 +74,10 @@ pub fn Run.workloads(self) -> List<Workload> {
 }
 
 pub fn Run.first_open_day(self) -> Day {
+  claim every counted in @closed.count_days { counted < result }
+  claim result == @plan.start.day_number() and @closed.count_days.is_empty()
+    or @closed.count_days.has(result - 1)
+
   latest = @closed.count_days.last() else return @plan.start.day_number()
   latest + 1
 }
@@ -102,6 +114,7 @@ pub fn Run.with_rain(self, take rain: Rain) -> Run {
   }
 
   claim if succeeds { result.plan == @plan and result.revision == @revision + 1 }
+  claim if succeeds { result.closed == @closed }
   claim if succeeds and @has_ids_in_order() { result.has_ids_in_order() }
 
   if @reports.size >= max_reports {
@@ -123,7 +136,7 @@ pub fn Run.without_report(self, id: Int) -> Run {
   // That report goes, and every other stays.
   claim every report in @reports { result.reports.has(report) == (report.id != id) }
   claim every report in result.reports { @reports.has(report) }
-  claim result.plan == @plan and result.revision == @revision + 1
+  claim result.plan == @plan and result.closed == @closed and result.revision == @revision + 1
   claim if @has_ids_in_order() { result.has_ids_in_order() }
 
   Run { ..self, reports: @reports.filter(report => report.id != id), revision: @revision + 1 }
@@ -131,23 +144,57 @@ pub fn Run.without_report(self, id: Int) -> Run {
 
 // A count for the latest count's day replaces it.
 pub fn Run.with_count(self, entered: Count) -> Run {
+  require entered.day >= @plan.start.day_number()
+  require every shorn in entered.farms { shorn.farm < @plan.farms.size }
+
+  // It becomes the latest count. Earlier days are as the board showed them, and its own is as
+  // given.
+  claim if succeeds {
+    result.closed.count_days.last() == entered.day
+      and result.closed.stints
+        == @work_before(entered.day) + entered.stints_after(@work_before(entered.day), @plan.farms)
+  }
+
+  claim if succeeds {
+    @closed.is_without_latest_of(result.closed) or result.closed.replaces_latest_of(@closed)
+  }
+
+  claim if succeeds {
+    result.plan == @plan and result.reports == @reports and result.revision == @revision + 1
+  }
+
+  claim if succeeds and @has_counts_in_plan() { result.has_counts_in_plan() }
+
   if @closed.count_days.last() is some(latest) and entered.day < latest {
     fail error.conflict("There's a count for a later date. Withdraw that first.")
   }
 
   // A replaced count's earlier days are closed, so this keeps them as they were recorded.
-  earlier = @stints().filter(stint => stint.day < entered.day)
-  worked = earlier + entered.stints_after(earlier, @plan.farms)
+  earlier = @work_before(entered.day)
+  counted = entered.stints_after(earlier, @plan.farms)
+  spec days_work = counted
+  worked = earlier + counted
   count.check_flocks(worked, @plan.farms)
   now_closed = @closed.up_to(entered.day, worked)
   if now_closed.count_days.size > max_counts {
     fail error.conflict("This run has 1,000 counts, which is the most that it can.")
   }
 
+  proof closed.keeps_earlier_days(@closed, now_closed, entered.day, @planned(), days_work)
   Run { ..self, closed: now_closed, revision: @revision + 1 }
 }
 
+pub fn Run.work_before(self, day: Day) -> List<Stint> { @stints().filter(stint => stint.day < day) }
+
 pub fn Run.without_count(self, day: Day) -> Run {
+  claim succeeds == (@closed.count_days.last() == day)
+  claim if succeeds { result.closed.is_without_latest_of(@closed) }
+  claim if succeeds {
+    result.plan == @plan and result.reports == @reports and result.revision == @revision + 1
+  }
+
+  claim if succeeds and @has_counts_in_plan() { result.has_counts_in_plan() }
+
   if not @closed.count_days.has(day) { fail error.not_found() }
   if @closed.count_days.last() != day {
     fail error.conflict("Only the latest count can be withdrawn.")
@@ -161,4 +208,12 @@ pub spec fn Run.has_ids_in_order(self) -> Bool {
   every at, report in @reports {
     report.id <= @revision and every earlier in 0..at { @reports[earlier].id < report.id }
   }
+}
+
+// No count is before the run's start, or for a farm that it doesn't have.
+pub spec fn Run.has_counts_in_plan(self) -> Bool {
+  (every day in @closed.count_days { day >= @plan.start.day_number() })
+    and every stint in @closed.stints {
+      stint.farm < @plan.farms.size and stint.day >= @plan.start.day_number()
+    }
 }

@@ -1,28 +1,31 @@
-// Proves that rain pushes a run back only as far as it must, and never brings a farm forward.
-// Nothing here runs.
+// Proves that planned days are as early as they can be. So rain pushes a run back only as far as it
+// must, and never brings a farm forward. Nothing here runs.
 import ./run { Run }
 import ./schedule {
   Dates, Day, Rain, Stint, Workload, are_dates_of, had_rain, has_to_wait, in_order, never_idle,
   shorn_at, shorn_on,
 }
 
-// **Only as far as it must.** No way of working that keeps the rules has shorn more sheep by the
-// end of any day, or starts or finishes any farm sooner.
+// **Only as far as it must.** After the closed days, no way of working that keeps the rules has
+// shorn more sheep by the end of any day, or starts or finishes any farm sooner.
 pub proof fn no_way_is_sooner(run: Run, other: [Stint], day: Int, farm: Size, other_dates: Dates) {
   require is_allowed(run.first_open_day(), run.workloads(), run.rains(), other)
 
-  claim if run.stints() returns worked { shorn_by(other, day) <= shorn_by(worked, day) } by {
-    is_never_behind(run.first_open_day(), run.workloads(), run.rains(), run.stints(), other, day)
+  claim if run.planned() returns worked { shorn_by(other, day) <= shorn_by(worked, day) } by {
+    is_never_behind(run.first_open_day(), run.workloads(), run.rains(), run.planned(), other, day)
   }
 
-  claim if run.dates() returns dates and are_dates_of(other, farm, other_dates) {
+  claim if run.dates() returns dates
+      and farm < dates.size
+      and are_dates_of(run.closed.stints + other, farm, other_dates) {
     dates[farm].start <= other_dates.start and dates[farm].finish <= other_dates.finish
   } by {
     dates_are_no_later(
+      run.closed.stints,
       run.first_open_day(),
       run.workloads(),
       run.rains(),
-      run.stints(),
+      run.planned(),
       other,
       farm,
       run.dates()[farm],
@@ -64,6 +67,18 @@ pub proof fn repeated_report_moves_nothing(run: Run, rain: Rain) {
   } by {
     less_rain_is_no_later(run, run.with_rain(rain))
     less_rain_is_no_later(run.with_rain(rain), run)
+  }
+}
+
+// Nothing moves a finished farm but a change to the counts. So although emails leave finished farms
+// out, they tell of every farm that rain moves.
+pub proof fn rain_moves_no_finished_farm(run: Run, other: Run) {
+  require run.plan == other.plan, run.closed == other.closed
+
+  claim if run.dates() returns was and other.dates() returns now {
+    every at, dates in was {
+      if at < run.farms_finished() { now[at] == dates }
+    }
   }
 }
 
@@ -117,7 +132,7 @@ proof fn earlier_flocks_add_up(farms: [Workload], worked: [Stint], farm: Int) {
 
 // Whether a farm has been begun, or finished, can be told from the count of sheep alone.
 proof fn count_says_if_begun(farms: [Workload], worked: [Stint], farm: Int, day: Int) {
-  require is_whole_run(farms, worked), 0 <= farm < farms.size
+  require is_whole_run(farms, worked), 0 <= farm < farms.size, farms[farm].sheep > 0
   claim (shorn_by(worked, day) > sheep_before(farms, farm))
     == any stint in worked { stint.farm == farm and stint.day <= day }
 
@@ -126,7 +141,7 @@ proof fn count_says_if_begun(farms: [Workload], worked: [Stint], farm: Int, day:
 }
 
 proof fn count_says_if_unfinished(farms: [Workload], worked: [Stint], farm: Int, day: Int) {
-  require is_whole_run(farms, worked), 0 <= farm < farms.size
+  require is_whole_run(farms, worked), 0 <= farm < farms.size, farms[farm].sheep > 0
   claim (shorn_by(worked, day) < sheep_before(farms, farm + 1))
     == any stint in worked { stint.farm == farm and stint.day > day }
 
@@ -139,7 +154,8 @@ proof fn day_adds_up(worked: [Stint], day: Int) {
 
 // A day's work includes a farm if the counts on either side of it overlap that farm's sheep.
 proof fn count_says_where(farms: [Workload], worked: [Stint], farm: Int, day: Int) {
-  require is_whole_run(farms, worked), 0 <= farm < farms.size, shorn_on(worked, day) > 0
+  require is_whole_run(farms, worked), 0 <= farm < farms.size, farms[farm].sheep > 0
+  require shorn_on(worked, day) > 0
   require shorn_by(worked, day) > sheep_before(farms, farm)
   require shorn_by(worked, day - 1) < sheep_before(farms, farm + 1)
   claim any stint in worked { stint.farm == farm and stint.day == day }
@@ -223,6 +239,7 @@ proof fn is_never_behind(
 }
 
 proof fn dates_are_no_later(
+  closed: [Stint],
   start: Day,
   farms: [Workload],
   rains: [Rain],
@@ -234,8 +251,16 @@ proof fn dates_are_no_later(
 ) {
   require is_whole_run(farms, worked), never_idle(start, farms, rains, worked)
   require is_allowed(start, farms, rains, other)
-  require are_dates_of(worked, farm, dates), are_dates_of(other, farm, other_dates)
+  require are_dates_of(closed + worked, farm, dates),
+    are_dates_of(closed + other, farm, other_dates)
+  require 0 <= farm < farms.size
   claim dates.start <= other_dates.start and dates.finish <= other_dates.finish
+
+  if farms[farm].sheep == 0 {
+    prove every stint in worked { stint.farm != farm }
+    prove every stint in other { stint.farm != farm }
+    return
+  }
 
   is_never_behind(start, farms, rains, worked, other, other_dates.start)
   count_says_if_begun(farms, other, farm, other_dates.start)
@@ -248,7 +273,8 @@ proof fn dates_are_no_later(
 
 // What's done in wetter weather could be done in drier weather too.
 proof fn less_rain_is_no_later(drier: Run, wetter: Run) {
-  require drier.plan == wetter.plan, drier.dates() returns _, wetter.dates() returns _
+  require drier.plan == wetter.plan, drier.closed == wetter.closed
+  require drier.dates() returns _, wetter.dates() returns _
   require every report in drier.reports {
     any other in wetter.reports { other.rain == report.rain }
   }
@@ -258,16 +284,17 @@ proof fn less_rain_is_no_later(drier: Run, wetter: Run) {
   spec start = drier.first_open_day()
   spec sooner = drier.dates()
   spec later = wetter.dates()
-  prove is_allowed(start, drier.workloads(), drier.rains(), wetter.stints())
+  prove is_allowed(start, drier.workloads(), drier.rains(), wetter.planned())
   prove every at, dates in sooner {
     dates.start <= later[at].start and dates.finish <= later[at].finish
   } by {
     dates_are_no_later(
+      drier.closed.stints,
       start,
       drier.workloads(),
       drier.rains(),
-      drier.stints(),
-      wetter.stints(),
+      drier.planned(),
+      wetter.planned(),
       at,
       dates,
       later[at],

@@ -87,6 +87,8 @@ pub State is saved_state.Stored {
     if not tx.skips_proof {
       reader = private_rows.read_as(tx.user_id)
       proved require keeps_report_ids(before, after, reader)
+      proved require keeps_counts_in_plan(before, after, reader)
+      proved require keeps_closed_days(before, after, reader)
       proved require tells_all_who_moved(before, after, reader)
       proved require tells_nobody_else(before, after, reader)
       proved require keeps_letters(before, after, tx.user_id)
@@ -107,6 +109,31 @@ spec fn keeps_report_ids(before: State, after: State, reader: Reader) -> Bool {
       (none, some(now)) => now.reports.is_empty()
       (some(was), some(now)) => (now.has_ids_in_order() or not was.has_ids_in_order())
         and every report in now.reports { was.reports.has(report) or report.id > was.revision }
+    }
+  }
+}
+
+// A run begins with no closed days, and no change adds one that's outside its plan.
+spec fn keeps_counts_in_plan(before: State, after: State, reader: Reader) -> Bool {
+  every key: RunKey {
+    match (before.run_at(key, reader), after.run_at(key, reader)) {
+      (_, none) => true
+      (none, some(now)) => now.closed.count_days.is_empty()
+      (some(was), some(now)) => now.has_counts_in_plan() or not was.has_counts_in_plan()
+    }
+  }
+}
+
+// **A closed day never changes,** unless the count that closed it is replaced or withdrawn. A
+// change may add, replace or withdraw the latest count, but not if it changes the reports.
+spec fn keeps_closed_days(before: State, after: State, reader: Reader) -> Bool {
+  every key: RunKey {
+    if before.run_at(key, reader) is some(was) and after.run_at(key, reader) is some(now) {
+      now.closed == was.closed
+        or (now.reports == was.reports
+          and (was.closed.is_without_latest_of(now.closed)
+            or now.closed.replaces_latest_of(was.closed)
+            or now.closed.is_without_latest_of(was.closed)))
     }
   }
 }
