@@ -115,10 +115,8 @@ pub proof fn keeps_earlier_days(
   if was.count_days.last() == day {
     prove was.count_days.filter(earlier => earlier < day)
       == was.count_days[..was.count_days.size - 1]
-    prove now.count_days == was.count_days
     prove earlier_work == was.stints.filter(stint => stint.day < day)
     prove now.stints.filter(stint => stint.day < day) == earlier_work
-    prove now.replaces_latest_of(was)
   } else {
     prove was.count_days.filter(earlier => earlier < day) == was.count_days
     prove earlier_work == was.stints + planned.filter(stint => stint.day < day)
@@ -126,10 +124,7 @@ pub proof fn keeps_earlier_days(
       prove was.stints.filter(stint => stint.day <= latest) == was.stints
       prove earlier_work.filter(stint => stint.day <= latest) == was.stints
       prove counted.filter(stint => stint.day <= latest).is_empty()
-      prove now.stints.filter(stint => stint.day <= latest) == was.stints
     }
-
-    prove was.is_without_latest_of(now)
   }
 }
 

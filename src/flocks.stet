@@ -86,13 +86,7 @@ proof fn counted_day_keeps_flock(
   claim flock_after(earlier + counted, at, farms[at]) == flock_after(earlier, at, farms[at])
 
   spec i = at - farms_finished(earlier)
-  prove every j, stint in counted { stint.farm == farms_finished(earlier) + j }
-  prove shorn_at(earlier + counted, at) == shorn_at(earlier, at) + shorn_at(counted, at)
   if 0 <= i < counted.size {
     prove shorn_at(counted[..i], at) == 0 and shorn_at(counted[i + 1..], at) == 0
-    prove shorn_at(counted, at) == counted[i].sheep
-    prove counted[i].left == left_at(earlier, at, farms[at]) - counted[i].sheep
-  } else {
-    prove shorn_at(counted, at) == 0
   }
 }

@@ -137,7 +137,6 @@ proof fn count_says_if_begun(farms: [Workload], worked: [Stint], farm: Int, day:
     == any stint in worked { stint.farm == farm and stint.day <= day }
 
   earlier_flocks_add_up(farms, worked, farm)
-  prove any stint in worked { stint.farm == farm } by { prove shorn_at(worked, farm) > 0 }
 }
 
 proof fn count_says_if_unfinished(farms: [Workload], worked: [Stint], farm: Int, day: Int) {
@@ -256,11 +255,7 @@ proof fn dates_are_no_later(
   require 0 <= farm < farms.size
   claim dates.start <= other_dates.start and dates.finish <= other_dates.finish
 
-  if farms[farm].sheep == 0 {
-    prove every stint in worked { stint.farm != farm }
-    prove every stint in other { stint.farm != farm }
-    return
-  }
+  if farms[farm].sheep == 0 { return }
 
   is_never_behind(start, farms, rains, worked, other, other_dates.start)
   count_says_if_begun(farms, other, farm, other_dates.start)
