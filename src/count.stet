@@ -26,7 +26,7 @@ pub fn Count.stints_after(self, earlier: [Stint], farms: [Farm]) -> List<Stint> 
     number = shorn.farm + 1
     if shorn.farm != farms_finished(earlier) + i {
       fail error.conflict(
-        "Farm {number} is out of turn. {farms_finished(earlier)} of the farms were finished as that day began, and a count goes on in order from the next."
+        "Farm {number} is out of turn. A count's farms have to be consecutive, from the first that's unfinished as that day begins."
       )
     }
 

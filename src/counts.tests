@@ -229,6 +229,7 @@ test "7. only the latest count can change" {
     expect ann.post("{path}/counts", count_json(1, [shore(1, 800)])).status() == 409
     expect ann.post("{path}/counts", count_json(1, [shore(4, 800)])).status() == 400
     expect ann.delete("{path}/counts/2027-03-01").status() == 409
+    expect ann.delete("{path}/counts/2027-03-03").contains("no count for that date")
     for date in ["2027-03-03", "2027-02-30", "9999-01-01", "latest"] {
       expect ann.delete("{path}/counts/{date}").status() == 404
     }

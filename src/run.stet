@@ -195,7 +195,10 @@ pub fn Run.without_count(self, day: Day) -> Run {
 
   claim if succeeds and @has_counts_in_plan() { result.has_counts_in_plan() }
 
-  if not @closed.count_days.has(day) { fail error.not_found() }
+  if not @closed.count_days.has(day) {
+    fail error.not_found("This run has no count for that date.")
+  }
+
   if @closed.count_days.last() != day {
     fail error.conflict("Only the latest count can be withdrawn.")
   }
