@@ -39,6 +39,11 @@ pub fn Board.of(id: Str, run: Run) -> Board {
 
   claim every at, line in result.farms { are_dates_of(run.stints(), at, line.dates()) }
 
+  // Until there's a count, each flock is as it was booked.
+  claim if run.closed.count_days.is_empty() {
+    every at, line in result.farms { line.flock == run.plan.farms[at].flock }
+  }
+
   // A day is counted if it has a count, planned if it's after them all, and otherwise assumed.
   claim every line in result.farms {
     every day in line.days { day.status == run.closed.status_of(day.date.day_number()) }

@@ -155,6 +155,14 @@ pub fn Run.with_count(self, entered: Count) -> Run {
         == @work_before(entered.day) + entered.stints_after(@work_before(entered.day), @plan.farms)
   }
 
+  // A farm has as many sheep left as the count says.
+  claim if succeeds {
+    every shorn in entered.farms {
+      if shorn.left is some(given) { result.left_at(shorn.farm) == given }
+    }
+  }
+
+  // It's added to the counts or replaces the latest, and no other closed day changes.
   claim if succeeds {
     @closed.is_without_latest_of(result.closed) or result.closed.replaces_latest_of(@closed)
   }
