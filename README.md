@@ -1,6 +1,6 @@
 # Shearing Run Rain Rescheduler
 
-An HTTP service that plans a shearing gang's run across farms. When the contractor enters a day of rain, it pushes the run back as far as it must, and emails the farmers whose dates moved. The gang downloads the current run as a spreadsheet. NOTES.md has the rules, and what was decided where the spec is silent.
+An HTTP service that plans a shearing gang's run across farms. When the contractor enters a day of rain, it pushes the run back as far as it must, and emails the farmers whose dates moved. It does the same for a count of what the gang really shore. The gang downloads the current run as a spreadsheet. NOTES.md has the rules, and what was decided where the spec is silent.
 
 ## Run it
 
@@ -33,14 +33,33 @@ The reply is the board, with the run's `id` and each farm's `number`, `start`, `
 
 Hill now finishes on the 6th and not the 4th, and Isle moves with it. Both are emailed, and Glen isn't.
 
+At the end of a day, enter all that the gang shore:
+
+    curl -H "$AUTH" 127.0.0.1:8080/runs/$RUN/counts --json '{"date": "2027-03-02", "farms": [
+      {"number": 1, "sheep": 500, "left": 0}, {"number": 2, "sheep": 300}]}'
+
+`left` is how many sheep that farm still has to shear, so give it when a flock isn't as booked. Glen's is now 1,300. A count's farms are consecutive from the first that's unfinished as that day begins, and only the last may have sheep left. An empty `farms` means that nothing was shorn.
+
+A count closes its date and all before it, and rain no longer changes those. What's left is planned from the next day, and farmers are emailed about each unfinished farm that moved. On the board and the sheet, each day has a `status`:
+
+| Status | What it means |
+|-|-|
+| `counted` | You entered it |
+| `assumed` | A later count closed it, and it was recorded as the board showed it |
+| `planned` | It's after the latest count |
+
+Assumed days can finish a farm, and a count for it is then refused. If the gang was really still there, first count the day on which the board has it finishing, with its `left`.
+
 | Route | What it does |
 |-|-|
 | `POST /runs` | Plans a run, and returns its board |
 | `GET /runs` | Lists your runs, newest first |
-| `GET /runs/:id` | Returns the board, with the rain reports |
+| `GET /runs/:id` | Returns the board, with the rain reports and the counts |
 | `DELETE /runs/:id` | Deletes the run, and emails nobody |
 | `POST /runs/:id/rain` | Enters rain, and returns the new board. Leave out `farms` if it rained at all of them |
 | `DELETE /runs/:id/rain/:report_id` | Withdraws a mistaken report, and emails the farmers who move back |
+| `POST /runs/:id/counts` | Enters a count, and returns the new board. One for the latest count's date replaces it, and one for an earlier date gets 409 |
+| `DELETE /runs/:id/counts/:date` | Withdraws the latest count, and plans the days that it closed again. An earlier count gets 409 |
 | `GET /runs/:id/events` | Sends a server-sent event named `changed` whenever the board should be read again |
 | `GET /runs/:id/outbox` | Lists the emails that are `waiting` or have `failed`, so that you can ring those farmers |
 | `DELETE /runs/:id/outbox` | Clears the run's `failed` emails, and returns how many, as in `{"cleared": 2}`. It leaves the waiting ones, and emails nobody |
@@ -51,32 +70,45 @@ Hill now finishes on the 6th and not the 4th, and Isle moves with it. Both are e
 
 A list comes 50 at a time, so pass its `next` as `?from=` for more. A write that's repeated within a day with the same `Idempotency-Key` header is done once. A gang's link isn't shown twice, so that repeat gets 409.
 
-A run may have 200 farms, 1,000 days of shearing and 1,000 rain reports. A flock or a tally is 1 to 1,000,000 sheep, and dates are in the years 2000 to 2999. A contractor may have 500 runs and 10,000 unsent emails, and a report that would make more emails than that is refused. Failed emails count until they're cleared.
+A run may have 200 farms, 1,000 days of shearing, 1,000 rain reports and 1,000 counts. A flock or a tally is 1 to 1,000,000 sheep. A count can't take the flocks past those limits, and dates are in the years 2000 to 2999. A contractor may have 500 runs and 10,000 unsent emails, and a report, a count or a withdrawal that would make more emails than that is refused. Failed emails count until they're cleared.
 
 Two more limits are yours to watch:
 - A farm that's listed twice, or is in two runs, isn't linked. Enter its rain for each of its numbers and in each run, or it may be shorn wet. Two runs may each use a day's whole tally.
-- Contractors are trusted to share the server's memory. The limits count emails and not bytes, so one contractor's longest emails can take 1 GB. If that fills the memory, everyone's reports get 507 until those emails are sent, cleared or deleted with their run.
+- Contractors are trusted to share the server's memory. The limits count emails and not bytes, so one contractor's longest emails can take 1 GB. If that fills the memory, everyone's reports and counts get 507 until those emails are sent, cleared or deleted with their run.
 
 ## What's proved, and what's tested
 
 The proofs are about calls that return, so they don't show that scheduling ends or never panics. They rely on Stet's libraries, such as the store and sign-in.
 
 ### The schedule and the board
-Proved of every run, for its own plan and rain reports:
-- No farm is shorn on a day it had rain, or on the day after.
-- Farms are shorn in their planned order, and each farm's days add up to its flock.
-- A day's sheep, at all farms together, are within the tally of each farm shorn that day.
+Proved of every run, for its own plan, rain reports and counts:
+- No farm is planned for a day it had rain, or for the day after.
+- Farms are shorn in their planned order, and each farm's days add up to its flock, which is as booked until there's a count.
+- A planned day's sheep, at all farms together, are within the tally of each farm shorn that day.
 - A farm's start and finish are its first and last days of shearing.
-- The board has every farm and report, and those four rules hold of the dates that it shows.
-- No way of working that keeps the rules starts or finishes any farm sooner, or has shorn more sheep by any day.
-- A report never brings a farm forward, withdrawing one never puts a farm back, and a repeated report moves nothing.
+- The board has every farm, every report and every count's date, and those four rules hold of the dates that it shows. Each day has the right status.
+- After the closed days, no way of working that keeps the rules starts or finishes any farm sooner, or has shorn more sheep by any day.
+- A report never brings a farm forward, withdrawing one never puts a farm back, and a repeated report moves nothing. Rain never moves a finished farm.
 - A valid report is taken unless the run has 1,000, and is added with the date and the farms that were given. Any report can be withdrawn, and no other goes with it. The limit on unsent emails can still refuse either.
 
 Only tested: reading requests, writing the board as JSON, copying it into the sheet, and that live events arrive. The largest run is tested on the built server.
 
+### Counts
+Proved of every change to the stored data:
+- Closed days stay as they are, unless the latest count is replaced or withdrawn. A replacement changes only its own day, and a withdrawal opens only the days that its count closed. A change to the rain reports changes none.
+- No count is before the run's start, or for a farm that the run doesn't have.
+
+Proved of entering and withdrawing:
+- A count that's taken is saved as given, and the days before it are as the board showed them.
+- Its farms are consecutive from the first that's unfinished, and only the last has sheep left.
+- A new count changes no flock unless it gives that farm's `left`.
+- The latest count can be withdrawn, and no other. The limit on unsent emails can still refuse that.
+
+Only tested: that every valid count is taken, the limits on counts and their flocks, the flocks after a replacement, the farms in the board's `counts`, and each refusal's status. Small runs are compared with a plain model, through any mix of counts, rain and withdrawals.
+
 ### Emails
 Proved of every change to the stored data, including those of routes that are added later:
-- A change that moves a farm's start or finish also saves one email to that farmer, with a paragraph that's made from the farm's old and new dates.
+- A change that moves a farm's start or finish, and leaves it unfinished, also saves one email to that farmer, with a paragraph that's made from the farm's old and new dates.
 - No other email is ever saved.
 - A saved email is never reworded. Deleting a run removes its emails. No other request by a contractor can mark one as failed, or remove one that's waiting or is someone else's.
 
@@ -96,7 +128,7 @@ Proved of every change to the stored data:
 - A change adds at most one report to a run, under an id that no other report of that run has had.
 
 Proved of what's shown, provided that each handler passes on the real caller:
-- The board, the sheet, the revision that live events watch, and whether a report or a withdrawal is taken all depend on the caller's own runs alone. So do their refusals, apart from those for a limit.
+- The board, the sheet, the revision that live events watch, and whether a report, a count or a withdrawal is taken all depend on the caller's own runs alone. So do their refusals, apart from those for a limit.
 - The list of runs and the outbox have only the caller's own items, whatever the cursor.
 - A gang's link opens only the run that it's saved for, and only while that run's contractor may sign in.
 
@@ -105,4 +137,4 @@ Only tested, by comparing the replies of every route with a secret and without i
 Timing isn't hidden. A run's id has the time when it was made, and can show that the server made other ids in the same millisecond.
 
 ### Checked at run time
-The limits under "Use it" are checked on each request. So are the rules on who changes a run, its plan, its revision and its link, as well as being proved. The rules on saving emails and on report ids are only proved, so that they cost no time.
+The limits under "Use it" are checked on each request. So are the rules on who changes a run, its plan, its revision and its link, as well as being proved. The rules on saving emails, on report ids and on closed days are only proved, so that they cost no time.

@@ -1,16 +1,21 @@
-// Plans a shearing gang's run across farms, and pushes it back when it rains. README.md has the
-// routes and the settings.
+// Plans a shearing gang's run across farms, and revises it for rain and for what was really shorn.
+// README.md has the routes and the settings.
 //
 // What must never happen, and what stops it:
 // - Someone changes another contractor's run. `State.rules` refuses that, whichever route tries.
 // - Someone reads another contractor's run. Runs are `Private`, and only access.stet opens them.
 //   privacy.stet proves that replies don't depend on other contractors' runs.
-// - Wet sheep are shorn, a farm is out of order, or a day is over the tally. Every date comes from
-//   `Run.stints`, whose claims rule those out, as do those of `Board.of`. `State.rules` keeps a
-//   plan as it was made.
+// - A farm is out of order, or a planned day is wet or over the tally. Every date comes from
+//   `Run.stints`. Its claims and `Run.planned`'s rule those out, as do those of `Board.of`.
+//   `State.rules` keeps a plan as it was made.
+// - A closed day changes, though its count wasn't replaced or withdrawn. `State.rules` is proved to
+//   rule that out.
+// - A count loses sheep, or makes some up. flocks.stet rules that out for a new count, and
+//   model.tests compares any mix of changes with a plain model.
 // - A run is later than it must be, or rain brings a farm forward. soonest.stet rules those out.
 // - A farmer misses a change, or is emailed for nothing. `State.rules` is proved to tie each change
-//   of dates to its letters, whichever route makes it, and to keep them until they're settled.
+//   of an unfinished farm's dates to its letters, whichever route makes it, and to keep them until
+//   they're settled.
 // - A waiting letter is cleared, or someone clears another's failed one. `State.rules` is proved to
 //   rule both out.
 // - A farmer's older letter follows a newer one. Only their oldest waiting letter has a job, and
