@@ -1,7 +1,7 @@
 # Notes
 
 ## Open questions for the owner
-None.
+- Should a correction ever pass on an email that a newer one has overtaken? The ticket says to pass on all of the old address's emails, but rule 8 says that an older email never follows a newer one. Rule 8 is kept, so such an email stays in the outbox as it was, and you may need to ring that farmer. "Corrections" below says just when.
 
 ## Rules that must always hold
 1. No farm is planned for a day it had rain, or for the day after, even if the rain was on a closed day. A count is a fact, and is taken on a wet day too.
@@ -9,18 +9,19 @@ None.
 3. No planned day's sheep exceed the gang's daily tally. A count's may.
 4. Planned days are as early as they can be, from the day after the latest count. So rain pushes the run back only as far as it must, and never brings a farm forward.
 5. Each change to a run's reports or counts sends one email, with the old dates and the new, to each farmer with a farm that it moved and that's unfinished after it, and none to anyone else.
-6. Only its contractor can change a run or see its farmers' addresses, and one contractor learns nothing of another's runs.
+6. Only its contractor can change a run, or see or correct its farmers' addresses, and one contractor learns nothing of another's runs.
 7. Each change to a run adds one to its revision, and a report's id is never used again.
 8. Once a farmer's newer email about a run has been offered to the relay, an older one is never offered again.
 9. Every email that a farmer is owed is sent, or is in the outbox as waiting or failed, until the contractor clears it as failed or deletes its run.
 10. Only a run's contractor can clear its emails, and a waiting email is never cleared.
 11. A count closes its date and all before it. A closed day never changes, unless the count that closed it is replaced or withdrawn.
+12. A correction changes nothing on the board but that farm's address and the revision.
 
 ## Other rules
 - Each farm has its own daily tally.
 - Farms may share a day, with no time for travel. A shared day is held to the lowest tally of its farms.
 - The gang takes no days off.
-- A plan isn't edited, though a count may change a flock. The contractor deletes the run and plans the rest of it again, and neither of those emails anyone.
+- A plan isn't edited, though a count may change a flock and a correction an address. For anything else, the contractor deletes the run and plans the rest of it again, and neither of those emails anyone.
 - A rain report may be withdrawn, and the farmers whose dates then move back are emailed once.
 - A rain report may be for any date, past or to come. A late report or withdrawal moves any day that no count has closed, so it may email a farmer dates in the past.
 - A report that repeats an earlier one is kept, and moves nothing.
@@ -38,6 +39,14 @@ None.
 - Email goes more slowly while the relay is down or is putting many off, so a refused email may then take more than 15 minutes to make way.
 - If the relay is given an email's whole text and neither confirms nor refuses it, the email is sent again with the same Message-ID, and fails after five such tries. A 4xx reply counts as refusing. The count is kept through a restart, apart from a try that a crash cut short, or that the disk couldn't record before a shutdown.
 - An email fails if it hasn't gone after a week. A relay that's down, a 4xx reply, and a refusal of the greeting, the sign-in or the sender fail nothing sooner.
-- A failed email isn't tried again, and stays in the run's outbox until the contractor clears it or deletes the run.
+- A failed email isn't tried again unless a correction passes it on. It stays in the run's outbox until then, or until the contractor clears it or deletes the run.
 - A slow relay gets five minutes for each reply, and fifteen for them all, before the email is tried again. It gets ten minutes to confirm an email that it has been given.
 - Deleting a run drops its unsent emails. Removing its contractor doesn't.
+
+### Corrections
+- A correction that leaves no farm in the run with the old address passes that address's waiting and failed emails on to the new one, each with a fresh week, five fresh copies and a new Message-ID. A change of capitals alone passes nothing on.
+- An email isn't passed on if the new address has already been offered a newer one about the run, as it may have been if it's another farm's too, or was used before. Nor is it if the relay took a newer one for the old address, since the farmer would be left with old dates. Newer ones that only bounced there are passed on with it, in order.
+- An email has been offered once the relay is asked to take it for its recipient. A try that ends sooner, as when the relay is down, doesn't count, unless it's still under way or its end couldn't be saved.
+- Emails that are passed on take their places among the new address's by update number. So a farmer may get two with the same number, and the one that's waiting behind counts as the newer.
+- A try at the old address that has already begun can't be called back, so that email may reach both addresses.
+- The release before corrections didn't record what it had sent. In a run that it planned, each address is taken to have been offered every update before the first correction, apart from those behind a waiting email, unless this release has since sent it one. What that release sent to the old address holds nothing back.
