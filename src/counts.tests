@@ -3,16 +3,11 @@ import tasks
 import server/scenarios {
   Checkpoint, TestClient, anonymous, checkpoint, kill, power_loss, set_peer, start, wait,
 }
-import ./plan { Farm }
-import ./scenes { contractor, farm, inbox, plan_run, with_server }
+import ./scenes { autumn_farms, contractor, farm, inbox, new_emails, plan_run, with_server }
 
 with scenarios
 
-// Glen is planned for March 1 to 2, Hill for 3 to 4, and Isle for 4.
-fn plan_autumn(client: TestClient) -> Text {
-  farms = [farm("Glen", 1_600), farm("Hill", 1_200), farm("Isle", 400)]
-  plan_run(client, farms.map(booked => Farm { ..booked, daily_tally: 800 }))
-}
+fn plan_autumn(client: TestClient) -> Text { plan_run(client, autumn_farms()) }
 
 fn shore(number: Int, sheep: Int, left: Int? = none) -> Text {
   line = json.object().put("number", number).put("sheep", sheep)
@@ -43,27 +38,6 @@ fn Board.days(self) -> List<Text> {
     days = line.days.map(day => "{day.date.day}: {day.sheep} {day.status}".replace(" planned", ""))
     days.join(", ")
   })
-}
-
-// Reads "Mon 1 Mar 2027 to Tue 2 Mar 2027" as "1 to 2".
-fn dates_after(label: Str, email: scenarios.Reply) -> Text {
-  line = email.body.lines().first_where(each => each.starts_with(label)) else panic("no dates")
-  line.words().filter(word => word == "to" or word.to_int() is some(1..=31)).join(" ")
-}
-
-// The emails that were sent since this was last called, as in "glen: 1 to 2, now 1 to 3".
-fn new_emails(edit since: Checkpoint, opening: Str = "") -> List<Text> {
-  wait(1m)
-  var sent = List<Text>()
-  for name in ["glen", "hill", "isle"] {
-    for email in inbox(since, name) {
-      expect email.contains(opening)
-      sent.push("{name}: {dates_after("Old dates", email)}, now {dates_after("New dates", email)}")
-    }
-  }
-
-  since = checkpoint()
-  sent
 }
 
 test "1. a slow day, then a fast one" {

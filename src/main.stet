@@ -7,7 +7,7 @@
 //   privacy.stet proves that replies don't depend on other contractors' runs.
 // - A farm is out of order, or a planned day is wet or over the tally. Every date comes from
 //   `Run.stints`. Its claims and `Run.planned`'s rule those out, as do those of `Board.of`.
-//   `State.rules` keeps a plan as it was made.
+//   `State.rules` keeps a plan as it was made, apart from its addresses.
 // - A closed day changes, though its count wasn't replaced or withdrawn. `State.rules` is proved to
 //   rule that out.
 // - A count loses sheep, or makes some up. flocks.stet rules that out for a new count, and
@@ -33,6 +33,7 @@ import server/mail
 import server/private_rows
 import server/saved_state
 import ./access
+import ./corrections
 import ./counts
 import ./flocks
 import ./mailer { Mailer }
@@ -67,6 +68,7 @@ fn add_routes(edit router: http.Router<Text>, sending: Mailer) {
   runs.add_routes(edit router)
   rain.add_routes(edit router)
   counts.add_routes(edit router)
+  corrections.add_routes(edit router)
   truck.add_routes(edit router)
   router.background(() => sending.run())
   router.health("/healthz", () => true)

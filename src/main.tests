@@ -18,6 +18,7 @@ fn set_up_customer(name: Str) -> Customer {
   expect owner.post("{path}/counts", count).status() == 201
   wait(2s)
   set_peer("smtp", :ok)
+  expect owner.put("{path}/farms/2/email", `{"email":"hill@example.org"}`).status() == 200
   _ = anonymous().get(owner.post("{path}/gang-link", "").text_at("path"))
   Customer { people: [owner] }
 }

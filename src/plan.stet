@@ -28,5 +28,18 @@ pub type Farms = List<Farm>
 
 pub data Plan is Json { name: Name, start: RunDate, farms: Farms }
 
+// Whether the plans differ in nothing but their addresses.
+pub fn Plan.has_same_work_as(self, other: Plan) -> Bool {
+  if @name != other.name or @start != other.start or @farms.size != other.farms.size {
+    return false
+  }
+
+  for at, farm in @farms {
+    if farm != (Farm { ..other.farms[at], email: farm.email }) { return false }
+  }
+
+  true
+}
+
 // How many days the farm would take by itself.
 fn Farm.work_days(self) -> Int { @flock.ceil_div(@daily_tally) }

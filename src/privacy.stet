@@ -6,7 +6,9 @@ import error
 import server/http
 import server/saved_state { Tx }
 import ./access { Viewer }
+import ./corrections
 import ./counts { NewCount }
+import ./plan { Email }
 import ./rain { NewReport }
 import ./run { Run }
 import ./runs
@@ -52,13 +54,14 @@ pub fn reads_show_nothing_of_others(
   proof_only(if have_same_runs(one, other, viewer.contractor()) { identical(first, second) })
 }
 
-// The same for a change to a run's reports or counts. Its reply is the board of the run that it
-// returns.
+// The same for a change to a run's reports, counts or addresses. Its reply is the board of the run
+// that it returns.
 pub type Write =
   | report(NewReport)
   | withdraw(report_id: Int)
   | count(NewCount)
   | withdraw_count(Day)
+  | correct(number: Int, email: Email)
 
 inline fn reply_after(
   request: Write,
@@ -74,6 +77,8 @@ inline fn reply_after(
     :withdraw(report_id) => rain.remove_report(edit state, edit tx, viewer, id, report_id)
     :count(new) => counts.add_count(edit state, edit tx, viewer, id, new)
     :withdraw_count(day) => counts.remove_count(edit state, edit tx, viewer, id, day)
+    :correct(number, email) =>
+      corrections.correct_address(edit state, edit tx, viewer, id, number, email)
   } catch refusal {
     return :refused(refusal)
   }

@@ -7,11 +7,13 @@ import ./scenes { contractor, farm, plan_json, plan_run, with_server }
 
 with scenarios
 
-// Plans a run with a report, a count, a link and some unsent emails, and returns its path.
+// Plans a run with a report, a count, a correction, a link and some unsent emails, and returns its
+// path.
 fn busy_run(owner: TestClient) -> Text {
   path = plan_run(owner)
   _ = owner.post("{path}/rain", `{"date":"2027-03-02"}`)
   _ = owner.post("{path}/counts", `{"date":"2027-03-01","farms":[{"number":1,"sheep":50}]}`)
+  _ = owner.put("{path}/farms/2/email", `{"email":"hill@example.org"}`)
   _ = owner.post("{path}/gang-link", "")
   wait(2s)
   path

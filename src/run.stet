@@ -3,7 +3,7 @@
 import error
 import ./closed { Closed }
 import ./count { Count }
-import ./plan { Plan }
+import ./plan { Email, Plan }
 import ./schedule {
   Dates, Day, Rain, Stint, Workload, are_dates_of, in_order, never_idle, shorn_at, shorn_on,
 }
@@ -212,6 +212,14 @@ pub fn Run.without_count(self, day: Day) -> Run {
   }
 
   Run { ..self, closed: @closed.without_latest(), revision: @revision + 1 }
+}
+
+pub fn Run.with_email(self, at: Size, take email: Email) -> Run {
+  require at < @plan.farms.size
+
+  var farms: List<plan.Farm> = copy @plan.farms
+  farms[at].email = email
+  Run { ..self, plan: Plan { ..@plan, farms }, revision: @revision + 1 }
 }
 
 // Reports' ids go up, and none is ahead of the revision. So an id names just one report.

@@ -2,7 +2,7 @@
 import json
 import server/access_test
 import server/scenarios {
-  Checkpoint, Reply, TestClient, as_user, last_as_reply, mail_relay_address,
+  Checkpoint, Reply, TestClient, as_user, checkpoint, last_as_reply, mail_relay_address, wait,
 }
 import ./main
 import ./plan { Farm }
@@ -50,6 +50,12 @@ pub fn plan_json(farms: List<Farm>, name: Str = "Autumn") -> Text {
 // In dry weather: Glen on March 1 and 2, Hill on the 3rd and 4th, and Isle on the 4th.
 pub fn three_farms() -> List<Farm> { [farm("Glen", 200), farm("Hill", 150), farm("Isle", 50)] }
 
+// The tickets' run. Its dates are the same, with a tally of 800.
+pub fn autumn_farms() -> List<Farm> {
+  farms = [farm("Glen", 1_600), farm("Hill", 1_200), farm("Isle", 400)]
+  farms.map(booked => Farm { ..booked, daily_tally: 800 })
+}
+
 // Plans a run that starts on Monday 2027-03-01, and returns its path.
 pub fn plan_run(client: TestClient, farms: List<Farm> = three_farms()) -> Text {
   "/runs/{client.post("/runs", plan_json(farms)).text_at("id")}"
@@ -74,6 +80,27 @@ pub fn enter_rain(client: TestClient, path: Str, update: Int) {
 // The emails that reached NAME@example.com, oldest first.
 pub fn inbox(since: Checkpoint, name: Str) -> List<Reply> {
   since.outgoing_calls("MAIL {name}@example.com").map(call => last_as_reply([call]))
+}
+
+// Reads "Mon 1 Mar 2027 to Tue 2 Mar 2027" as "1 to 2".
+fn dates_after(label: Str, email: Reply) -> Text {
+  line = email.body.lines().first_where(each => each.starts_with(label)) else panic("no dates")
+  line.words().filter(word => word == "to" or word.to_int() is some(1..=31)).join(" ")
+}
+
+// The emails that were sent since this was last called, as in "glen: 1 to 2, now 1 to 3".
+pub fn new_emails(edit since: Checkpoint, opening: Str = "") -> List<Text> {
+  wait(1m)
+  var sent = List<Text>()
+  for name in ["glen", "hill", "isle"] {
+    for email in inbox(since, name) {
+      expect email.contains(opening)
+      sent.push("{name}: {dates_after("Old dates", email)}, now {dates_after("New dates", email)}")
+    }
+  }
+
+  since = checkpoint()
+  sent
 }
 
 pub fn updates_in(emails: [Reply]) -> List<Text> {

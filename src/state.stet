@@ -43,7 +43,8 @@ pub State is saved_state.Stored {
     plans_stay = runs.all_changes(before.runs, (_, old_row, new_row) => {
       (some(was), some(now)) = (old_row, new_row) else return true
       reader = private_rows.read_as(tx.user_id)
-      was.read(reader)?.plan == now.read(reader)?.plan
+      (some(earlier), some(later)) = (was.read(reader), now.read(reader)) else return false
+      later.plan.has_same_work_as(earlier.plan)
     })
 
     kept_plans = tx.keeps_rule("a run keeps its farms, in their planned order", plans_stay)

@@ -65,6 +65,23 @@ test "a run keeps its plan" {
   expect not is_allowed("ann", state => state.runs.put(("ann", "0"), Private("ann", longer)))
 }
 
+test "only the addresses in a plan can change" {
+  var run = a_run().with_email(0, "glen@example.org")
+  expect is_allowed("ann", state => state.runs.put(("ann", "0"), Private("ann", run)))
+  expect not is_allowed("bo", state => state.runs.put(("ann", "0"), Private("ann", run)))
+
+  glen = copy run.plan.farms[0]
+  run.plan = each(
+    Plan { ..run.plan, name: "Autumn" },
+    Plan { ..run.plan, start: time.Date { year: 2027, month: 3, day: 2 } },
+    Plan { ..run.plan, farms: [Farm { ..glen, name: "Hill" }] },
+    Plan { ..run.plan, farms: [Farm { ..glen, flock: 99 }] },
+    Plan { ..run.plan, farms: [Farm { ..glen, daily_tally: 99 }] },
+  )
+
+  expect not is_allowed("ann", state => state.runs.put(("ann", "0"), Private("ann", run)))
+}
+
 test "each change to a run adds one to its revision" {
   revision = each(-1..=2)
   changed = Run { ..a_run().with_rain(Rain { day: 0, farms: [0] }), revision }
