@@ -48,5 +48,10 @@ pub fn correct_address(
 
   after = before.with_email(number - 1, email)
   state.runs.put((tx.user_id, id), Private(tx.user_id, after))
+  mistake = before.plan.farms[number - 1].email
+  if not after.plan.has_farmer(mistake) {
+    state.outbox.pass_on(edit tx, id, mistake, email, after.revision)
+  }
+
   after
 }

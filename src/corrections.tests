@@ -1,9 +1,14 @@
 // The tests whose titles have numbers are the ticket's cases. All dates are in March 2027.
-import server/scenarios { TestClient, anonymous, checkpoint, kill, set_peer, start }
+import server/scenarios {
+  TestClient, anonymous, checkpoint, kill, send_sigterm, set_peer, start, wait,
+}
 import ./plan { Farm }
-import ./scenes { autumn_farms, contractor, new_emails, plan_run, with_server }
+import ./relay { FakeRelay, Fault, Relay }
+import ./scenes {
+  autumn_farms, contractor, inbox, new_emails, plan_run, updates_in, with_faulty_relay, with_server,
+}
 
-with scenarios
+with scenarios, Relay = FakeRelay {}
 
 // Autumn, with these addresses at example.com.
 fn plan_with(client: TestClient, names: [Str] = ["glen", "hil", "isle"]) -> Text {
@@ -36,6 +41,17 @@ fn unsent(client: TestClient, path: Str) -> List<Text> {
   })
 }
 
+fn bounce(name: Str) -> Fault {
+  Fault { step: :recipient, answer: :reply("550 5.1.1 no such user"), to: "{name}@example.com" }
+}
+
+// The emails that the relay has taken, oldest first, as in "hill 2".
+fn taken() -> List<Text> {
+  Relay.copies.filter(email => email.is_taken).map(email => {
+    "{email.to.trim_suffix("@example.com")} {email.subject.cut_last(' ').1 else ""}"
+  })
+}
+
 test "1. caught early" {
   with_server(() => {
     var ann = contractor("ann"), since = checkpoint()
@@ -48,6 +64,52 @@ test "1. caught early" {
     rain_at(ann, path, 4, [2])
     expect new_emails(edit since) == ["hill: 3 to 4, now 3 to 6", "isle: 4, now 6"]
     expect start_of_rain.outgoing_calls("MAIL").size == 2
+  })
+}
+
+test "2. a bounce" {
+  is_cleared = each(false, true)
+  with_faulty_relay(() => {
+    ann = contractor("ann")
+    path = plan_with(ann)
+    Relay.fault = bounce("hil")
+    rain_at(ann, path, 4, [2])
+    wait(1m)
+    expect taken() == ["isle 1"] and unsent(ann, path) == ["hil 1 failed"]
+    text = ann.get("{path}/outbox").text_at("emails.0.text")
+    if is_cleared { expect ann.delete("{path}/outbox").int_at("cleared") == 1 }
+
+    expect correct_farm(ann, path, 2, "hill").revision == 2
+    wait(1h)
+    expect unsent(ann, path).is_empty()
+    if is_cleared {
+      expect taken() == ["isle 1"]
+    } else {
+      expect taken() == ["isle 1", "hill 1"]
+      expect Relay.copies[1].subject == "New shearing dates: Autumn, update 1"
+      expect Relay.copies[1].text.ends_with("\n\n{text}")
+    }
+  })
+}
+
+test "3. the relay is down" {
+  with_server(() => {
+    ann = contractor("ann")
+    path = plan_with(ann)
+    set_peer("smtp", :down)
+    for date in [4, 6] { rain_at(ann, path, date, [2]) }
+    _ = correct_farm(ann, path, 2, "hill")
+    expect unsent(ann, path)
+      == ["hill 1 waiting", "hill 2 waiting", "isle 1 waiting", "isle 2 waiting"]
+
+    send_sigterm()
+    restart = checkpoint()
+    set_peer("smtp", :ok)
+    start([])
+    var since = copy restart
+    expect new_emails(edit since)[..2] == ["hill: 3 to 4, now 3 to 6", "hill: 3 to 6, now 3 to 8"]
+    wait(1h)
+    expect updates_in(inbox(restart, "hill")) == ["1", "2"] and inbox(restart, "hil").is_empty()
   })
 }
 
@@ -131,5 +193,123 @@ test "a correction is done once for each idempotency key, and an open board hear
     // The same address still counts as a change.
     expect correct_farm(ann, path, 2, "hill").revision == 2
     expect live.next(2s).contains("changed")
+  })
+}
+
+// ## Passing emails on
+
+// This refuses nothing and takes nothing, so it keeps every email where it is.
+const outage = Fault { step: :greeting, answer: :hang_up }
+
+test "every email that bounced is passed on, in order and ahead of later ones" {
+  with_faulty_relay(() => {
+    ann = contractor("ann")
+    (path, other) = (plan_with(ann, ["glen", "hill", "ISEL"]), plan_with(ann, ["a", "b", "ISEL"]))
+    Relay.fault = bounce("ISEL")
+    for date in [4, 6] { rain_at(ann, path, date, [3]) }
+    rain_at(ann, other, 4, [3])
+    wait(1m)
+
+    Relay.fault = outage
+    _ = correct_farm(ann, path, 3, "Isle")
+    rain_at(ann, path, 8, [3])
+    expect unsent(ann, path) == ["Isle 1 waiting", "Isle 2 waiting", "Isle 4 waiting"]
+    expect ann.delete("{path}/outbox").int_at("cleared") == 0
+
+    Relay.fault = none
+    wait(1h)
+    expect taken() == ["Isle 1", "Isle 2", "Isle 4"]
+    expect unsent(ann, other) == ["ISEL 1 failed"]
+  })
+}
+
+test "nothing is passed on until the last farm leaves the address, whatever its capitals" {
+  with_faulty_relay(() => {
+    ann = contractor("ann")
+    path = plan_with(ann, ["glen", "hil", "HIL"])
+    Relay.fault = bounce("hil")
+    rain_at(ann, path, 4, [2])
+    wait(1m)
+    for (number, name) in [(2, "hil"), (2, "hill"), (3, "Hil")] {
+      _ = correct_farm(ann, path, number, name)
+      wait(1m)
+      expect unsent(ann, path) == ["hil 1 failed"]
+    }
+
+    _ = correct_farm(ann, path, 3, "hill")
+    wait(1m)
+    expect taken() == ["hill 1"]
+  })
+}
+
+test "an email that's passed on gets a fresh week" {
+  has_failed = each(false, true)
+  with_server(() => {
+    ann = contractor("ann")
+    path = plan_with(ann)
+    set_peer("smtp", :down)
+    rain_at(ann, path, 4, [3])
+    scenarios.move_clock(if has_failed { 169h } else { 167h })
+    wait(15m)
+    expect unsent(ann, path) == [if has_failed { "isle 1 failed" } else { "isle 1 waiting" }]
+
+    _ = correct_farm(ann, path, 3, "skye")
+    scenarios.move_clock(167h)
+    wait(15m)
+    expect unsent(ann, path) == ["skye 1 waiting"]
+    scenarios.move_clock(1h)
+    wait(15m)
+    expect unsent(ann, path) == ["skye 1 failed"]
+  })
+}
+
+test "an email that's passed on gets five fresh copies, even in the middle of a try" {
+  copies_before = each(1, 4, 5)
+  with_faulty_relay(() => {
+    ann = contractor("ann")
+    path = plan_with(ann)
+    Relay.fault = Fault { step: :text, answer: :silence }
+    rain_at(ann, path, 4, [3])
+    while Relay.copies.size < copies_before { wait(5m, jumps: 2) }
+    _ = correct_farm(ann, path, 3, "skye")
+
+    wait(2h, jumps: 24)
+    expect Relay.copies.map(email => email.to)
+      == List<Text>.filled(copies_before, "isle@example.com")
+        + List<Text>.filled(5, "skye@example.com")
+    expect Set.of(Relay.copies.map(email => email.message_id)).size == 2
+    expect unsent(ann, path) == ["skye 1 failed"]
+  })
+}
+
+test "an email that's passed on and back again is sent once" {
+  with_faulty_relay(() => {
+    ann = contractor("ann")
+    path = plan_with(ann)
+    Relay.fault = outage
+    for date in [4, 6] { rain_at(ann, path, date, [3]) }
+    for name in ["skye", "isle", "skye", "isle"] { _ = correct_farm(ann, path, 3, name) }
+    Relay.fault = none
+    wait(1h)
+    expect taken() == ["isle 1", "isle 2"]
+  })
+}
+
+test "emails that are passed on to another farm's address take their places among its own" {
+  with_faulty_relay(() => {
+    ann = contractor("ann")
+    path = plan_with(ann, ["glen", "hill", "hil"])
+    Relay.fault = outage
+    for (date, number) in [(4, 3), (4, 2), (6, 2)] { rain_at(ann, path, date, [number]) }
+    wait(1m)
+    expect unsent(ann, path) == ["hil 1", "hil 3", "hill 2", "hill 3"].map(it => "{it} waiting")
+
+    _ = correct_farm(ann, path, 3, "hill")
+    in_order: List<Text> = ["hill 1", "hill 2", "hill 3", "hill 3"]
+    expect unsent(ann, path) == in_order.map(it => "{it} waiting")
+    Relay.fault = none
+    wait(1h)
+    expect taken() == in_order and unsent(ann, path).is_empty()
+    expect Relay.copies.map(email => email.text.contains("Isle")) == [true, false, false, true]
   })
 }

@@ -8,14 +8,17 @@ import server/saved_state { Tx }
 import server/store
 import ./letters { Letter }
 
-// `address` is in lower case, so one revision of a run can't have two letters to a farmer.
-pub data LetterId { contractor: Text, run_id: Text, address: Text, revision: Int }
+// `address` is the one that the letter was written to, even after it's passed on. It's in lower
+// case, so one revision of a run can't write two letters to a farmer. `turn` is the entry's.
+pub data LetterId { contractor: Text, run_id: Text, address: Text, revision: Int, turn: Int = 0 }
 pub LetterId is Json { is_saved = true }
 
-// A LetterId's fields, in the same order.
+// A LetterId's first four fields, in the same order.
 pub type LetterKey = (Text, Text, Text, Int)
 
-fn LetterId.farmer(self) -> (Text, Text, Text) { (@contractor, @run_id, @address) }
+// The contractor, the run's id, and an address in lower case.
+type Farmer = (Text, Text, Text)
+
 fn LetterId.key(self) -> LetterKey { (@contractor, @run_id, @address, @revision) }
 
 pub data Deliveries {}
@@ -30,12 +33,31 @@ pub data Entry {
   posted_at: Moment,
   has_failed: Bool = false,
   unconfirmed_copies: Int = 0,  // tries that gave the relay the whole text, and got no answer
+
+  // The revision of the last correction that moved it in a line. A job from before that is void.
+  turn: Int = 0,
+}
+
+// Whom it's addressed to now.
+fn Entry.farmer(self, key: LetterKey) -> Farmer { (key.0, key.1, @letter.to.lower_ascii()) }
+
+// A Farmer's parts, then a letter's revision and turn. This is the order in which letters are sent.
+type Place = (Text, Text, Text, Int, Int)
+
+pub data Lines { all: store.Index<Place>, waiting: store.Index<Place> }
+
+pub Lines is store.Indexes<LetterKey, Entry> {
+  fn add_keys(edit self, key: LetterKey, entry: Entry) {
+    place = (key.0, key.1, entry.letter.to.lower_ascii(), key.3, entry.turn)
+    @all.add(place)
+    if not entry.has_failed { @waiting.add(place) }
+  }
 }
 
 pub type Outcome = sent | canceled | failed
 
 // The table is private, so that a letter can't be left without a job that leads to it.
-pub type Outbox { entries: store.Table<(Text, Text, Text, Int), Entry> = store.Table() }
+pub type Outbox { entries: store.Table<LetterKey, Entry, store.InMemory, Lines> = store.Table() }
 pub Outbox is store.Tables
 
 pub fn Outbox.new() -> Outbox { Outbox {} }
@@ -77,41 +99,79 @@ spec fn Outbox.has_gained(
 }
 
 fn Outbox.post(edit self, edit tx: Tx, run_id: Str, revision: Int, take letter: Letter) {
-  id = LetterId { contractor: tx.user_id, run_id, address: letter.to.lower_ascii(), revision }
-  newest = @entries.all().under(id.farmer()).reversed().limit(1).values()
-  @entries.insert(id.key(), Entry { letter, posted_at: tx.now })
-  if newest.all(entry => entry.has_failed) { Deliveries {}.add(edit tx, id.contractor, id) }
+  farmer = (tx.user_id, run_id, letter.to.lower_ascii())
+  is_first = @first_waiting(farmer) is none
+  @entries.insert((farmer.0, farmer.1, farmer.2, revision), Entry { letter, posted_at: tx.now })
+  if is_first { @add_job(edit tx, farmer) }
 }
 
-// Returns none if the letter's run has been deleted.
-pub fn Outbox.get(self, id: LetterId) -> Entry? { @entries.get(id.key()) }
+fn Outbox.first_waiting(self, farmer: Farmer) -> LetterKey? {
+  @entries.all_by(it => it.waiting).under(farmer).limit(1).keys().first()
+}
+
+// Adds the job for a farmer's first waiting letter, if they have one.
+fn Outbox.add_job(self, edit tx: Tx, farmer: Farmer) {
+  key = @first_waiting(farmer) else return
+  turn = @entries.read(key, entry => entry.turn) else panic("an index has only saved rows")
+  id = LetterId { contractor: key.0, run_id: key.1, address: key.2, revision: key.3, turn }
+  Deliveries {}.add(edit tx, id.contractor, id)
+}
+
+// Passes a run's letters on from one address to another, to wait there as if they were new.
+// `revision` is the correction's.
+pub fn Outbox.pass_on(edit self, edit tx: Tx, run_id: Str, from: Str, to: Str, revision: Int) {
+  source: Farmer = (tx.user_id, run_id, from.lower_ascii())
+  target: Farmer = (tx.user_id, run_id, to.lower_ascii())
+  had_job = @first_waiting(target)
+  for key in @entries.all_by(it => it.all).under(source).keys() {
+    _ = @entries.update(key, entry => {
+      entry = Entry { letter: Letter { ..entry.letter, to }, posted_at: tx.now, turn: revision }
+    })
+  }
+
+  if @first_waiting(target) == had_job { return }
+
+  // An older letter has gone ahead of this one, which gets another job when it's first again.
+  if had_job is some(key) { _ = @entries.update(key, entry => entry.turn = revision) }
+  @add_job(edit tx, target)
+}
+
+// Returns none if the job is void, or the letter's run has been deleted.
+pub fn Outbox.get(self, id: LetterId) -> Entry? {
+  entry = try @entries.get(id.key())
+  if entry.turn == id.turn { entry } else { none }
+}
+
+// Whom a job is for. Like `get`, it's none if the job has nothing to send.
+fn Outbox.farmer_for(self, id: LetterId) -> Farmer? {
+  (turn, farmer) = try @entries.read(id.key(), entry => (entry.turn, entry.farmer(id.key())))
+  if turn == id.turn { farmer } else { none }
+}
 
 pub fn Outbox.set_unconfirmed_copies(edit self, id: LetterId, copies: Int) {
+  if @farmer_for(id) is none { return }
   _ = @entries.update(id.key(), entry => entry.unconfirmed_copies = copies)
 }
 
-// Whether a newer letter to this farmer about this run is waiting.
-pub fn Outbox.has_newer(self, id: LetterId) -> Bool { @next_after(id) is not none }
-
-// Letters are settled in order, so any that follows a waiting one is waiting too.
-fn Outbox.next_after(self, id: LetterId) -> LetterId? {
-  next = @entries.all().under(id.farmer()).after(id.key()).limit(1).keys()
-  [(_, _, _, revision)] = next else return none
-  LetterId { ..id, revision }
+// Whether another letter to this farmer about this run is waiting behind the job's.
+pub fn Outbox.has_newer(self, id: LetterId) -> Bool {
+  farmer = @farmer_for(id) else return false
+  @entries.all_by(it => it.waiting).under(farmer).limit(2).count() == 2
 }
 
 // A letter that failed is kept, so that the contractor can tell the farmer another way.
 pub fn Outbox.settle(edit self, edit tx: Tx, id: LetterId, outcome: Outcome) {
+  farmer = @farmer_for(id) else return
   match outcome {
     :sent | :canceled => @entries.remove(id.key())
     :failed => _ = @entries.update(id.key(), entry => entry.has_failed = true)
   }
 
-  if @next_after(id) is some(next) { Deliveries {}.add(edit tx, id.contractor, next) }
+  @add_job(edit tx, farmer)
 }
 
 pub fn Outbox.page(self, contractor: Str, run_id: Str, cursor: Str) -> store.Page<Entry> {
-  @entries.all().under((contractor, run_id)).page(cursor, 50, (_, entry) => entry)
+  @entries.all_by(it => it.all).under((contractor, run_id)).page(cursor, 50, (_, entry) => entry)
 }
 
 // Removes a run's failed letters, and returns how many there were. None of them has a job.

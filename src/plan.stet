@@ -28,6 +28,11 @@ pub type Farms = List<Farm>
 
 pub data Plan is Json { name: Name, start: RunDate, farms: Farms }
 
+// A farmer is an email address, whatever its capitals.
+pub fn Plan.has_farmer(self, address: Str) -> Bool {
+  @farms.any(farm => farm.email.lower_ascii() == address.lower_ascii())
+}
+
 // Whether the plans differ in nothing but their addresses.
 pub fn Plan.has_same_work_as(self, other: Plan) -> Bool {
   if @name != other.name or @start != other.start or @farms.size != other.farms.size {

@@ -13,11 +13,18 @@ pub type Step = greeting | sign_in | sender | recipient | data | text
 
 pub type Answer = reply(Text) | hang_up | silence
 
-// If `subject` isn't empty, the fault is only for an email whose subject ends with it.
-pub data Fault { step: Step, answer: Answer, subject: Text = "" }
+// If `subject` isn't empty, the fault is only for an email whose subject ends with it. If `to`
+// isn't, it's only for an email to that address, from the step where that's given.
+pub data Fault { step: Step, answer: Answer, subject: Text = "", to: Text = "" }
 
 // An email whose whole text the relay was given.
-pub data Copy { subject: Text = "", message_id: Text = "", text: Text = "", is_taken: Bool = false }
+pub data Copy {
+  to: Text = "",
+  subject: Text = "",
+  message_id: Text = "",
+  text: Text = "",
+  is_taken: Bool = false,
+}
 
 // Each connection meets the first of `next_faults`, or `fault` once they've run out. With
 // `pipelines`, the server may send its next commands before it hears that one was refused.
@@ -51,7 +58,7 @@ pub fn serve() {
 }
 
 fn talk_to(client: net.Conn) {
-  fault = Relay.begin()
+  var fault = Relay.begin(), to = ""
   var lines = streams.LineReader.new_fail_fast(1_000)
   var answer = answer_to(:greeting, fault, "220 hello")
   extensions = if Relay.allows_pipelining() { "250-PIPELINING\r\n" } else { "" }
@@ -66,13 +73,20 @@ fn talk_to(client: net.Conn) {
       var email = read_email(client, edit lines) else return
       is_its_fault = email.subject.ends_with(fault?.subject else "")
       answer = answer_to(:text, if is_its_fault { fault } else { none }, "250 queued")
+      email.to = to
       email.is_taken = answer == :reply("250 queued")
       Relay.record(email)
       continue
     }
 
     if not client.next_line(edit lines) { return }
-    answer = match lines.line().utf8_lossy().first_bytes(4) {
+    command = lines.line().utf8_lossy()
+    if command.strip_prefix("RCPT TO:<") is some(rest) {
+      to = rest.cut('>').0
+      if fault is some(it) and it.to != "" and it.to != to { fault = none }
+    }
+
+    answer = match command.first_bytes(4) {
       "EHLO" => :reply("250-relay\r\n{extensions}250-STARTTLS\r\n250 AUTH PLAIN")
       "STAR" => :reply("220 begin TLS")
       "AUTH" => answer_to(:sign_in, fault, "235 signed in")
