@@ -1,6 +1,6 @@
 // The tests whose titles have numbers are the ticket's cases. All dates are in March 2027.
 import server/scenarios {
-  TestClient, anonymous, checkpoint, kill, send_sigterm, set_peer, start, wait,
+  TestClient, anonymous, checkpoint, kill, power_loss, send_sigterm, set_peer, start, wait,
 }
 import ./plan { Farm }
 import ./relay { FakeRelay, Fault, Relay }
@@ -311,5 +311,122 @@ test "emails that are passed on to another farm's address take their places amon
     wait(1h)
     expect taken() == in_order and unsent(ann, path).is_empty()
     expect Relay.copies.map(email => email.text.contains("Isle")) == [true, false, false, true]
+  })
+}
+
+// ## An older email never follows a newer one
+
+// Isle's update 1 bounces at hil@. Update 2 moves only Hill, and meets `fault` at hill@.
+fn overtake_isle(client: TestClient, fault: Fault?) -> Text {
+  path = plan_with(client, ["glen", "hill", "hil"])
+  Relay.fault = bounce("hil")
+  rain_at(client, path, 4, [3])
+  wait(1m)
+  Relay.fault = fault
+  rain_at(client, path, 4, [2])
+  wait(1m)
+  path
+}
+
+test "an email isn't passed on to an address that has been sent a newer one" {
+  with_faulty_relay(() => {
+    ann = contractor("ann")
+    path = plan_with(ann, ["glen", "hill", "hil"])
+    Relay.fault = bounce("hil")
+    for (date, number) in [(4, 3), (4, 2), (6, 2)] { rain_at(ann, path, date, [number]) }
+    wait(1m)
+    expect taken() == ["hill 2", "hill 3"]
+    expect unsent(ann, path) == ["hil 1 failed", "hil 3 failed"]
+
+    power_loss()
+    start([])
+    _ = correct_farm(ann, path, 3, "HILL")
+    wait(1h)
+    expect taken() == ["hill 2", "hill 3", "HILL 3"] and unsent(ann, path) == ["hil 1 failed"]
+  })
+}
+
+test "a newer email holds an older one back just if a try got as far as its recipient" {
+  set_time_limit(5m)
+  step = each(relay.Step.all)
+  answer: relay.Answer = each(:reply("451 4.3.0 later"), :reply("554 5.7.1 no"), :hang_up)
+  with_faulty_relay(() => {
+    ann = contractor("ann")
+    path = overtake_isle(ann, Fault { step, answer })
+
+    // Later tries that offer nothing don't undo one that did.
+    Relay.fault = outage
+    wait(15m, jumps: 5)
+    _ = correct_farm(ann, path, 3, "hill")
+    Relay.fault = none
+    wait(15m, jumps: 5)
+    is_held_back = step is :recipient | :data | :text
+    expect taken().has("hill 1") != is_held_back
+    expect unsent(ann, path).has("hil 1 failed") == is_held_back
+  })
+}
+
+test "a newer email holds an older one back during its try, and after a crash cuts that short" {
+  loses_power = each(false, true)
+  with_faulty_relay(() => {
+    ann = contractor("ann")
+    path = overtake_isle(ann, Fault { step: :text, answer: :silence })
+    Relay.fault = outage
+    if loses_power {
+      power_loss()
+      start([])
+      wait(1m)
+    }
+
+    _ = correct_farm(ann, path, 3, "hill")
+    Relay.fault = none
+    wait(1h)
+    expect taken() == ["hill 2"] and unsent(ann, path) == ["hil 1 failed"]
+  })
+}
+
+test "an email isn't passed on if the relay took a newer one for the old address" {
+  with_faulty_relay(() => {
+    ann = contractor("ann")
+    path = plan_with(ann)
+    for (date, fault) in [(4, some(bounce("isle"))), (6, none), (8, some(bounce("isle")))] {
+      Relay.fault = fault
+      rain_at(ann, path, date, [3])
+      wait(1m)
+    }
+
+    _ = correct_farm(ann, path, 3, "skye")
+    wait(1h)
+    expect taken() == ["isle 2", "skye 3"] and unsent(ann, path) == ["isle 1 failed"]
+  })
+}
+
+test "an email isn't passed back to an earlier address that was offered a newer one" {
+  with_faulty_relay(() => {
+    ann = contractor("ann")
+    path = plan_with(ann)
+    Relay.fault = bounce("isle")
+    for date in [4, 6] { rain_at(ann, path, date, [3]) }
+    wait(1m)
+    Relay.fault = outage
+    for name in ["skye", "isle"] { _ = correct_farm(ann, path, 3, name) }
+    expect unsent(ann, path) == ["isle 2 waiting", "skye 1 waiting"]
+
+    // The one that stays is still tried where it is.
+    Relay.fault = none
+    wait(1h)
+    expect taken().sorted() == ["isle 2", "skye 1"]
+  })
+}
+
+test "deleting a run leaves none of its addresses in the store" {
+  with_server(() => {
+    ann = contractor("ann")
+    path = plan_with(ann)
+    rain_at(ann, path, 4, [2])
+    wait(1m)
+    expect scenarios.stored_rows("outbox.histories").size == 2
+    expect ann.delete(path).status() == 204
+    expect scenarios.stored_rows("outbox.histories").is_empty()
   })
 }

@@ -241,7 +241,7 @@ test "a count and its emails outlast a power failure" {
   with_server(() => {
     ann = contractor("ann")
     path = plan_autumn(ann)
-    set_peer("smtp", :down)
+    set_peer("smtp", :down, optional: true)  // The power may fail before the first try.
     counted = enter_count(ann, path, 3, [])
 
     power_loss()

@@ -69,12 +69,19 @@ fn Mailer.deliver(self, job: jobs.Job<LetterId>) -> Outcome {
       or any Outbox.get returned found { found is some(entry) and entry.unconfirmed_copies >= 5 }
   }
 
+  // Once this is saved, no correction can put an older letter ahead of the job's.
+  database.change(rules.no_caller(), (state, tx) => {
+    tx.allow_when_full()
+    state.outbox.begin_try(job.value)
+  })
+
   entry = database.state().outbox.get(job.value) else return :canceled
 
   // The last copy was counted, but the server stopped before it could save the outcome.
   if entry.unconfirmed_copies >= max_copies { return :failed }
 
   sent = mail.send(@relay, @email_of(entry.letter, job.idempotency_key), relay_limits)
+  if not was_offered(sent) { take_back_try(job.value) }
   var copies = entry.unconfirmed_copies
   if sent is :outcome_unknown(_) {
     copies += 1
@@ -125,6 +132,28 @@ fn save_count(id: LetterId, copies: Int) {
   )
 }
 
+// If this can't be saved, the letter still counts as offered, which is the safe side.
+fn take_back_try(id: LetterId) {
+  database.change(rules.no_caller(), (state, tx) => {
+    tx.allow_when_full()
+    state.outbox.take_back_try(id)
+  }) catch e {
+    Log.line("couldn't record that an email for run {id.run_id} didn't reach the relay: {e}")
+  }
+}
+
+// Whether the relay was asked to take the letter for its recipient.
+fn was_offered(sent: mail.SendResult) -> Bool {
+  match sent {
+    :rejected(receipt) | :retry(receipt) => is_about_letter(receipt.stage)
+    :accepted(_) | :partly_accepted(_) | :outcome_unknown(_) => true
+  }
+}
+
+fn is_about_letter(stage: mail.Stage) -> Bool {
+  stage is :recipients | :data | :body | :end_of_data
+}
+
 // What a 5xx reply was to. The sender stands for all that comes before the recipient, where a
 // refusal is of this service and says nothing about one letter.
 type Refusal = of_sender | of_letter
@@ -136,7 +165,7 @@ fn refusal_in(sent: mail.SendResult) -> Refusal? {
   }
 
   if receipt.code is not 500..=599 { return none }
-  if receipt.stage is :recipients | :data | :body | :end_of_data { :of_letter } else { :of_sender }
+  if is_about_letter(receipt.stage) { :of_letter } else { :of_sender }
 }
 
 fn Mailer.email_of(self, letter: Letter, key: Str) -> smtp.Mail {

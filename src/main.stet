@@ -56,6 +56,7 @@ claim never uses private_rows.read_as except [
 // Every email is one of the outbox's letters, and only the mailer says what became of one.
 claim never uses mail.send except [mailer.Mailer.deliver]
 claim never uses outbox.Outbox.settle except [mailer.Mailer.run]
+claim never uses outbox.Outbox.take_back_try except [mailer.Mailer.deliver]
 claim never uses outbox.Outbox.set_unconfirmed_copies except [mailer.Mailer.deliver]
 
 // Letters have farmers' addresses too, so they're only read for their contractor, or to be sent.

@@ -6,6 +6,7 @@ import json { Json }
 import server/jobs
 import server/saved_state { Tx }
 import server/store
+import ./history { History }
 import ./letters { Letter }
 
 // `address` is the one that the letter was written to, even after it's passed on. It's in lower
@@ -56,8 +57,12 @@ pub Lines is store.Indexes<LetterKey, Entry> {
 
 pub type Outcome = sent | canceled | failed
 
-// The table is private, so that a letter can't be left without a job that leads to it.
-pub type Outbox { entries: store.Table<LetterKey, Entry, store.InMemory, Lines> = store.Table() }
+// The tables are private, so that a letter can't be left without a job that leads to it.
+pub type Outbox {
+  entries: store.Table<LetterKey, Entry, store.InMemory, Lines> = store.Table(),
+  histories: store.Table<Farmer, History> = store.Table(),
+}
+
 pub Outbox is store.Tables
 
 pub fn Outbox.new() -> Outbox { Outbox {} }
@@ -117,13 +122,15 @@ fn Outbox.add_job(self, edit tx: Tx, farmer: Farmer) {
   Deliveries {}.add(edit tx, id.contractor, id)
 }
 
-// Passes a run's letters on from one address to another, to wait there as if they were new.
-// `revision` is the correction's.
+// Passes a run's letters on from one address to another, to wait there as if they were new. One
+// that a newer letter has overtaken stays as it is. `revision` is the correction's.
 pub fn Outbox.pass_on(edit self, edit tx: Tx, run_id: Str, from: Str, to: Str, revision: Int) {
   source: Farmer = (tx.user_id, run_id, from.lower_ascii())
   target: Farmer = (tx.user_id, run_id, to.lower_ascii())
   had_job = @first_waiting(target)
+  oldest = history.oldest_to_pass(@history_of(source), @history_of(target))
   for key in @entries.all_by(it => it.all).under(source).keys() {
+    if key.3 < oldest { continue }
     _ = @entries.update(key, entry => {
       entry = Entry { letter: Letter { ..entry.letter, to }, posted_at: tx.now, turn: revision }
     })
@@ -131,7 +138,8 @@ pub fn Outbox.pass_on(edit self, edit tx: Tx, run_id: Str, from: Str, to: Str, r
 
   if @first_waiting(target) == had_job { return }
 
-  // An older letter has gone ahead of this one, which gets another job when it's first again.
+  // An older letter has gone ahead of this one, so it's not being tried. It gets another job when
+  // it's first again.
   if had_job is some(key) { _ = @entries.update(key, entry => entry.turn = revision) }
   @add_job(edit tx, target)
 }
@@ -146,6 +154,21 @@ pub fn Outbox.get(self, id: LetterId) -> Entry? {
 fn Outbox.farmer_for(self, id: LetterId) -> Farmer? {
   (turn, farmer) = try @entries.read(id.key(), entry => (entry.turn, entry.farmer(id.key())))
   if turn == id.turn { farmer } else { none }
+}
+
+fn Outbox.history_of(self, farmer: Farmer) -> History { @histories.get(farmer) else History {} }
+
+// Save this before each try.
+pub fn Outbox.begin_try(edit self, id: LetterId) {
+  farmer = @farmer_for(id) else return
+  var past = @history_of(farmer)
+  past.begin_try(id.revision)
+  @histories.put(farmer, past)
+}
+
+pub fn Outbox.take_back_try(edit self, id: LetterId) {
+  farmer = @farmer_for(id) else return
+  _ = @histories.update(farmer, past => past.take_back_try())
 }
 
 pub fn Outbox.set_unconfirmed_copies(edit self, id: LetterId, copies: Int) {
@@ -163,7 +186,11 @@ pub fn Outbox.has_newer(self, id: LetterId) -> Bool {
 pub fn Outbox.settle(edit self, edit tx: Tx, id: LetterId, outcome: Outcome) {
   farmer = @farmer_for(id) else return
   match outcome {
-    :sent | :canceled => @entries.remove(id.key())
+    :sent => {
+      @entries.remove(id.key())
+      @histories.put(farmer, History { ..@history_of(farmer), sent: id.revision })
+    }
+    :canceled => panic("only a job with nothing to send is canceled")
     :failed => _ = @entries.update(id.key(), entry => entry.has_failed = true)
   }
 
@@ -212,6 +239,7 @@ pub fn Outbox.clear_failed(edit self, tx: Tx, run_id: Str) -> Int {
 // The run's jobs stay, and end when they find no letter.
 pub fn Outbox.discard_run(edit self, tx: Tx, run_id: Str) {
   _ = @entries.remove_range(:under((tx.user_id, run_id)))
+  _ = @histories.remove_range(:under((tx.user_id, run_id)))
 }
 
 pub fn Outbox.count_for(self, contractor: Str) -> Int { @entries.count_under(contractor) }
