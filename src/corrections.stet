@@ -46,7 +46,13 @@ pub fn correct_address(
     fail error.not_found("This run has no farm with that number.")
   }
 
-  after = before.with_email(number - 1, email)
+  if not before.has_mail_history {
+    for farm in before.plan.farms {
+      state.outbox.assume_history(tx, id, farm.email, before.revision)
+    }
+  }
+
+  after = Run { ..before.with_email(number - 1, email), has_mail_history: true }
   state.runs.put((tx.user_id, id), Private(tx.user_id, after))
   mistake = before.plan.farms[number - 1].email
   if not after.plan.has_farmer(mistake) {

@@ -1,8 +1,11 @@
 // The tests whose titles have numbers are the ticket's cases. All dates are in March 2027.
+import time
 import server/scenarios {
   TestClient, anonymous, checkpoint, kill, power_loss, send_sigterm, set_peer, start, wait,
 }
-import ./plan { Farm }
+import ./letters { Letter }
+import ./outbox { LetterId }
+import ./plan { Farm, Plan }
 import ./relay { FakeRelay, Fault, Relay }
 import ./scenes {
   autumn_farms, contractor, inbox, new_emails, plan_run, updates_in, with_faulty_relay, with_server,
@@ -428,5 +431,53 @@ test "deleting a run leaves none of its addresses in the store" {
     expect scenarios.stored_rows("outbox.histories").size == 2
     expect ann.delete(path).status() == 204
     expect scenarios.stored_rows("outbox.histories").is_empty()
+  })
+}
+
+// ## Runs from before histories were kept
+
+// Ann's run as that release left it at revision 3. Isle's three updates have bounced at hil@.
+// Nothing is waiting for glen@, and hill@ has update 2 waiting.
+fn old_state(edit tx: Tx) -> State {
+  var farms = autumn_farms(), state = State {}
+  farms[2].email = "hil@example.com"
+  planned = Plan { name: "Autumn", start: time.Date { year: 2027, month: 3, day: 1 }, farms }
+  state.runs.put(("ann", "0"), Private("ann", Run { plan: planned, revision: 3 }))
+  for (name, revision) in [("hil", 1), ("hil", 2), ("hil", 3), ("hill", 2)] {
+    to = "{name}@example.com"
+    state.outbox.post_all(edit tx, "0", revision, [Letter { to, subject: "{revision}", text: "" }])
+    id = LetterId { contractor: "ann", run_id: "0", address: to, revision }
+    if name == "hil" { state.outbox.settle(edit tx, id, :failed) }
+  }
+
+  state
+}
+
+test "in an old run, another farm's address counts as offered all that it could have been" {
+  (name, left_behind) = each(("isle", 0), ("hill", 1), ("glen", 2))
+  var tx = saved_state.fake_tx("ann", Moment.epoch())
+  var state = old_state(edit tx)
+  viewer = access.writer_for(tx)
+
+  // It makes no difference if the address has left the run in the meantime.
+  if each(false, true) {
+    _ = correct_address(edit state, edit tx, viewer, "0", 1, "another@example.com")
+  }
+
+  _ = correct_address(edit state, edit tx, viewer, "0", 3, "{name}@example.com")
+  failed = viewer.unsent_letters(state, "0", "").items.filter(entry => entry.has_failed)
+  expect failed.map(entry => entry.letter.subject) == List.filled_by(left_behind, i => "{i + 1}")
+}
+
+test "in a new run, an address that was never emailed holds nothing back" {
+  with_faulty_relay(() => {
+    ann = contractor("ann")
+    path = plan_with(ann)
+    Relay.fault = bounce("isle")
+    for date in [4, 6] { rain_at(ann, path, date, [3]) }
+    wait(1m)
+    _ = correct_farm(ann, path, 3, "glen")
+    wait(1m)
+    expect taken() == ["glen 1", "glen 2"]
   })
 }

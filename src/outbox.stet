@@ -171,6 +171,15 @@ pub fn Outbox.take_back_try(edit self, id: LetterId) {
   _ = @histories.update(farmer, past => past.take_back_try())
 }
 
+// Makes up for a history that wasn't kept, by taking the farmer to have been offered all that they
+// could have been. `revision` is the run's.
+pub fn Outbox.assume_history(edit self, tx: Tx, run_id: Str, address: Str, revision: Int) {
+  farmer: Farmer = (tx.user_id, run_id, address.lower_ascii())
+  past = @history_of(farmer)
+  if past.sent > 0 { return }  // That letter followed any that went unrecorded.
+  @histories.put(farmer, History { ..past, offered: @first_waiting(farmer)?.3 else revision })
+}
+
 pub fn Outbox.set_unconfirmed_copies(edit self, id: LetterId, copies: Int) {
   if @farmer_for(id) is none { return }
   _ = @entries.update(id.key(), entry => entry.unconfirmed_copies = copies)

@@ -17,6 +17,9 @@ pub data Run {
   reports: List<Report> = [],
   revision: Int = 0,
   closed: Closed = Closed(),
+
+  // False if it was planned before the outbox kept histories, and hasn't been corrected since.
+  has_mail_history: Bool = false,
 }
 
 // A report's `id` is the revision that it made.

@@ -23,7 +23,7 @@ pub fn add_routes(edit router: http.Router<Text>) {
 
 fn create(caller: SignedIn<Text>, request: Request, planned: Plan) -> Response {
   database.write(request, caller, (state, tx) => {
-    (id, run) = (tx.new_id(), Run { plan: planned })
+    (id, run) = (tx.new_id(), Run { plan: planned, has_mail_history: true })
     state.runs.insert((tx.user_id, id), Private(tx.user_id, run))
     Created(Board.of(id, run)).respond()
   })
