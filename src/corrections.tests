@@ -1,4 +1,5 @@
 // The tests whose titles have numbers are the ticket's cases. All dates are in March 2027.
+import tasks
 import time
 import server/scenarios {
   TestClient, anonymous, checkpoint, kill, power_loss, send_sigterm, set_peer, start, wait,
@@ -431,6 +432,55 @@ test "deleting a run leaves none of its addresses in the store" {
     expect scenarios.stored_rows("outbox.histories").size == 2
     expect ann.delete(path).status() == 204
     expect scenarios.stored_rows("outbox.histories").is_empty()
+  })
+}
+
+// ## Other callers, and faults
+
+test "corrections and rain that arrive together leave every email with the last address" {
+  with_server(() => {
+    (ann, since) = (contractor("ann"), checkpoint())
+    path = plan_with(ann)
+    set_peer("smtp", :down)
+    rain_at(ann, path, 4, [3])
+    simulate(only: [], () => {
+      _ = tasks.map_index(3, i => match i {
+        0 => rain_at(ann, path, 6, [3])
+        else => _ = correct_farm(ann, path, 3, "skye{i}")
+      })
+    })
+
+    shown = ann.get(path)
+    name = shown.text_at("farms.2.email").trim_suffix("@example.com")
+    expect shown.int_at("revision") == 4
+    wait(1s)
+    set_peer("smtp", :ok)
+    wait(15m, jumps: 5)
+    updates = updates_in(inbox(since, name))
+    expect updates.size == 2 and updates[0] == "1" and since.outgoing_calls("MAIL").size == 2
+  })
+}
+
+test "whatever fails, an email that bounced reaches the new address, under one Message-ID" {
+  set_time_limit(5m)
+  with_server(() => {
+    ann = contractor("ann")
+    path = plan_with(ann)
+    set_peer("smtp", :status(550))
+    rain_at(ann, path, 4, [3])
+    wait(5s)
+    set_peer("smtp", :ok)
+
+    (retrying, since) = (ann.with_header("idempotency-key", "a"), checkpoint())
+    simulate(() => {
+      _ = try_correcting(retrying, path, 3, "skye")
+      wait(1s)
+    })
+
+    expect correct_farm(retrying, path, 3, "skye").revision == 2
+    wait(30m, jumps: 30)
+    expect inbox(since, "isle").is_empty() and unsent(ann, path).is_empty()
+    expect Set.of(inbox(since, "skye").map(email => email.header("message-id"))).size == 1
   })
 }
 
