@@ -2,7 +2,8 @@
 import tasks
 import time
 import server/scenarios {
-  TestClient, anonymous, checkpoint, kill, power_loss, send_sigterm, set_peer, start, wait,
+  TestClient, anonymous, checkpoint, kill, power_loss, send_sigterm, set_peer, start, stored_rows,
+  wait,
 }
 import ./letters { Letter }
 import ./outbox { LetterId }
@@ -423,15 +424,21 @@ test "an email isn't passed back to an earlier address that was offered a newer 
   })
 }
 
-test "deleting a run leaves none of its addresses in the store" {
-  with_server(() => {
+test "an email's text goes with it, and a farmer's history with the run" {
+  with_faulty_relay(() => {
     ann = contractor("ann")
     path = plan_with(ann)
+    Relay.fault = bounce("hil")
     rain_at(ann, path, 4, [2])
     wait(1m)
-    expect scenarios.stored_rows("outbox.histories").size == 2
+    expect stored_rows("outbox.texts").size == 1 and stored_rows("outbox.histories").size == 2
+    expect ann.delete("{path}/outbox").int_at("cleared") == 1
+    expect stored_rows("outbox.texts").is_empty()
+
+    rain_at(ann, path, 6, [2])
     expect ann.delete(path).status() == 204
-    expect scenarios.stored_rows("outbox.histories").is_empty()
+    wait(1m)
+    expect stored_rows("outbox.texts").is_empty() and stored_rows("outbox.histories").is_empty()
   })
 }
 

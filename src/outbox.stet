@@ -60,6 +60,10 @@ pub type Outcome = sent | canceled | failed
 // The tables are private, so that a letter can't be left without a job that leads to it.
 pub type Outbox {
   entries: store.Table<LetterKey, Entry, store.InMemory, Lines> = store.Table(),
+
+  // A letter's text is kept here and not in its entry, unless an earlier release saved it. So a
+  // correction can rewrite 10,000 entries, whose texts may take 1 GB.
+  texts: store.Table<LetterKey, Text> = store.Table(),
   histories: store.Table<Farmer, History> = store.Table(),
 }
 
@@ -67,7 +71,21 @@ pub Outbox is store.Tables
 
 pub fn Outbox.new() -> Outbox { Outbox {} }
 
-pub spec fn Outbox.row(self, key: LetterKey) -> Entry? { @entries.row(key) }
+pub spec fn Outbox.row(self, key: LetterKey) -> Entry? {
+  entry = try @entries.row(key)
+  text = @texts.row(key) else return entry
+  Entry { ..entry, letter: Letter { ..entry.letter, text } }
+}
+
+fn Outbox.with_text(self, key: LetterKey, entry: Entry) -> Entry {
+  text = @texts.get(key) else return entry
+  Entry { ..entry, letter: Letter { ..entry.letter, text } }
+}
+
+fn Outbox.remove(edit self, key: LetterKey) {
+  @entries.remove(key)
+  @texts.remove(key)
+}
 
 // Saves the letters about one revision of a run. It panics if a farmer would have two.
 pub fn Outbox.post_all(edit self, edit tx: Tx, run_id: Str, revision: Int, written: [Letter]) {
@@ -106,7 +124,9 @@ spec fn Outbox.has_gained(
 fn Outbox.post(edit self, edit tx: Tx, run_id: Str, revision: Int, take letter: Letter) {
   farmer = (tx.user_id, run_id, letter.to.lower_ascii())
   is_first = @first_waiting(farmer) is none
-  @entries.insert((farmer.0, farmer.1, farmer.2, revision), Entry { letter, posted_at: tx.now })
+  key: LetterKey = (farmer.0, farmer.1, farmer.2, revision)
+  @texts.put(key, replace(edit letter.text, ""))
+  @entries.insert(key, Entry { letter, posted_at: tx.now })
   if is_first { @add_job(edit tx, farmer) }
 }
 
@@ -147,7 +167,7 @@ pub fn Outbox.pass_on(edit self, edit tx: Tx, run_id: Str, from: Str, to: Str, r
 // Returns none if the job is void, or the letter's run has been deleted.
 pub fn Outbox.get(self, id: LetterId) -> Entry? {
   entry = try @entries.get(id.key())
-  if entry.turn == id.turn { entry } else { none }
+  if entry.turn == id.turn { @with_text(id.key(), entry) } else { none }
 }
 
 // Whom a job is for. Like `get`, it's none if the job has nothing to send.
@@ -196,7 +216,7 @@ pub fn Outbox.settle(edit self, edit tx: Tx, id: LetterId, outcome: Outcome) {
   farmer = @farmer_for(id) else return
   match outcome {
     :sent => {
-      @entries.remove(id.key())
+      @remove(id.key())
       @histories.put(farmer, History { ..@history_of(farmer), sent: id.revision })
     }
     :canceled => panic("only a job with nothing to send is canceled")
@@ -207,7 +227,10 @@ pub fn Outbox.settle(edit self, edit tx: Tx, id: LetterId, outcome: Outcome) {
 }
 
 pub fn Outbox.page(self, contractor: Str, run_id: Str, cursor: Str) -> store.Page<Entry> {
-  @entries.all_by(it => it.all).under((contractor, run_id)).page(cursor, 50, (_, entry) => entry)
+  @entries
+    .all_by(it => it.all)
+    .under((contractor, run_id))
+    .page(cursor, 50, (key, entry) => @with_text(key, entry))
 }
 
 // Removes a run's failed letters, and returns how many there were. None of them has a job.
@@ -237,7 +260,7 @@ pub fn Outbox.clear_failed(edit self, tx: Tx, run_id: Str) -> Int {
     }
 
     if @entries.read(key, entry => entry.has_failed) == true {
-      @entries.remove(key)
+      @remove(key)
       cleared += 1
     }
   }
@@ -248,6 +271,7 @@ pub fn Outbox.clear_failed(edit self, tx: Tx, run_id: Str) -> Int {
 // The run's jobs stay, and end when they find no letter.
 pub fn Outbox.discard_run(edit self, tx: Tx, run_id: Str) {
   _ = @entries.remove_range(:under((tx.user_id, run_id)))
+  _ = @texts.remove_range(:under((tx.user_id, run_id)))
   _ = @histories.remove_range(:under((tx.user_id, run_id)))
 }
 
