@@ -1,0 +1,55 @@
+#!/usr/bin/env python3
+"""Passes the longest emails, and the most, on to another address through the built server.
+
+Every email stays in the outbox, since nothing listens at the relay's port.
+"""
+import json
+
+import serving
+from serving import call, plan_run, report_rain, start
+
+
+def correct_every_farm(run, email):
+    for number in range(1, 201):
+        call("PUT", f"{run}/farms/{number}/email", {"email": email})
+
+
+def outbox_of(run):
+    emails, cursor = [], ""
+    while cursor is not None:
+        page = json.loads(call("GET", f"{run}/outbox?from={cursor}"))
+        emails += page["emails"]
+        cursor = page["next"]
+    return emails
+
+
+server = start()
+try:
+    # The last farm to leave the address takes all of these emails with it, which are over 80 MB.
+    run = plan_run(lambda _: "farmer@example.com")
+    for count in range(1000):
+        report_rain(run, count)
+    waiting = outbox_of(run)
+    correct_every_farm(run, "right@example.com")
+
+    server.kill()
+    server.wait()
+    server = start()
+    assert len(waiting) == 1000
+    assert outbox_of(run) == [email | {"to": "right@example.com"} for email in waiting]
+    call("DELETE", run, status=204)
+
+    # The most unsent emails are gathered at one address, and then all passed on at once.
+    run = plan_run(lambda i: f"farmer{i}@example.com")
+    for count in range(50):
+        report_rain(run, count)
+    correct_every_farm(run, "one@example.com")
+    correct_every_farm(run, "right@example.com")
+    passed = [(email["to"], int(email["subject"].split()[-1])) for email in outbox_of(run)]
+    assert passed == [("right@example.com", update) for update in range(1, 51) for _ in range(200)]
+
+    print(f"the slowest request took {serving.slowest:.2f} s")
+    server.terminate()
+    assert server.wait(30) == 0, "the server didn't stop cleanly"
+finally:
+    server.kill()
