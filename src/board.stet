@@ -55,6 +55,12 @@ pub fn Board.of(id: Str, run: Run) -> Board {
   claim result.counts.size == run.closed.count_days.size
   claim every at, line in result.counts { line.date.day_number() == run.closed.count_days[at] }
 
+  // Nothing else goes into its lines, so a correction changes no other part of them.
+  claim every at, line in result.farms { line.days == days_at(at, run.stints(), run.closed) }
+  claim every at, line in result.counts {
+    line == CountLine.of(run.closed.count_days[at], run.closed.stints)
+  }
+
   // The rest are the rules as someone would check them who had only the board.
   // **Dry sheep.**
   claim every rain in result.rain {
@@ -93,6 +99,7 @@ pub fn Board.of(id: Str, run: Run) -> Board {
   for at in 0..run.plan.farms.size {
     invariant farms.size == at
     invariant every i, line in farms { line.shows(run, i, worked) }
+    invariant every i, line in farms { line.days == days_at(i, worked, run.closed) }
     invariant every day: Day {
       sheep_on(farms, day)
         == worked.sum(stint => if stint.day == day and stint.farm < at { stint.sheep } else { 0 })
@@ -131,7 +138,7 @@ fn CountLine.of(day: Day, worked: [Stint]) -> CountLine {
 }
 
 fn FarmLine.of(run: Run, at: Size, worked: [Stint]) -> FarmLine {
-  claim result.shows(run, at, worked)
+  claim result.shows(run, at, worked) and result.days == days_at(at, worked, run.closed)
   claim every day: Day {
     result.sheep_on(day)
       == worked.sum(stint => if stint.day == day and stint.farm == at { stint.sheep } else { 0 })
@@ -167,6 +174,27 @@ fn FarmLine.of(run: Run, at: Size, worked: [Stint]) -> FarmLine {
   }
 }
 
+// **Nothing else changes.** After a correction, the board differs in just that farm's address and
+// the revision.
+pub proof fn correction_keeps_board(id: Str, was: Run, now: Run, at: Size) {
+  require now.corrects(was, at)
+
+  claim if Board.of(id, was) returns before and Board.of(id, now) returns after {
+    after.id == before.id
+      and after.name == before.name
+      and after.revision == before.revision + 1
+      and after.rain == before.rain
+      and after.counts == before.counts
+      and after.farms.size == before.farms.size
+      and every i, line in after.farms {
+        line == FarmLine { ..before.farms[i], email: line.email }
+          and (line.email == before.farms[i].email or i == at)
+      }
+  }
+
+  run.correction_moves_nothing(was, now, at)
+}
+
 // ## The terms that the claims use
 
 spec fn FarmLine.is_for(self, run: Run, at: Size) -> Bool {
@@ -190,6 +218,14 @@ spec fn FarmLine.spans_its_days(self) -> Bool {
   })
     and (any day in @days { day.date == @start })
     and (any day in @days { day.date == @finish })
+}
+
+spec fn days_at(at: Size, worked: [Stint], record: Closed) -> [DayLine] {
+  worked.filter(stint => stint.farm == at).map(stint => DayLine {
+    date: Date.from_day_number(stint.day),
+    sheep: stint.sheep,
+    status: record.status_of(stint.day),
+  })
 }
 
 spec fn FarmLine.dates(self) -> Dates {

@@ -7,9 +7,10 @@ import server/saved_state { Tx }
 import server/verbs { Verbs }
 import ./access { Viewer }
 import ./board { Board }
+import ./outbox { LetterKey }
 import ./plan { Email }
 import ./run { Run }
-import ./state { database, State }
+import ./state { database, gives_up_address, State }
 
 pub fn add_routes(edit router: http.Router<Text>) {
   router.write("PUT /runs/:id/farms/:number/email", correct)
@@ -41,6 +42,53 @@ pub fn correct_address(
 ) -> Run {
   proved require viewer.contractor() == tx.user_id
 
+  // Any farm of the contractor's runs can be corrected, and only its address changes.
+  claim succeeds
+    == (viewer.run_in(old state, id) is some(was) and 1 <= number <= was.plan.farms.size)
+  claim if succeeds {
+    viewer.run_in(state, id) == result
+      and viewer.run_in(old state, id) is some(was)
+      and result.corrects(was, number - 1)
+      and result.plan.farms[number - 1].email == email
+      and if was.dates() returns old_dates and result.dates() returns dates { dates == old_dates }
+  }
+
+  // No letter is added or lost, and one is only passed on from an address that has left its run.
+  claim every key: LetterKey {
+    match ((old state).outbox.row(key), state.outbox.row(key)) {
+      (some(was), some(now)) => now.is_as(was)
+        or (succeeds
+          and key.0 == tx.user_id
+          and key.1 == id
+          and now.passes_on(was, email, tx.now)
+          and viewer.run_in(old state, id) is some(earlier)
+          and gives_up_address(earlier.plan, result.plan, was.letter.to, email))
+      (was, now) => was is none and now is none
+    }
+  }
+
+  // **Nothing is left behind** at an address that has left the run, unless it's overtaken.
+  claim if succeeds and viewer.run_in(old state, id) is some(earlier) and earlier.has_mail_history {
+    every key: LetterKey {
+      if key.0 == tx.user_id
+          and key.1 == id
+          and (old state).outbox.row(key) is some(was)
+          and gives_up_address(earlier.plan, result.plan, was.letter.to, email) {
+        state.outbox.row(key) is some(now)
+          and if (old state).outbox.is_overtaken(key, was.letter.to, email) {
+            now.is_as(was)
+          } else {
+            now.passes_on(was, email, tx.now)
+          }
+      }
+    }
+  }
+
+  claim state.runs.differs_only_at(old state.runs, (tx.user_id, id))
+  claim identical(state.links, old state.links)
+    and tx.user_id == old tx.user_id
+    and tx.now == old tx.now
+
   before = viewer.find_run(state, id)
   if not (1 <= number <= before.plan.farms.size) {
     fail error.not_found("This run has no farm with that number.")
@@ -53,6 +101,7 @@ pub fn correct_address(
   }
 
   after = Run { ..before.with_email(number - 1, email), has_mail_history: true }
+  proof run.correction_moves_nothing(before, after, number - 1)
   state.runs.put((tx.user_id, id), Private(tx.user_id, after))
   mistake = before.plan.farms[number - 1].email
   if not after.plan.has_farmer(mistake) {

@@ -56,6 +56,9 @@ fn Mailer.deliver(self, job: jobs.Job<LetterId>) -> Outcome {
       }
   }
 
+  // A try is recorded before the letter is read, so a correction can't miss it.
+  claim before Outbox.get(_, _) { record_try(job.value) returned _ }
+
   // A letter only counts as sent if the relay took it.
   claim if succeeds { (result is :sent) == mail.verdict returned :done(_) }
   claim before mail.verdict(given) {
@@ -69,12 +72,7 @@ fn Mailer.deliver(self, job: jobs.Job<LetterId>) -> Outcome {
       or any Outbox.get returned found { found is some(entry) and entry.unconfirmed_copies >= 5 }
   }
 
-  // Once this is saved, no correction can put an older letter ahead of the job's.
-  database.change(rules.no_caller(), (state, tx) => {
-    tx.allow_when_full()
-    state.outbox.begin_try(job.value)
-  })
-
+  record_try(job.value)
   entry = database.state().outbox.get(job.value) else return :canceled
 
   // The last copy was counted, but the server stopped before it could save the outcome.
@@ -130,6 +128,14 @@ fn save_count(id: LetterId, copies: Int) {
       max_attempts: system.no_limit,
     ),
   )
+}
+
+// Once this is saved, no correction can put an older letter ahead of this one.
+fn record_try(id: LetterId) {
+  database.change(rules.no_caller(), (state, tx) => {
+    tx.allow_when_full()
+    state.outbox.begin_try(id)
+  })
 }
 
 // If this can't be saved, the letter still counts as offered, which is the safe side.

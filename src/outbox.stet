@@ -78,6 +78,8 @@ pub spec fn Outbox.row(self, key: LetterKey) -> Entry? {
 }
 
 fn Outbox.with_text(self, key: LetterKey, entry: Entry) -> Entry {
+  claim if @entries.row(key) == entry { @row(key) == result }
+
   text = @texts.get(key) else return entry
   Entry { ..entry, letter: Letter { ..entry.letter, text } }
 }
@@ -145,11 +147,56 @@ fn Outbox.add_job(self, edit tx: Tx, farmer: Farmer) {
 // Passes a run's letters on from one address to another, to wait there as if they were new. One
 // that a newer letter has overtaken stays as it is. `revision` is the correction's.
 pub fn Outbox.pass_on(edit self, edit tx: Tx, run_id: Str, from: Str, to: Str, revision: Int) {
+  claim tx.user_id == old tx.user_id and tx.now == old tx.now
+
+  // No letter is added or lost. One that changes is this run's, and was to one of those addresses.
+  claim every key: LetterKey {
+    match ((old self).row(key), @row(key)) {
+      (some(was), some(now)) => now.is_as(was)
+        or (key.0 == tx.user_id
+          and key.1 == run_id
+          and was.is_to(from)
+          and now.passes_on(was, to, tx.now))
+      (was, now) => was is none and now is none
+    }
+  }
+
+  // **Nothing is left behind,** unless it's overtaken. Then it stays as it was.
+  claim every key: LetterKey {
+    if key.0 == tx.user_id
+        and key.1 == run_id
+        and (old self).row(key) is some(was)
+        and was.is_to(from) {
+      @row(key) is some(now)
+        and if (old self).is_overtaken(key, from, to) {
+          now.is_as(was)
+        } else {
+          now.passes_on(was, to, tx.now)
+        }
+    }
+  }
+
   source: Farmer = (tx.user_id, run_id, from.lower_ascii())
   target: Farmer = (tx.user_id, run_id, to.lower_ascii())
   had_job = @first_waiting(target)
   oldest = history.oldest_to_pass(@history_of(source), @history_of(target))
-  for key in @entries.all_by(it => it.all).under(source).keys() {
+  keys = @entries.all_by(it => it.all).under(source).keys()
+  prove every key: LetterKey {
+    keys.has(key)
+      == (key.0 == tx.user_id and key.1 == run_id and @row(key) is some(was) and was.is_to(from))
+  }
+
+  for done, key in keys {
+    invariant every any_key: LetterKey {
+      if keys[..done].has(any_key) and any_key.3 >= oldest {
+        (old self).row(any_key) is some(was)
+          and @row(any_key) is some(now)
+          and now.passes_on(was, to, tx.now)
+      } else {
+        @row(any_key) == (old self).row(any_key)
+      }
+    }
+
     if key.3 < oldest { continue }
     _ = @entries.update(key, entry => {
       entry = Entry { letter: Letter { ..entry.letter, to }, posted_at: tx.now, turn: revision }
@@ -227,10 +274,16 @@ pub fn Outbox.settle(edit self, edit tx: Tx, id: LetterId, outcome: Outcome) {
 }
 
 pub fn Outbox.page(self, contractor: Str, run_id: Str, cursor: Str) -> store.Page<Entry> {
-  @entries
-    .all_by(it => it.all)
-    .under((contractor, run_id))
-    .page(cursor, 50, (key, entry) => @with_text(key, entry))
+  claim every entry in result.items {
+    any key: LetterKey {
+      key.0 == contractor and key.1 == run_id and @row(key) == entry
+    }
+  }
+
+  @entries.all_by(it => it.all).under((contractor, run_id)).page(cursor, 50, (key, entry) => {
+    // This is always so, but a proof can't tell which rows are on a page of an index.
+    if key.0 == contractor and key.1 == run_id { some(@with_text(key, entry)) } else { none }
+  })
 }
 
 // Removes a run's failed letters, and returns how many there were. None of them has a job.
@@ -276,3 +329,29 @@ pub fn Outbox.discard_run(edit self, tx: Tx, run_id: Str) {
 }
 
 pub fn Outbox.count_for(self, contractor: Str) -> Int { @entries.count_under(contractor) }
+
+// ## The terms that the claims use
+
+pub spec fn Entry.is_to(self, address: Str) -> Bool { @letter.address() == address.lower_ascii() }
+
+// It differs from `other` in nothing but its turn.
+pub spec fn Entry.is_as(self, other: Entry) -> Bool { self == Entry { ..other, turn: @turn } }
+
+// It has `other`'s words, and is waiting for `to` with a fresh week and five fresh copies.
+pub spec fn Entry.passes_on(self, other: Entry, to: Str, now: Moment) -> Bool {
+  @letter.to == to
+    and @letter.subject == other.letter.subject
+    and @letter.text == other.letter.text
+    and not @has_failed
+    and @posted_at == now
+    and @unconfirmed_copies == 0
+}
+
+// Whether a newer letter is recorded as sent to `from`, or as offered or being tried for `to`.
+pub spec fn Outbox.is_overtaken(self, key: LetterKey, from: Str, to: Str) -> Bool {
+  (source, target) = (
+    @histories.row((key.0, key.1, from.lower_ascii())) else History {},
+    @histories.row((key.0, key.1, to.lower_ascii())) else History {},
+  )
+  source.sent > key.3 or target.offered > key.3 or target.trying > key.3
+}

@@ -35,6 +35,12 @@ pub fn Plan.has_farmer(self, address: Str) -> Bool {
 
 // Whether the plans differ in nothing but their addresses.
 pub fn Plan.has_same_work_as(self, other: Plan) -> Bool {
+  claim result
+    == (@name == other.name
+      and @start == other.start
+      and @farms.size == other.farms.size
+      and every at, farm in @farms { farm == Farm { ..other.farms[at], email: farm.email } })
+
   if @name != other.name or @start != other.start or @farms.size != other.farms.size {
     return false
   }
@@ -48,3 +54,18 @@ pub fn Plan.has_same_work_as(self, other: Plan) -> Bool {
 
 // How many days the farm would take by itself.
 fn Farm.work_days(self) -> Int { @flock.ceil_div(@daily_tally) }
+
+// ## The terms that the claims use
+
+// It differs from `other` in nothing but the address of the farm at this position, if in that.
+pub spec fn Plan.corrects(self, other: Plan, at: Int) -> Bool {
+  @name == other.name
+    and @start == other.start
+    and @farms.size == other.farms.size
+    and every i, farm in @farms {
+      farm.name == other.farms[i].name
+        and farm.flock == other.farms[i].flock
+        and farm.daily_tally == other.farms[i].daily_tally
+        and (farm.email == other.farms[i].email or i == at)
+    }
+}

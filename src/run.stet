@@ -220,9 +220,31 @@ pub fn Run.without_count(self, day: Day) -> Run {
 pub fn Run.with_email(self, at: Size, take email: Email) -> Run {
   require at < @plan.farms.size
 
+  claim result.corrects(self, at) and result.plan.farms[at].email == old email
+
   var farms: List<plan.Farm> = copy @plan.farms
   farms[at].email = email
   Run { ..self, plan: Plan { ..@plan, farms }, revision: @revision + 1 }
+}
+
+pub proof fn correction_moves_nothing(was: Run, now: Run, at: Size) {
+  require now.corrects(was, at)
+
+  claim if was.stints() returns before and now.stints() returns after { after == before } by {
+    prove now.workloads() == was.workloads()
+    prove now.first_open_day() == was.first_open_day()
+    prove now.planned() == was.planned()
+  }
+
+  claim if was.dates() returns before and now.dates() returns after { after == before }
+}
+
+// It's `other` after a correction of the farm at this position.
+pub spec fn Run.corrects(self, other: Run, at: Int) -> Bool {
+  @plan.corrects(other.plan, at)
+    and @reports == other.reports
+    and @closed == other.closed
+    and @revision == other.revision + 1
 }
 
 // Reports' ids go up, and none is ahead of the revision. So an id names just one report.

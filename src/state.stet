@@ -4,6 +4,7 @@ import server/saved_state { Tx }
 import server/store
 import ./letters { is_owed }
 import ./outbox { Entry, LetterKey, Outbox }
+import ./plan { Plan }
 import ./run { Run }
 
 // The contractor, and the run's id.
@@ -90,9 +91,10 @@ pub State is saved_state.Stored {
       proved require keeps_report_ids(before, after, reader)
       proved require keeps_counts_in_plan(before, after, reader)
       proved require keeps_closed_days(before, after, reader)
+      proved require keeps_corrections_apart(before, after, reader)
       proved require tells_all_who_moved(before, after, reader)
       proved require tells_nobody_else(before, after, reader)
-      proved require keeps_letters(before, after, tx.user_id)
+      proved require keeps_letters(before, after, reader, tx.now)
     }
   }
 }
@@ -135,6 +137,15 @@ spec fn keeps_closed_days(before: State, after: State, reader: Reader) -> Bool {
           and (was.closed.is_without_latest_of(now.closed)
             or now.closed.replaces_latest_of(was.closed)
             or now.closed.is_without_latest_of(was.closed)))
+    }
+  }
+}
+
+// A change to a plan corrects one farm's address, and leaves the reports and the counts alone.
+spec fn keeps_corrections_apart(before: State, after: State, reader: Reader) -> Bool {
+  every key: RunKey {
+    if before.run_at(key, reader) is some(was) and after.run_at(key, reader) is some(now) {
+      now.plan == was.plan or any at in 0..now.plan.farms.size { now.corrects(was, at) }
     }
   }
 }
@@ -189,16 +200,30 @@ pub spec fn is_due(key: LetterKey, entry: Entry, was: Run, now: Run) -> Bool {
 
 // A letter goes when its run is deleted, or when it has failed and its own contractor clears it.
 // Until then it's never reworded, and no contractor's change can remove it or mark it as failed.
-// The mailer's changes are made for nobody, and can.
-spec fn keeps_letters(before: State, after: State, user_id: Str) -> Bool {
+// The mailer's changes are made for nobody, and can. Only a correction changes whom it's to.
+spec fn keeps_letters(before: State, after: State, reader: Reader, time: Moment) -> Bool {
+  user_id = reader.owner
   every key: LetterKey {
     if before.outbox.row(key) is some(was) {
       is_deleted =
         before.runs.row((key.0, key.1)) is not none and after.runs.row((key.0, key.1)) is none
       match after.outbox.row(key) {
         none => is_deleted or (was.has_failed and user_id == key.0) or user_id == ""
-        some(now) => not is_deleted and now.letter == was.letter and (now == was or user_id == "")
+        some(now) => not is_deleted
+          and ((now.letter == was.letter and (now.is_as(was) or user_id == ""))
+            or (now.passes_on(was, now.letter.to, time)
+              and before.run_at((key.0, key.1), reader) is some(earlier)
+              and after.run_at((key.0, key.1), reader) is some(later)
+              and gives_up_address(earlier.plan, later.plan, was.letter.to, now.letter.to)))
       }
     }
   }
+}
+
+// Whether a farm's address changed from one to the other, and that left no farm with the first.
+pub spec fn gives_up_address(was: Plan, now: Plan, from: Str, to: Str) -> Bool {
+  (every farm in now.farms { farm.email.lower_ascii() != from.lower_ascii() })
+    and any at, farm in was.farms {
+      farm.email.lower_ascii() == from.lower_ascii() and now.farms.get(at)?.email == to
+    }
 }
