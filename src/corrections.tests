@@ -424,6 +424,23 @@ test "an email isn't passed back to an earlier address that was offered a newer 
   })
 }
 
+test "a slow try from before a correction was undone isn't overtaken by a newer email" {
+  with_faulty_relay(() => {
+    ann = contractor("ann")
+    path = plan_with(ann)
+    Relay.next_faults = [some(Fault { step: :greeting, answer: :late_reply(4m, "220 hello") })]
+    rain_at(ann, path, 4, [3])
+    for name in ["skye", "isle"] {
+      wait(10s)
+      _ = correct_farm(ann, path, 3, name)
+    }
+
+    rain_at(ann, path, 6, [3])
+    wait(10m)
+    expect taken() == ["skye 1", "isle 1", "isle 4"]
+  })
+}
+
 test "an email's text goes with it, and a farmer's history with the run" {
   with_faulty_relay(() => {
     ann = contractor("ann")

@@ -12,7 +12,7 @@ import server/jobs { Queue }
 import server/mail
 import server/rules
 import ./letters { Letter }
-import ./outbox { Deliveries, LetterId, Outbox, Outcome }
+import ./outbox { Deliveries, Farmer, LetterId, Outbox, Outcome }
 import ./state { database }
 
 const keep_trying_for = 168h  // a week
@@ -34,15 +34,29 @@ pub fn from_settings() -> Mailer {
   Mailer { relay, sender }
 }
 
+// The farmers with a try under way. A correction can't call a try back, and another may give that
+// address a newer letter before it ends.
+type Busy { farmers: Set<Farmer> = Set() }
+shared port Tries = Busy { begin, end }
+unique type Try { farmer: Farmer } cleanup Tries.end(farmer)
+
+fn Busy.begin(edit self, farmer: Farmer) -> Try? {
+  if @farmers.add(farmer) { Try { farmer } } else { none }
+}
+
+fn Busy.end(edit self, farmer: Farmer) { @farmers.swap_remove(farmer) }
+
 pub fn Mailer.run(self) {
   // `deliver` does the giving up, since a job that the queue gave up would never be settled.
-  Deliveries {}.run(
-    database,
-    :one_peer,
-    job => @deliver(job),
-    (state, tx, id, outcome) => state.outbox.settle(edit tx, id, outcome),
-    jobs.Options { give_up: :not_ever, try_timeout: mail.try_timeout },
-  )
+  with Tries = Busy {} {
+    Deliveries {}.run(
+      database,
+      :one_peer,
+      job => @deliver(job),
+      (state, tx, id, outcome) => state.outbox.settle(edit tx, id, outcome),
+      jobs.Options { give_up: :not_ever, try_timeout: mail.try_timeout },
+    )
+  }
 }
 
 // Fails if the letter should be tried again.
@@ -74,6 +88,7 @@ fn Mailer.deliver(self, job: jobs.Job<LetterId>) -> Outcome {
 
   record_try(job.value)
   entry = database.state().outbox.get(job.value) else return :canceled
+  _held = Tries.begin(entry.farmer(job.value)) else fail jobs.again_in(30s)
 
   // The last copy was counted, but the server stopped before it could save the outcome.
   if entry.unconfirmed_copies >= max_copies { return :failed }

@@ -18,7 +18,7 @@ pub LetterId is Json { is_saved = true }
 pub type LetterKey = (Text, Text, Text, Int)
 
 // The contractor, the run's id, and an address in lower case.
-type Farmer = (Text, Text, Text)
+pub type Farmer = (Text, Text, Text)
 
 fn LetterId.key(self) -> LetterKey { (@contractor, @run_id, @address, @revision) }
 
@@ -40,7 +40,9 @@ pub data Entry {
 }
 
 // Whom it's addressed to now.
-fn Entry.farmer(self, key: LetterKey) -> Farmer { (key.0, key.1, @letter.to.lower_ascii()) }
+pub fn Entry.farmer(self, id: LetterId) -> Farmer {
+  (id.contractor, id.run_id, @letter.to.lower_ascii())
+}
 
 // A Farmer's parts, then a letter's revision and turn. This is the order in which letters are sent.
 type Place = (Text, Text, Text, Int, Int)
@@ -219,7 +221,7 @@ pub fn Outbox.get(self, id: LetterId) -> Entry? {
 
 // Whom a job is for. Like `get`, it's none if the job has nothing to send.
 fn Outbox.farmer_for(self, id: LetterId) -> Farmer? {
-  (turn, farmer) = try @entries.read(id.key(), entry => (entry.turn, entry.farmer(id.key())))
+  (turn, farmer) = try @entries.read(id.key(), entry => (entry.turn, entry.farmer(id)))
   if turn == id.turn { farmer } else { none }
 }
 

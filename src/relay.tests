@@ -11,7 +11,7 @@ pub const login = "SMTP_LOGIN=gang:a-relay-password@127.0.0.1"
 // What the relay replies to. `data` is the command that comes before the text.
 pub type Step = greeting | sign_in | sender | recipient | data | text
 
-pub type Answer = reply(Text) | hang_up | silence
+pub type Answer = reply(Text) | late_reply(Duration, Text) | hang_up | silence
 
 // If `subject` isn't empty, the fault is only for an email whose subject ends with it. If `to`
 // isn't, it's only for an email to that address, from the step where that's given.
@@ -65,6 +65,10 @@ fn talk_to(client: net.Conn) {
   loop {
     match answer {
       :reply(reply) => client.add("{reply}\r\n")
+      :late_reply(pause, reply) => {
+        _ = tasks.sleep(pause)
+        client.add("{reply}\r\n")
+      }
       :hang_up => return
       :silence => {}
     }
