@@ -48,5 +48,5 @@
 - An email isn't passed on if the new address has already been offered a newer one about the run, as it may have been if it's another farm's too, or was used before. Nor is it if the relay took a newer one for the old address, since the farmer would be left with old dates. Newer ones that only bounced there are passed on with it, in order.
 - An email has been offered once the relay is asked to take it for its recipient. A try that ends sooner, as when the relay is down, doesn't count, unless it's still under way or its end couldn't be saved.
 - Emails that are passed on take their places among the new address's by update number. So a farmer may get two with the same number, and the one that's waiting behind counts as the newer.
-- A try at the old address that has already begun can't be called back, so that email may reach both addresses.
+- A try at the old address that has already begun can't be called back, so that email may reach both addresses. If the old address is put back, its emails wait for that try to end.
 - The release before corrections didn't record what it had sent. In a run that it planned, each address is taken to have been offered every update before the first correction, apart from those behind a waiting email, unless this release has since sent it one. What that release sent to the old address holds nothing back.

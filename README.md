@@ -50,6 +50,12 @@ A count closes its date and all before it, and rain no longer changes those. Wha
 
 Assumed days can finish a farm, and a count for it is then refused. If the gang was really still there, first count the day on which the board has it finishing, with its `left`.
 
+If you mistype an address, correct it by the farm's number:
+
+    curl -X PUT -H "$AUTH" 127.0.0.1:8080/runs/$RUN/farms/2/email --json '{"email": "hill@example.org"}'
+
+Later emails go to the new address. Once no farm in the run has the old one, its waiting and failed emails are passed on too, apart from any that a newer email has overtaken. Those stay in the outbox as they were, so look at it afterward. NOTES.md says just which they are.
+
 | Route | What it does |
 |-|-|
 | `POST /runs` | Plans a run, and returns its board |
@@ -60,6 +66,7 @@ Assumed days can finish a farm, and a count for it is then refused. If the gang 
 | `DELETE /runs/:id/rain/:report_id` | Withdraws a mistaken report, and emails the farmers who move back |
 | `POST /runs/:id/counts` | Enters a count, and returns the new board. One for the latest count's date replaces it, and one for an earlier date gets 409 |
 | `DELETE /runs/:id/counts/:date` | Withdraws the latest count, and plans the days that it closed again. An earlier count gets 409 |
+| `PUT /runs/:id/farms/:number/email` | Corrects one farm's address, and returns the board. It has no email of its own |
 | `GET /runs/:id/events` | Sends a server-sent event named `changed` whenever the board should be read again |
 | `GET /runs/:id/outbox` | Lists the emails that are `waiting` or have `failed`, so that you can ring those farmers |
 | `DELETE /runs/:id/outbox` | Clears the run's `failed` emails, and returns how many, as in `{"cleared": 2}`. It leaves the waiting ones, and emails nobody |
@@ -70,7 +77,7 @@ Assumed days can finish a farm, and a count for it is then refused. If the gang 
 
 A list comes 50 at a time, so pass its `next` as `?from=` for more. A write that's repeated within a day with the same `Idempotency-Key` header is done once. A gang's link isn't shown twice, so that repeat gets 409.
 
-A run may have 200 farms, 1,000 days of shearing, 1,000 rain reports and 1,000 counts. A flock or a tally is 1 to 1,000,000 sheep. A count can't take the flocks past those limits, and dates are in the years 2000 to 2999. A contractor may have 500 runs and 10,000 unsent emails, and a report, a count or a withdrawal that would make more emails than that is refused. Failed emails count until they're cleared.
+A run may have 200 farms, 1,000 days of shearing, 1,000 rain reports and 1,000 counts. A flock or a tally is 1 to 1,000,000 sheep. A count can't take the flocks past those limits, and dates are in the years 2000 to 2999. A contractor may have 500 runs and 10,000 unsent emails, and a report, a count or a withdrawal that would make more emails than that is refused. Failed emails count until they're cleared. A correction gets 413 if it would pass on more than 64 MiB of emails that were saved before corrections existed.
 
 Two more limits are yours to watch:
 - A farm that's listed twice, or is in two runs, isn't linked. Enter its rain for each of its numbers and in each run, or it may be shorn wet. Two runs may each use a day's whole tally.
@@ -106,6 +113,17 @@ Proved of entering and withdrawing:
 
 Only tested: that every valid count is taken, the limits on counts and their flocks, the flocks after a replacement, the farms in the board's `counts`, and each refusal's status. Small runs are compared with a plain model, through any mix of counts, rain and withdrawals.
 
+### Corrections
+Proved of every change to the stored data:
+- A change to a plan changes one farm's address, and leaves the rest of it, the reports and the counts alone.
+- An email only gets a new address when its run's contractor changes a farm from the old address to that one, and no farm still has the old one. It then keeps its subject and text, and is waiting, with its week and its count of copies started again.
+
+Proved of correcting:
+- Any farm on one of the caller's boards can be corrected, and no other. The board then differs in just that farm's address, which is as given, and the revision. No other run or link changes, and no email is added or lost.
+- When an address leaves a run, each of its emails is passed on, unless a newer one is recorded as sent to it or as offered to the new address. Then that email stays as it was.
+
+Only tested: that those records are right, and so that an older email never follows a newer one; which emails are passed on at the first correction of a run that an earlier release planned; checking the address; and each refusal's status. The outbox is compared with a plain model, through any mix of rain, corrections and tries. The most emails and the longest are passed on through the built server.
+
 ### Emails
 Proved of every change to the stored data, including those of routes that are added later:
 - A change that moves a farm's start or finish, and leaves it unfinished, also saves one email to that farmer, with a paragraph that's made from the farm's old and new dates.
@@ -124,11 +142,11 @@ Only tested:
 ### Who can change or see a run
 Proved of every change to the stored data:
 - Only its contractor can change a run or make a link to it, and a link doesn't outlast its run.
-- A saved plan never changes, and each change to a run adds one to its revision.
+- A saved plan never changes, apart from its addresses, and each change to a run adds one to its revision.
 - A change adds at most one report to a run, under an id that no other report of that run has had.
 
 Proved of what's shown, provided that each handler passes on the real caller:
-- The board, the sheet, the revision that live events watch, and whether a report, a count or a withdrawal is taken all depend on the caller's own runs alone. So do their refusals, apart from those for a limit.
+- The board, the sheet, the revision that live events watch, and whether a report, a count, a withdrawal or a correction is taken all depend on the caller's own runs alone. So do their refusals, apart from those for a limit.
 - The list of runs and the outbox have only the caller's own items, whatever the cursor.
 - A gang's link opens only the run that it's saved for, and only while that run's contractor may sign in.
 
@@ -137,4 +155,4 @@ Only tested, by comparing the replies of every route with a secret and without i
 Timing isn't hidden. A run's id has the time when it was made, and can show that the server made other ids in the same millisecond.
 
 ### Checked at run time
-The limits under "Use it" are checked on each request. So are the rules on who changes a run, its plan, its revision and its link, as well as being proved. The rules on saving emails, on report ids and on closed days are only proved, so that they cost no time.
+The limits under "Use it" are checked on each request. So are the rules on who changes a run, its plan, its revision and its link, as well as being proved. The rules on saving and passing on emails, on correcting one address at a time, on report ids and on closed days are only proved, so that they cost no time.

@@ -18,8 +18,11 @@
 //   they're settled.
 // - A waiting letter is cleared, or someone clears another's failed one. `State.rules` is proved to
 //   rule both out.
+// - A correction changes more than one address, or gives a letter to the wrong farmer.
+//   `State.rules` is proved to rule both out, and `correction_keeps_board` covers the board.
 // - A farmer's older letter follows a newer one. Only their oldest waiting letter has a job, and
-//   giving_up.tests compares what the relay gets with a plain model.
+//   history.stet keeps a correction from passing on one that's been overtaken. giving_up.tests and
+//   passing_on.tests compare what the relay gets with plain models.
 // - Two reports share an id, or a farmer's letters are out of order. Both go by the run's revision,
 //   which `State.rules` has each change raise.
 
