@@ -108,6 +108,7 @@ pub fn Board.of(id: Str, run: Run) -> Board {
     farms.push(FarmLine.of(run, at, worked))
   }
 
+  prove every line in farms { line.days.sum(day => day.sheep) == line.flock }
   rain = run.reports.map(report => RainLine {
     id: report.id,
     date: Date.from_day_number(report.rain.day),
@@ -122,6 +123,24 @@ pub fn Board.of(id: Str, run: Run) -> Board {
   } by {
     prove every other in run.closed.stints { other.day < stint.day }
     prove schedule.shorn_on(run.closed.stints, stint.day) == 0
+  }
+
+  prove every stint in worked {
+    if run.closed.status_of(stint.day) is :planned {
+      every report in run.reports {
+        if report.rain.farms.has(stint.farm) {
+          stint.day < report.rain.day or stint.day >= report.rain.day + 2
+        }
+      }
+    }
+  }
+
+  prove every line in rain {
+    every stint in worked {
+      if run.closed.status_of(stint.day) is :planned and line.farms.has(stint.farm + 1) {
+        stint.day < line.date.day_number() or stint.day >= line.date.day_number() + 2
+      }
+    }
   }
 
   prove every day: Day { sheep_on(farms, day) <= schedule.shorn_on(worked, day) }
@@ -221,6 +240,8 @@ spec fn FarmLine.spans_its_days(self) -> Bool {
 }
 
 spec fn days_at(at: Size, worked: [Stint], record: Closed) -> [DayLine] {
+  opaque
+
   worked.filter(stint => stint.farm == at).map(stint => DayLine {
     date: Date.from_day_number(stint.day),
     sheep: stint.sheep,

@@ -151,7 +151,7 @@ fn Outbox.add_job(self, edit tx: Tx, farmer: Farmer) {
 pub fn Outbox.pass_on(edit self, edit tx: Tx, run_id: Str, from: Str, to: Str, revision: Int) {
   claim tx.user_id == old tx.user_id and tx.now == old tx.now
 
-  // No letter is added or lost. One that changes is this run's, and was to one of those addresses.
+  // No letter is added or lost. One that changes is this run's, and is passed on from `from`.
   claim every key: LetterKey {
     match ((old self).row(key), @row(key)) {
       (some(was), some(now)) => now.is_as(was)
