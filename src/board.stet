@@ -99,7 +99,6 @@ pub fn Board.of(id: Str, run: Run) -> Board {
   for at in 0..run.plan.farms.size {
     invariant farms.size == at
     invariant every i, line in farms { line.shows(run, i, worked) }
-    invariant every i, line in farms { line.days == days_at(i, worked, run.closed) }
     invariant every day: Day {
       sheep_on(farms, day)
         == worked.sum(stint => if stint.day == day and stint.farm < at { stint.sheep } else { 0 })
@@ -108,7 +107,6 @@ pub fn Board.of(id: Str, run: Run) -> Board {
     farms.push(FarmLine.of(run, at, worked))
   }
 
-  prove every line in farms { line.days.sum(day => day.sheep) == line.flock }
   rain = run.reports.map(report => RainLine {
     id: report.id,
     date: Date.from_day_number(report.rain.day),

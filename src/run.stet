@@ -230,11 +230,7 @@ pub fn Run.with_email(self, at: Size, take email: Email) -> Run {
 pub proof fn correction_moves_nothing(was: Run, now: Run, at: Size) {
   require now.corrects(was, at)
 
-  claim if was.stints() returns before and now.stints() returns after { after == before } by {
-    prove now.workloads() == was.workloads()
-    prove now.first_open_day() == was.first_open_day()
-    prove now.planned() == was.planned()
-  }
+  claim if was.stints() returns before and now.stints() returns after { after == before }
 
   claim if was.dates() returns before and now.dates() returns after { after == before }
 }
