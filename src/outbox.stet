@@ -215,6 +215,8 @@ pub fn Outbox.pass_on(edit self, edit tx: Tx, run_id: Str, from: Str, to: Str, r
 
 // Returns none if the job is void, or the letter's run has been deleted.
 pub fn Outbox.get(self, id: LetterId) -> Entry? {
+  claim result == if @row(id.key())?.turn == id.turn { @row(id.key()) } else { none }
+
   entry = try @entries.get(id.key())
   if entry.turn == id.turn { @with_text(id.key(), entry) } else { none }
 }
