@@ -85,7 +85,7 @@ Two more limits are yours to watch:
 
 ## What's proved, and what's tested
 
-The proofs are about calls that return, so they don't show that scheduling ends or never panics. They rely on Stet's libraries, such as the store and sign-in.
+The proofs are about calls that return, so they don't show that scheduling ends or never panics. They rely on Stet's libraries, such as the store and sign-in. Reading requests and writing replies are only tested. Where this says that a change is taken, or can be made, the server may still refuse to save it. That happens at the limits on emails under "Use it", and when memory or the disk is full.
 
 ### The schedule and the board
 Proved of every run, for its own plan, rain reports and counts:
@@ -93,12 +93,12 @@ Proved of every run, for its own plan, rain reports and counts:
 - Farms are shorn in their planned order, and each farm's days add up to its flock, which is as booked until there's a count.
 - A planned day's sheep, at all farms together, are within the tally of each farm shorn that day.
 - A farm's start and finish are its first and last days of shearing.
-- The board has every farm, every report and every count's date, and those four rules hold of the dates that it shows. Each day has the right status.
+- The board has every farm, every report and every count's date, and the dates that it shows keep the four rules above. Each day has the right status.
 - After the closed days, no way of working that keeps the rules starts or finishes any farm sooner, or has shorn more sheep by any day.
 - A report never brings a farm forward, withdrawing one never puts a farm back, and a repeated report moves nothing. Rain never moves a finished farm.
-- A valid report is taken unless the run has 1,000, and is added with the date and the farms that were given. Any report can be withdrawn, and no other goes with it. The limit on unsent emails can still refuse either.
+- A valid report is taken unless the run has 1,000, and is added with the date and the farms that were given. Any report can be withdrawn, and no other goes with it.
 
-Only tested: reading requests, writing the board as JSON, copying it into the sheet, and that live events arrive. The largest run is tested on the built server.
+Only tested: that the sheet matches the board, and that live events arrive. The largest run is tested on the built server.
 
 ### Counts
 Proved of every change to the stored data:
@@ -109,20 +109,25 @@ Proved of entering and withdrawing:
 - A count that's taken is saved as given, and the days before it are as the board showed them.
 - Its farms are consecutive from the first that's unfinished, and only the last has sheep left.
 - A new count changes no flock unless it gives that farm's `left`.
-- The latest count can be withdrawn, and no other. The limit on unsent emails can still refuse that.
+- The latest count can be withdrawn, and no other.
 
 Only tested: that every valid count is taken, the limits on counts and their flocks, the flocks after a replacement, the farms in the board's `counts`, and each refusal's status. Small runs are compared with a plain model, through any mix of counts, rain and withdrawals.
 
 ### Corrections
 Proved of every change to the stored data:
 - A change to a plan changes one farm's address, and leaves the rest of it, the reports and the counts alone.
-- An email only gets a new address when its run's contractor changes a farm from the old address to that one, and no farm still has the old one. It then keeps its subject and text, and is waiting, with its week and its count of copies started again.
+- An email is only passed on when its run's contractor changes a farm from the email's address to the new one, and no farm still has the old one. It keeps its subject and text, and is waiting again. Its week, and its count of sends that the relay didn't confirm, start afresh.
 
 Proved of correcting:
 - Any farm on one of the caller's boards can be corrected, and no other. The board then differs in just that farm's address, which is as given, and the revision. No other run or link changes, and no email is added or lost.
-- When an address leaves a run, each of its emails is passed on, unless a newer one is recorded as sent to it or as offered to the new address. Then that email stays as it was.
+- Once no farm has the old address, each of its unsent emails is passed on, unless the service has a record that a newer email overtook it. Then it stays as it was. It's overtaken if the relay took a newer one for the old address, or was asked to take a newer one for the new address. A try that's still under way counts as asking.
 
-Only tested: that those records are right, and so that an older email never follows a newer one; which emails are passed on at the first correction of a run that an earlier release planned; checking the address; and each refusal's status. The outbox is compared with a plain model, through any mix of rain, corrections and tries. The most emails and the longest are passed on through the built server.
+Only tested:
+- That the record of what was sent and tried is right. So it isn't proved that an older email never follows a newer one, or that none is held back needlessly. REVIEWS.md has a rare case of a needless hold.
+- Which emails are passed on at the first correction of a run that was planned before corrections existed.
+- Checking the address, and each refusal's status.
+
+The outbox is compared with a plain model, through any mix of rain, corrections and tries. The most emails and the longest are passed on through the built server.
 
 ### Emails
 Proved of every change to the stored data, including those of routes that are added later:
@@ -130,14 +135,15 @@ Proved of every change to the stored data, including those of routes that are ad
 - No other email is ever saved.
 - A saved email is never reworded. Deleting a run removes its emails. No other request by a contractor can mark one as failed, or remove one that's waiting or is someone else's.
 
-Proved of clearing: it removes all of that run's failed emails and no others, and counts them correctly. Its route's replies are only tested.
+Proved of clearing: it removes all of that run's failed emails and no others, and counts them correctly.
 
-Proved of the mailer: each try sends the saved email to its one farmer, and counts it as sent only if the relay took it.
+Proved of sending: a try sends at most one email, which has the saved subject and text, and goes to the saved address alone. The try reports it as sent only if the relay took it.
 
 Only tested:
 - The wording: that the paragraph gives both sets of dates correctly, and says which is old and which is new, and that an email names no other farms.
+- That the outbox is updated correctly after a try, so that a sent email leaves it and any other stays, and that it lists every waiting and failed email.
 - That every saved email gets its turn, in order, through crashes, outages, a slow relay and reports that arrive together, and that an older one is never offered after a newer one. The relay in these tests is a fake.
-- When an email is given up, with the relay going wrong at each step: that a refused one makes way for a newer one within 15 minutes, and that an unconfirmed one gets five copies, with one Message-ID.
+- When an email is given up, with the relay going wrong at each step: that a refused one makes way for a newer one within 15 minutes, and that one the relay never confirms is sent five times, with one Message-ID.
 
 ### Who can change or see a run
 Proved of every change to the stored data:
@@ -146,7 +152,7 @@ Proved of every change to the stored data:
 - A change adds at most one report to a run, under an id that no other report of that run has had.
 
 Proved of what's shown, provided that each handler passes on the real caller:
-- The board, the sheet, the revision that live events watch, and whether a report, a count, a withdrawal or a correction is taken all depend on the caller's own runs alone. So do their refusals, apart from those for a limit.
+- The board, the sheet and the revision that live events watch depend on the caller's own runs alone. So does the answer to a report, a count, a withdrawal or a correction, unless the server refuses to save it.
 - The list of runs and the outbox have only the caller's own items, whatever the cursor.
 - A gang's link opens only the run that it's saved for, and only while that run's contractor may sign in.
 
