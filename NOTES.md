@@ -1,8 +1,5 @@
 # Notes
 
-## Open questions for the owner
-- Should a correction ever pass on an email that a newer one has overtaken? The ticket says to pass on all of the old address's emails, but rule 8 says that an older email never follows a newer one. Rule 8 is kept, so such an email stays in the outbox as it was, and you may need to ring that farmer. "Corrections" below says just when.
-
 ## Rules that must always hold
 1. No farm is planned for a day it had rain, or for the day after, even if the rain was on a closed day. A count is a fact, and is taken on a wet day too.
 2. Farms keep their planned order, and each farm's days add up to its flock.
@@ -38,15 +35,15 @@
 - After any other 5xx reply to its recipient or its text, an email is tried every five minutes. It fails if it's refused while a newer one to that farmer about that run is waiting. A reply to the DATA command counts as one to the text.
 - Email goes more slowly while the relay is down or is putting many off, so a refused email may then take more than 15 minutes to make way.
 - If the relay is given an email's whole text and neither confirms nor refuses it, the email is sent again with the same Message-ID, and fails after five such tries. A 4xx reply counts as refusing. The count is kept through a restart, apart from a try that a crash cut short, or that the disk couldn't record before a shutdown.
-- An email fails if it hasn't gone after a week. A relay that's down, a 4xx reply, and a refusal of the greeting, the sign-in or the sender fail nothing sooner.
+- An email fails if it hasn't gone after a week. One whose week ran out while the service was off still gets one try. A relay that's down, a 4xx reply, and a refusal of the greeting, the sign-in or the sender fail nothing sooner.
 - A failed email isn't tried again unless a correction passes it on. It stays in the run's outbox until then, or until the contractor clears it or deletes the run.
 - A slow relay gets five minutes for each reply, and fifteen for them all, before the email is tried again. It gets ten minutes to confirm an email that it has been given.
 - Deleting a run drops its unsent emails. Removing its contractor doesn't.
 
 ### Corrections
 - A correction that leaves no farm in the run with the old address passes that address's waiting and failed emails on to the new one, each with a fresh week, five fresh copies and a new Message-ID. A change of capitals alone passes nothing on.
-- An email isn't passed on if the new address has already been offered a newer one about the run, as it may have been if it's another farm's too, or was used before. Nor is it if the relay took a newer one for the old address, since the farmer would be left with old dates. Newer ones that only bounced there are passed on with it, in order.
-- An email has been offered once the relay is asked to take it for its recipient. A try that ends sooner, as when the relay is down, doesn't count, unless it's still under way or its end couldn't be saved.
+- An email isn't passed on if the new address has already been offered a newer one about the run, as it may have been if it's another farm's too, or was used before. Nor is it if the relay took a newer one for the old address, since the farmer would be left with old dates. Newer ones that only bounced there are passed on with it, in order. An email that's overtaken in either way stays in the outbox as it was.
+- An email has been offered once the relay is asked to take it for its recipient. A try that ends sooner, as when the relay is down, doesn't count, unless it's still under way or its end couldn't be saved. One that a shutdown or a crash cut short may count.
 - Emails that are passed on take their places among the new address's by update number. So a farmer may get two with the same number, and the one that's waiting behind counts as the newer.
 - A try at the old address that has already begun can't be called back, so that email may reach both addresses. If the old address is put back, its emails wait for that try to end.
 - The release before corrections didn't record what it had sent. In a run that it planned, each address is taken to have been offered every update before the first correction, apart from those behind a waiting email, unless this release has since sent it one. What that release sent to the old address holds nothing back.
