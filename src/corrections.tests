@@ -1,4 +1,4 @@
-// The tests whose titles have numbers are the ticket's cases. All dates are in March 2027.
+// The tests whose titles have numbers are the first ticket's cases. All dates are in March 2027.
 import tasks
 import time
 import server/scenarios {
@@ -201,10 +201,101 @@ test "a correction is done once for each idempotency key, and an open board hear
   })
 }
 
-// ## Passing emails on
+// ## A correction's own email
 
 // This refuses nothing and takes nothing, so it keeps every email where it is.
 const outage = Fault { step: :greeting, answer: :hang_up }
+
+// What the relay has taken for NAME@example.com, oldest first, as in "2: Hill 3 to 4, now 3 to 6".
+fn heard_by(name: Str) -> List<Text> {
+  Relay.copies.filter(email => email.is_taken and email.to == "{name}@example.com").map(email => {
+    update = email.subject.trim_prefix("New shearing dates: Autumn, update ")
+    "{update}: {scenes.moves_in(email.text).join("; ")}"
+  })
+}
+
+test "a corrected farmer is told once that their farm has moved, after any email that bounced" {
+  has_bounced = each(false, true)
+  with_faulty_relay(() => {
+    ann = contractor("ann")
+    path = plan_with(ann)
+    if has_bounced { Relay.fault = bounce("hil") }
+    rain_at(ann, path, 4, [2])
+    wait(1m)
+    for _ in 0..2 {
+      expect correct_farm(ann.with_header("idempotency-key", "a"), path, 2, "hill").revision == 2
+      wait(1m)
+    }
+
+    updates: List<Int> = if has_bounced { [1, 2] } else { [2] }
+    expect heard_by("hill") == updates.map(update => "{update}: Hill 3 to 4, now 3 to 6")
+    expect Relay.copies.last() is some(email)
+      and email.text.contains("\n\nYour shearing has moved since it was first planned.\n\nHill\n")
+    expect heard_by("isle") == ["1: Isle 4, now 6"] and unsent(ann, path).is_empty()
+  })
+}
+
+test "a correction emails nobody if its farm is as first planned, or is finished" {
+  with_server(() => {
+    var ann = contractor("ann"), since = checkpoint()
+    path = plan_run(ann, autumn_farms())
+    _ = correct_farm(ann, path, 2, "other")
+    wait(1m)
+    expect since.outgoing_calls("MAIL").is_empty()
+
+    rain_at(ann, path, 4, [2])
+    _ = correct_farm(ann, path, 1, "glen")
+    expect new_emails(edit since) == ["isle: 4, now 6"]
+
+    counted = ann.post("{path}/counts", `{"date":"2027-03-03","farms":[{"number":2,"sheep":1200}]}`)
+    expect counted.text_at("farms.1.finish") == "2027-03-03"
+    wait(1m)
+    _ = correct_farm(ann, path, 2, "hill")
+    expect new_emails(edit since) == ["isle: 6, now 4"]
+
+    // Isle has moved, and has moved back.
+    _ = correct_farm(ann, path, 3, "isle")
+    expect new_emails(edit since).is_empty() and unsent(ann, path).is_empty()
+  })
+}
+
+test "two farmers whose addresses were swapped are each told of their own farm" {
+  with_faulty_relay(() => {
+    ann = contractor("ann")
+    path = plan_with(ann, ["hill", "glen", "isle"])
+    Relay.fault = outage
+    rain_at(ann, path, 1, [1, 2, 3])
+    _ = correct_farm(ann, path, 1, "glen")
+    _ = correct_farm(ann, path, 2, "hill")
+
+    Relay.fault = none
+    wait(15m)
+    expect heard_by("glen")
+      == ["1: Hill 3 to 4, now 5 to 6", "1: Glen 1 to 2, now 3 to 4", "2: Glen 1 to 2, now 3 to 4"]
+    expect heard_by("hill") == ["3: Hill 3 to 4, now 5 to 6"]
+  })
+}
+
+test "a farmer is told of a farm whose email was overtaken, and can be told again" {
+  with_faulty_relay(() => {
+    ann = contractor("ann")
+    path = plan_with(ann, ["glen", "hill", "glne"])
+    Relay.fault = bounce("glne")
+    rain_at(ann, path, 4, [3])
+    rain_at(ann, path, 1, [1])
+    for _ in 0..2 {
+      wait(1m)
+      _ = correct_farm(ann, path, 3, "glen")
+    }
+
+    wait(1m)
+    expect heard_by("glen")
+      == ["2: Glen 1 to 2, now 3 to 4", "3: Isle 4, now 6", "4: Isle 4, now 6"]
+    expect unsent(ann, path) == ["glne 1 failed"]
+  })
+}
+
+// ## Passing emails on
 
 test "every email that bounced is passed on, in order and ahead of later ones" {
   with_faulty_relay(() => {

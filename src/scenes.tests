@@ -83,9 +83,25 @@ pub fn inbox(since: Checkpoint, name: Str) -> List<Reply> {
 }
 
 // Reads "Mon 1 Mar 2027 to Tue 2 Mar 2027" as "1 to 2".
-fn dates_after(label: Str, email: Reply) -> Text {
-  line = email.body.lines().first_where(each => each.starts_with(label)) else panic("no dates")
+fn days_in(line: Str) -> Text {
   line.words().filter(word => word == "to" or word.to_int() is some(1..=31)).join(" ")
+}
+
+fn dates_after(label: Str, email: Reply) -> Text {
+  days_in(email.body.lines().first_where(each => each.starts_with(label)) else panic("no dates"))
+}
+
+// Each farm that an email tells of, as in "Glen 1 to 2, now 1 to 3".
+pub fn moves_in(text: Str) -> List<Text> {
+  lines = text.lines()
+  var moves = List<Text>()
+  for at, line in lines {
+    if line.starts_with("Old dates") {
+      moves.push("{lines[at - 1]} {days_in(line)}, now {days_in(lines[at + 1])}")
+    }
+  }
+
+  moves
 }
 
 // The emails that were sent since this was last called, as in "glen: 1 to 2, now 1 to 3".
