@@ -10,7 +10,7 @@ import ./board { Board }
 import ./outbox { LetterKey }
 import ./plan { Email }
 import ./run { Run }
-import ./state { database, gives_up_address, State }
+import ./state { database, gives_up_address, has_letter, State }
 
 pub fn add_routes(edit router: http.Router<Text>) {
   router.write("PUT /runs/:id/farms/:number/email", correct)
@@ -51,6 +51,18 @@ pub fn correct_address(
       and result.corrects(was, number - 1)
       and result.plan.farms[number - 1].email == email
       and if was.dates() returns old_dates and result.dates() returns dates { dates == old_dates }
+  }
+
+  // **Its farmer is told** if the farm is unfinished and has moved, even at the same address.
+  claim if succeeds {
+    has_letter(
+      (old state).outbox,
+      state.outbox,
+      (tx.user_id, id),
+      Run { plan: result.plan },
+      result,
+      number - 1,
+    )
   }
 
   // No letter is added or lost, and one is only passed on from an address that has left its run.

@@ -135,14 +135,25 @@ fn World.end(edit self, at: Int, ending: Ending) {
   }
 }
 
+fn World.correct(edit self, at: Position, to: Str) {
+  viewer = access.writer_for(@tx)
+  run = corrections.correct_address(edit @state, edit @tx, viewer, "0", at + 1, to)
+  @model.correct(at, to)
+
+  // The run begins with rain that moves both farms, and nothing moves them back.
+  [written] = @emails().filter(email => email.update == run.revision) else panic("not one email")
+  expect written.to == to and not written.has_failed
+  now = run.dates()[at]
+  days = [now.start, now.finish].map(day => time.Date.from_day_number(day))
+  expect scenes.moves_in(written.text)
+    == ["Glen{at} {2 * at + 1} to {2 * at + 2}, now {days[0].day} to {days[1].day}"]
+  @model.outbox.push(written)
+}
+
 fn World.take_step(edit self, step: Step) {
   match step {
     :rain(at) => @rain(at)
-    :correct(at, to) => {
-      viewer = access.writer_for(@tx)
-      _ = corrections.correct_address(edit @state, edit @tx, viewer, "0", at + 1, addresses[to])
-      @model.correct(at, addresses[to])
-    }
+    :correct(at, to) => @correct(at, addresses[to])
     :begin(choice) => _ = @begin(choice)
     :end(choice, ending) => if not @tries.is_empty() { @end(choice % @tries.size, ending) }
     :whole_try(choice, ending) => if @begin(choice) { @end(@tries.size - 1, ending) }

@@ -93,6 +93,7 @@ pub State is saved_state.Stored {
       proved require keeps_closed_days(before, after, reader)
       proved require keeps_corrections_apart(before, after, reader)
       proved require tells_all_who_moved(before, after, reader)
+      proved require tells_new_addresses(before, after, reader)
       proved require tells_nobody_else(before, after, reader)
       proved require keeps_letters(before, after, reader, tx.now)
     }
@@ -162,17 +163,41 @@ spec fn tells_all_who_moved(before: State, after: State, reader: Reader) -> Bool
 }
 
 pub spec fn has_letters(before: Outbox, after: Outbox, key: RunKey, was: Run, now: Run) -> Bool {
-  if was.dates() returns old_dates and now.dates() returns new_dates {
-    every at, farm in now.plan.farms {
-      if old_dates.get(at) is some(from)
-          and new_dates.get(at) is some(to)
-          and from != to
-          and at >= now.farms_finished() {
-        letter_key = (key.0, key.1, farm.email.lower_ascii(), now.revision)
-        before.row(letter_key) is none
-          and after.row(letter_key) is some(entry)
-          and not entry.has_failed
-          and entry.letter.tells_of(farm, from, to)
+  every at in 0..now.plan.farms.size { has_letter(before, after, key, was, now, at) }
+}
+
+// The farm at this position is in a new letter to its farmer, if it's unfinished and has moved.
+pub spec fn has_letter(
+  before: Outbox,
+  after: Outbox,
+  key: RunKey,
+  was: Run,
+  now: Run,
+  at: Int,
+) -> Bool {
+  if was.dates() returns old_dates
+      and now.dates() returns new_dates
+      and now.plan.farms.get(at) is some(farm)
+      and old_dates.get(at) is some(from)
+      and new_dates.get(at) is some(to)
+      and from != to
+      and at >= now.farms_finished() {
+    letter_key = (key.0, key.1, farm.email.lower_ascii(), now.revision)
+    before.row(letter_key) is none
+      and after.row(letter_key) is some(entry)
+      and not entry.has_failed
+      and entry.letter.tells_of(farm, from, to)
+  }
+}
+
+// **A new address isn't left in the dark.** Whatever became of the earlier letters, a change that
+// gives a farm another address also tells it how that farm has moved since it was first planned.
+spec fn tells_new_addresses(before: State, after: State, reader: Reader) -> Bool {
+  every key: RunKey {
+    if before.run_at(key, reader) is some(was) and after.run_at(key, reader) is some(now) {
+      every at, farm in now.plan.farms {
+        was.plan.farms.get(at)?.email == farm.email
+          or has_letter(before.outbox, after.outbox, key, Run { plan: now.plan }, now, at)
       }
     }
   }
