@@ -13,6 +13,7 @@
 10. Only a run's contractor can clear its emails, and a waiting email is never cleared.
 11. A count closes its date and all before it. A closed day never changes, unless the count that closed it is replaced or withdrawn.
 12. A correction changes nothing on the board but that farm's address and the revision.
+13. Correcting an unfinished farm that has moved sends its farmer one email with the board's dates, and no other correction makes an email.
 
 ## Other rules
 - Each farm has its own daily tally.
@@ -41,6 +42,8 @@
 - Deleting a run drops its unsent emails. Removing its contractor doesn't.
 
 ### Corrections
+- A farm has moved if its start or finish isn't as first planned, which is with the flocks as booked, no rain and no counts. What its farmer has already been told makes no difference.
+- A correction's email opens "Your shearing has moved since it was first planned." It has the usual subject, with the correction's revision. It follows any emails that are passed on, and is like any other from then on.
 - A correction that leaves no farm in the run with the old address passes that address's waiting and failed emails on to the new one, each with a fresh week, five fresh copies and a new Message-ID. A change of capitals alone passes nothing on.
 - An email isn't passed on if the new address has already been offered a newer one about the run, as it may have been if it's another farm's too, or was used before. Nor is it if the relay took a newer one for the old address, since the farmer would be left with old dates. Newer ones that only bounced there are passed on with it, in order. An email that's overtaken in either way stays in the outbox as it was.
 - An email has been offered once the relay is asked to take it for its recipient. A try that ends sooner, as when the relay is down, doesn't count, unless it's still under way or its end couldn't be saved. One that a shutdown or a crash cut short may count.

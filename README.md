@@ -54,6 +54,8 @@ If you mistype an address, correct it by the farm's number:
 
     curl -X PUT -H "$AUTH" 127.0.0.1:8080/runs/$RUN/farms/2/email --json '{"email": "hill@example.org"}'
 
+If that farm is unfinished, and its start or finish isn't as first planned, the new address is sent one email about it, with the dates first planned and the board's. That's so even if the address is unchanged, so to tell a farmer again after an email has failed, correct the farm to the same address.
+
 Later emails go to the new address. Once no farm in the run has the old one, its waiting and failed emails are passed on too, apart from any that a newer email has overtaken. Those stay in the outbox as they were, so look at it afterward. NOTES.md says just which they are.
 
 | Route | What it does |
@@ -66,7 +68,7 @@ Later emails go to the new address. Once no farm in the run has the old one, its
 | `DELETE /runs/:id/rain/:report_id` | Withdraws a mistaken report, and emails the farmers who move back |
 | `POST /runs/:id/counts` | Enters a count, and returns the new board. One for the latest count's date replaces it, and one for an earlier date gets 409 |
 | `DELETE /runs/:id/counts/:date` | Withdraws the latest count, and plans the days that it closed again. An earlier count gets 409 |
-| `PUT /runs/:id/farms/:number/email` | Corrects one farm's address, and returns the board. It has no email of its own |
+| `PUT /runs/:id/farms/:number/email` | Corrects one farm's address, and returns the board. It emails that address if the farm is unfinished and has moved |
 | `GET /runs/:id/events` | Sends a server-sent event named `changed` whenever the board should be read again |
 | `GET /runs/:id/outbox` | Lists the emails that are `waiting` or have `failed`, so that you can ring those farmers |
 | `DELETE /runs/:id/outbox` | Clears the run's `failed` emails, and returns how many, as in `{"cleared": 2}`. It leaves the waiting ones, and emails nobody |
@@ -77,11 +79,11 @@ Later emails go to the new address. Once no farm in the run has the old one, its
 
 A list comes 50 at a time, so pass its `next` as `?from=` for more. A write that's repeated within a day with the same `Idempotency-Key` header is done once. A gang's link isn't shown twice, so that repeat gets 409.
 
-A run may have 200 farms, 1,000 days of shearing, 1,000 rain reports and 1,000 counts. A flock or a tally is 1 to 1,000,000 sheep. A count can't take the flocks past those limits, and dates are in the years 2000 to 2999. A contractor may have 500 runs and 10,000 unsent emails, and a report, a count or a withdrawal that would make more emails than that is refused. Failed emails count until they're cleared. A correction gets 413 if it would pass on more than 64 MiB of emails that were saved before corrections existed.
+A run may have 200 farms, 1,000 days of shearing, 1,000 rain reports and 1,000 counts. A flock or a tally is 1 to 1,000,000 sheep. A count can't take the flocks past those limits, and dates are in the years 2000 to 2999. A contractor may have 500 runs and 10,000 unsent emails, and a report, a count, a withdrawal or a correction that would make more emails than that is refused. Failed emails count until they're cleared. A correction gets 413 if it would pass on more than 64 MiB of emails that were saved before corrections existed.
 
 Two more limits are yours to watch:
 - A farm that's listed twice, or is in two runs, isn't linked. Enter its rain for each of its numbers and in each run, or it may be shorn wet. Two runs may each use a day's whole tally.
-- Contractors are trusted to share the server's memory. The limits count emails and not bytes, so one contractor's longest emails can take 1 GB. If that fills the memory, everyone's reports and counts get 507 until those emails are sent, cleared or deleted with their run.
+- Contractors are trusted to share the server's memory. The limits count emails and not bytes, so one contractor's longest emails can take 1 GB. If that fills the memory, everyone's reports, counts and corrections get 507 until those emails are sent, cleared or deleted with their run.
 
 ## What's proved, and what's tested
 
@@ -116,10 +118,12 @@ Only tested: that every valid count is taken, the limits on counts and their flo
 ### Corrections
 Proved of every change to the stored data:
 - A change to a plan changes one farm's address, and leaves the rest of it, the reports and the counts alone.
+- A change that gives a farm another address also saves an email to it, if that farm is unfinished and isn't as first planned. It has a paragraph that's made from the dates first planned and the board's.
 - An email is only passed on when its run's contractor changes a farm from the email's address to the new one, and no farm still has the old one. It keeps its subject and text, and is waiting again. Its week, and its count of sends that the relay didn't confirm, start afresh.
 
 Proved of correcting:
-- Any farm on one of the caller's boards can be corrected, and no other. The board then differs in just that farm's address, which is as given, and the revision. No other run or link changes, and no email is added or lost.
+- Any farm on one of the caller's boards can be corrected, and no other. The board then differs in just that farm's address, which is as given, and the revision. No other run or link changes, and no email is lost.
+- If the farm is unfinished and isn't as first planned, one such email is saved for its address, even if that's unchanged. Otherwise none is.
 - Once no farm has the old address, each of its unsent emails is passed on, unless the service has a record that a newer email overtook it. Then it stays as it was. It's overtaken if the relay took a newer one for the old address, or was asked to take a newer one for the new address. A try that's still under way counts as asking.
 
 Only tested:
@@ -132,7 +136,7 @@ The outbox is compared with a plain model, through any mix of rain, corrections 
 ### Emails
 Proved of every change to the stored data, including those of routes that are added later:
 - A change that moves a farm's start or finish, and leaves it unfinished, also saves one email to that farmer, with a paragraph that's made from the farm's old and new dates.
-- No other email is ever saved.
+- No other email is ever saved, apart from a correction's. That takes a change that leaves the reports and the counts alone, and is to the address of an unfinished farm that isn't as first planned. Reports, counts and their withdrawals are proved to save none of those.
 - A saved email is never reworded. Deleting a run removes its emails. No other request by a contractor can mark one as failed, or remove one that's waiting or is someone else's.
 
 Proved of clearing: it removes all of that run's failed emails and no others, and counts them correctly.

@@ -53,6 +53,13 @@ test "clearing 10,000 failed emails lets rain be entered in another run" {
     refused = ann.post("{path}/rain", `{"date":"2027-03-01"}`)
     expect refused.status() == 409 and refused.contains("clear")
 
+    // A correction is only refused if it needs an email.
+    address = `{"email":"glen@example.com"}`
+    untold = ann.put("{other}/farms/1/email", address)
+    expect untold.status() == 409 and untold.body == refused.body
+    expect ann.get(other).int_at("revision") == 50
+    expect ann.put("{plan_glen(ann)}/farms/1/email", address).status() == 200
+
     expect ann.delete("{path}/outbox").int_at("cleared") == 0
     expect ann.delete("{other}/outbox").int_at("cleared") == 10_000
     taken = ann.post("{path}/rain", `{"date":"2027-03-01"}`)

@@ -7,10 +7,11 @@ import server/saved_state { Tx }
 import server/verbs { Verbs }
 import ./access { Viewer }
 import ./board { Board }
-import ./outbox { LetterKey }
+import ./letters
+import ./outbox { LetterKey, Outbox }
 import ./plan { Email }
 import ./run { Run }
-import ./state { database, gives_up_address, has_letter, State }
+import ./state { database, gives_up_address, has_letter, is_due_to_correction, State }
 
 pub fn add_routes(edit router: http.Router<Text>) {
   router.write("PUT /runs/:id/farms/:number/email", correct)
@@ -31,7 +32,7 @@ fn correct(
   })
 }
 
-// Returns the run as it's now saved. No dates move, so there are no letters to write.
+// Returns the run as it's now saved.
 pub fn correct_address(
   edit state: State,
   edit tx: Tx,
@@ -65,7 +66,8 @@ pub fn correct_address(
     )
   }
 
-  // No letter is added or lost, and one is only passed on from an address that has left its run.
+  // No other letter is added, none is lost, and one is only passed on from an address that has left
+  // its run.
   claim every key: LetterKey {
     match ((old state).outbox.row(key), state.outbox.row(key)) {
       (some(was), some(now)) => now.is_as(was)
@@ -75,7 +77,11 @@ pub fn correct_address(
           and now.passes_on(was, email, tx.now)
           and viewer.run_in(old state, id) is some(earlier)
           and gives_up_address(earlier.plan, result.plan, was.letter.to, email))
-      (was, now) => was is none and now is none
+      (none, some(now)) => succeeds
+        and key.0 == tx.user_id
+        and key.1 == id
+        and is_due_to_correction(key, now, result, number - 1)
+      (was, none) => was is none
     }
   }
 
@@ -120,5 +126,33 @@ pub fn correct_address(
     state.outbox.pass_on(edit tx, id, mistake, email, after.revision)
   }
 
+  tell_farmer(edit state.outbox, edit tx, id, after, number - 1)
   after
+}
+
+// Saves the correction's own letter, if it has one.
+fn tell_farmer(edit outbox: Outbox, edit tx: Tx, id: Str, corrected: Run, at: Size) {
+  require at < corrected.plan.farms.size
+
+  claim has_letter(
+    old outbox,
+    outbox,
+    (tx.user_id, id),
+    Run { plan: corrected.plan },
+    corrected,
+    at,
+  )
+  claim every key: LetterKey {
+    outbox.row(key) == (old outbox).row(key)
+      or ((old outbox).row(key) is none
+        and key.0 == tx.user_id
+        and key.1 == id
+        and outbox.row(key) is some(entry)
+        and is_due_to_correction(key, entry, corrected, at))
+  }
+
+  claim tx.user_id == old tx.user_id and tx.now == old tx.now
+
+  letter = letters.for_correction(corrected, at) else return
+  outbox.post_all(edit tx, id, corrected.revision, [letter])
 }

@@ -88,9 +88,9 @@ test "2. a bounce" {
     wait(1h)
     expect unsent(ann, path).is_empty()
     if is_cleared {
-      expect taken() == ["isle 1"]
+      expect taken() == ["isle 1", "hill 2"]
     } else {
-      expect taken() == ["isle 1", "hill 1"]
+      expect taken() == ["isle 1", "hill 1", "hill 2"]
       expect Relay.copies[1].subject == "New shearing dates: Autumn, update 1"
       expect Relay.copies[1].text.ends_with("\n\n{text}")
     }
@@ -105,16 +105,18 @@ test "3. the relay is down" {
     for date in [4, 6] { rain_at(ann, path, date, [2]) }
     _ = correct_farm(ann, path, 2, "hill")
     expect unsent(ann, path)
-      == ["hill 1 waiting", "hill 2 waiting", "isle 1 waiting", "isle 2 waiting"]
+      == ["hill 1", "hill 2", "hill 3", "isle 1", "isle 2"].map(it => "{it} waiting")
 
     send_sigterm()
     restart = checkpoint()
     set_peer("smtp", :ok)
     start([])
     var since = copy restart
-    expect new_emails(edit since)[..2] == ["hill: 3 to 4, now 3 to 6", "hill: 3 to 6, now 3 to 8"]
+    expect new_emails(edit since)[..3]
+      == ["hill: 3 to 4, now 3 to 6", "hill: 3 to 6, now 3 to 8", "hill: 3 to 4, now 3 to 8"]
     wait(1h)
-    expect updates_in(inbox(restart, "hill")) == ["1", "2"] and inbox(restart, "hil").is_empty()
+    expect updates_in(inbox(restart, "hill")) == ["1", "2", "3"]
+    expect inbox(restart, "hil").is_empty()
   })
 }
 
@@ -129,11 +131,14 @@ test "4. the neighbor's address" {
     expect ["Glen", "Isle"].all(name => waiting.text_at("emails.0.text").contains(name))
 
     _ = correct_farm(ann, path, 3, "isle")
-    expect ann.get("{path}/outbox").body == waiting.body
+    for email in ["emails.0", "emails.1"] {
+      expect ann.get("{path}/outbox").json_at(email) == waiting.json_at(email)
+    }
+
     rain_at(ann, path, 6, [3])
-    expect unsent(ann, path) == ["glen 1 waiting", "hil 1 waiting", "isle 3 waiting"]
+    expect unsent(ann, path) == ["glen 1", "hil 1", "isle 2", "isle 3"].map(it => "{it} waiting")
     expect ann.get("{path}/outbox")
-      .text_at("emails.2.text")
+      .text_at("emails.3.text")
       .contains("Old dates: Sat 6 Mar 2027\nNew dates: Mon 8 Mar 2027")
   })
 }
@@ -295,6 +300,21 @@ test "a farmer is told of a farm whose email was overtaken, and can be told agai
   })
 }
 
+test "a correction's old dates are those of the flocks as they were booked" {
+  with_faulty_relay(() => {
+    ann = contractor("ann")
+    path = plan_run(ann, autumn_farms())
+    count = `{"date":"2027-03-01","farms":[{"number":1,"sheep":800,"left":400}]}`
+    expect ann.post("{path}/counts", count).status() == 201
+    wait(1m)
+
+    // Glen's flock has changed but its dates haven't, and nor have Isle's.
+    for number in 1..=3 { _ = correct_farm(ann, path, number, "skye") }
+    wait(1m)
+    expect heard_by("skye") == ["3: Hill 3 to 4, now 2 to 3"]
+  })
+}
+
 // ## Passing emails on
 
 test "every email that bounced is passed on, in order and ahead of later ones" {
@@ -309,12 +329,12 @@ test "every email that bounced is passed on, in order and ahead of later ones" {
     Relay.fault = outage
     _ = correct_farm(ann, path, 3, "Isle")
     rain_at(ann, path, 8, [3])
-    expect unsent(ann, path) == ["Isle 1 waiting", "Isle 2 waiting", "Isle 4 waiting"]
+    expect unsent(ann, path) == [1, 2, 3, 4].map(update => "Isle {update} waiting")
     expect ann.delete("{path}/outbox").int_at("cleared") == 0
 
     Relay.fault = none
     wait(1h)
-    expect taken() == ["Isle 1", "Isle 2", "Isle 4"]
+    expect taken() == ["Isle 1", "Isle 2", "Isle 3", "Isle 4"]
     expect unsent(ann, other) == ["ISEL 1 failed"]
   })
 }
@@ -326,6 +346,10 @@ test "nothing is passed on until the last farm leaves the address, whatever its 
     Relay.fault = bounce("hil")
     rain_at(ann, path, 4, [2])
     wait(1m)
+
+    // This finishes both farms, so that their corrections have no emails of their own.
+    count = `{"date":"2027-03-03","farms":[{"number":2,"sheep":1200},{"number":3,"sheep":400}]}`
+    expect ann.post("{path}/counts", count).status() == 201
     for (number, name) in [(2, "hil"), (2, "hill"), (3, "Hil")] {
       _ = correct_farm(ann, path, number, name)
       wait(1m)
@@ -352,10 +376,10 @@ test "an email that's passed on gets a fresh week" {
     _ = correct_farm(ann, path, 3, "skye")
     scenarios.move_clock(167h)
     wait(15m)
-    expect unsent(ann, path) == ["skye 1 waiting"]
+    expect unsent(ann, path) == ["skye 1 waiting", "skye 2 waiting"]
     scenarios.move_clock(1h)
-    wait(15m)
-    expect unsent(ann, path) == ["skye 1 failed"]
+    wait(30m)
+    expect unsent(ann, path) == ["skye 1 failed", "skye 2 failed"]
   })
 }
 
@@ -369,12 +393,13 @@ test "an email that's passed on gets five fresh copies, even in the middle of a 
     while Relay.copies.size < copies_before { wait(5m, jumps: 2) }
     _ = correct_farm(ann, path, 3, "skye")
 
-    wait(2h, jumps: 24)
-    expect Relay.copies.map(email => email.to)
-      == List<Text>.filled(copies_before, "isle@example.com")
-        + List<Text>.filled(5, "skye@example.com")
-    expect Set.of(Relay.copies.map(email => email.message_id)).size == 2
-    expect unsent(ann, path) == ["skye 1 failed"]
+    wait(4h, jumps: 48)
+    expect Relay.copies.map(email => "{email.to} {email.subject.last_bytes(1)}")
+      == List<Text>.filled(copies_before, "isle@example.com 1")
+        + List<Text>.filled(5, "skye@example.com 1")
+        + List<Text>.filled(5, "skye@example.com 2")
+    expect Set.of(Relay.copies.map(email => email.message_id)).size == 3
+    expect unsent(ann, path) == ["skye 1 failed", "skye 2 failed"]
   })
 }
 
@@ -387,7 +412,7 @@ test "an email that's passed on and back again is sent once" {
     for name in ["skye", "isle", "skye", "isle"] { _ = correct_farm(ann, path, 3, name) }
     Relay.fault = none
     wait(1h)
-    expect taken() == ["isle 1", "isle 2"]
+    expect taken() == [1, 2, 3, 4, 5, 6].map(update => "isle {update}")
   })
 }
 
@@ -401,12 +426,13 @@ test "emails that are passed on to another farm's address take their places amon
     expect unsent(ann, path) == ["hil 1", "hil 3", "hill 2", "hill 3"].map(it => "{it} waiting")
 
     _ = correct_farm(ann, path, 3, "hill")
-    in_order: List<Text> = ["hill 1", "hill 2", "hill 3", "hill 3"]
+    in_order: List<Text> = ["hill 1", "hill 2", "hill 3", "hill 3", "hill 4"]
     expect unsent(ann, path) == in_order.map(it => "{it} waiting")
     Relay.fault = none
     wait(1h)
     expect taken() == in_order and unsent(ann, path).is_empty()
-    expect Relay.copies.map(email => email.text.contains("Isle")) == [true, false, false, true]
+    expect Relay.copies.map(email => email.text.contains("Isle"))
+      == [true, false, false, true, true]
   })
 }
 
@@ -438,7 +464,8 @@ test "an email isn't passed on to an address that has been sent a newer one" {
     start([])
     _ = correct_farm(ann, path, 3, "HILL")
     wait(1h)
-    expect taken() == ["hill 2", "hill 3", "HILL 3"] and unsent(ann, path) == ["hil 1 failed"]
+    expect taken() == ["hill 2", "hill 3", "HILL 3", "HILL 4"]
+    expect unsent(ann, path) == ["hil 1 failed"]
   })
 }
 
@@ -477,7 +504,7 @@ test "a newer email holds an older one back during its try, and after a crash cu
     _ = correct_farm(ann, path, 3, "hill")
     Relay.fault = none
     wait(1h)
-    expect taken() == ["hill 2"] and unsent(ann, path) == ["hil 1 failed"]
+    expect taken() == ["hill 2", "hill 3"] and unsent(ann, path) == ["hil 1 failed"]
   })
 }
 
@@ -493,7 +520,7 @@ test "an email isn't passed on if the relay took a newer one for the old address
 
     _ = correct_farm(ann, path, 3, "skye")
     wait(1h)
-    expect taken() == ["isle 2", "skye 3"] and unsent(ann, path) == ["isle 1 failed"]
+    expect taken() == ["isle 2", "skye 3", "skye 4"] and unsent(ann, path) == ["isle 1 failed"]
   })
 }
 
@@ -506,12 +533,12 @@ test "an email isn't passed back to an earlier address that was offered a newer 
     wait(1m)
     Relay.fault = outage
     for name in ["skye", "isle"] { _ = correct_farm(ann, path, 3, name) }
-    expect unsent(ann, path) == ["isle 2 waiting", "skye 1 waiting"]
+    expect unsent(ann, path) == ["isle 2", "isle 3", "isle 4", "skye 1"].map(it => "{it} waiting")
 
     // The one that stays is still tried where it is.
     Relay.fault = none
     wait(1h)
-    expect taken().sorted() == ["isle 2", "skye 1"]
+    expect taken().sorted() == ["isle 2", "isle 3", "isle 4", "skye 1"]
   })
 }
 
@@ -528,7 +555,7 @@ test "a slow try from before a correction was undone isn't overtaken by a newer 
 
     rain_at(ann, path, 6, [3])
     wait(10m)
-    expect taken() == ["skye 1", "isle 1", "isle 4"]
+    expect taken() == ["skye 1", "skye 2", "isle 1", "isle 3", "isle 4"]
   })
 }
 
@@ -571,12 +598,12 @@ test "corrections and rain that arrive together leave every email with the last 
     wait(1s)
     set_peer("smtp", :ok)
     wait(15m, jumps: 5)
-    updates = updates_in(inbox(since, name))
-    expect updates.size == 2 and updates[0] == "1" and since.outgoing_calls("MAIL").size == 2
+    expect updates_in(inbox(since, name)) == ["1", "2", "3", "4"]
+    expect since.outgoing_calls("MAIL").size == 4
   })
 }
 
-test "whatever fails, an email that bounced reaches the new address, under one Message-ID" {
+test "whatever fails, the new address gets the bounced email and its own, each with one Message-ID" {
   set_time_limit(5m)
   with_server(() => {
     ann = contractor("ann")
@@ -595,7 +622,9 @@ test "whatever fails, an email that bounced reaches the new address, under one M
     expect correct_farm(retrying, path, 3, "skye").revision == 2
     wait(30m, jumps: 30)
     expect inbox(since, "isle").is_empty() and unsent(ann, path).is_empty()
-    expect Set.of(inbox(since, "skye").map(email => email.header("message-id"))).size == 1
+    var copies = inbox(since, "skye")
+    copies.dedup_by(email => email.header("message-id"))
+    expect updates_in(copies) == ["1", "2"]
   })
 }
 
@@ -643,6 +672,6 @@ test "in a new run, an address that was never emailed holds nothing back" {
     wait(1m)
     _ = correct_farm(ann, path, 3, "glen")
     wait(1m)
-    expect taken() == ["glen 1", "glen 2"]
+    expect taken() == ["glen 1", "glen 2", "glen 3"]
   })
 }

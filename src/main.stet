@@ -16,6 +16,8 @@
 // - A farmer misses a change, or is emailed for nothing. `State.rules` is proved to tie each change
 //   of an unfinished farm's dates to its letters, whichever route makes it, and to keep them until
 //   they're settled.
+// - A corrected farmer never hears that their farm has moved. `State.rules` is proved to rule that
+//   out for a new address, and the claims of `correct_address` cover one that's unchanged too.
 // - A waiting letter is cleared, or someone clears another's failed one. `State.rules` is proved to
 //   rule both out.
 // - A correction changes more than one address, or gives a letter to the wrong farmer.

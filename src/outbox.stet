@@ -93,7 +93,7 @@ fn Outbox.remove(edit self, key: LetterKey) {
 
 // Saves the letters about one revision of a run. It panics if a farmer would have two.
 pub fn Outbox.post_all(edit self, edit tx: Tx, run_id: Str, revision: Int, written: [Letter]) {
-  claim tx.user_id == old tx.user_id
+  claim tx.user_id == old tx.user_id and tx.now == old tx.now
   claim @has_gained(old self, tx.user_id, run_id, revision, written)
 
   for done, letter in written {

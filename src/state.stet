@@ -203,14 +203,16 @@ spec fn tells_new_addresses(before: State, after: State, reader: Reader) -> Bool
   }
 }
 
-// **No false alarm.** A letter is only saved by a change that moved one of that farmer's farms, and
-// left it unfinished.
+// **No false alarm.** A letter is only saved by a change that moved one of that farmer's farms and
+// left it unfinished, or by a correction of such a farm.
 spec fn tells_nobody_else(before: State, after: State, reader: Reader) -> Bool {
   every key: LetterKey {
     if before.outbox.row(key) is none and after.outbox.row(key) is some(entry) {
       before.run_at((key.0, key.1), reader) is some(was)
         and after.run_at((key.0, key.1), reader) is some(now)
-        and is_due(key, entry, was, now)
+        and (is_due(key, entry, was, now) or any at in 0..now.plan.farms.size {
+          now.corrects(was, at) and is_due_to_correction(key, entry, now, at)
+        })
     }
   }
 }
@@ -220,6 +222,17 @@ pub spec fn is_due(key: LetterKey, entry: Entry, was: Run, now: Run) -> Bool {
     and key.3 == now.revision
     and if was.dates() returns old_dates and now.dates() returns new_dates {
       is_owed(key.2, now.plan.farms, now.farms_finished(), old_dates, new_dates)
+    }
+}
+
+// It's to the farmer at this position, whose farm is unfinished and isn't as first planned.
+pub spec fn is_due_to_correction(key: LetterKey, entry: Entry, now: Run, at: Int) -> Bool {
+  now.plan.farms.get(at) is some(farm)
+    and entry.letter.to == farm.email
+    and key.2 == entry.letter.address()
+    and key.3 == now.revision
+    and if (Run { plan: now.plan }).dates() returns first_dates and now.dates() returns new_dates {
+      at >= now.farms_finished() and first_dates.get(at) != new_dates.get(at)
     }
 }
 

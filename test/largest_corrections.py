@@ -6,12 +6,18 @@ Every email stays in the outbox, since nothing listens at the relay's port.
 import json
 
 import serving
-from serving import call, plan_run, report_rain, start
+from serving import START, call, plan_run, report_rain, start
 
 
 def correct_every_farm(run, email):
     for number in range(1, 201):
         call("PUT", f"{run}/farms/{number}/email", {"email": email})
+
+
+def finish_every_farm(run):
+    """After this, a correction has no email of its own."""
+    farms = [{"number": i + 1, "sheep": 1_000_000} for i in range(200)]
+    call("POST", f"{run}/counts", {"date": str(START), "farms": farms}, 201)
 
 
 def outbox_of(run):
@@ -36,13 +42,18 @@ try:
     server.wait()
     server = start()
     assert len(waiting) == 1000
-    assert outbox_of(run) == [email | {"to": "right@example.com"} for email in waiting]
+    passed = outbox_of(run)
+    assert passed[:1000] == [email | {"to": "right@example.com"} for email in waiting]
+    assert [int(email["subject"].split()[-1]) for email in passed[1000:]] == list(range(1001, 1201))
+    assert all(email["text"].count("New dates") == 1 for email in passed[1000:])
     call("DELETE", run, status=204)
 
     # The most unsent emails are gathered at one address, and then all passed on at once.
     run = plan_run(lambda i: f"farmer{i}@example.com")
     for count in range(50):
         report_rain(run, count)
+    assert b"unsent emails" in call("PUT", f"{run}/farms/1/email", {"email": "one@example.com"}, 409)
+    finish_every_farm(run)
     correct_every_farm(run, "one@example.com")
     correct_every_farm(run, "right@example.com")
     passed = [(email["to"], int(email["subject"].split()[-1])) for email in outbox_of(run)]
