@@ -1,10 +1,11 @@
 // When an email that won't go is given up, and when it isn't.
 import server/scenarios {
-  checkpoint, day, power_loss, send_sigterm, set_disk_fault, set_peer, start, wait, wait_for,
+  checkpoint, day, move_clock, power_loss, send_sigterm, set_disk_fault, set_peer, start, wait,
+  wait_for,
 }
 import ./relay { Answer, FakeRelay, Fault, Relay, Step }
 import ./scenes {
-  contractor, enter_rain, farm, inbox, outbox_of, plan_glen, plan_run, updates_in,
+  autumn_farms, contractor, enter_rain, farm, inbox, outbox_of, plan_glen, plan_run, updates_in,
   with_faulty_relay, with_server,
 }
 
@@ -96,6 +97,39 @@ test "a refused sender gives up nothing, even with the code for an email that's 
     enter_rain(ann, path, 1)
     wait(1h)
     expect outbox_of(ann.get("{path}/outbox")) == ["1 waiting"]
+  })
+}
+
+test "a plain 550 to every recipient fails nothing, and each email goes once the relay is mended" {
+  with_faulty_relay(() => {
+    ann = contractor("ann")
+    path = plan_run(ann, autumn_farms())
+    Relay.fault = Fault { step: :recipient, answer: :reply("550 Sender verify failed") }
+    enter_rain(ann, path, 1)
+    wait(1m)
+    expect outbox_of(ann.get("{path}/outbox")) == List.filled(3, "1 waiting")
+    expect ann.delete("{path}/outbox").int_at("cleared") == 0
+
+    Relay.fault = none
+    wait(15m)
+    expect Relay.copies.map(email => email.to).sorted() == autumn_farms().map(it => it.email)
+    expect taken() == ["1", "1", "1"] and outbox_of(ann.get("{path}/outbox")).is_empty()
+  })
+}
+
+test "an address that gets a plain 550 is waiting until its week is up" {
+  with_faulty_relay(() => {
+    ann = contractor("ann")
+    path = plan_run(ann, autumn_farms())
+    answer: Answer = :reply("550 No such user")
+    Relay.fault = Fault { step: :recipient, answer, to: "isle@example.com" }
+    enter_rain(ann, path, 1)
+    for (days, status) in [(6, "waiting"), (2, "failed")] {
+      wait(1m)
+      move_clock(day * days)
+      wait(15m)
+      expect taken() == ["1", "1"] and outbox_of(ann.get("{path}/outbox")) == ["1 {status}"]
+    }
   })
 }
 
