@@ -175,6 +175,7 @@ table Trouble   | answer: Answer {
   unknown_user  | :reply("550 5.1.1 no such user")
   too_large     | :reply("552 5.3.4 too large")
   not_signed_in | :reply("530 5.7.0 sign in first")
+  plain_refusal | :reply("550 sender verify failed")
   unknown_code  | :reply("599 no")
   deferred      | :reply("451 4.3.0 try later")
   closing       | :reply("421 closing")
@@ -243,6 +244,45 @@ test "refused emails make way within 15 minutes, though a thousand are being ref
     wait(15m, jumps: 15)
     expect taken() == List.filled(200, "2")
   })
+}
+
+// ## Which replies fail an email at once
+
+// Returns those of the replies that do, when each is given at this step to a farmer's only email.
+fn final_among(replies: [Text], step: Step) -> List<Text> {
+  var final = List<Text>()
+  with_faulty_relay(() => {
+    ann = contractor("ann")
+    for reply in replies {
+      path = plan_glen(ann)
+      Relay.next_faults = [some(Fault { step, answer: :reply(reply) })]
+      enter_rain(ann, path, 1)
+      wait_for(15m, () => Relay.next_faults.is_empty())
+      wait(100ms)
+      if outbox_of(ann.get("{path}/outbox")) == ["1 failed"] { final.push(reply) }
+      expect ann.delete(path).status() == 204
+    }
+  })
+
+  final
+}
+
+test "no 5xx reply does unless it begins with a code of the form 5.x.x" {
+  set_time_limit(5m)
+  step: Step = each(:recipient, :data, :text)
+  odd: List<Text> = [
+    "550",
+    "550 5.1 no such user",
+    "550 5.1. no such user",
+    "550 5..1 no such user",
+    "550 4.1.1 no such user",
+    "550 15.1.1 no such user",
+    "550 5.1.1.20 is on a blocklist",
+    "552 the limit is 5.3.4 MB",
+    "550-Checking the sender got: 550\r\n550-5.1.1 no such user\r\n550 Sender verify failed",
+  ]
+
+  expect final_among(List.filled_by(100, i => "{500 + i} no such user") + odd, step) == []
 }
 
 // ## Troubles in any order
