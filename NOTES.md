@@ -32,7 +32,7 @@
 - A farmer is an email address, whatever its capitals. Someone with several farms in a run gets one email that lists each that moved.
 - Every farm needs an address, which has to be ASCII.
 - A farmer's emails about a run are sent in order. Each waits until the one before it has gone or failed.
-- An email fails at once if the relay answers its recipient or its text by saying that the address or the message is bad, as with `550 5.1.1`.
+- An email fails at once if the relay answers its recipient or its text by saying that the address or the message is bad, as with `550 5.1.1`. A reply that doesn't begin with a code of the form 5.x.x never does, whatever its words.
 - After any other 5xx reply to its recipient or its text, an email is tried every five minutes. It fails if it's refused while a newer one to that farmer about that run is waiting. A reply to the DATA command counts as one to the text.
 - Email goes more slowly while the relay is down or is putting many off, so a refused email may then take more than 15 minutes to make way.
 - If the relay is given an email's whole text and neither confirms nor refuses it, the email is sent again with the same Message-ID, and fails after five such tries. A 4xx reply counts as refusing. The count is kept through a restart, apart from a try that a crash cut short, or that the disk couldn't record before a shutdown.

@@ -2,21 +2,20 @@
 import json
 import tasks
 import time
-import server/scenarios { anonymous, checkpoint, send_sigterm, set_peer, start, wait }
-import ./scenes {
-  contractor, enter_rain, farm, inbox, outbox_of, plan_glen, plan_run, updates_in, with_server,
-}
+import server/scenarios { anonymous, send_sigterm, start, wait }
+import ./relay { FakeRelay, Relay, bad_address, outage, updates_taken }
+import ./scenes { contractor, enter_rain, farm, outbox_of, plan_glen, plan_run, with_faulty_relay }
 
-with scenarios
+with scenarios, Relay = FakeRelay {}
 
 test "a run's contractor can clear its failed emails, and a waiting one still goes" {
-  with_server(() => {
+  with_faulty_relay(() => {
     ann = contractor("ann")
     path = plan_glen(ann)
-    set_peer("smtp", :status(550))
+    Relay.fault = bad_address
     enter_rain(ann, path, 1)
     wait(1m)
-    set_peer("smtp", :down)
+    Relay.fault = outage
     enter_rain(ann, path, 2)
 
     expect contractor("bo").delete("{path}/outbox").status() == 404
@@ -29,27 +28,26 @@ test "a run's contractor can clear its failed emails, and a waiting one still go
     send_sigterm()
     start([])
     expect outbox_of(ann.get("{path}/outbox")) == ["2 waiting"]
-    since = checkpoint()
-    set_peer("smtp", :ok)
+    Relay.fault = none
     wait(15m)
-    expect updates_in(inbox(since, "glen")) == ["2"]
+    expect updates_taken(Relay.copies) == ["2"]
   })
 }
 
 test "clearing 10,000 failed emails lets rain be entered in another run" {
   set_time_limit(10m)
-  with_server(() => {
+  with_faulty_relay(() => {
     ann = contractor("ann")
     other = plan_run(ann, List.filled_by(200, at => farm("Nobody{at}", 100)))
-    set_peer("smtp", :status(550))
+    Relay.fault = bad_address
     for count in 0..50 {
       date = time.Date { year: 2027, month: 3, day: 1 }.plus_days(2 * count) else panic("in range")
       expect ann.post("{other}/rain", json.object().put("date", date).finish()).status() == 201
     }
 
     wait(5m)
-    set_peer("smtp", :ok)
-    (path, since) = (plan_glen(ann), checkpoint())
+    Relay.fault = none
+    path = plan_glen(ann)
     refused = ann.post("{path}/rain", `{"date":"2027-03-01"}`)
     expect refused.status() == 409 and refused.contains("clear")
 
@@ -65,15 +63,15 @@ test "clearing 10,000 failed emails lets rain be entered in another run" {
     taken = ann.post("{path}/rain", `{"date":"2027-03-01"}`)
     expect taken.status() == 201 and taken.int_at("revision") == 1
     wait(1m)
-    expect updates_in(inbox(since, "glen")) == ["1"]
+    expect updates_taken(Relay.copies) == ["1"]
   })
 }
 
 test "clearing leaves other runs alone, and a repeat with the same key clears nothing more" {
-  with_server(() => {
+  with_faulty_relay(() => {
     (ann, bo) = (contractor("ann"), contractor("bo"))
     (path, hers, his) = (plan_glen(ann), plan_glen(ann), plan_glen(bo))
-    set_peer("smtp", :status(550))
+    Relay.fault = bad_address
     for (owner, run) in [(ann, path), (ann, hers), (bo, his)] { enter_rain(owner, run, 1) }
     wait(1m)
     retrying = ann.with_header("idempotency-key", "rung")
@@ -90,10 +88,10 @@ test "clearing leaves other runs alone, and a repeat with the same key clears no
 }
 
 test "as emails fail and are cleared at the same time, each is cleared once or is still shown" {
-  with_server(() => {
+  with_faulty_relay(() => {
     ann = contractor("ann")
     path = plan_run(ann, [farm("Glen", 1_000)])  // so that each report moves it, in any order
-    set_peer("smtp", :status(550))
+    Relay.fault = bad_address
     counts = simulate(only: [], () => tasks.map_index(3, i => {
       enter_rain(ann, path, i + 1)
       wait(1ms * i)

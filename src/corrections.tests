@@ -8,7 +8,7 @@ import server/scenarios {
 import ./letters { Letter }
 import ./outbox { LetterId }
 import ./plan { Farm, Plan }
-import ./relay { FakeRelay, Fault, Relay }
+import ./relay { FakeRelay, Fault, Relay, bad_address, outage }
 import ./scenes {
   autumn_farms, contractor, inbox, new_emails, plan_run, updates_in, with_faulty_relay, with_server,
 }
@@ -46,9 +46,7 @@ fn unsent(client: TestClient, path: Str) -> List<Text> {
   })
 }
 
-fn bounce(name: Str) -> Fault {
-  Fault { step: :recipient, answer: :reply("550 5.1.1 no such user"), to: "{name}@example.com" }
-}
+fn bounce(name: Str) -> Fault { Fault { ..bad_address, to: "{name}@example.com" } }
 
 // The emails that the relay has taken, oldest first, as in "hill 2".
 fn taken() -> List<Text> {
@@ -207,9 +205,6 @@ test "a correction is done once for each idempotency key, and an open board hear
 }
 
 // ## A correction's own email
-
-// This refuses nothing and takes nothing, so it keeps every email where it is.
-const outage = Fault { step: :greeting, answer: :hang_up }
 
 // What the relay has taken for NAME@example.com, oldest first, as in "2: Hill 3 to 4, now 3 to 6".
 fn heard_by(name: Str) -> List<Text> {
@@ -610,7 +605,9 @@ test "whatever fails, the new address gets the bounced email and its own, each w
     path = plan_with(ann)
     set_peer("smtp", :status(550))
     rain_at(ann, path, 4, [3])
-    wait(5s)
+    scenarios.move_clock(169h)  // This relay's 550 has no code, so it takes a week to fail.
+    wait(5m, jumps: 2)
+    expect unsent(ann, path) == ["isle 1 failed"]
     set_peer("smtp", :ok)
 
     (retrying, since) = (ann.with_header("idempotency-key", "a"), checkpoint())

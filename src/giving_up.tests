@@ -3,7 +3,7 @@ import server/scenarios {
   checkpoint, day, move_clock, power_loss, send_sigterm, set_disk_fault, set_peer, start, wait,
   wait_for,
 }
-import ./relay { Answer, FakeRelay, Fault, Relay, Step }
+import ./relay { Answer, FakeRelay, Fault, Relay, Step, outage, updates_taken }
 import ./scenes {
   autumn_farms, contractor, enter_rain, farm, inbox, outbox_of, plan_glen, plan_run, updates_in,
   with_faulty_relay, with_server,
@@ -11,16 +11,11 @@ import ./scenes {
 
 with scenarios, Relay = FakeRelay {}
 
-// This refuses nothing and takes nothing, so it keeps every email where it is.
-const outage = Fault { step: :greeting, answer: :hang_up }
-
 // The updates whose whole text the relay has been given, oldest first.
 fn given() -> List<Text> { Relay.copies.map(email => email.subject.last_bytes(1)) }
 
 // The updates that the relay has taken, oldest first.
-fn taken() -> List<Text> {
-  Relay.copies.filter(email => email.is_taken).map(email => email.subject.last_bytes(1))
-}
+fn taken() -> List<Text> { updates_taken(Relay.copies) }
 
 test "a day of a relay that's down or busy gives up nothing" {
   with_server(() => {

@@ -101,16 +101,18 @@ fn Mailer.deliver(self, job: jobs.Job<LetterId>) -> Outcome {
     save_count(job.value, copies)
   }
 
-  // The library gives up at a 552 to the sender, which may only mean a full quota.
+  // The library gives up at a 552 to the sender, which may only mean a full quota, and at a plain
+  // 550, which may be the relay's own trouble.
   refusal = refusal_in(sent)
+  is_refused = refusal is some(:of_letter | :unexplained)
   verdict: error.Verdict<Text> = match mail.verdict(sent) {
-    :give_up(e, _) if refusal == :of_sender => :retry(e)
+    :give_up(e, _) if refusal is some(:of_sender | :unexplained) => :retry(e)
     other => other
   }
 
   // The outbox is read again, since a newer letter may have been posted during the try.
   is_last_try = verdict is :give_up(_, _)
-    or (refusal == :of_letter and database.state().outbox.has_newer(job.value))
+    or (is_refused and database.state().outbox.has_newer(job.value))
     or copies >= max_copies
     or Clock.now() - entry.posted_at >= keep_trying_for
   jobs.require_sent(verdict) catch e {
@@ -119,7 +121,7 @@ fn Mailer.deliver(self, job: jobs.Job<LetterId>) -> Outcome {
       return :failed
     }
 
-    if refusal != :of_letter { fail e }
+    if not is_refused { fail e }
 
     // Failing with `e` would slow the whole queue, and refused letters would make way too late.
     Log.line("an email for run {job.value.run_id} will be retried: {e}")
@@ -176,8 +178,9 @@ fn is_about_letter(stage: mail.Stage) -> Bool {
 }
 
 // What a 5xx reply was to. The sender stands for all that comes before the recipient, where a
-// refusal is of this service and says nothing about one letter.
-type Refusal = of_sender | of_letter
+// refusal is of this service and says nothing about one letter. A refusal of the letter is
+// `unexplained` if it has no code of the form 5.x.x.
+type Refusal = of_sender | of_letter | unexplained
 
 fn refusal_in(sent: mail.SendResult) -> Refusal? {
   receipt = match sent {
@@ -186,7 +189,16 @@ fn refusal_in(sent: mail.SendResult) -> Refusal? {
   }
 
   if receipt.code is not 500..=599 { return none }
-  if is_about_letter(receipt.stage) { :of_letter } else { :of_sender }
+  if not is_about_letter(receipt.stage) { return :of_sender }
+  if status_code_in(receipt.message) is none { :unexplained } else { :of_letter }
+}
+
+// The X and Y of a reply whose words begin with a code of the form 5.X.Y. One that comes later
+// doesn't count, since it may be quoted from another server.
+fn status_code_in(words: Str) -> (Int, Int)? {
+  code_chars = ascii_set("0123456789.")
+  ["5", subject, detail] = words[..words.skip(0, code_chars)].split('.').list() else return none
+  (try subject.to_int(), try detail.to_int())
 }
 
 fn Mailer.email_of(self, letter: Letter, key: Str) -> smtp.Mail {

@@ -4,9 +4,13 @@ import server/scenarios {
   mail_relay_address, move_clock, power_loss, set_peer, start, wait, write_bytes,
 }
 import ./plan { Farm }
-import ./scenes { contractor, dates_on, farm, inbox, outbox_of, plan_run, updates_in, with_server }
+import ./relay { FakeRelay, Relay, bad_address, outage, updates_taken }
+import ./scenes {
+  contractor, dates_on, farm, inbox, outbox_of, plan_run, updates_in, with_faulty_relay,
+  with_server,
+}
 
-with scenarios
+with scenarios, Relay = FakeRelay {}
 
 fn counts(since: Checkpoint) -> List<Int> {
   ["glen", "hill", "isle"].map(name => Int(inbox(since, name).size))
@@ -101,11 +105,11 @@ test "after an outage and a power failure, a farmer's emails arrive in order" {
 }
 
 test "an email that's refused, or can't go for a week, is shown as failed and holds up no other" {
-  with_server(() => {
+  with_faulty_relay(() => {
     ann = contractor("ann")
     path = plan_run(ann, [farm("Glen", 100)])
     is_refused = each(true, false)
-    set_peer("smtp", if is_refused { :status(550) } else { :down })
+    Relay.fault = if is_refused { bad_address } else { outage }
     _ = ann.post("{path}/rain", `{"date":"2027-03-01"}`)
     wait(1m)
     if not is_refused {
@@ -117,11 +121,10 @@ test "an email that's refused, or can't go for a week, is shown as failed and ho
     expect failed.text_at("emails.0.status") == "failed"
     expect failed.text_at("emails.0.to") == "glen@example.com"
 
-    since = checkpoint()
-    set_peer("smtp", :ok)
+    Relay.fault = none
     _ = ann.post("{path}/rain", `{"date":"2027-03-02"}`)
     wait(15m)
-    expect updates_in(inbox(since, "glen")) == ["2"]
+    expect updates_taken(Relay.copies) == ["2"]
   })
 }
 
@@ -262,27 +265,24 @@ test "an email that's unconfirmed or unclearly refused is given up after a week 
   })
 }
 
-type Relay = up | down | refusing
-type Turn { relay: Relay, reports: Int where 0 <= it <= 2, clears: Bool, loses_power: Bool }
+type RelayState = up | down | refusing
+type Turn { relay: RelayState, reports: Int where 0 <= it <= 2, clears: Bool, loses_power: Bool }
 type Turns = List<Turn> where it.size <= 5
 
 // Compares the relay and the outbox with two plain lists. Every report moves the one farm.
 fn try_turns(turns: [Turn]) {
-  with_server(() => {
+  with_faulty_relay(() => {
     ann = contractor("ann")
     path = plan_run(ann, [farm("Glen", 100)])
     var revision = 0, waiting = List<Text>(), failed = List<Text>()
     for turn in turns {
-      since = checkpoint()
-      set_peer(
-        "smtp",
-        match turn.relay {
-          :up => :ok
-          :down => :down
-          :refusing => :status(550)
-        },
-        optional: true,
-      )
+      Relay.copies.clear()
+      Relay.fault = match turn.relay {
+        :up => none
+        :down => outage
+        :refusing => bad_address
+      }
+
       for _ in 0..turn.reports {
         _ = ann.post("{path}/rain", "\{\"date\":\"2027-03-{(1 + 2 * revision).zero_pad(2)}\"}")
         revision += 1
@@ -291,7 +291,7 @@ fn try_turns(turns: [Turn]) {
 
       wait(15m, jumps: 15)
       match turn.relay {
-        :up => expect updates_in(inbox(since, "glen")) == replace(edit waiting, [])
+        :up => expect updates_taken(Relay.copies) == replace(edit waiting, [])
         :down => {}
         :refusing => failed.append(replace(edit waiting, []))
       }

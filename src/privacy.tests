@@ -3,9 +3,10 @@
 import server/scenarios { TestClient, anonymous, set_peer, wait }
 import server/two_worlds
 import ./plan { Farm }
-import ./scenes { contractor, farm, plan_json, plan_run, with_server }
+import ./relay { FakeRelay, Fault, Relay, bad_address }
+import ./scenes { contractor, farm, plan_json, plan_run, with_faulty_relay, with_server }
 
-with scenarios
+with scenarios, Relay = FakeRelay {}
 
 // Plans a run with a report, a count, a correction, a link and some unsent emails, and returns its
 // path.
@@ -24,10 +25,9 @@ test "Bo can't tell that Ann has a run" {
 
   // Emails fail or stay waiting. A relay that's down won't do here: each retry draws a random
   // delay, which can shift the simulated random numbers, and so the random part of Bo's next id.
-  relay: scenarios.PeerResponse = each(:status(550), :stall)
-  two_worlds.run(with_server, worlds => {
+  Relay.fault = each(bad_address, Fault { step: :text, answer: :silence })
+  two_worlds.run(with_faulty_relay, worlds => {
     (ann, bo) = (contractor("ann"), contractor("bo"))
-    set_peer("smtp", relay)
     _ = busy_run(bo)
     _ = worlds.secretly(owner: ann, outsiders: [bo, anonymous()], () => ann.get(busy_run(ann)))
     _ = busy_run(bo)

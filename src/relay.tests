@@ -1,5 +1,6 @@
 // A mail relay that can go wrong at any step. The one from `mail_relay_address` can't refuse a
-// greeting, a sign-in or a sender, or treat one email differently from another.
+// greeting, a sign-in or a sender, give a code such as 5.1.1, or treat one email differently from
+// another.
 import net
 import streams
 import tasks
@@ -16,6 +17,12 @@ pub type Answer = reply(Text) | late_reply(Duration, Text) | hang_up | silence
 // If `subject` isn't empty, the fault is only for an email whose subject ends with it. If `to`
 // isn't, it's only for an email to that address, from the step where that's given.
 pub data Fault { step: Step, answer: Answer, subject: Text = "", to: Text = "" }
+
+// This refuses nothing and takes nothing, so it keeps every email where it is.
+pub const outage = Fault { step: :greeting, answer: :hang_up }
+
+// This fails every email at once.
+pub const bad_address = Fault { step: :recipient, answer: :reply("550 5.1.1 no such user") }
 
 // An email whose whole text the relay was given.
 pub data Copy {
@@ -49,6 +56,11 @@ pub FakeRelay is Relay {
   fn allows_pipelining(self) -> Bool { @pipelines }
 
   fn record(edit self, take email: Copy) { @copies.push(email) }
+}
+
+// The updates that the relay has taken, oldest first.
+pub fn updates_taken(copies: [Copy]) -> List<Text> {
+  copies.filter(email => email.is_taken).map(email => email.subject.cut_last(' ').1 else "")
 }
 
 // Pass this to `scenarios.run` as `beside`.
