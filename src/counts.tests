@@ -217,6 +217,25 @@ test "7. only the latest count can change" {
   })
 }
 
+test "a count is refused if every farm is finished as its day begins" {
+  with_server(() => {
+    ann = contractor("ann")
+    path = plan_autumn(ann)
+    for late in [count_json(2, []).replace("2027", "2028"), count_json(5, [])] {
+      reply = ann.post("{path}/counts", late)
+      expect reply.status() == 409 and reply.contains("Every farm is finished")
+    }
+
+    expect board_at(ann, path).revision == 0
+    expect enter_count(ann, path, 4, []).days()[1..] == ["3: 800 assumed, 5: 400", "5: 400"]
+    _ = enter_count(ann, path, 5, [shore(2, 400), shore(3, 400)])
+    expect ann.post("{path}/counts", count_json(6, [])).status() == 409
+
+    // A replacement's day begins as it did before.
+    expect enter_count(ann, path, 5, []).days()[1..] == ["3: 800 assumed, 6: 400", "6: 400"]
+  })
+}
+
 test "a count or a withdrawal is done once for each idempotency key, and an open board hears" {
   with_server(() => {
     ann = contractor("ann")
