@@ -85,6 +85,7 @@ fn Model.book_as_day_begins(self, date: Int) -> Book {
 fn Model.count(edit self, date: Int, farms: [Shorn]) -> Bool {
   if date < @latest() { return false }
   morning = @book_as_day_begins(date)
+  if [0, 1, 2].all(farm => morning.left(farm) == 0) { return false }
   var book = copy morning, lines = List<(Int, Int, Int)>()
   for shorn in farms {
     if shorn.farm != book.first_unfinished() or lines.any(line => line.0 == shorn.farm + 1) {

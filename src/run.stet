@@ -158,6 +158,9 @@ pub fn Run.with_count(self, entered: Count) -> Run {
         == @work_before(entered.day) + entered.stints_after(@work_before(entered.day), @plan.farms)
   }
 
+  // It's never for a day that begins with every farm finished.
+  claim if succeeds { result.has_work_as_latest_count_begins() }
+
   // A farm has as many sheep left as the count says.
   claim if succeeds {
     every shorn in entered.farms {
@@ -241,6 +244,13 @@ pub spec fn Run.corrects(self, other: Run, at: Int) -> Bool {
     and @reports == other.reports
     and @closed == other.closed
     and @revision == other.revision + 1
+}
+
+// The closed days before the latest count's leave some farm with sheep to shear.
+pub spec fn Run.has_work_as_latest_count_begins(self) -> Bool {
+  latest = @closed.count_days.last() else return false
+  last = @closed.stints.filter(stint => stint.day < latest).last() else return true
+  last.left > 0 or last.farm + 1 < @plan.farms.size
 }
 
 // Reports' ids go up, and none is ahead of the revision. So an id names just one report.

@@ -91,6 +91,7 @@ pub State is saved_state.Stored {
       proved require keeps_report_ids(before, after, reader)
       proved require keeps_counts_in_plan(before, after, reader)
       proved require keeps_closed_days(before, after, reader)
+      proved require counts_only_while_work_is_left(before, after, reader)
       proved require keeps_corrections_apart(before, after, reader)
       proved require tells_all_who_moved(before, after, reader)
       proved require tells_new_addresses(before, after, reader)
@@ -138,6 +139,18 @@ spec fn keeps_closed_days(before: State, after: State, reader: Reader) -> Bool {
           and (was.closed.is_without_latest_of(now.closed)
             or now.closed.replaces_latest_of(was.closed)
             or now.closed.is_without_latest_of(was.closed)))
+    }
+  }
+}
+
+// **No count follows the end of the run.** Some farm has sheep left as a new count's day begins.
+// An earlier release may have saved one that doesn't, which stays until it's withdrawn.
+spec fn counts_only_while_work_is_left(before: State, after: State, reader: Reader) -> Bool {
+  every key: RunKey {
+    if before.run_at(key, reader) is some(was) and after.run_at(key, reader) is some(now) {
+      now.closed == was.closed
+        or now.closed.is_without_latest_of(was.closed)
+        or now.has_work_as_latest_count_begins()
     }
   }
 }
