@@ -14,6 +14,7 @@
 11. A count closes its date and all before it. A closed day never changes, unless the count that closed it is replaced or withdrawn.
 12. A correction changes nothing on the board but that farm's address and the revision.
 13. Correcting an unfinished farm that has moved sends its farmer one email with the board's dates, and no other correction makes an email.
+14. No count is taken for a day that begins with every farm finished.
 
 ## Other rules
 - Each farm has its own daily tally.
@@ -24,7 +25,7 @@
 - A rain report may be for any date, past or to come. A late report or withdrawal moves any day that no count has closed, so it may email a farmer dates in the past.
 - A report that repeats an earlier one is kept, and moves nothing.
 - The gang waits for a wet farm, even if a later farm is dry.
-- A count may be for any date from the run's start, past or to come, even after the last farm is finished.
+- A count may be for any date from the run's start, past or to come. Rule 14 goes by the days that the count would record as assumed too. A count that was saved before that rule stays, and can be withdrawn but not replaced.
 - A farm is finished when the closed days, counted or assumed, leave it no sheep. Today's date doesn't finish one.
 - A count's farms are taken in the order given, so a list that's out of order or repeats a farm gets 409. A `left` of null gets 400.
 - A replacement is judged as if the count that it replaces had never been entered, apart from the earlier days that it recorded. One that changes nothing still adds one to the revision.

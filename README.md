@@ -50,6 +50,8 @@ A count closes its date and all before it, and rain no longer changes those. Wha
 
 Assumed days can finish a farm, and a count for it is then refused. If the gang was really still there, first count the day on which the board has it finishing, with its `left`.
 
+A count gets 409 if every farm is finished as its day begins, counting the days that it would record as assumed. That catches a mistyped year. A wrong date within the run can't be caught, so check the board, and withdraw the count if it's wrong.
+
 If you mistype an address, correct it by the farm's number:
 
     curl -X PUT -H "$AUTH" 127.0.0.1:8080/runs/$RUN/farms/2/email --json '{"email": "hill@example.org"}'
@@ -108,9 +110,10 @@ Only tested: that the sheet matches the board, and that live events arrive. The 
 Proved of every change to the stored data:
 - Closed days stay as they are, unless the latest count is replaced or withdrawn. A replacement changes only its own day, and a withdrawal opens only the days that its count closed. A change to the rain reports changes none.
 - No count is before the run's start, or for a farm that the run doesn't have.
+- No count is added or changed for a day that begins with every farm finished.
 
 Proved of entering and withdrawing:
-- A count that's taken is saved as given, and the days before it are as the board showed them.
+- A count that's taken is saved as given, and the days before it are as the board showed them. They leave some farm unfinished.
 - Its farms are consecutive from the first that's unfinished, and only the last has sheep left.
 - A new count changes no flock unless it gives that farm's `left`.
 - The latest count can be withdrawn, and no other.

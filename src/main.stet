@@ -10,6 +10,7 @@
 //   `State.rules` keeps a plan as it was made, apart from its addresses.
 // - A closed day changes, though its count wasn't replaced or withdrawn. `State.rules` is proved to
 //   rule that out.
+// - A count after the run's end closes all of it. `State.rules` is proved to rule that out.
 // - A count loses sheep, or makes some up. flocks.stet rules that out for a new count, and
 //   model.tests compares any mix of changes with a plain model.
 // - A run is later than it must be, or rain brings a farm forward. soonest.stet rules those out.

@@ -185,6 +185,12 @@ pub fn Run.with_count(self, entered: Count) -> Run {
 
   // A replaced count's earlier days are closed, so this keeps them as they were recorded.
   earlier = @work_before(entered.day)
+  if closed.farms_finished(earlier) >= @plan.farms.size {
+    fail error.conflict(
+      "Every farm is finished before that day, so there's nothing to count. Check the date."
+    )
+  }
+
   counted = entered.stints_after(earlier, @plan.farms)
   spec days_work = counted
   worked = earlier + counted

@@ -49,13 +49,17 @@ test "an idle day that was recorded stays idle when its rain is withdrawn" {
   expect run.without_report(1).days() == [(0, 3, 100), (0, 5, 100)]
 }
 
-test "a count may come after the last farm is finished, but can't have any sheep" {
+test "a count can't come after the last farm is finished, with sheep or without" {
+  farms: List<Shorn> = each([], [Shorn { farm: 0, sheep: 1, left: 0 }])
+  expect run_of([100]).counted(each(2, 300_000), farms) fails error.Error { status: 409, .. }
+}
+
+test "such a count from an earlier release stays until it's withdrawn, and can't be replaced" {
   run = run_of([100])
-  expect run.counted(300_000, []).days() == run.days()
-  expect run.counted(2, [Shorn { farm: 0, sheep: 1, left: 0 }]) fails error.Error {
-    status: 409,
-    ..,
-  }
+  saved = Run { ..run, closed: run.closed.up_to(march(400), run.stints()) }
+  expect saved.with_rain(Rain { day: march(1), farms: [0] }).closed == saved.closed
+  expect saved.counted(400, []) fails error.Error { status: 409, .. }
+  expect saved.without_count(march(400)).closed == run.closed
 }
 
 test "a count can't take a flock past 1,000,000 sheep, or a run past 1,000 days of shearing" {

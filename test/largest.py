@@ -106,10 +106,11 @@ try:
     assert json.loads(call("DELETE", f"{run}/outbox")) == {"cleared": 0}
     call("DELETE", run, status=204)
 
-    # The most days that one count can record, which moves nobody.
+    # The most days that one count can record, which moves nobody. A day later, it's refused.
     run = plan_run(lambda i: f"farmer{i}@example.com")
-    assert enter_count(run, 2000, []).count(b'"assumed"') == 1000
-    withdraw_count(run, 2000)
+    assert b"finished" in enter_count(run, 1000, [], 409)
+    assert enter_count(run, 999, [{"number": 200, "sheep": 200_000}]).count(b'"assumed"') == 999
+    withdraw_count(run, 999)
 
     # Each idle day moves every farm, until there's no room for a count's emails or a withdrawal's.
     for day in range(50):
