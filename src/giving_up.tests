@@ -128,6 +128,21 @@ test "an address that gets a plain 550 is waiting until its week is up" {
   })
 }
 
+test "a bad address fails its email at once, even if the relay only says so at DATA or the text" {
+  (step, is_bad_address) = (each(Step.data, Step.text), each(true, false))
+  with_faulty_relay(() => {
+    ann = contractor("ann")
+    path = plan_run(ann, autumn_farms())
+    reply = if is_bad_address { "550 5.1.1 User unknown" } else { "550 5.7.1 Refused" }
+    Relay.next_faults = [some(Fault { step, answer: :reply(reply) })]
+    expect ann.post("{path}/rain", `{"date":"2027-03-04","farms":[3]}`).status() == 201
+    wait(1m)
+    expect outbox_of(ann.get("{path}/outbox"))
+      == [if is_bad_address { "1 failed" } else { "1 waiting" }]
+    expect ann.delete("{path}/outbox").int_at("cleared") == if is_bad_address { 1 } else { 0 }
+  })
+}
+
 test "an email that's never confirmed is given up after five copies, even across a restart" {
   with_faulty_relay(() => {
     ann = contractor("ann")
