@@ -199,10 +199,8 @@ fn is_refusal(step: Step, trouble: Trouble) -> Bool {
 }
 
 // Whether it said that the address or the message is bad, which ends even a farmer's newest email.
-table is_final(step: Step, trouble: Trouble) -> Bool {
-  :recipient                   | :unknown_user => true
-  :recipient or :data or :text | :too_large    => true
-  _                            | _             => false
+fn is_final(step: Step, trouble: Trouble) -> Bool {
+  is_refusal(step, trouble) and trouble is :unknown_user | :too_large
 }
 
 test "a refusal of the email makes way for a newer one, and no other trouble does" {
@@ -293,6 +291,28 @@ test "no 5xx reply does unless it begins with a code of the form 5.x.x" {
   ]
 
   expect final_among(List.filled_by(100, i => "{500 + i} no such user") + odd, step) == []
+}
+
+test "the same codes do at the recipient, at DATA and at the text" {
+  set_time_limit(5m)
+  step: Step = each(:recipient, :data, :text)
+  statuses = List.filled_by(8 * 12, i => "550 5.{i / 12}.{i % 12}")
+  others = [500, 501, 503, 530, 551, 552, 553, 554, 556].flat_map(number => {
+    ["5.0.0", "5.1.1", "5.3.4", "5.7.1"].map(status => "{number} {status}")
+  })
+
+  bad_statuses = "0.0 1.1 1.2 1.3 1.4 1.6 1.10 2.1 2.2 2.3 3.4".words().map(it => "550 5.{it}")
+    + List.filled_by(12, i => "550 5.6.{i}")
+  expect final_among(statuses + others, step)
+    == bad_statuses + [
+      "500 5.1.1", "500 5.3.4",
+      "501 5.0.0", "501 5.1.1", "501 5.3.4",
+      "551 5.0.0", "551 5.1.1", "551 5.3.4",
+      "552 5.0.0", "552 5.1.1", "552 5.3.4",
+      "553 5.0.0", "553 5.1.1", "553 5.3.4",
+      "554 5.1.1", "554 5.3.4",
+      "556 5.0.0", "556 5.1.1", "556 5.3.4",
+    ]
 }
 
 // ## Troubles in any order
