@@ -101,18 +101,18 @@ fn Mailer.deliver(self, job: jobs.Job<LetterId>) -> Outcome {
     save_count(job.value, copies)
   }
 
-  // The library gives up at a 552 to the sender, which may only mean a full quota, and at a plain
-  // 550, which may be the relay's own trouble.
+  // The library's verdict on a 5xx isn't used. It gives up at a plain 550 or 552, which may be the
+  // relay's own trouble, and only believes that an address is bad if it's told at the recipient.
   refusal = refusal_in(sent)
-  is_refused = refusal is some(:of_letter | :unexplained)
   verdict: error.Verdict<Text> = match mail.verdict(sent) {
-    :give_up(e, _) if refusal is some(:of_sender | :unexplained) => :retry(e)
+    :give_up(e, _) if refusal is not none => :retry(e)
     other => other
   }
 
   // The outbox is read again, since a newer letter may have been posted during the try.
   is_last_try = verdict is :give_up(_, _)
-    or (is_refused and database.state().outbox.has_newer(job.value))
+    or refusal == :final
+    or (refusal == :of_letter and database.state().outbox.has_newer(job.value))
     or copies >= max_copies
     or Clock.now() - entry.posted_at >= keep_trying_for
   jobs.require_sent(verdict) catch e {
@@ -121,7 +121,7 @@ fn Mailer.deliver(self, job: jobs.Job<LetterId>) -> Outcome {
       return :failed
     }
 
-    if not is_refused { fail e }
+    if refusal != :of_letter { fail e }
 
     // Failing with `e` would slow the whole queue, and refused letters would make way too late.
     Log.line("an email for run {job.value.run_id} will be retried: {e}")
@@ -178,9 +178,9 @@ fn is_about_letter(stage: mail.Stage) -> Bool {
 }
 
 // What a 5xx reply was to. The sender stands for all that comes before the recipient, where a
-// refusal is of this service and says nothing about one letter. A refusal of the letter is
-// `unexplained` if it has no code of the form 5.x.x.
-type Refusal = of_sender | of_letter | unexplained
+// refusal is of this service and says nothing about one letter. A refusal of the letter is `final`
+// if it says that the address or the message is bad.
+type Refusal = of_sender | of_letter | final
 
 fn refusal_in(sent: mail.SendResult) -> Refusal? {
   receipt = match sent {
@@ -190,11 +190,23 @@ fn refusal_in(sent: mail.SendResult) -> Refusal? {
 
   if receipt.code is not 500..=599 { return none }
   if not is_about_letter(receipt.stage) { return :of_sender }
-  if status_code_in(receipt.message) is none { :unexplained } else { :of_letter }
+  (subject, detail) = status_code_in(receipt.message) else return :of_letter
+  if is_final(receipt.code, subject, detail) { :final } else { :of_letter }
 }
 
-// The X and Y of a reply whose words begin with a code of the form 5.X.Y. One that comes later
-// doesn't count, since it may be quoted from another server.
+// Whether the reply `CODE 5.SUBJECT.DETAIL` says that the address or the message is bad (RFC 3463).
+table is_final(code: Int, subject: Int, detail: Int) -> Bool {
+  503 or 530              | _ | _                => false  // out of turn, or not signed in
+  501 or 550..=553 or 556 | 0 | 0                => true   // 5.0.0 leaves it to the code
+  _                       | 1 | 1..=4 or 6 or 10 => true   // the recipient's address
+  _                       | 2 | 1..=3            => true   // their mailbox
+  _                       | 3 | 4                => true   // the message's size
+  _                       | 6 | _                => true   // its content
+  _                       | _ | _                => false
+}
+
+// The subject and detail of a code of the form 5.x.x that begins a reply's words. One that comes
+// later doesn't count, since it may be quoted from another server.
 fn status_code_in(words: Str) -> (Int, Int)? {
   code_chars = ascii_set("0123456789.")
   ["5", subject, detail] = words[..words.skip(0, code_chars)].split('.').list() else return none
