@@ -554,6 +554,33 @@ test "a slow try from before a correction was undone isn't overtaken by a newer 
   })
 }
 
+test "a try that ended at the greeting holds nothing back, though the address changed during it" {
+  with_faulty_relay(() => {
+    ann = contractor("ann")
+    path = plan_run(ann, autumn_farms())
+    Relay.fault = bounce("isle")
+    rain_at(ann, path, 4, [3])
+    wait(1m)
+
+    Relay.next_faults =
+      List.filled(2, some(Fault { step: :greeting, answer: :late_reply(10s, "421 closing") }))
+    Relay.fault = outage
+    rain_at(ann, path, 6, [3])
+    wait(1s)
+    _ = correct_farm(ann, path, 3, "other")
+    wait(12s)
+    _ = correct_farm(ann, path, 3, "isle")
+
+    send_sigterm()
+    Relay.fault = none
+    start([])
+    wait(15m)
+    expect heard_by("isle")
+      == ["1: Isle 4, now 6", "2: Isle 6, now 8", "3: Isle 4, now 8", "4: Isle 4, now 8"]
+    expect heard_by("other").is_empty() and unsent(ann, path).is_empty()
+  })
+}
+
 test "an email's text goes with it, and a farmer's history with the run" {
   with_faulty_relay(() => {
     ann = contractor("ann")
