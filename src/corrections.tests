@@ -581,6 +581,44 @@ test "a try that ended at the greeting holds nothing back, though the address ch
   })
 }
 
+test "no try holds an email back once it has ended short of the recipient, whatever came during it" {
+  set_time_limit(5m)
+  step: relay.Step = each(:greeting, :sign_in, :sender)
+  fault = each(
+    Fault { step, answer: :late_reply(2m, "421 closing") },
+    Fault { step, answer: :silence },
+    Fault { step, answer: :hang_up, pause: 4m },  // This can use up all of a try's time.
+  )
+
+  during_try = ["other", "isle", "other"].first_items(each(0..=3))
+  with_faulty_relay(() => {
+    ann = contractor("ann")
+    path = plan_run(ann, autumn_farms())
+    Relay.fault = bounce("isle")
+    rain_at(ann, path, 4, [3])
+    wait(1s)
+
+    Relay.next_faults = [some(fault)]
+    Relay.fault = outage
+    rain_at(ann, path, 6, [3])
+    for name in during_try {
+      wait(35s)
+      _ = correct_farm(ann, path, 3, name)
+    }
+
+    // Every try has ended, so this gathers all of the emails, wherever they were left.
+    wait(20m, jumps: 20)
+    for name in ["isle", "other", "isle"] {
+      _ = correct_farm(ann, path, 3, name)
+      wait(1s)
+    }
+
+    Relay.fault = none
+    wait(15m, jumps: 5)
+    expect taken() == List.filled_by(5 + during_try.size, at => "isle {at + 1}")
+  })
+}
+
 test "an email's text goes with it, and a farmer's history with the run" {
   with_faulty_relay(() => {
     ann = contractor("ann")

@@ -73,6 +73,10 @@ fn Mailer.deliver(self, job: jobs.Job<LetterId>) -> Outcome {
   // A try is recorded before the letter is read, so a correction can't miss it.
   claim before Outbox.get(_, _) { record_try(job.value) returned _ }
 
+  // Only a try that's really made is recorded, and it's taken back if it offered nothing.
+  claim after record_try(_) returned _ { mail.send called }
+  claim after was_offered(_) returned false { take_back_try called }
+
   // A letter only counts as sent if the relay took it.
   claim if succeeds { (result is :sent) == mail.verdict returned :done(_) }
   claim before mail.verdict(given) {

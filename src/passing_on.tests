@@ -92,18 +92,23 @@ fn World.rain(edit self, at: Position) {
   @model.outbox.append(written)
 }
 
-// Returns false if there's no job, or it has nothing to send.
+// Returns false if there's no job, it has nothing to send, or its farmer has a try under way.
 fn World.begin(edit self, choice: Few) -> Bool {
   if @idle.is_empty() { return false }
   id = @idle.remove(choice % @idle.size)
-  @state.outbox.begin_try(id)
   entry = @state.outbox.get(id) else {
     @state.outbox.settle(edit @tx, id, :canceled)
     return false
   }
 
-  // This is the harm: an older email after a newer one.
   email = email_in(entry)
+  if @tries.any(begun => is_same(begun.1.to, email.to)) {
+    @idle.push(id)
+    return false
+  }
+
+  // This is the harm: an older email after a newer one.
+  @state.outbox.begin_try(id)
   expect not has_newer(@model.offered, email.to, email.update)
   @model.offered.push(email)
   @tries.push((id, email))
@@ -121,17 +126,16 @@ fn World.end(edit self, at: Int, ending: Ending) {
   }
 
   if ending is :put_off | :relay_down { @idle.push(id) }
+  if ending is :relay_down {
+    _ = @model.offered.remove(@model.offered.find_last_where(it => it == email) else panic("begun"))
+  }
+
   if is_void { return }
   place = @model.outbox.find(email) else panic("it's still waiting")
   match ending {
     :sent => @model.sent.push(@model.outbox.remove(place))
     :failed => @model.outbox[place].has_failed = true
-    :relay_down => {
-      _ = @model.offered.remove(
-        @model.offered.find_last_where(it => it == email) else panic("begun")
-      )
-    }
-    :put_off => {}
+    :put_off | :relay_down => {}
   }
 }
 
@@ -175,6 +179,7 @@ fn in_order(emails: [Email]) -> List<Email> {
 
 test "corrections lose no email, and leave each farmer's oldest with just one job" (
   steps: List<Step>,
+  last_address: Address,
 ) {
   farms = List.filled_by(2, at => plan.Farm { ..farm("Glen{at}", 200), email: addresses[at] })
   planned = Plan { name: "Autumn", start: time.Date { year: 2027, month: 3, day: 1 }, farms }
@@ -187,7 +192,19 @@ test "corrections lose no email, and leave each farmer's oldest with just one jo
   world.state.runs.put(("ann", "0"), Private("ann", Run { plan: planned, has_mail_history: true }))
 
   // Each farmer begins with some emails, and neither has them all.
-  for step in List<Step>.filled_by(3, i => :rain((i + 1) % 2)) + steps {
+  opening = List<Step>.filled_by(3, i => :rain((i + 1) % 2))
+
+  // At the end, both farms move away in the middle of a try, and come back after it.
+  ending: List<Step> = [
+    :begin(0),
+    :correct(0, 3),
+    :correct(1, 3),
+    :end(0, :relay_down),
+    :correct(0, last_address),
+    :correct(1, last_address),
+  ]
+
+  for step in opening + steps + ending {
     world.take_step(step)
     expect in_order(world.emails()) == in_order(world.model.outbox)
 

@@ -15,8 +15,9 @@ pub type Step = greeting | sign_in | sender | recipient | data | text
 pub type Answer = reply(Text) | late_reply(Duration, Text) | hang_up | silence
 
 // If `subject` isn't empty, the fault is only for an email whose subject ends with it. If `to`
-// isn't, it's only for an email to that address, from the step where that's given.
-pub data Fault { step: Step, answer: Answer, subject: Text = "", to: Text = "" }
+// isn't, it's only for an email to that address, from the step where that's given. The relay takes
+// `pause` over each of its replies.
+pub data Fault { step: Step, answer: Answer, subject: Text = "", to: Text = "", pause: Duration = 0s }
 
 // This refuses nothing and takes nothing, so it keeps every email where it is.
 pub const outage = Fault { step: :greeting, answer: :hang_up }
@@ -75,6 +76,7 @@ fn talk_to(client: net.Conn) {
   var answer = answer_to(:greeting, fault, "220 hello")
   extensions = if Relay.allows_pipelining() { "250-PIPELINING\r\n" } else { "" }
   loop {
+    if fault is some(it) and it.pause > 0s { _ = tasks.sleep(it.pause) }
     match answer {
       :reply(reply) => client.add("{reply}\r\n")
       :late_reply(pause, reply) => {
