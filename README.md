@@ -132,7 +132,7 @@ Proved of correcting:
 - Once no farm has the old address, each of its unsent emails is passed on, unless the service has a record that a newer email overtook it. Then it stays as it was. It's overtaken if the relay took a newer one for the old address, or was asked to take a newer one for the new address. A try that's still under way counts as asking.
 
 Only tested:
-- That the record of what was sent and tried is right. So it isn't proved that an older email never follows a newer one, or that none is held back needlessly. REVIEWS.md has a rare case of a needless hold.
+- That the record of what was sent and tried is right. So it isn't proved that an older email never follows a newer one, or that none is held back needlessly.
 - Which emails are passed on at the first correction of a run that was planned before corrections existed.
 - Checking the address, and each refusal's status.
 

@@ -70,11 +70,11 @@ fn Mailer.deliver(self, job: jobs.Job<LetterId>) -> Outcome {
       }
   }
 
-  // A try is recorded before the letter is read, so a correction can't miss it.
-  claim before Outbox.get(_, _) { record_try(job.value) returned _ }
+  // A try is recorded while its job still stands, so a correction can't miss it.
+  claim before mail.send(_, _, _) { record_try(job.value) returned true }
 
   // Only a try that's really made is recorded, and it's taken back if it offered nothing.
-  claim after record_try(_) returned _ { mail.send called }
+  claim after record_try(_) returned true { mail.send called }
   claim after was_offered(_) returned false { take_back_try called }
 
   // A letter only counts as sent if the relay took it.
@@ -84,21 +84,25 @@ fn Mailer.deliver(self, job: jobs.Job<LetterId>) -> Outcome {
   }
 
   // It's only settled without a try if it's gone, or has had its five copies.
-  claim if succeeds { (result is :canceled) == Outbox.get returned none }
+  claim if succeeds {
+    (result is :canceled) == (Outbox.get returned none or record_try returned false)
+  }
+
   claim if succeeds and result is :failed {
     mail.send called
       or any Outbox.get returned found { found is some(entry) and entry.unconfirmed_copies >= 5 }
   }
 
-  record_try(job.value)
   entry = database.state().outbox.get(job.value) else return :canceled
-  _held = Tries.begin(entry.farmer(job.value)) else fail jobs.again_in(30s)
+  farmer = entry.farmer(job.value)
+  _held = Tries.begin(farmer) else fail jobs.again_in(30s)
 
   // The last copy was counted, but the server stopped before it could save the outcome.
   if entry.unconfirmed_copies >= max_copies { return :failed }
 
+  if not record_try(job.value) { return :canceled }
   sent = mail.send(@relay, @email_of(entry.letter, job.idempotency_key), relay_limits)
-  if not was_offered(sent) { take_back_try(job.value) }
+  if not was_offered(sent) { take_back_try(farmer) }
   var copies = entry.unconfirmed_copies
   if sent is :outcome_unknown(_) {
     copies += 1
@@ -151,8 +155,9 @@ fn save_count(id: LetterId, copies: Int) {
   )
 }
 
-// Once this is saved, no correction can put an older letter ahead of this one.
-fn record_try(id: LetterId) {
+// Once this is saved, no correction can put an older letter ahead of this one. Returns false if the
+// job has become void since its letter was read.
+fn record_try(id: LetterId) -> Bool {
   database.change(rules.no_caller(), (state, tx) => {
     tx.allow_when_full()
     state.outbox.begin_try(id)
@@ -160,12 +165,12 @@ fn record_try(id: LetterId) {
 }
 
 // If this can't be saved, the letter still counts as offered, which is the safe side.
-fn take_back_try(id: LetterId) {
+fn take_back_try(farmer: Farmer) {
   database.change(rules.no_caller(), (state, tx) => {
     tx.allow_when_full()
-    state.outbox.take_back_try(id)
+    state.outbox.take_back_try(farmer)
   }) catch e {
-    Log.line("couldn't record that an email for run {id.run_id} didn't reach the relay: {e}")
+    Log.line("couldn't record that an email for run {farmer.1} didn't reach the relay: {e}")
   }
 }
 

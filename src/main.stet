@@ -26,6 +26,8 @@
 // - A farmer's older letter follows a newer one. Only their oldest waiting letter has a job, and
 //   history.stet keeps a correction from passing on one that's been overtaken. giving_up.tests and
 //   passing_on.tests compare what the relay gets with plain models.
+// - A letter is held back by a try that offered nothing. `Mailer.deliver` claims to take such a try
+//   back, and corrections.tests ends tries at each step, with corrections during them.
 // - Two reports share an id, or a farmer's letters are out of order. Both go by the run's revision,
 //   which `State.rules` has each change raise.
 

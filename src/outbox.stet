@@ -229,16 +229,18 @@ fn Outbox.farmer_for(self, id: LetterId) -> Farmer? {
 
 fn Outbox.history_of(self, farmer: Farmer) -> History { @histories.get(farmer) else History {} }
 
-// Save this before each try.
-pub fn Outbox.begin_try(edit self, id: LetterId) {
-  farmer = @farmer_for(id) else return
+// Save this before each try, and give a farmer one try at a time. Returns false if the job has
+// nothing to send.
+pub fn Outbox.begin_try(edit self, id: LetterId) -> Bool {
+  farmer = @farmer_for(id) else return false
   var past = @history_of(farmer)
   past.begin_try(id.revision)
   @histories.put(farmer, past)
+  true
 }
 
-pub fn Outbox.take_back_try(edit self, id: LetterId) {
-  farmer = @farmer_for(id) else return
+// This goes by the farmer whom the try was for, since its letter may have been passed on.
+pub fn Outbox.take_back_try(edit self, farmer: Farmer) {
   _ = @histories.update(farmer, past => past.take_back_try())
 }
 

@@ -97,6 +97,7 @@ fn World.begin(edit self, choice: Few) -> Bool {
   if @idle.is_empty() { return false }
   id = @idle.remove(choice % @idle.size)
   entry = @state.outbox.get(id) else {
+    expect not @state.outbox.begin_try(id)
     @state.outbox.settle(edit @tx, id, :canceled)
     return false
   }
@@ -108,7 +109,7 @@ fn World.begin(edit self, choice: Few) -> Bool {
   }
 
   // This is the harm: an older email after a newer one.
-  @state.outbox.begin_try(id)
+  expect @state.outbox.begin_try(id)
   expect not has_newer(@model.offered, email.to, email.update)
   @model.offered.push(email)
   @tries.push((id, email))
@@ -121,7 +122,7 @@ fn World.end(edit self, at: Int, ending: Ending) {
   match ending {
     :sent => @state.outbox.settle(edit @tx, id, :sent)
     :failed => @state.outbox.settle(edit @tx, id, :failed)
-    :relay_down => @state.outbox.take_back_try(id)
+    :relay_down => @state.outbox.take_back_try(("ann", "0", email.to.lower_ascii()))
     :put_off => {}
   }
 

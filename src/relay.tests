@@ -17,7 +17,13 @@ pub type Answer = reply(Text) | late_reply(Duration, Text) | hang_up | silence
 // If `subject` isn't empty, the fault is only for an email whose subject ends with it. If `to`
 // isn't, it's only for an email to that address, from the step where that's given. The relay takes
 // `pause` over each of its replies.
-pub data Fault { step: Step, answer: Answer, subject: Text = "", to: Text = "", pause: Duration = 0s }
+pub data Fault {
+  step: Step,
+  answer: Answer,
+  subject: Text = "",
+  to: Text = "",
+  pause: Duration = 0s,
+}
 
 // This refuses nothing and takes nothing, so it keeps every email where it is.
 pub const outage = Fault { step: :greeting, answer: :hang_up }
