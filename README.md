@@ -141,7 +141,7 @@ The outbox is compared with a plain model, through any mix of rain, corrections 
 ### Emails
 Proved of every change to the stored data, including those of routes that are added later:
 - A change that moves a farm's start or finish, and leaves it unfinished, also saves one email to that farmer, with a paragraph that's made from the farm's old and new dates.
-- No other email is ever saved, apart from a correction's. That takes a change that leaves the reports and the counts alone, and is to the address of an unfinished farm that isn't as first planned. Reports, counts and their withdrawals are proved to save none of those.
+- No other email is ever saved, apart from a correction's own, as above.
 - A saved email is never reworded. Deleting a run removes its emails. No other request by a contractor can mark one as failed, or remove one that's waiting or is someone else's.
 
 Proved of clearing: it removes all of that run's failed emails and no others, and counts them correctly.
@@ -149,10 +149,10 @@ Proved of clearing: it removes all of that run's failed emails and no others, an
 Proved of sending: a try sends at most one email, which has the saved subject and text, and goes to the saved address alone. The try reports it as sent only if the relay took it.
 
 Only tested:
-- The wording: that the paragraph gives both sets of dates correctly, and says which is old and which is new, and that an email names no other farms.
+- The wording: that the paragraph gives both sets of dates correctly, and says which is old and which is new, and that an email names no other farms. A correction's opening and subject are only tested too.
 - That the outbox is updated correctly after a try, so that a sent email leaves it and any other stays, and that it lists every waiting and failed email.
 - That every saved email gets its turn, in order, through crashes, outages, a slow relay and reports that arrive together, and that an older one is never offered after a newer one. The relay in these tests is a fake.
-- When an email is given up, with the relay going wrong at each step: that a refused one makes way for a newer one within 15 minutes, and that one the relay never confirms is sent five times, with one Message-ID.
+- When an email is given up, with the relay going wrong at each step: which replies fail it at once, that a refused one makes way for a newer one within 15 minutes, and that one the relay never confirms is sent five times, with one Message-ID.
 
 ### Who can change or see a run
 Proved of every change to the stored data:

@@ -61,6 +61,9 @@ claim never uses private_rows.read_as except [
   state.State.rules,
 ]
 
+// The claims of these two say just which letters they save.
+claim never uses outbox.Outbox.post_all except [rain.revise, corrections.correct_address]
+
 // Every email is one of the outbox's letters, and only the mailer says what became of one.
 claim never uses mail.send except [mailer.Mailer.deliver]
 claim never uses outbox.Outbox.settle except [mailer.Mailer.run]
