@@ -58,7 +58,7 @@ If you mistype an address, correct it by the farm's number:
 
 If that farm is unfinished, and its start or finish isn't as first planned, the new address is sent one email about it, with the dates first planned and the board's. That's so even if the address is unchanged, so to tell a farmer again after an email has failed, correct the farm to the same address.
 
-Later emails go to the new address. Once no farm in the run has the old one, its waiting and failed emails are passed on too, apart from any that a newer email has overtaken. Those stay in the outbox as they were, so look at it afterward. NOTES.md says just which they are.
+Later emails go to the new address too. Once no farm in the run has the old one, its waiting and failed emails are passed on ahead of the correction's own, apart from any that a newer email has overtaken. Those stay in the outbox as they were, so look at it afterward. NOTES.md says just which they are.
 
 A bad address may show in the outbox as `waiting`, for up to a week. Only words tell `550 No such user` from the relay's own trouble, such as `550 Sender verify failed`. So a reply with no code of the form 5.x.x never fails an email at once.
 

@@ -581,7 +581,7 @@ test "a try that ended at the greeting holds nothing back, though the address ch
   })
 }
 
-test "no try holds an email back once it has ended short of the recipient, whatever came during it" {
+test "a try that has ended short of the recipient holds nothing back, whatever came during it" {
   set_time_limit(5m)
   step: relay.Step = each(:greeting, :sign_in, :sender)
   fault = each(
@@ -663,7 +663,7 @@ test "corrections and rain that arrive together leave every email with the last 
   })
 }
 
-test "whatever fails, the new address gets the bounced email and its own, each with one Message-ID" {
+test "whatever fails, the new address gets both of its emails, each under one Message-ID" {
   set_time_limit(5m)
   with_server(() => {
     ann = contractor("ann")

@@ -52,7 +52,8 @@ try:
     run = plan_run(lambda i: f"farmer{i}@example.com")
     for count in range(50):
         report_rain(run, count)
-    assert b"unsent emails" in call("PUT", f"{run}/farms/1/email", {"email": "one@example.com"}, 409)
+    refusal = call("PUT", f"{run}/farms/1/email", {"email": "one@example.com"}, 409)
+    assert b"unsent emails" in refusal
     finish_every_farm(run)
     correct_every_farm(run, "one@example.com")
     correct_every_farm(run, "right@example.com")
