@@ -60,3 +60,12 @@ def report_rain(run, count, status=201):
     """Each report moves every farm by two days."""
     date = START + datetime.timedelta(days=2 * count)
     return call("POST", f"{run}/rain", {"date": str(date)}, status)
+
+
+def enter_count(run, day, farms, status=201, key=None):
+    count = {"date": str(START + datetime.timedelta(days=day)), "farms": farms}
+    return call("POST", f"{run}/counts", count, status, key)
+
+
+def withdraw_count(run, day, status=200):
+    return call("DELETE", f"{run}/counts/{START + datetime.timedelta(days=day)}", status=status)
