@@ -1,8 +1,5 @@
 # Notes
 
-## Open questions for the owner
-- Should `550 5.0.0` fail an email at once? It has a code of the form 5.x.x, so it still does at the recipient, and therefore at DATA and the text too. But 5.0.0 says no more than a plain 550, so a relay that gives it for its own trouble would fail every email.
-
 ## Rules that must always hold
 1. No farm is planned for a day it had rain, or for the day after, even if the rain was on a closed day. A count is a fact, and is taken on a wet day too.
 2. Farms keep their planned order, and each farm's days add up to its flock.
@@ -37,7 +34,7 @@
 - Every farm needs an address, which has to be ASCII.
 - A farmer's emails about a run are sent in order. Each waits until the one before it has gone or failed.
 - An email fails at once if the relay answers its recipient or its text by saying that the address or the message is bad, as with `550 5.1.1`. A reply to the DATA command counts as one to the text.
-- The codes that say so are 5.1.1 to 5.1.4, 5.1.6, 5.1.10, 5.2.1 to 5.2.3, 5.3.4 and 5.6.x after any 5xx but 503 and 530, and 5.0.0 after 501, 550 to 553 and 556. The code has to come first in the reply's words. A reply with no such code never fails an email at once, whatever it says.
+- The codes that say so are 5.1.1 to 5.1.4, 5.1.6, 5.1.10, 5.2.1 to 5.2.3, 5.3.4 and 5.6.x after any 5xx but 503 and 530, and 5.0.0 after 501, 550 to 553 and 556. So `550 5.0.0` fails an email at once, since the outbox shows it and a correction can tell the farmer again. A code only counts if it comes first in the reply's words. A reply with no such code never fails an email at once, whatever it says.
 - After any other 5xx reply to its recipient or its text, an email is tried every five minutes. It fails if it's refused while a newer one to that farmer about that run is waiting.
 - Email goes more slowly while the relay is down or is putting many off, so a refused email may then take more than 15 minutes to make way.
 - If the relay is given an email's whole text and neither confirms nor refuses it, the email is sent again with the same Message-ID, and fails after five such tries. A 4xx reply counts as refusing. The count is kept through a restart, apart from a try that a crash cut short, or that the disk couldn't record before a shutdown.
