@@ -2,7 +2,6 @@
 import json { Json }
 import time { Date }
 import ./closed { Closed, Status }
-import ./plan { Farm }
 import ./run { Report, Run }
 import ./schedule { Dates, Day, Stint, are_dates_of, shorn_at }
 

@@ -1,15 +1,10 @@
 import ./count { Count, Shorn }
-import ./plan { Farm, Plan }
+import ./samples { autumn_plan, farm, march }
 
 test "the board tells assumed, counted and planned days apart, and has the new flock" {
-  start = Date { year: 2027, month: 3, day: 1 }
-  glen = Farm { name: "Glen", email: "glen@example.com", flock: 200, daily_tally: 100 }
-  run = Run { plan: Plan { name: "Autumn", start, farms: [glen] } }
-    .with_count(Count {
-      day: start.day_number() + 1,
-      farms: [Shorn { farm: 0, sheep: 70, left: 50 }],
-    })
-    .with_count(Count { day: start.day_number() + 2, farms: [] })
+  run = Run { plan: autumn_plan([farm("Glen", 200)]) }
+    .with_count(Count { day: march(2), farms: [Shorn { farm: 0, sheep: 70, left: 50 }] })
+    .with_count(Count { day: march(3), farms: [] })
 
   shown = Board.of("id", run)
   expect shown.farms[0].flock == 220

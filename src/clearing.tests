@@ -4,7 +4,8 @@ import tasks
 import time
 import server/scenarios { anonymous, send_sigterm, start, wait }
 import ./relay { FakeRelay, Relay, bad_address, outage, updates_taken }
-import ./scenes { contractor, enter_rain, farm, outbox_of, plan_glen, plan_run, with_faulty_relay }
+import ./samples { farm }
+import ./scenes { contractor, enter_rain, outbox_of, plan_glen, plan_run, with_faulty_relay }
 
 with scenarios, Relay = FakeRelay {}
 

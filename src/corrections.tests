@@ -1,16 +1,16 @@
 // The tests whose titles have numbers are the first ticket's cases. All dates are in March 2027.
 import tasks
-import time
 import server/scenarios {
   TestClient, anonymous, checkpoint, kill, power_loss, send_sigterm, set_peer, start, stored_rows,
   wait,
 }
 import ./letters { Letter }
 import ./outbox { LetterId }
-import ./plan { Farm, Plan }
+import ./plan { Farm }
 import ./relay { FakeRelay, Fault, Relay, bad_address, outage }
+import ./samples { autumn_farms, autumn_plan }
 import ./scenes {
-  autumn_farms, contractor, inbox, new_emails, plan_run, updates_in, with_faulty_relay, with_server,
+  contractor, inbox, new_emails, plan_run, updates_in, with_faulty_relay, with_server,
 }
 
 with scenarios, Relay = FakeRelay {}
@@ -238,7 +238,7 @@ test "a corrected farmer is told once that their farm has moved, after any email
 test "a correction emails nobody if its farm is as first planned, or is finished" {
   with_server(() => {
     var ann = contractor("ann"), since = checkpoint()
-    path = plan_run(ann, autumn_farms())
+    path = plan_run(ann)
     _ = correct_farm(ann, path, 2, "other")
     wait(1m)
     expect since.outgoing_calls("MAIL").is_empty()
@@ -298,7 +298,7 @@ test "a farmer is told of a farm whose email was overtaken, and can be told agai
 test "a correction's old dates are those of the flocks as they were booked" {
   with_faulty_relay(() => {
     ann = contractor("ann")
-    path = plan_run(ann, autumn_farms())
+    path = plan_run(ann)
     count = `{"date":"2027-03-01","farms":[{"number":1,"sheep":800,"left":400}]}`
     expect ann.post("{path}/counts", count).status() == 201
     wait(1m)
@@ -557,7 +557,7 @@ test "a slow try from before a correction was undone isn't overtaken by a newer 
 test "a try that ended at the greeting holds nothing back, though the address changed during it" {
   with_faulty_relay(() => {
     ann = contractor("ann")
-    path = plan_run(ann, autumn_farms())
+    path = plan_run(ann)
     Relay.fault = bounce("isle")
     rain_at(ann, path, 4, [3])
     wait(1m)
@@ -593,7 +593,7 @@ test "a try that has ended short of the recipient holds nothing back, whatever c
   during_try = ["other", "isle", "other"].first_items(each(0..=3))
   with_faulty_relay(() => {
     ann = contractor("ann")
-    path = plan_run(ann, autumn_farms())
+    path = plan_run(ann)
     Relay.fault = bounce("isle")
     rain_at(ann, path, 4, [3])
     wait(1s)
@@ -697,7 +697,7 @@ test "whatever fails, the new address gets both of its emails, each under one Me
 fn old_state(edit tx: Tx) -> State {
   var farms = autumn_farms(), state = State {}
   farms[2].email = "hil@example.com"
-  planned = Plan { name: "Autumn", start: time.Date { year: 2027, month: 3, day: 1 }, farms }
+  planned = autumn_plan(farms)
   state.runs.put(("ann", "0"), Private("ann", Run { plan: planned, revision: 3 }))
   for (name, revision) in [("hil", 1), ("hil", 2), ("hil", 3), ("hill", 2)] {
     to = "{name}@example.com"

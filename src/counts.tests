@@ -1,13 +1,9 @@
 // The tests whose titles have numbers are the ticket's cases. All dates are in March 2027.
 import tasks
-import server/scenarios {
-  Checkpoint, TestClient, anonymous, checkpoint, kill, power_loss, set_peer, start, wait,
-}
-import ./scenes { autumn_farms, contractor, farm, inbox, new_emails, plan_run, with_server }
+import server/scenarios { TestClient, anonymous, checkpoint, kill, power_loss, set_peer, start }
+import ./scenes { contractor, new_emails, plan_run, with_server }
 
 with scenarios
-
-fn plan_autumn(client: TestClient) -> Text { plan_run(client, autumn_farms()) }
 
 fn shore(number: Int, sheep: Int, left: Int? = none) -> Text {
   line = json.object().put("number", number).put("sheep", sheep)
@@ -43,7 +39,7 @@ fn Board.days(self) -> List<Text> {
 test "1. a slow day, then a fast one" {
   with_server(() => {
     var ann = contractor("ann"), since = checkpoint()
-    path = plan_autumn(ann)
+    path = plan_run(ann)
     slow = enter_count(ann, path, 1, [shore(1, 650)])
     expect slow.revision == 1
     expect slow.days() == ["1: 650 counted, 2: 800, 3: 150", "3: 650, 4: 550", "4: 250, 5: 150"]
@@ -61,7 +57,7 @@ test "1. a slow day, then a fast one" {
 test "2. a short flock" {
   with_server(() => {
     var ann = contractor("ann"), since = checkpoint()
-    path = plan_autumn(ann)
+    path = plan_run(ann)
     link = ann.post("{path}/gang-link", "").text_at("path")
     _ = enter_count(ann, path, 1, [shore(1, 1_000)])
     expect new_emails(edit since) == ["hill: 3 to 4, now 2 to 4"]
@@ -90,7 +86,7 @@ test "3. afternoon rain" {
   is_rain_first = each(true, false)
   with_server(() => {
     var ann = contractor("ann"), since = checkpoint()
-    path = plan_autumn(ann)
+    path = plan_run(ann)
     rain = `{"date":"2027-03-01","farms":[1]}`
     if is_rain_first {
       _ = ann.post("{path}/rain", rain)
@@ -115,7 +111,7 @@ test "3. afternoon rain" {
 test "4. a breakdown, and late rain" {
   with_server(() => {
     var ann = contractor("ann"), since = checkpoint()
-    path = plan_autumn(ann)
+    path = plan_run(ann)
     glen = "1: 800 assumed, 2: 800 assumed"
     idle = enter_count(ann, path, 3, [])
     expect idle.days() == [glen, "4: 800, 5: 400", "5: 400"]
@@ -140,7 +136,7 @@ test "4. a breakdown, and late rain" {
 test "5. more sheep than were booked" {
   with_server(() => {
     var ann = contractor("ann"), since = checkpoint()
-    path = plan_autumn(ann)
+    path = plan_run(ann)
     first_planned = board_at(ann, path)
     more = enter_count(ann, path, 2, [shore(1, 800, left: 900)])
     expect more.farms[0].flock == 2_500
@@ -160,7 +156,7 @@ test "5. more sheep than were booked" {
 test "6. refused counts say why, and change nothing" {
   with_server(() => {
     var ann = contractor("ann"), since = checkpoint()
-    path = plan_autumn(ann)
+    path = plan_run(ann)
     good = count_json(1, [shore(1, 800)])
     for (bad, status, why) in [
       (count_json(1, [shore(2, 100)]), 409, "out of turn"),
@@ -196,7 +192,7 @@ test "6. refused counts say why, and change nothing" {
 test "7. only the latest count can change" {
   with_server(() => {
     var ann = contractor("ann"), since = checkpoint()
-    path = plan_autumn(ann)
+    path = plan_run(ann)
     for date in [1, 2] { _ = enter_count(ann, path, date, [shore(1, 800)]) }
     expect new_emails(edit since).is_empty()
 
@@ -220,7 +216,7 @@ test "7. only the latest count can change" {
 test "a count is refused if every farm is finished as its day begins" {
   with_server(() => {
     ann = contractor("ann")
-    path = plan_autumn(ann)
+    path = plan_run(ann)
     for late in [count_json(2, []).replace("2027", "2028"), count_json(5, [])] {
       reply = ann.post("{path}/counts", late)
       expect reply.status() == 409 and reply.contains("Every farm is finished")
@@ -239,7 +235,7 @@ test "a count is refused if every farm is finished as its day begins" {
 test "a count or a withdrawal is done once for each idempotency key, and an open board hears" {
   with_server(() => {
     ann = contractor("ann")
-    path = plan_autumn(ann)
+    path = plan_run(ann)
     live = ann.stream("{path}/events")
     expect live.next(2s).contains("changed")
 
@@ -259,7 +255,7 @@ test "a count or a withdrawal is done once for each idempotency key, and an open
 test "a count and its emails outlast a power failure" {
   with_server(() => {
     ann = contractor("ann")
-    path = plan_autumn(ann)
+    path = plan_run(ann)
     set_peer("smtp", :down, optional: true)  // The power may fail before the first try.
     counted = enter_count(ann, path, 3, [])
 
@@ -275,7 +271,7 @@ test "a count and its emails outlast a power failure" {
 test "counts, rain and withdrawals that arrive together are taken one at a time" {
   with_server(() => {
     ann = contractor("ann")
-    path = plan_autumn(ann)
+    path = plan_run(ann)
     _ = enter_count(ann, path, 2, [])
     statuses = simulate(only: [], () => tasks.map_index(4, i => {
       reply = match i {

@@ -4,9 +4,10 @@ import server/scenarios {
   wait_for,
 }
 import ./relay { Answer, FakeRelay, Fault, Relay, Step, outage, updates_taken }
+import ./samples { autumn_farms, farm }
 import ./scenes {
-  autumn_farms, contractor, enter_rain, farm, inbox, outbox_of, plan_glen, plan_run, updates_in,
-  with_faulty_relay, with_server,
+  contractor, enter_rain, inbox, outbox_of, plan_glen, plan_run, updates_in, with_faulty_relay,
+  with_server,
 }
 
 with scenarios, Relay = FakeRelay {}
@@ -98,7 +99,7 @@ test "a refused sender gives up nothing, even with the code for an email that's 
 test "a plain 550 to every recipient fails nothing, and each email goes once the relay is mended" {
   with_faulty_relay(() => {
     ann = contractor("ann")
-    path = plan_run(ann, autumn_farms())
+    path = plan_run(ann)
     Relay.fault = Fault { step: :recipient, answer: :reply("550 Sender verify failed") }
     enter_rain(ann, path, 1)
     wait(1m)
@@ -115,7 +116,7 @@ test "a plain 550 to every recipient fails nothing, and each email goes once the
 test "an address that gets a plain 550 is waiting until its week is up" {
   with_faulty_relay(() => {
     ann = contractor("ann")
-    path = plan_run(ann, autumn_farms())
+    path = plan_run(ann)
     answer: Answer = :reply("550 No such user")
     Relay.fault = Fault { step: :recipient, answer, to: "isle@example.com" }
     enter_rain(ann, path, 1)
@@ -132,7 +133,7 @@ test "a bad address fails its email at once, even if the relay only says so at D
   (step, is_bad_address) = (each(Step.data, Step.text), each(true, false))
   with_faulty_relay(() => {
     ann = contractor("ann")
-    path = plan_run(ann, autumn_farms())
+    path = plan_run(ann)
     reply = if is_bad_address { "550 5.1.1 User unknown" } else { "550 5.7.1 Refused" }
     Relay.next_faults = [some(Fault { step, answer: :reply(reply) })]
     expect ann.post("{path}/rain", `{"date":"2027-03-04","farms":[3]}`).status() == 201

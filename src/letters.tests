@@ -1,4 +1,4 @@
-import ./plan { Plan }
+import ./samples { autumn_plan, march }
 import ./schedule { Rain }
 
 test "a letter has the old and new dates of each of the farmer's farms that moved" {
@@ -6,9 +6,8 @@ test "a letter has the old and new dates of each of the farmer's farms that move
     Farm { name, email: "jo@example.com", flock, daily_tally: 100 }
   })
 
-  start = Date { year: 2027, month: 3, day: 1 }
-  before = Run { plan: Plan { name: "Autumn", start, farms } }
-  rain = Rain { day: start.day_number() + 2, farms: [1] }
+  before = Run { plan: autumn_plan(farms) }
+  rain = Rain { day: march(3), farms: [1] }
 
   expect for_change(before, before.with_rain(rain), :rain(rain.day)) == [
     Letter {
@@ -31,7 +30,7 @@ test "a letter has the old and new dates of each of the farmer's farms that move
 }
 
 test "a letter about a count says whether it was entered or withdrawn" {
-  day = Date { year: 2027, month: 3, day: 1 }.day_number()
+  day = march(1)
   expect opening(:count(day)) == "The gang's count for Mon 1 Mar 2027 has moved your shearing."
   expect opening(:withdrawn_count(day))
     == "The gang's count for Mon 1 Mar 2027 was withdrawn, which has moved your shearing."
@@ -60,11 +59,8 @@ test "a letter names each of its farmer's farms that moved once, and no other fa
     Farm { name: "Farm {at}", email: addresses[farmer], flock, daily_tally }
   })
 
-  before = Run {
-    plan: Plan { name: "Autumn", start: Date { year: 2027, month: 3, day: 1 }, farms },
-  }
-
-  rain = Rain { day: before.plan.start.day_number() + wet_day - 2, farms: [wet_farm] }
+  before = Run { plan: autumn_plan(farms) }
+  rain = Rain { day: march(wet_day - 1), farms: [wet_farm] }
   after = before.with_rain(rain)
   for letter in for_change(before, after, :rain(rain.day)) {
     for at, farm in farms {

@@ -5,8 +5,9 @@ import server/scenarios {
 }
 import ./plan { Farm }
 import ./relay { FakeRelay, Relay, bad_address, outage, updates_taken }
+import ./samples { farm }
 import ./scenes {
-  contractor, dates_on, farm, inbox, outbox_of, plan_run, updates_in, with_faulty_relay,
+  contractor, dates_on, inbox, outbox_of, plan_glen, plan_run, updates_in, with_faulty_relay,
   with_server,
 }
 
@@ -107,7 +108,7 @@ test "after an outage and a power failure, a farmer's emails arrive in order" {
 test "an email that's refused, or can't go for a week, is shown as failed and holds up no other" {
   with_faulty_relay(() => {
     ann = contractor("ann")
-    path = plan_run(ann, [farm("Glen", 100)])
+    path = plan_glen(ann)
     is_refused = each(true, false)
     Relay.fault = if is_refused { bad_address } else { outage }
     _ = ann.post("{path}/rain", `{"date":"2027-03-01"}`)
@@ -228,7 +229,7 @@ test "email goes through a relay that needs a login" {
 test "a farmer's newest email outlasts nearly a week of a relay that's down, busy or refusing" {
   with_server(() => {
     ann = contractor("ann")
-    path = plan_run(ann, [farm("Glen", 100)])
+    path = plan_glen(ann)
     set_peer("smtp", each(:down, :status(451), :status(554)))
     _ = ann.post("{path}/rain", `{"date":"2027-03-01"}`)
     wait(1m)
@@ -245,7 +246,7 @@ test "a farmer's newest email outlasts nearly a week of a relay that's down, bus
 test "an email that's unconfirmed or unclearly refused is given up after a week at most" {
   with_server(() => {
     ann = contractor("ann")
-    path = plan_run(ann, [farm("Glen", 100)])
+    path = plan_glen(ann)
     response: PeerResponse = each(:drop, :stall, :status(554))
     set_peer("smtp", response)
     for date in [1, 3] {
@@ -273,7 +274,7 @@ type Turns = List<Turn> where it.size <= 5
 fn try_turns(turns: [Turn]) {
   with_faulty_relay(() => {
     ann = contractor("ann")
-    path = plan_run(ann, [farm("Glen", 100)])
+    path = plan_glen(ann)
     var revision = 0, waiting = List<Text>(), failed = List<Text>()
     for turn in turns {
       Relay.copies.clear()
@@ -356,7 +357,7 @@ fn expect_delivery_after(pauses: [Duration]) {
     listen_at("relay", 2525)
     start(["SMTP=127.0.0.1:2525"])
     ann = contractor("ann")
-    path = plan_run(ann, [farm("Glen", 100)])
+    path = plan_glen(ann)
     _ = ann.post("{path}/rain", `{"date":"2027-03-01"}`)
 
     var heard = ""

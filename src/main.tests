@@ -3,7 +3,8 @@ import server/access_test { Customer }
 import server/request_search
 import server/scenarios { anonymous, wait }
 import ./relay { FakeRelay, Relay, bad_address }
-import ./scenes { contractor, farm, plan_run, with_faulty_relay }
+import ./samples { farm }
+import ./scenes { contractor, plan_run, with_faulty_relay }
 
 with scenarios, Relay = FakeRelay {}
 

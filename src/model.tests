@@ -6,9 +6,10 @@ import ./board { Board }
 import ./closed { Status }
 import ./count { Count, Shorn }
 import ./letters
-import ./plan { Farm, Plan }
+import ./plan { Farm }
 import ./run { Run }
-import ./schedule { Day, Rain }
+import ./samples { autumn_plan, march }
+import ./schedule { Rain }
 
 // Dates are days of March, and the run starts on the 1st.
 type Early = Int where 1 <= it <= 7
@@ -120,9 +121,6 @@ fn Model.dates(self, farm: Int) -> (Int?, Int?) {
   (dates.min(), dates.max())
 }
 
-const march_1 = Date { year: 2027, month: 3, day: 1 }
-
-fn march(date: Int) -> Day { march_1.day_number() + date - 1 }
 fn in_march(date: Date) -> Int { date.day_number() - march(0) }
 
 fn unless_refused(change: fn() -> Run fails error.Error) -> Run? {
@@ -175,7 +173,7 @@ test "the board and the letters agree with a plain model" (
     Farm { name: "Glen", email: "{at}@example.com", flock: sizes[at].0, daily_tally: sizes[at].1 }
   })
 
-  var run = Run { plan: Plan { name: "Autumn", start: march_1, farms } }
+  var run = Run { plan: autumn_plan(farms) }
   var model = Model {
     tallies: sizes.map(size => Int(size.1)),
     book: Book { flocks: sizes.map(size => Int(size.0)) },

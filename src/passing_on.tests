@@ -7,10 +7,11 @@ import server/saved_state { Tx }
 import ./access
 import ./corrections
 import ./outbox { Deliveries, LetterId }
-import ./plan { Plan }
+import ./plan
 import ./rain { NewReport }
 import ./run { Run }
-import ./scenes { farm }
+import ./samples { autumn_plan, farm }
+import ./scenes
 import ./state { State }
 
 const addresses: List<Text> = ["a@example.com", "b@example.com", "B@example.com", "c@example.com"]
@@ -183,7 +184,7 @@ test "corrections lose no email, and leave each farmer's oldest with just one jo
   last_address: Address,
 ) {
   farms = List.filled_by(2, at => plan.Farm { ..farm("Glen{at}", 200), email: addresses[at] })
-  planned = Plan { name: "Autumn", start: time.Date { year: 2027, month: 3, day: 1 }, farms }
+  planned = autumn_plan(farms)
   var world = World {
     state: State {},
     tx: saved_state.fake_tx("ann", Moment.epoch()),

@@ -4,7 +4,8 @@ import server/scenarios { TestClient, anonymous, set_peer, wait }
 import server/two_worlds
 import ./plan { Farm }
 import ./relay { FakeRelay, Fault, Relay, bad_address }
-import ./scenes { contractor, farm, plan_json, plan_run, with_faulty_relay, with_server }
+import ./samples { farm }
+import ./scenes { contractor, plan_json, plan_run, with_faulty_relay, with_server }
 
 with scenarios, Relay = FakeRelay {}
 
@@ -13,7 +14,7 @@ with scenarios, Relay = FakeRelay {}
 fn busy_run(owner: TestClient) -> Text {
   path = plan_run(owner)
   _ = owner.post("{path}/rain", `{"date":"2027-03-02"}`)
-  _ = owner.post("{path}/counts", `{"date":"2027-03-01","farms":[{"number":1,"sheep":50}]}`)
+  _ = owner.post("{path}/counts", `{"date":"2027-03-01","farms":[{"number":1,"sheep":400}]}`)
   _ = owner.put("{path}/farms/2/email", `{"email":"hill@example.org"}`)
   _ = owner.post("{path}/gang-link", "")
   wait(2s)

@@ -1,6 +1,6 @@
 import tasks
 import server/scenarios { power_loss, start }
-import ./scenes { contractor, dates_on, farm, plan_run, with_server }
+import ./scenes { contractor, dates_on, plan_glen, plan_run, with_server }
 
 with scenarios
 
@@ -57,7 +57,7 @@ test "a bad report, or one for someone else's run, is refused and changes nothin
 test "reports that arrive together all count" {
   with_server(() => {
     ann = contractor("ann")
-    path = plan_run(ann, [farm("Glen", 100)])
+    path = plan_glen(ann)
     _ = simulate(only: [], () => tasks.map_index(3, i => {
       ann.post("{path}/rain", "\{\"date\":\"2027-03-0{1 + 2 * i}\"}")
     }))
@@ -69,7 +69,7 @@ test "reports that arrive together all count" {
 test "withdrawing a report undoes that one alone" {
   with_server(() => {
     ann = contractor("ann")
-    path = plan_run(ann, [farm("Glen", 100)])
+    path = plan_glen(ann)
     for _ in 0..2 { _ = ann.post("{path}/rain", `{"date":"2027-03-01"}`) }
 
     expect contractor("bo").delete("{path}/rain/1").status() == 404
@@ -82,7 +82,7 @@ test "withdrawing a report undoes that one alone" {
 test "a withdrawn report's id isn't used again, so a repeated withdrawal takes no other" {
   with_server(() => {
     ann = contractor("ann")
-    path = plan_run(ann, [farm("Glen", 100)])
+    path = plan_glen(ann)
     _ = ann.post("{path}/rain", `{"date":"2027-03-02"}`)
     _ = ann.delete("{path}/rain/1")
     expect ann.post("{path}/rain", `{"date":"2027-03-01"}`).int_at("rain.0.id") == 3

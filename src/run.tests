@@ -1,11 +1,11 @@
 import time { Date }
 import ./count { Shorn }
-import ./plan { Farm, Sheep }
+import ./plan { Sheep }
+import ./samples { autumn_plan, farm, march }
 
 test "the longest run, with the most rain, stays in the calendar" {
-  farm = Farm { name: "Glen", email: "glen@example.com", flock: 1_000, daily_tally: 1 }
   start = Date { year: 2999, month: 12, day: 31 }
-  var run = Run { plan: Plan { name: "Long", start, farms: [farm] } }
+  var run = Run { plan: Plan { name: "Long", start, farms: [farm("Glen", 1_000, 1)] } }
   for i in 0..1_000 {
     run = run.with_rain(Rain { day: start.day_number() + 3 * i, farms: [0] })
   }
@@ -14,13 +14,8 @@ test "the longest run, with the most rain, stays in the calendar" {
   expect run.with_rain(Rain { day: 0, farms: [0] }) fails error.Error { status: 409, .. }
 }
 
-const march_1 = Date { year: 2027, month: 3, day: 1 }
-
-fn march(date: Int) -> Day { march_1.day_number() + date - 1 }
-
 fn run_of(flocks: [Sheep], daily_tally: Sheep = 100) -> Run {
-  farms = flocks.map(flock => Farm { name: "Glen", email: "glen@example.com", flock, daily_tally })
-  Run { plan: Plan { name: "Autumn", start: march_1, farms } }
+  Run { plan: autumn_plan(flocks.map(flock => farm("Glen", flock, daily_tally))) }
 }
 
 fn Run.counted(self, date: Int, farms: List<Shorn>) -> Run {

@@ -1,5 +1,6 @@
 import server/scenarios { anonymous, kill, start }
-import ./scenes { contractor, farm, plan_json, plan_run, dates_on, three_farms, with_server }
+import ./samples { autumn_farms, farm }
+import ./scenes { contractor, dates_on, plan_json, plan_run, with_server }
 
 with scenarios
 
@@ -7,7 +8,7 @@ test "a run is saved once for each idempotency key, and survives a crash" {
   with_server(() => {
     ann = contractor("ann").with_header("idempotency-key", "k")
     for _ in 0..2 {
-      expect ann.post("/runs", plan_json(three_farms())).status() == 201
+      expect ann.post("/runs", plan_json(autumn_farms())).status() == 201
     }
 
     kill()
@@ -19,7 +20,7 @@ test "a run is saved once for each idempotency key, and survives a crash" {
 test "only a contractor can plan a run" {
   with_server(() => {
     for stranger in [anonymous(), contractor("eve")] {
-      expect stranger.post("/runs", plan_json(three_farms())).status() == 401
+      expect stranger.post("/runs", plan_json(autumn_farms())).status() == 401
     }
   })
 }
@@ -55,10 +56,10 @@ test "the board shows each farm's dates and days" {
     shown = ann.get(plan_run(ann))
     expect dates_on(shown) == ["03-01..03-02", "03-03..03-04", "03-04..03-04"]
     expect shown.json_at("farms.1")
-      == `{"number":2,"name":"Hill","email":"hill@example.com","flock":150,"daily_tally":100,`
+      == `{"number":2,"name":"Hill","email":"hill@example.com","flock":1200,"daily_tally":800,`
         + `"start":"2027-03-03","finish":"2027-03-04",`
-        + `"days":[{"date":"2027-03-03","sheep":100,"status":"planned"},`
-        + `{"date":"2027-03-04","sheep":50,"status":"planned"}]}`
+        + `"days":[{"date":"2027-03-03","sheep":800,"status":"planned"},`
+        + `{"date":"2027-03-04","sheep":400,"status":"planned"}]}`
     expect shown.json_at("counts") == "[]"
   })
 }
@@ -67,7 +68,7 @@ test "runs are listed newest first, a page at a time" {
   with_server(() => {
     ann = contractor("ann")
     for i in 1..=51 {
-      expect ann.post("/runs", plan_json(three_farms(), "Run {i}")).status() == 201
+      expect ann.post("/runs", plan_json(autumn_farms(), "Run {i}")).status() == 201
     }
 
     first = ann.get("/runs")

@@ -7,6 +7,7 @@ import server/scenarios {
 import ./main
 import ./plan { Farm }
 import ./relay
+import ./samples { autumn_farms, farm }
 
 fn token_of(name: Str) -> Text { "a-long-token-for-{name}" }
 
@@ -38,26 +39,12 @@ pub fn contractor(name: Str) -> TestClient {
   as_user(name).with_header("authorization", "Bearer {token_of(name)}")
 }
 
-// A farm where the gang shears 100 a day, whose farmer is at NAME@example.com.
-pub fn farm(name: Str, flock: Int) -> Farm {
-  Farm { name, email: "{name.lower_ascii()}@example.com", flock, daily_tally: 100 }
-}
-
 pub fn plan_json(farms: List<Farm>, name: Str = "Autumn") -> Text {
   json.object().put("name", name).put("start", "2027-03-01").put("farms", farms).finish()
 }
 
-// In dry weather: Glen on March 1 and 2, Hill on the 3rd and 4th, and Isle on the 4th.
-pub fn three_farms() -> List<Farm> { [farm("Glen", 200), farm("Hill", 150), farm("Isle", 50)] }
-
-// The tickets' run. Its dates are the same, with a tally of 800.
-pub fn autumn_farms() -> List<Farm> {
-  farms = [farm("Glen", 1_600), farm("Hill", 1_200), farm("Isle", 400)]
-  farms.map(booked => Farm { ..booked, daily_tally: 800 })
-}
-
 // Plans a run that starts on Monday 2027-03-01, and returns its path.
-pub fn plan_run(client: TestClient, farms: List<Farm> = three_farms()) -> Text {
+pub fn plan_run(client: TestClient, farms: List<Farm> = autumn_farms()) -> Text {
   "/runs/{client.post("/runs", plan_json(farms)).text_at("id")}"
 }
 

@@ -2,14 +2,10 @@
 import time
 import ./letters { Letter }
 import ./plan { Farm, Plan }
+import ./samples { autumn_plan, farm }
 import ./schedule { Rain }
 
-fn a_run() -> Run {
-  farm = Farm { name: "Glen", email: "glen@example.com", flock: 100, daily_tally: 100 }
-  Run {
-    plan: Plan { name: "Spring", start: time.Date { year: 2027, month: 3, day: 1 }, farms: [farm] },
-  }
-}
+fn a_run() -> Run { Run { plan: autumn_plan([farm("Glen", 100)]) } }
 
 fn add_run(edit state: State, contractor: Str, number: Int) {
   state.runs.put((contractor, "{number}"), Private(contractor, a_run()))
@@ -72,7 +68,7 @@ test "only the addresses in a plan can change" {
 
   glen = copy run.plan.farms[0]
   run.plan = each(
-    Plan { ..run.plan, name: "Autumn" },
+    Plan { ..run.plan, name: "Spring" },
     Plan { ..run.plan, start: time.Date { year: 2027, month: 3, day: 2 } },
     Plan { ..run.plan, farms: [Farm { ..glen, name: "Hill" }] },
     Plan { ..run.plan, farms: [Farm { ..glen, flock: 99 }] },

@@ -1,6 +1,7 @@
 import server/scenarios { anonymous, checkpoint, count_writes_containing, kill, start }
 import ./plan { Farm }
-import ./scenes { contractor, farm, plan_run, with_server }
+import ./samples { farm }
+import ./scenes { contractor, plan_run, with_server }
 
 with scenarios
 
@@ -19,11 +20,11 @@ test "the sheet has each day's work, as it stands after rain" {
     expect sheet.header("content-disposition").contains("run-update-1.csv")
     expect rows_in(sheet) == [
       "Date,Number,Farm,Sheep,Flock,Start,Finish,Status",
-      "2027-03-01,1,Glen,100,200,2027-03-01,2027-03-04,planned",
-      "2027-03-04,1,Glen,100,200,2027-03-01,2027-03-04,planned",
-      "2027-03-05,2,Hill,100,150,2027-03-05,2027-03-06,planned",
-      "2027-03-06,2,Hill,50,150,2027-03-05,2027-03-06,planned",
-      "2027-03-06,3,Isle,50,50,2027-03-06,2027-03-06,planned",
+      "2027-03-01,1,Glen,800,1600,2027-03-01,2027-03-04,planned",
+      "2027-03-04,1,Glen,800,1600,2027-03-01,2027-03-04,planned",
+      "2027-03-05,2,Hill,800,1200,2027-03-05,2027-03-06,planned",
+      "2027-03-06,2,Hill,400,1200,2027-03-05,2027-03-06,planned",
+      "2027-03-06,3,Isle,400,400,2027-03-06,2027-03-06,planned",
     ]
   })
 }
