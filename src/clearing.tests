@@ -3,7 +3,7 @@ import json
 import tasks
 import time
 import server/scenarios { anonymous, send_sigterm, start, wait }
-import ./relay { FakeRelay, Relay, bad_address, outage, updates_taken }
+import ./relay { FakeRelay, Relay, bad_address, outage }
 import ./samples { farm }
 import ./scenes { contractor, enter_rain, outbox_of, plan_glen, plan_run, with_faulty_relay }
 
@@ -31,7 +31,7 @@ test "a run's contractor can clear its failed emails, and a waiting one still go
     expect outbox_of(ann.get("{path}/outbox")) == ["2 waiting"]
     Relay.fault = none
     wait(15m)
-    expect updates_taken(Relay.copies) == ["2"]
+    expect Relay.updates_taken() == [2]
   })
 }
 
@@ -64,7 +64,7 @@ test "clearing 10,000 failed emails lets rain be entered in another run" {
     taken = ann.post("{path}/rain", `{"date":"2027-03-01"}`)
     expect taken.status() == 201 and taken.int_at("revision") == 1
     wait(1m)
-    expect updates_taken(Relay.copies) == ["1"]
+    expect Relay.updates_taken() == [1]
   })
 }
 

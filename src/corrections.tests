@@ -48,13 +48,6 @@ fn unsent(client: TestClient, path: Str) -> List<Text> {
 
 fn bounce(name: Str) -> Fault { Fault { ..bad_address, to: "{name}@example.com" } }
 
-// The emails that the relay has taken, oldest first, as in "hill 2".
-fn taken() -> List<Text> {
-  Relay.copies.filter(email => email.is_taken).map(email => {
-    "{email.to.trim_suffix("@example.com")} {email.subject.cut_last(' ').1 else ""}"
-  })
-}
-
 test "1. caught early" {
   with_server(() => {
     var ann = contractor("ann"), since = checkpoint()
@@ -65,7 +58,7 @@ test "1. caught early" {
 
     start_of_rain = checkpoint()
     rain_at(ann, path, 4, [2])
-    expect new_emails(edit since) == ["hill: 3 to 4, now 3 to 6", "isle: 4, now 6"]
+    expect new_emails(edit since) == ["Hill 3 to 4, now 3 to 6", "Isle 4, now 6"]
     expect start_of_rain.outgoing_calls("MAIL").size == 2
   })
 }
@@ -78,7 +71,7 @@ test "2. a bounce" {
     Relay.fault = bounce("hil")
     rain_at(ann, path, 4, [2])
     wait(1m)
-    expect taken() == ["isle 1"] and unsent(ann, path) == ["hil 1 failed"]
+    expect Relay.labels_taken() == ["isle 1"] and unsent(ann, path) == ["hil 1 failed"]
     text = ann.get("{path}/outbox").text_at("emails.0.text")
     if is_cleared { expect ann.delete("{path}/outbox").int_at("cleared") == 1 }
 
@@ -86,9 +79,9 @@ test "2. a bounce" {
     wait(1h)
     expect unsent(ann, path).is_empty()
     if is_cleared {
-      expect taken() == ["isle 1", "hill 2"]
+      expect Relay.labels_taken() == ["isle 1", "hill 2"]
     } else {
-      expect taken() == ["isle 1", "hill 1", "hill 2"]
+      expect Relay.labels_taken() == ["isle 1", "hill 1", "hill 2"]
       expect Relay.copies[1].subject == "New shearing dates: Autumn, update 1"
       expect Relay.copies[1].text.ends_with("\n\n{text}")
     }
@@ -111,9 +104,9 @@ test "3. the relay is down" {
     start([])
     var since = copy restart
     expect new_emails(edit since)[..3]
-      == ["hill: 3 to 4, now 3 to 6", "hill: 3 to 6, now 3 to 8", "hill: 3 to 4, now 3 to 8"]
+      == ["Hill 3 to 4, now 3 to 6", "Hill 3 to 6, now 3 to 8", "Hill 3 to 4, now 3 to 8"]
     wait(1h)
-    expect updates_in(inbox(restart, "hill")) == ["1", "2", "3"]
+    expect updates_in(inbox(restart, "hill")) == [1, 2, 3]
     expect inbox(restart, "hil").is_empty()
   })
 }
@@ -157,7 +150,7 @@ test "5. nothing else changes" {
     expect ann.get(second).body == other_board and other_board.contains("hil@example.com")
 
     expect ann.delete("{path}/counts/2027-03-03").status() == 200
-    expect new_emails(edit since) == ["hill: 3, now 3 to 4"]
+    expect new_emails(edit since) == ["Hill 3, now 3 to 4"]
     kill()
     start([])
     expect ann.get(path).text_at("farms.1.email") == "hill@example.com"
@@ -206,14 +199,6 @@ test "a correction is done once for each idempotency key, and an open board hear
 
 // ## A correction's own email
 
-// What the relay has taken for NAME@example.com, oldest first, as in "2: Hill 3 to 4, now 3 to 6".
-fn heard_by(name: Str) -> List<Text> {
-  Relay.copies.filter(email => email.is_taken and email.to == "{name}@example.com").map(email => {
-    update = email.subject.trim_prefix("New shearing dates: Autumn, update ")
-    "{update}: {scenes.moves_in(email.text).join("; ")}"
-  })
-}
-
 test "a corrected farmer is told once that their farm has moved, after any email that bounced" {
   has_bounced = each(false, true)
   with_faulty_relay(() => {
@@ -228,10 +213,10 @@ test "a corrected farmer is told once that their farm has moved, after any email
     }
 
     updates: List<Int> = if has_bounced { [1, 2] } else { [2] }
-    expect heard_by("hill") == updates.map(update => "{update}: Hill 3 to 4, now 3 to 6")
+    expect Relay.heard_by("hill") == updates.map(update => "{update}: Hill 3 to 4, now 3 to 6")
     expect Relay.copies.last() is some(email)
       and email.text.contains("\n\nYour shearing has moved since it was first planned.\n\nHill\n")
-    expect heard_by("isle") == ["1: Isle 4, now 6"] and unsent(ann, path).is_empty()
+    expect Relay.heard_by("isle") == ["1: Isle 4, now 6"] and unsent(ann, path).is_empty()
   })
 }
 
@@ -245,13 +230,13 @@ test "a correction emails nobody if its farm is as first planned, or is finished
 
     rain_at(ann, path, 4, [2])
     _ = correct_farm(ann, path, 1, "glen")
-    expect new_emails(edit since) == ["isle: 4, now 6"]
+    expect new_emails(edit since) == ["Isle 4, now 6"]
 
     counted = ann.post("{path}/counts", `{"date":"2027-03-03","farms":[{"number":2,"sheep":1200}]}`)
     expect counted.text_at("farms.1.finish") == "2027-03-03"
     wait(1m)
     _ = correct_farm(ann, path, 2, "hill")
-    expect new_emails(edit since) == ["isle: 6, now 4"]
+    expect new_emails(edit since) == ["Isle 6, now 4"]
 
     // Isle has moved, and has moved back.
     _ = correct_farm(ann, path, 3, "isle")
@@ -270,9 +255,9 @@ test "two farmers whose addresses were swapped are each told of their own farm" 
 
     Relay.fault = none
     wait(15m)
-    expect heard_by("glen")
+    expect Relay.heard_by("glen")
       == ["1: Hill 3 to 4, now 5 to 6", "1: Glen 1 to 2, now 3 to 4", "2: Glen 1 to 2, now 3 to 4"]
-    expect heard_by("hill") == ["3: Hill 3 to 4, now 5 to 6"]
+    expect Relay.heard_by("hill") == ["3: Hill 3 to 4, now 5 to 6"]
   })
 }
 
@@ -289,7 +274,7 @@ test "a farmer is told of a farm whose email was overtaken, and can be told agai
     }
 
     wait(1m)
-    expect heard_by("glen")
+    expect Relay.heard_by("glen")
       == ["2: Glen 1 to 2, now 3 to 4", "3: Isle 4, now 6", "4: Isle 4, now 6"]
     expect unsent(ann, path) == ["glne 1 failed"]
   })
@@ -306,7 +291,7 @@ test "a correction's old dates are those of the flocks as they were booked" {
     // Glen's flock has changed but its dates haven't, and nor have Isle's.
     for number in 1..=3 { _ = correct_farm(ann, path, number, "skye") }
     wait(1m)
-    expect heard_by("skye") == ["3: Hill 3 to 4, now 2 to 3"]
+    expect Relay.heard_by("skye") == ["3: Hill 3 to 4, now 2 to 3"]
   })
 }
 
@@ -329,7 +314,7 @@ test "every email that bounced is passed on, in order and ahead of later ones" {
 
     Relay.fault = none
     wait(1h)
-    expect taken() == ["Isle 1", "Isle 2", "Isle 3", "Isle 4"]
+    expect Relay.labels_taken() == ["Isle 1", "Isle 2", "Isle 3", "Isle 4"]
     expect unsent(ann, other) == ["ISEL 1 failed"]
   })
 }
@@ -353,7 +338,7 @@ test "nothing is passed on until the last farm leaves the address, whatever its 
 
     _ = correct_farm(ann, path, 3, "hill")
     wait(1m)
-    expect taken() == ["hill 1"]
+    expect Relay.labels_taken() == ["hill 1"]
   })
 }
 
@@ -389,10 +374,10 @@ test "an email that's passed on gets five fresh copies, even in the middle of a 
     _ = correct_farm(ann, path, 3, "skye")
 
     wait(4h, jumps: 48)
-    expect Relay.copies.map(email => "{email.to} {email.subject.last_bytes(1)}")
-      == List<Text>.filled(copies_before, "isle@example.com 1")
-        + List<Text>.filled(5, "skye@example.com 1")
-        + List<Text>.filled(5, "skye@example.com 2")
+    expect Relay.copies.map(email => email.label())
+      == List<Text>.filled(copies_before, "isle 1")
+        + List<Text>.filled(5, "skye 1")
+        + List<Text>.filled(5, "skye 2")
     expect Set.of(Relay.copies.map(email => email.message_id)).size == 3
     expect unsent(ann, path) == ["skye 1 failed", "skye 2 failed"]
   })
@@ -407,7 +392,7 @@ test "an email that's passed on and back again is sent once" {
     for name in ["skye", "isle", "skye", "isle"] { _ = correct_farm(ann, path, 3, name) }
     Relay.fault = none
     wait(1h)
-    expect taken() == [1, 2, 3, 4, 5, 6].map(update => "isle {update}")
+    expect Relay.labels_taken() == [1, 2, 3, 4, 5, 6].map(update => "isle {update}")
   })
 }
 
@@ -425,7 +410,7 @@ test "emails that are passed on to another farm's address take their places amon
     expect unsent(ann, path) == in_order.map(it => "{it} waiting")
     Relay.fault = none
     wait(1h)
-    expect taken() == in_order and unsent(ann, path).is_empty()
+    expect Relay.labels_taken() == in_order and unsent(ann, path).is_empty()
     expect Relay.copies.map(email => email.text.contains("Isle"))
       == [true, false, false, true, true]
   })
@@ -452,14 +437,14 @@ test "an email isn't passed on to an address that has been sent a newer one" {
     Relay.fault = bounce("hil")
     for (date, number) in [(4, 3), (4, 2), (6, 2)] { rain_at(ann, path, date, [number]) }
     wait(1m)
-    expect taken() == ["hill 2", "hill 3"]
+    expect Relay.labels_taken() == ["hill 2", "hill 3"]
     expect unsent(ann, path) == ["hil 1 failed", "hil 3 failed"]
 
     power_loss()
     start([])
     _ = correct_farm(ann, path, 3, "HILL")
     wait(1h)
-    expect taken() == ["hill 2", "hill 3", "HILL 3", "HILL 4"]
+    expect Relay.labels_taken() == ["hill 2", "hill 3", "HILL 3", "HILL 4"]
     expect unsent(ann, path) == ["hil 1 failed"]
   })
 }
@@ -479,7 +464,7 @@ test "a newer email holds an older one back just if a try got as far as its reci
     Relay.fault = none
     wait(15m, jumps: 5)
     is_held_back = step is :recipient | :data | :text
-    expect taken().has("hill 1") != is_held_back
+    expect Relay.labels_taken().has("hill 1") != is_held_back
     expect unsent(ann, path).has("hil 1 failed") == is_held_back
   })
 }
@@ -499,7 +484,7 @@ test "a newer email holds an older one back during its try, and after a crash cu
     _ = correct_farm(ann, path, 3, "hill")
     Relay.fault = none
     wait(1h)
-    expect taken() == ["hill 2", "hill 3"] and unsent(ann, path) == ["hil 1 failed"]
+    expect Relay.labels_taken() == ["hill 2", "hill 3"] and unsent(ann, path) == ["hil 1 failed"]
   })
 }
 
@@ -515,7 +500,8 @@ test "an email isn't passed on if the relay took a newer one for the old address
 
     _ = correct_farm(ann, path, 3, "skye")
     wait(1h)
-    expect taken() == ["isle 2", "skye 3", "skye 4"] and unsent(ann, path) == ["isle 1 failed"]
+    expect Relay.labels_taken() == ["isle 2", "skye 3", "skye 4"]
+      and unsent(ann, path) == ["isle 1 failed"]
   })
 }
 
@@ -533,7 +519,7 @@ test "an email isn't passed back to an earlier address that was offered a newer 
     // The one that stays is still tried where it is.
     Relay.fault = none
     wait(1h)
-    expect taken().sorted() == ["isle 2", "isle 3", "isle 4", "skye 1"]
+    expect Relay.labels_taken().sorted() == ["isle 2", "isle 3", "isle 4", "skye 1"]
   })
 }
 
@@ -550,7 +536,7 @@ test "a slow try from before a correction was undone isn't overtaken by a newer 
 
     rain_at(ann, path, 6, [3])
     wait(10m)
-    expect taken() == ["skye 1", "skye 2", "isle 1", "isle 3", "isle 4"]
+    expect Relay.labels_taken() == ["skye 1", "skye 2", "isle 1", "isle 3", "isle 4"]
   })
 }
 
@@ -575,9 +561,9 @@ test "a try that ended at the greeting holds nothing back, though the address ch
     Relay.fault = none
     start([])
     wait(15m)
-    expect heard_by("isle")
+    expect Relay.heard_by("isle")
       == ["1: Isle 4, now 6", "2: Isle 6, now 8", "3: Isle 4, now 8", "4: Isle 4, now 8"]
-    expect heard_by("other").is_empty() and unsent(ann, path).is_empty()
+    expect Relay.heard_by("other").is_empty() and unsent(ann, path).is_empty()
   })
 }
 
@@ -615,7 +601,7 @@ test "a try that has ended short of the recipient holds nothing back, whatever c
 
     Relay.fault = none
     wait(15m, jumps: 5)
-    expect taken() == List.filled_by(5 + during_try.size, at => "isle {at + 1}")
+    expect Relay.labels_taken() == List.filled_by(5 + during_try.size, at => "isle {at + 1}")
   })
 }
 
@@ -658,7 +644,7 @@ test "corrections and rain that arrive together leave every email with the last 
     wait(1s)
     set_peer("smtp", :ok)
     wait(15m, jumps: 5)
-    expect updates_in(inbox(since, name)) == ["1", "2", "3", "4"]
+    expect updates_in(inbox(since, name)) == [1, 2, 3, 4]
     expect since.outgoing_calls("MAIL").size == 4
   })
 }
@@ -686,7 +672,7 @@ test "whatever fails, the new address gets both of its emails, each under one Me
     expect inbox(since, "isle").is_empty() and unsent(ann, path).is_empty()
     var copies = inbox(since, "skye")
     copies.dedup_by(email => email.header("message-id"))
-    expect updates_in(copies) == ["1", "2"]
+    expect updates_in(copies) == [1, 2]
   })
 }
 
@@ -734,6 +720,6 @@ test "in a new run, an address that was never emailed holds nothing back" {
     wait(1m)
     _ = correct_farm(ann, path, 3, "glen")
     wait(1m)
-    expect taken() == ["glen 1", "glen 2", "glen 3"]
+    expect Relay.labels_taken() == ["glen 1", "glen 2", "glen 3"]
   })
 }

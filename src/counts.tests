@@ -46,11 +46,11 @@ test "1. a slow day, then a fast one" {
     expect ann.get(path).json_at("counts")
       == `[{"date":"2027-03-01","farms":[{"number":1,"sheep":650,"left":950}]}]`
     expect new_emails(edit since, "The gang's count for Mon 1 Mar 2027 has moved your shearing.")
-      == ["glen: 1 to 2, now 1 to 3", "isle: 4, now 4 to 5"]
+      == ["Glen 1 to 2, now 1 to 3", "Isle 4, now 4 to 5"]
 
     expect enter_count(ann, path, 2, [shore(1, 950)]).days()
       == ["1: 650 counted, 2: 950 counted", "3: 800, 4: 400", "4: 400"]
-    expect new_emails(edit since) == ["isle: 4 to 5, now 4"]
+    expect new_emails(edit since) == ["Isle 4 to 5, now 4"]
   })
 }
 
@@ -60,11 +60,11 @@ test "2. a short flock" {
     path = plan_run(ann)
     link = ann.post("{path}/gang-link", "").text_at("path")
     _ = enter_count(ann, path, 1, [shore(1, 1_000)])
-    expect new_emails(edit since) == ["hill: 3 to 4, now 2 to 4"]
+    expect new_emails(edit since) == ["Hill 3 to 4, now 2 to 4"]
 
     short = enter_count(ann, path, 2, [shore(1, 500, left: 0), shore(2, 1_200)])
     expect short.farms[0].flock == 1_500 and short.days()[2] == "3: 400"
-    expect new_emails(edit since) == ["isle: 4, now 3"]
+    expect new_emails(edit since) == ["Isle 4, now 3"]
 
     sheet = ann.get("{path}/sheet").body
     expect sheet.trim_prefix("\u{feff}").lines() == [
@@ -94,7 +94,7 @@ test "3. afternoon rain" {
       _ = new_emails(edit since)
       _ = enter_count(ann, path, 1, [shore(1, 800)])
       expect new_emails(edit since)
-        == ["glen: 3 to 4, now 1 to 3", "hill: 5 to 6, now 4 to 5", "isle: 6, now 5"]
+        == ["Glen 3 to 4, now 1 to 3", "Hill 5 to 6, now 4 to 5", "Isle 6, now 5"]
     } else {
       _ = enter_count(ann, path, 1, [shore(1, 800)])
       expect new_emails(edit since).is_empty()
@@ -115,21 +115,21 @@ test "4. a breakdown, and late rain" {
     glen = "1: 800 assumed, 2: 800 assumed"
     idle = enter_count(ann, path, 3, [])
     expect idle.days() == [glen, "4: 800, 5: 400", "5: 400"]
-    expect new_emails(edit since) == ["hill: 3 to 4, now 4 to 5", "isle: 4, now 5"]
+    expect new_emails(edit since) == ["Hill 3 to 4, now 4 to 5", "Isle 4, now 5"]
 
     expect ann.post("{path}/rain", `{"date":"2027-03-01"}`).status() == 201
     expect board_at(ann, path).farms == idle.farms and new_emails(edit since).is_empty()
 
     expect enter_count(ann, path, 3, [shore(2, 800)]).days()
       == [glen, "3: 800 counted, 4: 400", "4: 400"]
-    expect new_emails(edit since) == ["hill: 4 to 5, now 3 to 4", "isle: 5, now 4"]
+    expect new_emails(edit since) == ["Hill 4 to 5, now 3 to 4", "Isle 5, now 4"]
 
     reopened = withdraw_count(ann, path, 3)
     expect reopened.revision == 4 and reopened.counts.is_empty()
     expect reopened.days() == ["3: 800, 4: 800", "5: 800, 6: 400", "6: 400"]
     opening = "The gang's count for Wed 3 Mar 2027 was withdrawn, which has moved your shearing."
     expect new_emails(edit since, opening)
-      == ["glen: 1 to 2, now 3 to 4", "hill: 3 to 4, now 5 to 6", "isle: 4, now 6"]
+      == ["Glen 1 to 2, now 3 to 4", "Hill 3 to 4, now 5 to 6", "Isle 4, now 6"]
   })
 }
 
@@ -147,7 +147,7 @@ test "5. more sheep than were booked" {
     fewer = enter_count(ann, path, 2, [shore(1, 800, left: 100)])
     expect fewer.revision == 2 and fewer.counts.size == 1 and fewer.farms[0].flock == 1_700
     expect new_emails(edit since)
-      == ["glen: 1 to 4, now 1 to 3", "hill: 4 to 5, now 3 to 4", "isle: 5 to 6, now 4 to 5"]
+      == ["Glen 1 to 4, now 1 to 3", "Hill 4 to 5, now 3 to 4", "Isle 5 to 6, now 4 to 5"]
 
     expect withdraw_count(ann, path, 2).farms == first_planned.farms
   })
@@ -264,7 +264,7 @@ test "a count and its emails outlast a power failure" {
     set_peer("smtp", :ok)
     start([])
     expect board_at(ann, path) == counted
-    expect new_emails(edit since) == ["hill: 3 to 4, now 4 to 5", "isle: 4, now 5"]
+    expect new_emails(edit since) == ["Hill 3 to 4, now 4 to 5", "Isle 4, now 5"]
   })
 }
 

@@ -3,7 +3,7 @@ import server/scenarios {
   checkpoint, day, move_clock, power_loss, send_sigterm, set_disk_fault, set_peer, start, wait,
   wait_for,
 }
-import ./relay { Answer, FakeRelay, Fault, Relay, Step, outage, updates_taken }
+import ./relay { Answer, FakeRelay, Fault, Relay, Step, outage }
 import ./samples { autumn_farms, farm }
 import ./scenes {
   contractor, enter_rain, inbox, outbox_of, plan_glen, plan_run, updates_in, with_faulty_relay,
@@ -11,12 +11,6 @@ import ./scenes {
 }
 
 with scenarios, Relay = FakeRelay {}
-
-// The updates whose whole text the relay has been given, oldest first.
-fn given() -> List<Text> { Relay.copies.map(email => email.subject.last_bytes(1)) }
-
-// The updates that the relay has taken, oldest first.
-fn taken() -> List<Text> { updates_taken(Relay.copies) }
 
 test "a day of a relay that's down or busy gives up nothing" {
   with_server(() => {
@@ -30,7 +24,7 @@ test "a day of a relay that's down or busy gives up nothing" {
     since = checkpoint()
     set_peer("smtp", :ok)
     wait(15m)
-    expect updates_in(inbox(since, "glen")) == ["1", "2"]
+    expect updates_in(inbox(since, "glen")) == [1, 2]
     expect outbox_of(ann.get("{path}/outbox")).is_empty()
   })
 }
@@ -46,7 +40,7 @@ test "a day of a refused sign-in gives up nothing" {
 
     Relay.fault = none
     wait(15m)
-    expect taken() == ["1", "2"]
+    expect Relay.updates_taken() == [1, 2]
     expect outbox_of(ann.get("{path}/outbox")).is_empty()
   })
 }
@@ -62,7 +56,7 @@ test "a refused email is given up once a newer one is waiting" {
 
     enter_rain(ann, path, 2)
     wait(15m)
-    expect taken() == ["2"]
+    expect Relay.updates_taken() == [2]
     expect Relay.copies.last() is some(email)
       and email.text.contains("Old dates: Wed 3 Mar 2027\nNew dates: Fri 5 Mar 2027")
     expect outbox_of(ann.get("{path}/outbox")) == ["1 failed"]
@@ -80,7 +74,7 @@ test "if every email is refused, the newest is kept until the relay recovers" {
 
     Relay.fault = none
     wait(15m)
-    expect taken() == ["3"]
+    expect Relay.updates_taken() == [3]
     expect outbox_of(ann.get("{path}/outbox")) == ["1 failed", "2 failed"]
   })
 }
@@ -109,7 +103,7 @@ test "a plain 550 to every recipient fails nothing, and each email goes once the
     Relay.fault = none
     wait(15m)
     expect Relay.copies.map(email => email.to).sorted() == autumn_farms().map(it => it.email)
-    expect taken() == ["1", "1", "1"] and outbox_of(ann.get("{path}/outbox")).is_empty()
+    expect Relay.updates_taken() == [1, 1, 1] and outbox_of(ann.get("{path}/outbox")).is_empty()
   })
 }
 
@@ -124,7 +118,8 @@ test "an address that gets a plain 550 is waiting until its week is up" {
       wait(1m)
       move_clock(day * days)
       wait(15m)
-      expect taken() == ["1", "1"] and outbox_of(ann.get("{path}/outbox")) == ["1 {status}"]
+      expect Relay.updates_taken() == [1, 1]
+        and outbox_of(ann.get("{path}/outbox")) == ["1 {status}"]
     }
   })
 }
@@ -150,13 +145,13 @@ test "an email that's never confirmed is given up after five copies, even across
     path = plan_glen(ann)
     Relay.fault = Fault { step: :text, answer: :hang_up, subject: "update 1" }
     for update in 1..=2 { enter_rain(ann, path, update) }
-    wait_for(1m, () => given().size == 2)
+    wait_for(1m, () => Relay.updates_given().size == 2)
     send_sigterm()
-    expect given().size == 2
+    expect Relay.updates_given().size == 2
     start([])
 
     wait(1h)
-    expect given() == ["1", "1", "1", "1", "1", "2"]
+    expect Relay.updates_given() == [1, 1, 1, 1, 1, 2]
     expect Set.of(Relay.copies[..5].map(email => email.message_id)).size == 1
     expect outbox_of(ann.get("{path}/outbox")) == ["1 failed"]
   })
@@ -173,7 +168,7 @@ test "an email that's confirmed at its fifth copy counts as sent, after any numb
     Relay.fault = none
 
     wait(1h)
-    expect given().size == 5 and taken() == ["1"]
+    expect Relay.updates_given().size == 5 and Relay.updates_taken() == [1]
     expect outbox_of(ann.get("{path}/outbox")).is_empty()
   })
 }
@@ -219,8 +214,8 @@ test "a refusal of the email makes way for a newer one, and no other trouble doe
     wait(15m, jumps: 5)
 
     fails_first = is_final(step, trouble) or (has_newer and is_refusal(step, trouble))
-    updates: List<Text> = if has_newer { ["1", "2"] } else { ["1"] }
-    expect taken() == if fails_first { updates[1..] } else { updates }
+    updates: List<Int> = if has_newer { [1, 2] } else { [1] }
+    expect Relay.updates_taken() == if fails_first { updates[1..] } else { updates }
     expect outbox_of(ann.get("{path}/outbox")) == if fails_first { ["1 failed"] } else { [] }
   })
 }
@@ -251,7 +246,7 @@ test "refused emails make way within 15 minutes, though a thousand are being ref
     wait(1m)
     enter_rain(ann, paths[4], 2)
     wait(15m, jumps: 15)
-    expect taken() == List.filled(200, "2")
+    expect Relay.updates_taken() == List.filled(200, 2)
   })
 }
 
@@ -326,14 +321,14 @@ type Spells = List<Spell> where it.size <= 4
 
 // The ticket's rules, on plain lists of a farmer's updates.
 type Model {
-  waiting: List<Text>,
-  failed: List<Text> = [],
-  given: List<Text> = [],
+  waiting: List<Int>,
+  failed: List<Int> = [],
+  given: List<Int> = [],
   unconfirmed: Int = 0,
 }
 
 fn Model.try_once(edit self, trouble_at: (Step, Trouble)?) {
-  update = copy @waiting[0]
+  update = @waiting[0]
   (step, trouble) = trouble_at else {
     @given.push(update)
     return @go_on()
@@ -360,7 +355,7 @@ fn try_spells(spells: [Spell]) {
     path = plan_glen(ann)
     Relay.fault = outage
     for update in 1..=3 { enter_rain(ann, path, update) }
-    var model = Model { waiting: ["1", "2", "3"] }
+    var model = Model { waiting: [1, 2, 3] }
 
     for spell in spells {
       trouble_at = match spell.meeting {
@@ -385,7 +380,7 @@ fn try_spells(spells: [Spell]) {
         start([])
       }
 
-      expect Relay.next_faults.is_empty() and given() == model.given
+      expect Relay.next_faults.is_empty() and Relay.updates_given() == model.given
       expect outbox_of(ann.get("{path}/outbox"))
         == model.failed.map(it => "{it} failed") + model.waiting.map(it => "{it} waiting")
     }
@@ -427,13 +422,13 @@ test "a copy counts if the relay stays silent, even if a shutdown ends the wait"
     Relay.fault = Fault { step: :text, answer: :silence, subject: "update 1" }
     for update in 1..=2 { enter_rain(ann, path, update) }
     if stops_after > 0 {
-      while given().size < stops_after { wait(5m, jumps: 2) }
+      while Relay.updates_given().size < stops_after { wait(5m, jumps: 2) }
       send_sigterm()
       start([])
     }
 
     wait(2h, jumps: 24)
-    expect given() == ["1", "1", "1", "1", "1", "2"]
+    expect Relay.updates_given() == [1, 1, 1, 1, 1, 2]
     expect outbox_of(ann.get("{path}/outbox")) == ["1 failed"]
   })
 }
@@ -444,13 +439,13 @@ test "a full or failing disk lets no more copies through" {
     path = plan_glen(ann)
     Relay.fault = Fault { step: :text, answer: :hang_up }
     enter_rain(ann, path, 1)
-    wait_for(1m, () => given().size == 2)
+    wait_for(1m, () => Relay.updates_given().size == 2)
     set_disk_fault(each(:full, :error))
     wait(1h)
     set_disk_fault(:ok)
 
     wait(1h)
-    expect given().size == 5
+    expect Relay.updates_given().size == 5
     expect outbox_of(ann.get("{path}/outbox")) == ["1 failed"]
   })
 }

@@ -1,10 +1,11 @@
 import tasks
 import server/scenarios {
-  Checkpoint, PeerResponse, Reply, checkpoint, day, kill, last_as_reply, listen_at,
-  mail_relay_address, move_clock, power_loss, set_peer, start, wait, write_bytes,
+  Checkpoint, PeerResponse, checkpoint, day, kill, last_as_reply, listen_at, mail_relay_address,
+  move_clock, power_loss, set_peer, start, wait, write_bytes,
 }
+import ./emails { moves_in }
 import ./plan { Farm }
-import ./relay { FakeRelay, Relay, bad_address, outage, updates_taken }
+import ./relay { FakeRelay, Relay, bad_address, outage }
 import ./samples { farm }
 import ./scenes {
   contractor, dates_on, inbox, outbox_of, plan_glen, plan_run, updates_in, with_faulty_relay,
@@ -98,7 +99,7 @@ test "after an outage and a power failure, a farmer's emails arrive in order" {
     set_peer("smtp", :ok)
     wait(1h)
     for name in ["glen", "hill", "isle"] {
-      expect updates_in(inbox(since, name)) == ["1", "2", "3", "4", "5"]
+      expect updates_in(inbox(since, name)) == [1, 2, 3, 4, 5]
     }
 
     expect ann.get("{path}/outbox").int_at("emails.size") == 0
@@ -125,7 +126,7 @@ test "an email that's refused, or can't go for a week, is shown as failed and ho
     Relay.fault = none
     _ = ann.post("{path}/rain", `{"date":"2027-03-02"}`)
     wait(15m)
-    expect updates_taken(Relay.copies) == ["2"]
+    expect Relay.updates_taken() == [2]
   })
 }
 
@@ -166,14 +167,6 @@ type ReportId = Int where 1 <= it <= 4
 type Step = rain_everywhere(MarchDay) | rain_at(MarchDay, FarmNumber) | withdraw(ReportId)
 type Steps = List<Step> where it.size <= 6
 
-// Reads the days of the month from a line such as "Old dates: Wed 3 Mar 2027", as `dates_on` has
-// them.
-fn dates_in(email: Reply, label: Str) -> Text {
-  line = email.body.lines().first_where(line => line.starts_with(label)) else return "none"
-  days = line.words().filter_map(word => word.to_int()).filter(number => number != 2027)
-  "03-{days[0].zero_pad(2)}..03-{days[days.size - 1].zero_pad(2)}"
-}
-
 test "each farmer's emails match what changed on the board" (steps: Steps) {
   set_time_limit(5m)
   with_server(() => {
@@ -190,9 +183,9 @@ test "each farmer's emails match what changed on the board" (steps: Steps) {
 
       wait(3s)
       now = dates_on(ann.get(path))
-      for at, name in ["glen", "hill", "isle"] {
-        told = inbox(since, name).map(email => (dates_in(email, "Old"), dates_in(email, "New")))
-        expect if was[at] == now[at] { told.is_empty() } else { told == [(was[at], now[at])] }
+      for at, name in ["Glen", "Hill", "Isle"] {
+        told = inbox(since, name.lower_ascii()).map(email => moves_in(email.body).join("; "))
+        expect told == if was[at] == now[at] { [] } else { ["{name} {was[at]}, now {now[at]}"] }
       }
     }
   })
@@ -239,7 +232,7 @@ test "a farmer's newest email outlasts nearly a week of a relay that's down, bus
     since = checkpoint()
     set_peer("smtp", :ok)
     wait(15m)
-    expect updates_in(inbox(since, "glen")) == ["1"]
+    expect updates_in(inbox(since, "glen")) == [1]
   })
 }
 
@@ -275,7 +268,7 @@ fn try_turns(turns: [Turn]) {
   with_faulty_relay(() => {
     ann = contractor("ann")
     path = plan_glen(ann)
-    var revision = 0, waiting = List<Text>(), failed = List<Text>()
+    var revision = 0, waiting = List<Int>(), failed = List<Int>()
     for turn in turns {
       Relay.copies.clear()
       Relay.fault = match turn.relay {
@@ -287,12 +280,12 @@ fn try_turns(turns: [Turn]) {
       for _ in 0..turn.reports {
         _ = ann.post("{path}/rain", "\{\"date\":\"2027-03-{(1 + 2 * revision).zero_pad(2)}\"}")
         revision += 1
-        waiting.push("{revision}")
+        waiting.push(revision)
       }
 
       wait(15m, jumps: 15)
       match turn.relay {
-        :up => expect updates_taken(Relay.copies) == replace(edit waiting, [])
+        :up => expect Relay.updates_taken() == replace(edit waiting, [])
         :down => {}
         :refusing => failed.append(replace(edit waiting, []))
       }

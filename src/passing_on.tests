@@ -6,12 +6,12 @@ import server/private_rows { Private }
 import server/saved_state { Tx }
 import ./access
 import ./corrections
+import ./emails { moves_in, update_in }
 import ./outbox { Deliveries, LetterId }
 import ./plan
 import ./rain { NewReport }
 import ./run { Run }
 import ./samples { autumn_plan, farm }
-import ./scenes
 import ./state { State }
 
 const addresses: List<Text> = ["a@example.com", "b@example.com", "B@example.com", "c@example.com"]
@@ -69,7 +69,7 @@ type World {
 }
 
 fn email_in(entry: outbox.Entry) -> Email {
-  update = entry.letter.subject.cut_last(' ').1?.to_int() else panic("it ends with a number")
+  update = update_in(entry.letter.subject)
   Email { to: entry.letter.to, update, text: entry.letter.text, has_failed: entry.has_failed }
 }
 
@@ -151,7 +151,7 @@ fn World.correct(edit self, at: Position, to: Str) {
   expect written.to == to and not written.has_failed
   now = run.dates()[at]
   days = [now.start, now.finish].map(day => time.Date.from_day_number(day))
-  expect scenes.moves_in(written.text)
+  expect moves_in(written.text)
     == ["Glen{at} {2 * at + 1} to {2 * at + 2}, now {days[0].day} to {days[1].day}"]
   @model.outbox.push(written)
 }

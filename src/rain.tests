@@ -10,7 +10,7 @@ test "rain at one farm pushes back the rest of the run, and outlasts a power fai
     path = plan_run(ann)
     revised = ann.post("{path}/rain", `{"date":"2027-03-04","farms":[2]}`)
     expect revised.status() == 201
-    expect dates_on(revised) == ["03-01..03-02", "03-03..03-06", "03-06..03-06"]
+    expect dates_on(revised) == ["1 to 2", "3 to 6", "6"]
     expect revised.json_at("rain") == `[{"id":1,"date":"2027-03-04","farms":[2]}]`
 
     power_loss()
@@ -23,7 +23,7 @@ test "a report that names no farms is for all of them" {
   with_server(() => {
     ann = contractor("ann")
     revised = ann.post("{plan_run(ann)}/rain", `{"date":"2027-03-02"}`)
-    expect dates_on(revised) == ["03-01..03-04", "03-05..03-06", "03-06..03-06"]
+    expect dates_on(revised) == ["1 to 4", "5 to 6", "6"]
     expect revised.json_at("rain.0.farms") == "[1,2,3]"
   })
 }
@@ -62,7 +62,7 @@ test "reports that arrive together all count" {
       ann.post("{path}/rain", "\{\"date\":\"2027-03-0{1 + 2 * i}\"}")
     }))
 
-    expect dates_on(ann.get(path)) == ["03-07..03-07"]
+    expect dates_on(ann.get(path)) == ["7"]
   })
 }
 
@@ -73,9 +73,9 @@ test "withdrawing a report undoes that one alone" {
     for _ in 0..2 { _ = ann.post("{path}/rain", `{"date":"2027-03-01"}`) }
 
     expect contractor("bo").delete("{path}/rain/1").status() == 404
-    expect dates_on(ann.delete("{path}/rain/1")) == ["03-03..03-03"]
+    expect dates_on(ann.delete("{path}/rain/1")) == ["3"]
     expect ann.delete("{path}/rain/1").status() == 404
-    expect dates_on(ann.delete("{path}/rain/2")) == ["03-01..03-01"]
+    expect dates_on(ann.delete("{path}/rain/2")) == ["1"]
   })
 }
 
@@ -87,6 +87,6 @@ test "a withdrawn report's id isn't used again, so a repeated withdrawal takes n
     _ = ann.delete("{path}/rain/1")
     expect ann.post("{path}/rain", `{"date":"2027-03-01"}`).int_at("rain.0.id") == 3
     expect ann.delete("{path}/rain/1").status() == 404
-    expect dates_on(ann.get(path)) == ["03-03..03-03"]
+    expect dates_on(ann.get(path)) == ["3"]
   })
 }

@@ -4,6 +4,7 @@
 import net
 import streams
 import tasks
+import ./emails { moves_in, update_in }
 
 // The server's settings for this relay.
 pub const address = "SMTP=127.0.0.1:2525"
@@ -65,9 +66,26 @@ pub FakeRelay is Relay {
   fn record(edit self, take email: Copy) { @copies.push(email) }
 }
 
-// The updates that the relay has taken, oldest first.
-pub fn updates_taken(copies: [Copy]) -> List<Text> {
-  copies.filter(email => email.is_taken).map(email => email.subject.cut_last(' ').1 else "")
+// Whom it's to at example.com, and its update, as in "hill 2".
+pub fn Copy.label(self) -> Text { "{@to.trim_suffix("@example.com")} {update_in(@subject)}" }
+
+// The emails that the relay has taken. This list and those below have the oldest first.
+fn FakeRelay.taken(self) -> List<Copy> { @copies.filter(email => email.is_taken) }
+
+pub fn FakeRelay.labels_taken(self) -> List<Text> { @taken().map(email => email.label()) }
+
+pub fn FakeRelay.updates_taken(self) -> List<Int> {
+  @taken().map(email => update_in(email.subject))
+}
+
+// These include the copies that it refused or never confirmed.
+pub fn FakeRelay.updates_given(self) -> List<Int> { @copies.map(email => update_in(email.subject)) }
+
+// What it has taken for NAME@example.com, as in "2: Hill 3 to 4, now 3 to 6".
+pub fn FakeRelay.heard_by(self, name: Str) -> List<Text> {
+  @taken().filter(email => email.to == "{name}@example.com").map(email => {
+    "{update_in(email.subject)}: {moves_in(email.text).join("; ")}"
+  })
 }
 
 // Pass this to `scenarios.run` as `beside`.

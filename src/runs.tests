@@ -54,7 +54,7 @@ test "the board shows each farm's dates and days" {
   with_server(() => {
     ann = contractor("ann")
     shown = ann.get(plan_run(ann))
-    expect dates_on(shown) == ["03-01..03-02", "03-03..03-04", "03-04..03-04"]
+    expect dates_on(shown) == ["1 to 2", "3 to 4", "4"]
     expect shown.json_at("farms.1")
       == `{"number":2,"name":"Hill","email":"hill@example.com","flock":1200,"daily_tally":800,`
         + `"start":"2027-03-03","finish":"2027-03-04",`

@@ -4,6 +4,7 @@ import server/access_test
 import server/scenarios {
   Checkpoint, Reply, TestClient, as_user, checkpoint, last_as_reply, mail_relay_address, wait,
 }
+import ./emails { moves_in, update_in }
 import ./main
 import ./plan { Farm }
 import ./relay
@@ -48,10 +49,12 @@ pub fn plan_run(client: TestClient, farms: List<Farm> = autumn_farms()) -> Text 
   "/runs/{client.post("/runs", plan_json(farms)).text_at("id")}"
 }
 
-// Each farm's start and finish on a board, as in "03-01..03-02".
+// Each farm's start and finish on a board, as in "1 to 2", or "4" for a single day.
 pub fn dates_on(board: Reply) -> List<Text> {
   List.filled_by(board.int_at("farms.size"), at => {
-    "{board.text_at("farms.{at}.start")}..{board.text_at("farms.{at}.finish")}".replace("2027-", "")
+    var dates = ["start", "finish"].map(field => board.text_at("farms.{at}.{field}"))
+    dates.dedup()
+    dates.map(date => Text(date.trim_prefix("2027-03-").trim_prefix("0"))).join(" to ")
   })
 }
 
@@ -69,51 +72,30 @@ pub fn inbox(since: Checkpoint, name: Str) -> List<Reply> {
   since.outgoing_calls("MAIL {name}@example.com").map(call => last_as_reply([call]))
 }
 
-// Reads "Mon 1 Mar 2027 to Tue 2 Mar 2027" as "1 to 2".
-fn days_in(line: Str) -> Text {
-  line.words().filter(word => word == "to" or word.to_int() is some(1..=31)).join(" ")
-}
-
-fn dates_after(label: Str, email: Reply) -> Text {
-  days_in(email.body.lines().first_where(each => each.starts_with(label)) else panic("no dates"))
-}
-
-// Each farm that an email tells of, as in "Glen 1 to 2, now 1 to 3".
-pub fn moves_in(text: Str) -> List<Text> {
-  lines = text.lines()
-  var moves = List<Text>()
-  for at, line in lines {
-    if line.starts_with("Old dates") {
-      moves.push("{lines[at - 1]} {days_in(line)}, now {days_in(lines[at + 1])}")
-    }
-  }
-
-  moves
-}
-
-// The emails that were sent since this was last called, as in "glen: 1 to 2, now 1 to 3".
+// What Autumn's farmers have been told since this was last called, as `moves_in` gives it. Each
+// email has to be about its own farmer's farm alone.
 pub fn new_emails(edit since: Checkpoint, opening: Str = "") -> List<Text> {
   wait(1m)
-  var sent = List<Text>()
-  for name in ["glen", "hill", "isle"] {
-    for email in inbox(since, name) {
-      expect email.contains(opening)
-      sent.push("{name}: {dates_after("Old dates", email)}, now {dates_after("New dates", email)}")
+  var told = List<Text>()
+  for name in ["Glen", "Hill", "Isle"] {
+    for email in inbox(since, name.lower_ascii()) {
+      moves = moves_in(email.body)
+      expect email.contains(opening) and moves.size == 1 and moves[0].starts_with(name)
+      told.append(moves)
     }
   }
 
   since = checkpoint()
-  sent
+  told
 }
 
-pub fn updates_in(emails: [Reply]) -> List<Text> {
-  emails.map(email => email.header("subject").trim_prefix("New shearing dates: Autumn, update "))
+pub fn updates_in(received: [Reply]) -> List<Int> {
+  received.map(email => update_in(email.header("subject")))
 }
 
 // Each email in an outbox, as in "2 waiting".
 pub fn outbox_of(reply: Reply) -> List<Text> {
   List.filled_by(reply.int_at("emails.size"), at => {
-    subject = reply.text_at("emails.{at}.subject")
-    "{subject.trim_prefix("New shearing dates: Autumn, update ")} {reply.text_at("emails.{at}.status")}"
+    "{update_in(reply.text_at("emails.{at}.subject"))} {reply.text_at("emails.{at}.status")}"
   })
 }
