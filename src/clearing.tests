@@ -1,11 +1,11 @@
 // Clearing a run's failed emails.
-import json
 import tasks
-import time
 import server/scenarios { anonymous, send_sigterm, start, wait }
 import ./relay { FakeRelay, Relay, bad_address, outage }
 import ./samples { farm }
-import ./scenes { contractor, enter_rain, outbox_of, plan_glen, plan_run, with_faulty_relay }
+import ./scenes {
+  contractor, enter_rain, outbox_of, plan_glen, plan_run, try_rain, with_faulty_relay,
+}
 
 with scenarios, Relay = FakeRelay {}
 
@@ -17,7 +17,7 @@ test "a run's contractor can clear its failed emails, and a waiting one still go
     enter_rain(ann, path, 1)
     wait(1m)
     Relay.fault = outage
-    enter_rain(ann, path, 2)
+    enter_rain(ann, path, 3)
 
     expect contractor("bo").delete("{path}/outbox").status() == 404
     expect anonymous().delete("{path}/outbox").status() == 401
@@ -41,15 +41,11 @@ test "clearing 10,000 failed emails lets rain be entered in another run" {
     ann = contractor("ann")
     other = plan_run(ann, List.filled_by(200, at => farm("Nobody{at}", 100)))
     Relay.fault = bad_address
-    for count in 0..50 {
-      date = time.Date { year: 2027, month: 3, day: 1 }.plus_days(2 * count) else panic("in range")
-      expect ann.post("{other}/rain", json.object().put("date", date).finish()).status() == 201
-    }
-
+    for count in 0..50 { enter_rain(ann, other, 1 + 2 * count) }
     wait(5m)
     Relay.fault = none
     path = plan_glen(ann)
-    refused = ann.post("{path}/rain", `{"date":"2027-03-01"}`)
+    refused = try_rain(ann, path, 1)
     expect refused.status() == 409 and refused.contains("clear")
 
     // A correction is only refused if it needs an email.
@@ -61,7 +57,7 @@ test "clearing 10,000 failed emails lets rain be entered in another run" {
 
     expect ann.delete("{path}/outbox").int_at("cleared") == 0
     expect ann.delete("{other}/outbox").int_at("cleared") == 10_000
-    taken = ann.post("{path}/rain", `{"date":"2027-03-01"}`)
+    taken = try_rain(ann, path, 1)
     expect taken.status() == 201 and taken.int_at("revision") == 1
     wait(1m)
     expect Relay.updates_taken() == [1]
@@ -78,7 +74,7 @@ test "clearing leaves other runs alone, and a repeat with the same key clears no
     retrying = ann.with_header("idempotency-key", "rung")
     expect retrying.delete("{path}/outbox").int_at("cleared") == 1
 
-    enter_rain(ann, path, 2)
+    enter_rain(ann, path, 3)
     wait(1m)
     expect retrying.delete("{path}/outbox").int_at("cleared") == 1
     expect outbox_of(ann.get("{path}/outbox")) == ["2 failed"]
@@ -94,7 +90,7 @@ test "as emails fail and are cleared at the same time, each is cleared once or i
     path = plan_run(ann, [farm("Glen", 1_000)])  // so that each report moves it, in any order
     Relay.fault = bad_address
     counts = simulate(only: [], () => tasks.map_index(3, i => {
-      enter_rain(ann, path, i + 1)
+      enter_rain(ann, path, 1 + 2 * i)
       wait(1ms * i)
       ann.delete("{path}/outbox").int_at("cleared")
     }))

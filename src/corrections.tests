@@ -10,7 +10,7 @@ import ./plan { Farm }
 import ./relay { FakeRelay, Fault, Relay, bad_address, outage }
 import ./samples { autumn_farms, autumn_plan }
 import ./scenes {
-  contractor, inbox, new_emails, plan_run, updates_in, with_faulty_relay, with_server,
+  contractor, enter_rain, inbox, new_emails, plan_run, updates_in, with_faulty_relay, with_server,
 }
 
 with scenarios, Relay = FakeRelay {}
@@ -30,11 +30,6 @@ fn correct_farm(client: TestClient, path: Str, number: Int, name: Str) -> Board 
   reply = try_correcting(client, path, number, name)
   expect reply.status() == 200
   json.decode<Board>(reply.body)
-}
-
-fn rain_at(client: TestClient, path: Str, date: Int, farms: List<Int>) {
-  body = json.object().put("date", "2027-03-{date.zero_pad(2)}").put("farms", farms).finish()
-  expect client.post("{path}/rain", body).status() == 201
 }
 
 // Each email in the outbox, as in "hill 2 waiting".
@@ -57,7 +52,7 @@ test "1. caught early" {
     expect new_emails(edit since).is_empty()
 
     start_of_rain = checkpoint()
-    rain_at(ann, path, 4, [2])
+    enter_rain(ann, path, 4, [2])
     expect new_emails(edit since) == ["Hill 3 to 4, now 3 to 6", "Isle 4, now 6"]
     expect start_of_rain.outgoing_calls("MAIL").size == 2
   })
@@ -69,7 +64,7 @@ test "2. a bounce" {
     ann = contractor("ann")
     path = plan_with(ann)
     Relay.fault = bounce("hil")
-    rain_at(ann, path, 4, [2])
+    enter_rain(ann, path, 4, [2])
     wait(1m)
     expect Relay.labels_taken() == ["isle 1"] and unsent(ann, path) == ["hil 1 failed"]
     text = ann.get("{path}/outbox").text_at("emails.0.text")
@@ -93,7 +88,7 @@ test "3. the relay is down" {
     ann = contractor("ann")
     path = plan_with(ann)
     set_peer("smtp", :down)
-    for date in [4, 6] { rain_at(ann, path, date, [2]) }
+    for date in [4, 6] { enter_rain(ann, path, date, [2]) }
     _ = correct_farm(ann, path, 2, "hill")
     expect unsent(ann, path)
       == ["hill 1", "hill 2", "hill 3", "isle 1", "isle 2"].map(it => "{it} waiting")
@@ -116,7 +111,7 @@ test "4. the neighbor's address" {
     ann = contractor("ann")
     path = plan_with(ann, ["glen", "hil", "GLEN"])
     set_peer("smtp", :down)
-    expect ann.post("{path}/rain", `{"date":"2027-03-01"}`).status() == 201
+    enter_rain(ann, path, 1)
     waiting = ann.get("{path}/outbox")
     expect unsent(ann, path) == ["glen 1 waiting", "hil 1 waiting"]
     expect ["Glen", "Isle"].all(name => waiting.text_at("emails.0.text").contains(name))
@@ -126,7 +121,7 @@ test "4. the neighbor's address" {
       expect ann.get("{path}/outbox").json_at(email) == waiting.json_at(email)
     }
 
-    rain_at(ann, path, 6, [3])
+    enter_rain(ann, path, 6, [3])
     expect unsent(ann, path) == ["glen 1", "hil 1", "isle 2", "isle 3"].map(it => "{it} waiting")
     expect ann.get("{path}/outbox")
       .text_at("emails.3.text")
@@ -205,7 +200,7 @@ test "a corrected farmer is told once that their farm has moved, after any email
     ann = contractor("ann")
     path = plan_with(ann)
     if has_bounced { Relay.fault = bounce("hil") }
-    rain_at(ann, path, 4, [2])
+    enter_rain(ann, path, 4, [2])
     wait(1m)
     for _ in 0..2 {
       expect correct_farm(ann.with_header("idempotency-key", "a"), path, 2, "hill").revision == 2
@@ -228,7 +223,7 @@ test "a correction emails nobody if its farm is as first planned, or is finished
     wait(1m)
     expect since.outgoing_calls("MAIL").is_empty()
 
-    rain_at(ann, path, 4, [2])
+    enter_rain(ann, path, 4, [2])
     _ = correct_farm(ann, path, 1, "glen")
     expect new_emails(edit since) == ["Isle 4, now 6"]
 
@@ -249,7 +244,7 @@ test "two farmers whose addresses were swapped are each told of their own farm" 
     ann = contractor("ann")
     path = plan_with(ann, ["hill", "glen", "isle"])
     Relay.fault = outage
-    rain_at(ann, path, 1, [1, 2, 3])
+    enter_rain(ann, path, 1, [1, 2, 3])
     _ = correct_farm(ann, path, 1, "glen")
     _ = correct_farm(ann, path, 2, "hill")
 
@@ -266,8 +261,8 @@ test "a farmer is told of a farm whose email was overtaken, and can be told agai
     ann = contractor("ann")
     path = plan_with(ann, ["glen", "hill", "glne"])
     Relay.fault = bounce("glne")
-    rain_at(ann, path, 4, [3])
-    rain_at(ann, path, 1, [1])
+    enter_rain(ann, path, 4, [3])
+    enter_rain(ann, path, 1, [1])
     for _ in 0..2 {
       wait(1m)
       _ = correct_farm(ann, path, 3, "glen")
@@ -302,13 +297,13 @@ test "every email that bounced is passed on, in order and ahead of later ones" {
     ann = contractor("ann")
     (path, other) = (plan_with(ann, ["glen", "hill", "ISEL"]), plan_with(ann, ["a", "b", "ISEL"]))
     Relay.fault = bounce("ISEL")
-    for date in [4, 6] { rain_at(ann, path, date, [3]) }
-    rain_at(ann, other, 4, [3])
+    for date in [4, 6] { enter_rain(ann, path, date, [3]) }
+    enter_rain(ann, other, 4, [3])
     wait(1m)
 
     Relay.fault = outage
     _ = correct_farm(ann, path, 3, "Isle")
-    rain_at(ann, path, 8, [3])
+    enter_rain(ann, path, 8, [3])
     expect unsent(ann, path) == [1, 2, 3, 4].map(update => "Isle {update} waiting")
     expect ann.delete("{path}/outbox").int_at("cleared") == 0
 
@@ -324,7 +319,7 @@ test "nothing is passed on until the last farm leaves the address, whatever its 
     ann = contractor("ann")
     path = plan_with(ann, ["glen", "hil", "HIL"])
     Relay.fault = bounce("hil")
-    rain_at(ann, path, 4, [2])
+    enter_rain(ann, path, 4, [2])
     wait(1m)
 
     // This finishes both farms, so that their corrections have no emails of their own.
@@ -348,7 +343,7 @@ test "an email that's passed on gets a fresh week" {
     ann = contractor("ann")
     path = plan_with(ann)
     set_peer("smtp", :down)
-    rain_at(ann, path, 4, [3])
+    enter_rain(ann, path, 4, [3])
     scenarios.move_clock(if has_failed { 169h } else { 167h })
     wait(15m)
     expect unsent(ann, path) == [if has_failed { "isle 1 failed" } else { "isle 1 waiting" }]
@@ -369,7 +364,7 @@ test "an email that's passed on gets five fresh copies, even in the middle of a 
     ann = contractor("ann")
     path = plan_with(ann)
     Relay.fault = Fault { step: :text, answer: :silence }
-    rain_at(ann, path, 4, [3])
+    enter_rain(ann, path, 4, [3])
     while Relay.copies.size < copies_before { wait(5m, jumps: 2) }
     _ = correct_farm(ann, path, 3, "skye")
 
@@ -388,7 +383,7 @@ test "an email that's passed on and back again is sent once" {
     ann = contractor("ann")
     path = plan_with(ann)
     Relay.fault = outage
-    for date in [4, 6] { rain_at(ann, path, date, [3]) }
+    for date in [4, 6] { enter_rain(ann, path, date, [3]) }
     for name in ["skye", "isle", "skye", "isle"] { _ = correct_farm(ann, path, 3, name) }
     Relay.fault = none
     wait(1h)
@@ -401,7 +396,7 @@ test "emails that are passed on to another farm's address take their places amon
     ann = contractor("ann")
     path = plan_with(ann, ["glen", "hill", "hil"])
     Relay.fault = outage
-    for (date, number) in [(4, 3), (4, 2), (6, 2)] { rain_at(ann, path, date, [number]) }
+    for (date, number) in [(4, 3), (4, 2), (6, 2)] { enter_rain(ann, path, date, [number]) }
     wait(1m)
     expect unsent(ann, path) == ["hil 1", "hil 3", "hill 2", "hill 3"].map(it => "{it} waiting")
 
@@ -422,10 +417,10 @@ test "emails that are passed on to another farm's address take their places amon
 fn overtake_isle(client: TestClient, fault: Fault?) -> Text {
   path = plan_with(client, ["glen", "hill", "hil"])
   Relay.fault = bounce("hil")
-  rain_at(client, path, 4, [3])
+  enter_rain(client, path, 4, [3])
   wait(1m)
   Relay.fault = fault
-  rain_at(client, path, 4, [2])
+  enter_rain(client, path, 4, [2])
   wait(1m)
   path
 }
@@ -435,7 +430,7 @@ test "an email isn't passed on to an address that has been sent a newer one" {
     ann = contractor("ann")
     path = plan_with(ann, ["glen", "hill", "hil"])
     Relay.fault = bounce("hil")
-    for (date, number) in [(4, 3), (4, 2), (6, 2)] { rain_at(ann, path, date, [number]) }
+    for (date, number) in [(4, 3), (4, 2), (6, 2)] { enter_rain(ann, path, date, [number]) }
     wait(1m)
     expect Relay.labels_taken() == ["hill 2", "hill 3"]
     expect unsent(ann, path) == ["hil 1 failed", "hil 3 failed"]
@@ -494,7 +489,7 @@ test "an email isn't passed on if the relay took a newer one for the old address
     path = plan_with(ann)
     for (date, fault) in [(4, some(bounce("isle"))), (6, none), (8, some(bounce("isle")))] {
       Relay.fault = fault
-      rain_at(ann, path, date, [3])
+      enter_rain(ann, path, date, [3])
       wait(1m)
     }
 
@@ -510,7 +505,7 @@ test "an email isn't passed back to an earlier address that was offered a newer 
     ann = contractor("ann")
     path = plan_with(ann)
     Relay.fault = bounce("isle")
-    for date in [4, 6] { rain_at(ann, path, date, [3]) }
+    for date in [4, 6] { enter_rain(ann, path, date, [3]) }
     wait(1m)
     Relay.fault = outage
     for name in ["skye", "isle"] { _ = correct_farm(ann, path, 3, name) }
@@ -528,13 +523,13 @@ test "a slow try from before a correction was undone isn't overtaken by a newer 
     ann = contractor("ann")
     path = plan_with(ann)
     Relay.next_faults = [some(Fault { step: :greeting, answer: :late_reply(4m, "220 hello") })]
-    rain_at(ann, path, 4, [3])
+    enter_rain(ann, path, 4, [3])
     for name in ["skye", "isle"] {
       wait(10s)
       _ = correct_farm(ann, path, 3, name)
     }
 
-    rain_at(ann, path, 6, [3])
+    enter_rain(ann, path, 6, [3])
     wait(10m)
     expect Relay.labels_taken() == ["skye 1", "skye 2", "isle 1", "isle 3", "isle 4"]
   })
@@ -545,13 +540,13 @@ test "a try that ended at the greeting holds nothing back, though the address ch
     ann = contractor("ann")
     path = plan_run(ann)
     Relay.fault = bounce("isle")
-    rain_at(ann, path, 4, [3])
+    enter_rain(ann, path, 4, [3])
     wait(1m)
 
     Relay.next_faults =
       List.filled(2, some(Fault { step: :greeting, answer: :late_reply(10s, "421 closing") }))
     Relay.fault = outage
-    rain_at(ann, path, 6, [3])
+    enter_rain(ann, path, 6, [3])
     wait(1s)
     _ = correct_farm(ann, path, 3, "other")
     wait(12s)
@@ -581,12 +576,12 @@ test "a try that has ended short of the recipient holds nothing back, whatever c
     ann = contractor("ann")
     path = plan_run(ann)
     Relay.fault = bounce("isle")
-    rain_at(ann, path, 4, [3])
+    enter_rain(ann, path, 4, [3])
     wait(1s)
 
     Relay.next_faults = [some(fault)]
     Relay.fault = outage
-    rain_at(ann, path, 6, [3])
+    enter_rain(ann, path, 6, [3])
     for name in during_try {
       wait(35s)
       _ = correct_farm(ann, path, 3, name)
@@ -610,13 +605,13 @@ test "an email's text goes with it, and a farmer's history with the run" {
     ann = contractor("ann")
     path = plan_with(ann)
     Relay.fault = bounce("hil")
-    rain_at(ann, path, 4, [2])
+    enter_rain(ann, path, 4, [2])
     wait(1m)
     expect stored_rows("outbox.texts").size == 1 and stored_rows("outbox.histories").size == 2
     expect ann.delete("{path}/outbox").int_at("cleared") == 1
     expect stored_rows("outbox.texts").is_empty()
 
-    rain_at(ann, path, 6, [2])
+    enter_rain(ann, path, 6, [2])
     expect ann.delete(path).status() == 204
     wait(1m)
     expect stored_rows("outbox.texts").is_empty() and stored_rows("outbox.histories").is_empty()
@@ -630,10 +625,10 @@ test "corrections and rain that arrive together leave every email with the last 
     (ann, since) = (contractor("ann"), checkpoint())
     path = plan_with(ann)
     set_peer("smtp", :down)
-    rain_at(ann, path, 4, [3])
+    enter_rain(ann, path, 4, [3])
     simulate(only: [], () => {
       _ = tasks.map_index(3, i => match i {
-        0 => rain_at(ann, path, 6, [3])
+        0 => enter_rain(ann, path, 6, [3])
         else => _ = correct_farm(ann, path, 3, "skye{i}")
       })
     })
@@ -655,7 +650,7 @@ test "whatever fails, the new address gets both of its emails, each under one Me
     ann = contractor("ann")
     path = plan_with(ann)
     set_peer("smtp", :status(550))
-    rain_at(ann, path, 4, [3])
+    enter_rain(ann, path, 4, [3])
     scenarios.move_clock(169h)  // This relay's 550 has no code, so it takes a week to fail.
     wait(5m, jumps: 2)
     expect unsent(ann, path) == ["isle 1 failed"]
@@ -716,7 +711,7 @@ test "in a new run, an address that was never emailed holds nothing back" {
     ann = contractor("ann")
     path = plan_with(ann)
     Relay.fault = bounce("isle")
-    for date in [4, 6] { rain_at(ann, path, date, [3]) }
+    for date in [4, 6] { enter_rain(ann, path, date, [3]) }
     wait(1m)
     _ = correct_farm(ann, path, 3, "glen")
     wait(1m)

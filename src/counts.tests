@@ -1,7 +1,7 @@
 // The tests whose titles have numbers are the ticket's cases. All dates are in March 2027.
 import tasks
 import server/scenarios { TestClient, anonymous, checkpoint, kill, power_loss, set_peer, start }
-import ./scenes { contractor, new_emails, plan_run, with_server }
+import ./scenes { contractor, enter_rain, new_emails, plan_run, try_rain, with_server }
 
 with scenarios
 
@@ -87,9 +87,8 @@ test "3. afternoon rain" {
   with_server(() => {
     var ann = contractor("ann"), since = checkpoint()
     path = plan_run(ann)
-    rain = `{"date":"2027-03-01","farms":[1]}`
     if is_rain_first {
-      _ = ann.post("{path}/rain", rain)
+      enter_rain(ann, path, 1, [1])
       expect board_at(ann, path).days()[0] == "3: 800, 4: 800"
       _ = new_emails(edit since)
       _ = enter_count(ann, path, 1, [shore(1, 800)])
@@ -98,7 +97,7 @@ test "3. afternoon rain" {
     } else {
       _ = enter_count(ann, path, 1, [shore(1, 800)])
       expect new_emails(edit since).is_empty()
-      _ = ann.post("{path}/rain", rain)
+      enter_rain(ann, path, 1, [1])
     }
 
     wet = board_at(ann, path)
@@ -117,7 +116,7 @@ test "4. a breakdown, and late rain" {
     expect idle.days() == [glen, "4: 800, 5: 400", "5: 400"]
     expect new_emails(edit since) == ["Hill 3 to 4, now 4 to 5", "Isle 4, now 5"]
 
-    expect ann.post("{path}/rain", `{"date":"2027-03-01"}`).status() == 201
+    enter_rain(ann, path, 1)
     expect board_at(ann, path).farms == idle.farms and new_emails(edit since).is_empty()
 
     expect enter_count(ann, path, 3, [shore(2, 800)]).days()
@@ -275,7 +274,7 @@ test "counts, rain and withdrawals that arrive together are taken one at a time"
     _ = enter_count(ann, path, 2, [])
     statuses = simulate(only: [], () => tasks.map_index(4, i => {
       reply = match i {
-        0 => ann.post("{path}/rain", `{"date":"2027-03-03"}`)
+        0 => try_rain(ann, path, 3)
         1 => ann.post("{path}/counts", count_json(3, [shore(1, 100)]))
         else => ann.delete("{path}/counts/2027-03-02")
       }

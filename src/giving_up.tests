@@ -17,7 +17,7 @@ test "a day of a relay that's down or busy gives up nothing" {
     ann = contractor("ann")
     path = plan_glen(ann)
     set_peer("smtp", each(:down, :status(451)))
-    for update in 1..=2 { enter_rain(ann, path, update) }
+    for date in [1, 3] { enter_rain(ann, path, date) }
     wait(day)
     expect outbox_of(ann.get("{path}/outbox")) == ["1 waiting", "2 waiting"]
 
@@ -34,7 +34,7 @@ test "a day of a refused sign-in gives up nothing" {
     ann = contractor("ann")
     path = plan_glen(ann)
     Relay.fault = Fault { step: :sign_in, answer: :reply("535 5.7.8 wrong password") }
-    for update in 1..=2 { enter_rain(ann, path, update) }
+    for date in [1, 3] { enter_rain(ann, path, date) }
     wait(day)
     expect outbox_of(ann.get("{path}/outbox")) == ["1 waiting", "2 waiting"]
 
@@ -54,7 +54,7 @@ test "a refused email is given up once a newer one is waiting" {
     wait(1h)
     expect outbox_of(ann.get("{path}/outbox")) == ["1 waiting"]
 
-    enter_rain(ann, path, 2)
+    enter_rain(ann, path, 3)
     wait(15m)
     expect Relay.updates_taken() == [2]
     expect Relay.copies.last() is some(email)
@@ -68,7 +68,7 @@ test "if every email is refused, the newest is kept until the relay recovers" {
     ann = contractor("ann")
     path = plan_glen(ann)
     Relay.fault = Fault { step: :text, answer: :reply("554 refused") }
-    for update in 1..=3 { enter_rain(ann, path, update) }
+    for date in [1, 3, 5] { enter_rain(ann, path, date) }
     wait(1h)
     expect outbox_of(ann.get("{path}/outbox")) == ["1 failed", "2 failed", "3 waiting"]
 
@@ -131,7 +131,7 @@ test "a bad address fails its email at once, even if the relay only says so at D
     path = plan_run(ann)
     reply = if is_bad_address { "550 5.1.1 User unknown" } else { "550 5.7.1 Refused" }
     Relay.next_faults = [some(Fault { step, answer: :reply(reply) })]
-    expect ann.post("{path}/rain", `{"date":"2027-03-04","farms":[3]}`).status() == 201
+    enter_rain(ann, path, 4, [3])
     wait(1m)
     expect outbox_of(ann.get("{path}/outbox"))
       == [if is_bad_address { "1 failed" } else { "1 waiting" }]
@@ -144,7 +144,7 @@ test "an email that's never confirmed is given up after five copies, even across
     ann = contractor("ann")
     path = plan_glen(ann)
     Relay.fault = Fault { step: :text, answer: :hang_up, subject: "update 1" }
-    for update in 1..=2 { enter_rain(ann, path, update) }
+    for date in [1, 3] { enter_rain(ann, path, date) }
     wait_for(1m, () => Relay.updates_given().size == 2)
     send_sigterm()
     expect Relay.updates_given().size == 2
@@ -208,7 +208,7 @@ test "a refusal of the email makes way for a newer one, and no other trouble doe
     path = plan_glen(ann)
     Relay.fault = outage
     enter_rain(ann, path, 1)
-    if has_newer { enter_rain(ann, path, 2) }
+    if has_newer { enter_rain(ann, path, 3) }
     Relay.next_faults = [some(Fault { step, answer: trouble.answer })]
     Relay.fault = none
     wait(15m, jumps: 5)
@@ -226,7 +226,7 @@ test "another farmer's or another run's email doesn't count as a newer one" {
     paths = [plan_run(ann, [farm("Glen", 100), farm("Hill", 100)]), plan_glen(ann)]
     Relay.fault = Fault { step: :text, answer: :reply("554 refused") }
     for path in paths { enter_rain(ann, path, 1) }
-    _ = ann.post("{paths[0]}/rain", `{"date":"2027-03-04","farms":[2]}`)
+    enter_rain(ann, paths[0], 4, [2])
     wait(1h)
     expect outbox_of(ann.get("{paths[0]}/outbox")) == ["1 waiting", "1 failed", "2 waiting"]
     expect outbox_of(ann.get("{paths[1]}/outbox")) == ["1 waiting"]
@@ -244,7 +244,7 @@ test "refused emails make way within 15 minutes, though a thousand are being ref
     Relay.fault = Fault { step: :text, answer: trouble.answer, subject: "update 1" }
     for path in paths { enter_rain(ann, path, 1) }
     wait(1m)
-    enter_rain(ann, paths[4], 2)
+    enter_rain(ann, paths[4], 3)
     wait(15m, jumps: 15)
     expect Relay.updates_taken() == List.filled(200, 2)
   })
@@ -354,7 +354,7 @@ fn try_spells(spells: [Spell]) {
     ann = contractor("ann")
     path = plan_glen(ann)
     Relay.fault = outage
-    for update in 1..=3 { enter_rain(ann, path, update) }
+    for date in [1, 3, 5] { enter_rain(ann, path, date) }
     var model = Model { waiting: [1, 2, 3] }
 
     for spell in spells {
@@ -420,7 +420,7 @@ test "a copy counts if the relay stays silent, even if a shutdown ends the wait"
     ann = contractor("ann")
     path = plan_glen(ann)
     Relay.fault = Fault { step: :text, answer: :silence, subject: "update 1" }
-    for update in 1..=2 { enter_rain(ann, path, update) }
+    for date in [1, 3] { enter_rain(ann, path, date) }
     if stops_after > 0 {
       while Relay.updates_given().size < stops_after { wait(5m, jumps: 2) }
       send_sigterm()

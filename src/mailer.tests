@@ -8,8 +8,8 @@ import ./plan { Farm }
 import ./relay { FakeRelay, Relay, bad_address, outage }
 import ./samples { farm }
 import ./scenes {
-  contractor, dates_on, inbox, outbox_of, plan_glen, plan_run, updates_in, with_faulty_relay,
-  with_server,
+  contractor, dates_on, enter_rain, inbox, outbox_of, plan_glen, plan_run, try_rain, updates_in,
+  with_faulty_relay, with_server,
 }
 
 with scenarios, Relay = FakeRelay {}
@@ -21,7 +21,7 @@ fn counts(since: Checkpoint) -> List<Int> {
 test "only the farmers whose dates moved are emailed, each by themselves" {
   with_server(() => {
     (ann, since) = (contractor("ann"), checkpoint())
-    _ = ann.post("{plan_run(ann)}/rain", `{"date":"2027-03-04","farms":[2]}`)
+    enter_rain(ann, plan_run(ann), 4, [2])
     wait(1m)
 
     expect counts(since) == [0, 1, 1]
@@ -39,9 +39,9 @@ test "a later farmer isn't emailed if a wait that was already there takes up the
     path = plan_run(ann, [farm("Glen", 50), farm("Hill", 20), farm("Isle", 50)])
 
     // Isle is too wet until the 4th, so the gang has time in hand when Hill is held up too.
-    _ = ann.post("{path}/rain", `{"date":"2027-03-01","farms":[3]}`)
-    _ = ann.post("{path}/rain", `{"date":"2027-03-02","farms":[3]}`)
-    _ = ann.post("{path}/rain", `{"date":"2027-03-01","farms":[2]}`)
+    enter_rain(ann, path, 1, [3])
+    enter_rain(ann, path, 2, [3])
+    enter_rain(ann, path, 1, [2])
     wait(1m)
     expect counts(since) == [0, 1, 2]
   })
@@ -52,7 +52,7 @@ test "when the farmer and the gang boss report the same rain, it's emailed once"
     (ann, since) = (contractor("ann"), checkpoint())
     path = plan_run(ann)
     simulate(only: [], () => {
-      _ = tasks.map_index(2, _ => ann.post("{path}/rain", `{"date":"2027-03-02"}`))
+      _ = tasks.map_index(2, _ => try_rain(ann, path, 2))
       wait(5s)
     })
 
@@ -67,11 +67,11 @@ test "whatever fails, each farmer gets their email, and any second copy has the 
     path = plan_run(ann)
     retrying = ann.with_header("idempotency-key", "rain")
     simulate(() => {
-      _ = retrying.post("{path}/rain", `{"date":"2027-03-04","farms":[2]}`)
+      _ = try_rain(retrying, path, 4, [2])
       wait(1s)
     })
 
-    expect retrying.post("{path}/rain", `{"date":"2027-03-04","farms":[2]}`).status() == 201
+    enter_rain(retrying, path, 4, [2])
     wait(30m, jumps: 30)
     expect inbox(since, "glen").is_empty()
     for name in ["hill", "isle"] {
@@ -86,7 +86,7 @@ test "after an outage and a power failure, a farmer's emails arrive in order" {
     path = plan_run(ann)
     set_peer("smtp", :down)
     for date in 1..=5 {
-      _ = ann.post("{path}/rain", "\{\"date\":\"2027-03-0{date}\"}")
+      enter_rain(ann, path, date)
       wait(7m)
     }
 
@@ -112,7 +112,7 @@ test "an email that's refused, or can't go for a week, is shown as failed and ho
     path = plan_glen(ann)
     is_refused = each(true, false)
     Relay.fault = if is_refused { bad_address } else { outage }
-    _ = ann.post("{path}/rain", `{"date":"2027-03-01"}`)
+    enter_rain(ann, path, 1)
     wait(1m)
     if not is_refused {
       move_clock(day * 7)
@@ -124,7 +124,7 @@ test "an email that's refused, or can't go for a week, is shown as failed and ho
     expect failed.text_at("emails.0.to") == "glen@example.com"
 
     Relay.fault = none
-    _ = ann.post("{path}/rain", `{"date":"2027-03-02"}`)
+    enter_rain(ann, path, 2)
     wait(15m)
     expect Relay.updates_taken() == [2]
   })
@@ -135,7 +135,7 @@ test "deleting a run drops its unsent emails" {
     ann = contractor("ann")
     (deleted, kept) = (plan_run(ann), plan_run(ann, [farm("Hill", 100)]))
     set_peer("smtp", :down)
-    for path in [deleted, kept] { _ = ann.post("{path}/rain", `{"date":"2027-03-01"}`) }
+    for path in [deleted, kept] { enter_rain(ann, path, 1) }
     expect ann.delete(deleted).status() == 204
 
     since = checkpoint()
@@ -149,7 +149,7 @@ test "the farmers whom a mistaken report moved are told when it's withdrawn" {
   with_server(() => {
     (ann, since) = (contractor("ann"), checkpoint())
     path = plan_run(ann)
-    _ = ann.post("{path}/rain", `{"date":"2027-03-04","farms":[3]}`)
+    enter_rain(ann, path, 4, [3])
     _ = ann.delete("{path}/rain/1")
     wait(1m)
 
@@ -175,9 +175,8 @@ test "each farmer's emails match what changed on the board" (steps: Steps) {
     for step in steps {
       (was, since) = (dates_on(ann.get(path)), checkpoint())
       _ = match step {
-        :rain_everywhere(date) => ann.post("{path}/rain", "\{\"date\":\"2027-03-0{date}\"}")
-        :rain_at(date, number) =>
-          ann.post("{path}/rain", "\{\"date\":\"2027-03-0{date}\",\"farms\":[{number}]}")
+        :rain_everywhere(date) => try_rain(ann, path, date)
+        :rain_at(date, number) => try_rain(ann, path, date, [number])
         :withdraw(id) => ann.delete("{path}/rain/{id}")
       }
 
@@ -198,7 +197,7 @@ test "an email goes to the address as it was typed" {
     // The second is no longer an address once it's in lower case.
     email = each("Jo@example.com", "jo@[IPv6:2001:db8::1]")
     path = plan_run(ann, [Farm { ..farm("Glen", 100), email }])
-    _ = ann.post("{path}/rain", `{"date":"2027-03-01"}`)
+    enter_rain(ann, path, 1)
     wait(1m)
     expect since.outgoing_calls("MAIL").size == 1
     expect last_as_reply(since.outgoing_calls("MAIL")).header("to").contains(email)
@@ -212,7 +211,7 @@ test "email goes through a relay that needs a login" {
     start(["SMTP_LOGIN=gang:a-relay-password@{host}"])
 
     (ann, since) = (contractor("ann"), checkpoint())
-    _ = ann.post("{plan_run(ann)}/rain", `{"date":"2027-03-04","farms":[3]}`)
+    enter_rain(ann, plan_run(ann), 4, [3])
     wait(1m)
     expect counts(since) == [0, 0, 1] and not since.was_logged("a-relay-password")
   })
@@ -224,7 +223,7 @@ test "a farmer's newest email outlasts nearly a week of a relay that's down, bus
     ann = contractor("ann")
     path = plan_glen(ann)
     set_peer("smtp", each(:down, :status(451), :status(554)))
-    _ = ann.post("{path}/rain", `{"date":"2027-03-01"}`)
+    enter_rain(ann, path, 1)
     wait(1m)
     move_clock(day * 7 - 1h)
     wait(15m)
@@ -242,9 +241,7 @@ test "an email that's unconfirmed or unclearly refused is given up after a week 
     path = plan_glen(ann)
     response: PeerResponse = each(:drop, :stall, :status(554))
     set_peer("smtp", response)
-    for date in [1, 3] {
-      _ = ann.post("{path}/rain", "\{\"date\":\"2027-03-0{date}\"}")
-    }
+    for date in [1, 3] { enter_rain(ann, path, date) }
 
     wait(15m)
     expect outbox_of(ann.get("{path}/outbox")) == match response {
@@ -278,7 +275,7 @@ fn try_turns(turns: [Turn]) {
       }
 
       for _ in 0..turn.reports {
-        _ = ann.post("{path}/rain", "\{\"date\":\"2027-03-{(1 + 2 * revision).zero_pad(2)}\"}")
+        enter_rain(ann, path, 1 + 2 * revision)
         revision += 1
         waiting.push(revision)
       }
@@ -351,7 +348,7 @@ fn expect_delivery_after(pauses: [Duration]) {
     start(["SMTP=127.0.0.1:2525"])
     ann = contractor("ann")
     path = plan_glen(ann)
-    _ = ann.post("{path}/rain", `{"date":"2027-03-01"}`)
+    enter_rain(ann, path, 1)
 
     var heard = ""
     for at, reply in relay_replies {

@@ -4,7 +4,7 @@ import server/request_search
 import server/scenarios { anonymous, wait }
 import ./relay { FakeRelay, Relay, bad_address }
 import ./samples { farm }
-import ./scenes { contractor, plan_run, with_faulty_relay }
+import ./scenes { contractor, enter_rain, plan_run, with_faulty_relay }
 
 with scenarios, Relay = FakeRelay {}
 
@@ -14,7 +14,7 @@ fn set_up_customer(name: Str) -> Customer {
 
   // The relay refuses these emails, so that the outbox has something to show.
   Relay.fault = bad_address
-  _ = owner.post("{path}/rain", `{"date":"2027-03-02","farms":[1]}`)
+  enter_rain(owner, path, 2, [1])
   count =
     `{"date":"2027-03-01","farms":[{"number":1,"sheep":200},{"number":2,"sheep":10,"left":150}]}`
   expect owner.post("{path}/counts", count).status() == 201

@@ -5,7 +5,7 @@ import server/two_worlds
 import ./plan { Farm }
 import ./relay { FakeRelay, Fault, Relay, bad_address }
 import ./samples { farm }
-import ./scenes { contractor, plan_json, plan_run, with_faulty_relay, with_server }
+import ./scenes { contractor, enter_rain, plan_json, plan_run, with_faulty_relay, with_server }
 
 with scenarios, Relay = FakeRelay {}
 
@@ -13,7 +13,7 @@ with scenarios, Relay = FakeRelay {}
 // path.
 fn busy_run(owner: TestClient) -> Text {
   path = plan_run(owner)
-  _ = owner.post("{path}/rain", `{"date":"2027-03-02"}`)
+  enter_rain(owner, path, 2)
   _ = owner.post("{path}/counts", `{"date":"2027-03-01","farms":[{"number":1,"sheep":400}]}`)
   _ = owner.put("{path}/farms/2/email", `{"email":"hill@example.org"}`)
   _ = owner.post("{path}/gang-link", "")
@@ -56,7 +56,7 @@ test "a cursor from Ann's lists shows Bo nothing of hers" {
     (ann, bo) = (contractor("ann"), contractor("bo"))
     set_peer("smtp", :down)
     hers = plan_run(ann, List.filled_by(60, at => farm("Ann{at}", 100)))
-    _ = ann.post("{hers}/rain", `{"date":"2027-03-01"}`)
+    enter_rain(ann, hers, 1)
     for _ in 0..51 { _ = plan_run(ann) }
     his = busy_run(bo)
 

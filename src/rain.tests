@@ -1,6 +1,6 @@
 import tasks
 import server/scenarios { power_loss, start }
-import ./scenes { contractor, dates_on, plan_glen, plan_run, with_server }
+import ./scenes { contractor, dates_on, enter_rain, plan_glen, plan_run, try_rain, with_server }
 
 with scenarios
 
@@ -8,7 +8,7 @@ test "rain at one farm pushes back the rest of the run, and outlasts a power fai
   with_server(() => {
     ann = contractor("ann")
     path = plan_run(ann)
-    revised = ann.post("{path}/rain", `{"date":"2027-03-04","farms":[2]}`)
+    revised = try_rain(ann, path, 4, [2])
     expect revised.status() == 201
     expect dates_on(revised) == ["1 to 2", "3 to 6", "6"]
     expect revised.json_at("rain") == `[{"id":1,"date":"2027-03-04","farms":[2]}]`
@@ -22,7 +22,7 @@ test "rain at one farm pushes back the rest of the run, and outlasts a power fai
 test "a report that names no farms is for all of them" {
   with_server(() => {
     ann = contractor("ann")
-    revised = ann.post("{plan_run(ann)}/rain", `{"date":"2027-03-02"}`)
+    revised = try_rain(ann, plan_run(ann), 2)
     expect dates_on(revised) == ["1 to 4", "5 to 6", "6"]
     expect revised.json_at("rain.0.farms") == "[1,2,3]"
   })
@@ -49,7 +49,7 @@ test "a bad report, or one for someone else's run, is refused and changes nothin
     }
 
     expect ann.post("{path}/rain", `{"date":"2027-02-29"}`).status() == 400
-    expect contractor("bo").post("{path}/rain", `{"date":"2027-03-01"}`).status() == 404
+    expect try_rain(contractor("bo"), path, 1).status() == 404
     expect ann.get(path).int_at("revision") == 0
   })
 }
@@ -58,9 +58,7 @@ test "reports that arrive together all count" {
   with_server(() => {
     ann = contractor("ann")
     path = plan_glen(ann)
-    _ = simulate(only: [], () => tasks.map_index(3, i => {
-      ann.post("{path}/rain", "\{\"date\":\"2027-03-0{1 + 2 * i}\"}")
-    }))
+    _ = simulate(only: [], () => tasks.map_index(3, i => try_rain(ann, path, 1 + 2 * i)))
 
     expect dates_on(ann.get(path)) == ["7"]
   })
@@ -70,7 +68,7 @@ test "withdrawing a report undoes that one alone" {
   with_server(() => {
     ann = contractor("ann")
     path = plan_glen(ann)
-    for _ in 0..2 { _ = ann.post("{path}/rain", `{"date":"2027-03-01"}`) }
+    for _ in 0..2 { enter_rain(ann, path, 1) }
 
     expect contractor("bo").delete("{path}/rain/1").status() == 404
     expect dates_on(ann.delete("{path}/rain/1")) == ["3"]
@@ -83,9 +81,9 @@ test "a withdrawn report's id isn't used again, so a repeated withdrawal takes n
   with_server(() => {
     ann = contractor("ann")
     path = plan_glen(ann)
-    _ = ann.post("{path}/rain", `{"date":"2027-03-02"}`)
+    enter_rain(ann, path, 2)
     _ = ann.delete("{path}/rain/1")
-    expect ann.post("{path}/rain", `{"date":"2027-03-01"}`).int_at("rain.0.id") == 3
+    expect try_rain(ann, path, 1).int_at("rain.0.id") == 3
     expect ann.delete("{path}/rain/1").status() == 404
     expect dates_on(ann.get(path)) == ["3"]
   })

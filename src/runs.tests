@@ -1,6 +1,6 @@
 import server/scenarios { anonymous, kill, start }
 import ./samples { autumn_farms, farm }
-import ./scenes { contractor, dates_on, plan_json, plan_run, with_server }
+import ./scenes { contractor, dates_on, enter_rain, plan_json, plan_run, with_server }
 
 with scenarios
 
@@ -97,10 +97,10 @@ test "an open board hears of each change to its own run, until that's deleted" {
     live = ann.stream("{path}/events")
     expect live.next(2s).contains("changed")
 
-    _ = ann.post("{other}/rain", `{"date":"2027-03-02"}`)
+    enter_rain(ann, other, 2)
     expect live.read_for(5s).is_empty()
 
-    _ = ann.post("{path}/rain", `{"date":"2027-03-02"}`)
+    enter_rain(ann, path, 2)
     expect live.next(2s).contains("changed")
     _ = ann.delete("{path}/rain/1")
     expect live.next(2s).contains("changed")

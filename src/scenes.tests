@@ -1,5 +1,6 @@
 // Helpers for the tests that run the real server on a simulated network, disk and clock.
 import json
+import time
 import server/access_test
 import server/scenarios {
   Checkpoint, Reply, TestClient, as_user, checkpoint, last_as_reply, mail_relay_address, wait,
@@ -8,7 +9,7 @@ import ./emails { moves_in, update_in }
 import ./main
 import ./plan { Farm }
 import ./relay
-import ./samples { autumn_farms, farm }
+import ./samples { autumn_farms, farm, march }
 
 fn token_of(name: Str) -> Text { "a-long-token-for-{name}" }
 
@@ -58,13 +59,19 @@ pub fn dates_on(board: Reply) -> List<Text> {
   })
 }
 
-// A run of Glen alone, which each call of `enter_rain` moves.
+// A run of Glen alone, for one day. Rain on March 1 moves it, then rain on the 3rd, and so on.
 pub fn plan_glen(client: TestClient) -> Text { plan_run(client, [farm("Glen", 100)]) }
 
-// Enters the rain that makes this update: March 1 for update 1, March 3 for update 2, and so on.
-pub fn enter_rain(client: TestClient, path: Str, update: Int) {
-  date = "2027-03-{(2 * update - 1).zero_pad(2)}"
-  expect client.post("{path}/rain", json.object().put("date", date).finish()).status() == 201
+// Reports rain on this day of March, at the farms with these numbers or else at all of them.
+pub fn try_rain(client: TestClient, path: Str, date: Int, farms: List<Int>? = none) -> Reply {
+  report = json.object().put("date", time.Date.from_day_number(march(date)))
+  body = if farms is some(numbers) { report.put("farms", numbers) } else { report }
+  client.post("{path}/rain", body.finish())
+}
+
+// The same, for a report that has to be taken.
+pub fn enter_rain(client: TestClient, path: Str, date: Int, farms: List<Int>? = none) {
+  expect try_rain(client, path, date, farms).status() == 201
 }
 
 // The emails that reached NAME@example.com, oldest first.

@@ -1,7 +1,7 @@
 import server/scenarios { anonymous, checkpoint, count_writes_containing, kill, start }
 import ./plan { Farm }
 import ./samples { farm }
-import ./scenes { contractor, plan_run, with_server }
+import ./scenes { contractor, enter_rain, plan_run, with_server }
 
 with scenarios
 
@@ -13,7 +13,7 @@ test "the sheet has each day's work, as it stands after rain" {
   with_server(() => {
     ann = contractor("ann")
     path = plan_run(ann)
-    _ = ann.post("{path}/rain", `{"date":"2027-03-02"}`)
+    enter_rain(ann, path, 2)
 
     sheet = ann.get("{path}/sheet")
     expect sheet.header("content-type") == sheets.content_type
@@ -41,7 +41,7 @@ test "the gang's link gives the current sheet, with no token and no addresses" {
     (ann, since) = (contractor("ann"), checkpoint())
     path = plan_run(ann)
     link = ann.with_header("idempotency-key", "k").post("{path}/gang-link", "").text_at("path")
-    _ = ann.post("{path}/rain", `{"date":"2027-03-02"}`)
+    enter_rain(ann, path, 2)
 
     sheet = anonymous().get(link)
     expect sheet.body == ann.get("{path}/sheet").body and not sheet.contains("@example.com")
@@ -89,9 +89,7 @@ test "the sheet has a row for each day on the board, and no other" (
       daily_tally,
     }))
 
-    for date in wet {
-      _ = ann.post("{path}/rain", "\{\"date\":\"2027-03-0{date}\",\"farms\":[1]}")
-    }
+    for date in wet { enter_rain(ann, path, date, [1]) }
 
     shown = json.decode<Board>(ann.get(path).body)
     expect rows_in(ann.get("{path}/sheet"))[1..]
