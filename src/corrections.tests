@@ -1,4 +1,4 @@
-// The tests whose titles have numbers are the first ticket's cases. All dates are in March 2027.
+// Correcting a farm's address, and the email that it sends. All dates are in March 2027.
 import tasks
 import server/scenarios {
   TestClient, anonymous, checkpoint, kill, power_loss, send_sigterm, set_peer, start, stored_rows,
@@ -43,7 +43,7 @@ fn unsent(client: TestClient, path: Str) -> List<Text> {
 
 fn bounce(name: Str) -> Fault { Fault { ..bad_address, to: "{name}@example.com" } }
 
-test "1. caught early" {
+test "an address that's corrected before any rain gets the later emails" {
   with_server(() => {
     var ann = contractor("ann"), since = checkpoint()
     path = plan_with(ann)
@@ -58,7 +58,7 @@ test "1. caught early" {
   })
 }
 
-test "2. a bounce" {
+test "an email that bounced goes to the corrected address, unless it was cleared" {
   is_cleared = each(false, true)
   with_faulty_relay(() => {
     ann = contractor("ann")
@@ -83,7 +83,7 @@ test "2. a bounce" {
   })
 }
 
-test "3. the relay is down" {
+test "emails that wait for the relay go to the corrected address alone, and in order" {
   with_server(() => {
     ann = contractor("ann")
     path = plan_with(ann)
@@ -106,7 +106,7 @@ test "3. the relay is down" {
   })
 }
 
-test "4. the neighbor's address" {
+test "a farm that had its neighbor's address takes none of that address's emails with it" {
   with_server(() => {
     ann = contractor("ann")
     path = plan_with(ann, ["glen", "hil", "GLEN"])
@@ -129,7 +129,7 @@ test "4. the neighbor's address" {
   })
 }
 
-test "5. nothing else changes" {
+test "a correction changes nothing but that farm's address and the revision" {
   with_server(() => {
     var ann = contractor("ann"), since = checkpoint()
     (path, second) = (plan_with(ann), plan_with(ann))
@@ -152,7 +152,7 @@ test "5. nothing else changes" {
   })
 }
 
-test "6. refusals" {
+test "a bad correction, or one for someone else's run, is refused and changes nothing" {
   with_server(() => {
     ann = contractor("ann")
     path = plan_with(ann)

@@ -1,4 +1,4 @@
-// The tests whose titles have numbers are the ticket's cases. All dates are in March 2027.
+// Entering and withdrawing counts. All dates are in March 2027.
 import tasks
 import server/scenarios { TestClient, anonymous, checkpoint, kill, power_loss, set_peer, start }
 import ./scenes { contractor, enter_rain, new_emails, plan_run, try_rain, with_server }
@@ -36,7 +36,7 @@ fn Board.days(self) -> List<Text> {
   })
 }
 
-test "1. a slow day, then a fast one" {
+test "a slow day puts the run back, and a fast one brings it forward again" {
   with_server(() => {
     var ann = contractor("ann"), since = checkpoint()
     path = plan_run(ann)
@@ -54,7 +54,7 @@ test "1. a slow day, then a fast one" {
   })
 }
 
-test "2. a short flock" {
+test "a short flock brings later farms forward, on the board and on the gang's sheet" {
   with_server(() => {
     var ann = contractor("ann"), since = checkpoint()
     path = plan_run(ann)
@@ -82,7 +82,7 @@ test "2. a short flock" {
   })
 }
 
-test "3. afternoon rain" {
+test "a count stands on a wet day, and the next day is lost, whichever was entered first" {
   is_rain_first = each(true, false)
   with_server(() => {
     var ann = contractor("ann"), since = checkpoint()
@@ -107,7 +107,7 @@ test "3. afternoon rain" {
   })
 }
 
-test "4. a breakdown, and late rain" {
+test "late rain moves no closed day, until the count that closed it is withdrawn" {
   with_server(() => {
     var ann = contractor("ann"), since = checkpoint()
     path = plan_run(ann)
@@ -132,7 +132,7 @@ test "4. a breakdown, and late rain" {
   })
 }
 
-test "5. more sheep than were booked" {
+test "a flock grows to fit a count's sheep left, until that count is replaced or withdrawn" {
   with_server(() => {
     var ann = contractor("ann"), since = checkpoint()
     path = plan_run(ann)
@@ -152,7 +152,7 @@ test "5. more sheep than were booked" {
   })
 }
 
-test "6. refused counts say why, and change nothing" {
+test "refused counts say why, and change nothing" {
   with_server(() => {
     var ann = contractor("ann"), since = checkpoint()
     path = plan_run(ann)
@@ -188,7 +188,7 @@ test "6. refused counts say why, and change nothing" {
   })
 }
 
-test "7. only the latest count can change" {
+test "only the latest count can change" {
   with_server(() => {
     var ann = contractor("ann"), since = checkpoint()
     path = plan_run(ann)

@@ -271,7 +271,7 @@ fn final_among(replies: [Text], step: Step) -> List<Text> {
   final
 }
 
-test "no 5xx reply does unless it begins with a code of the form 5.x.x" {
+test "no 5xx reply fails an email at once unless it begins with a code of the form 5.x.x" {
   set_time_limit(5m)
   step: Step = each(:recipient, :data, :text)
   odd: List<Text> = [
@@ -289,7 +289,7 @@ test "no 5xx reply does unless it begins with a code of the form 5.x.x" {
   expect final_among(List.filled_by(100, i => "{500 + i} no such user") + odd, step) == []
 }
 
-test "the same codes do at the recipient, at DATA and at the text" {
+test "the same codes fail an email at the recipient, at DATA and at the text" {
   set_time_limit(5m)
   step: Step = each(:recipient, :data, :text)
   statuses = List.filled_by(8 * 12, i => "550 5.{i / 12}.{i % 12}")
@@ -319,7 +319,7 @@ type Meeting = takes | at_text(Trouble) | at(Step, Trouble)
 type Spell { meeting: Meeting, tries: Int where 1 <= it <= 6, then_restarts: Bool }
 type Spells = List<Spell> where it.size <= 4
 
-// The ticket's rules, on plain lists of a farmer's updates.
+// The rules on giving up, on plain lists of a farmer's updates.
 type Model {
   waiting: List<Int>,
   failed: List<Int> = [],

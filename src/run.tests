@@ -49,7 +49,7 @@ test "a count can't come after the last farm is finished, with sheep or without"
   expect run_of([100]).counted(each(2, 300_000), farms) fails error.Error { status: 409, .. }
 }
 
-test "such a count from an earlier release stays until it's withdrawn, and can't be replaced" {
+test "a count that an earlier release took after the run's end can be withdrawn, but not replaced" {
   run = run_of([100])
   saved = Run { ..run, closed: run.closed.up_to(march(400), run.stints()) }
   expect saved.with_rain(Rain { day: march(1), farms: [0] }).closed == saved.closed
