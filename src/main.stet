@@ -12,7 +12,7 @@
 //   rule that out.
 // - A count after the run's end closes all of it. `State.rules` is proved to rule that out.
 // - A count loses sheep, or makes some up. flocks.stet rules that out for a new count, and
-//   model.tests compares any mix of changes with a plain model.
+//   run_model.tests compares any mix of changes with a plain model.
 // - A run is later than it must be, or rain brings a farm forward. soonest.stet rules those out.
 // - A farmer misses a change, or is emailed for nothing. `State.rules` is proved to tie each change
 //   of an unfinished farm's dates to its letters, whichever route makes it, and to keep them until
@@ -25,7 +25,7 @@
 //   `State.rules` is proved to rule both out, and `correction_keeps_board` covers the board.
 // - A farmer's older letter follows a newer one. Only their oldest waiting letter has a job, and
 //   history.stet keeps a correction from passing on one that's been overtaken. giving_up.tests and
-//   passing_on.tests compare what the relay gets with plain models.
+//   outbox_model.tests compare what the relay gets with plain models.
 // - A letter is held back by a try that offered nothing. `Mailer.deliver` claims to take such a try
 //   back, and corrections.tests ends tries at each step, with corrections during them.
 // - Two reports share an id, or a farmer's letters are out of order. Both go by the run's revision,
