@@ -1,10 +1,10 @@
 // Clearing a run's failed emails.
 import tasks
-import server/scenarios { anonymous, send_sigterm, start, wait }
-import ./relay { FakeRelay, Relay, bad_address, outage }
+import server/scenarios { anonymous, send_sigterm, start, stored_rows, wait }
+import ./relay { FakeRelay, Relay, bad_address, bounce, outage }
 import ./samples { farm }
 import ./scenes {
-  contractor, enter_rain, outbox_of, plan_glen, plan_run, try_rain, with_faulty_relay,
+  contractor, enter_rain, outbox_of, plan_glen, plan_run, plan_with, try_rain, with_faulty_relay,
 }
 
 with scenarios, Relay = FakeRelay {}
@@ -99,5 +99,23 @@ test "as emails fail and are cleared at the same time, each is cleared once or i
     shown = outbox_of(ann.get("{path}/outbox"))
     expect shown.all(email => email.ends_with("failed"))
     expect counts.sum() + shown.size == 3
+  })
+}
+
+test "clearing an email removes its text, and deleting a run removes its farmers' histories" {
+  with_faulty_relay(() => {
+    ann = contractor("ann")
+    path = plan_with(ann)
+    Relay.fault = bounce("hil")
+    enter_rain(ann, path, 4, [2])
+    wait(1m)
+    expect stored_rows("outbox.texts").size == 1 and stored_rows("outbox.histories").size == 2
+    expect ann.delete("{path}/outbox").int_at("cleared") == 1
+    expect stored_rows("outbox.texts").is_empty()
+
+    enter_rain(ann, path, 6, [2])
+    expect ann.delete(path).status() == 204
+    wait(1m)
+    expect stored_rows("outbox.texts").is_empty() and stored_rows("outbox.histories").is_empty()
   })
 }

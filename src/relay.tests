@@ -32,6 +32,9 @@ pub const outage = Fault { step: :greeting, answer: :hang_up }
 // This fails every email at once.
 pub const bad_address = Fault { step: :recipient, answer: :reply("550 5.1.1 no such user") }
 
+// This fails just the emails to NAME@example.com.
+pub fn bounce(name: Str) -> Fault { Fault { ..bad_address, to: "{name}@example.com" } }
+
 // An email whose whole text the relay was given.
 pub data Copy {
   to: Text = "",

@@ -5,6 +5,7 @@ import server/access_test
 import server/scenarios {
   Checkpoint, Reply, TestClient, as_user, checkpoint, last_as_reply, mail_relay_address, wait,
 }
+import ./board { Board }
 import ./emails { moves_in, update_in }
 import ./main
 import ./plan { Farm }
@@ -62,6 +63,12 @@ pub fn dates_on(board: Reply) -> List<Text> {
 // A run of Glen alone, for one day. Rain on March 1 moves it, then rain on the 3rd, and so on.
 pub fn plan_glen(client: TestClient) -> Text { plan_run(client, [farm("Glen", 100)]) }
 
+// Autumn, with these addresses at example.com.
+pub fn plan_with(client: TestClient, names: [Str] = ["glen", "hil", "isle"]) -> Text {
+  farms = autumn_farms()
+  plan_run(client, List.filled_by(3, at => Farm { ..farms[at], email: "{names[at]}@example.com" }))
+}
+
 // Reports rain on this day of March, at the farms with these numbers or else at all of them.
 pub fn try_rain(client: TestClient, path: Str, date: Int, farms: List<Int>? = none) -> Reply {
   report = json.object().put("date", time.Date.from_day_number(march(date)))
@@ -72,6 +79,19 @@ pub fn try_rain(client: TestClient, path: Str, date: Int, farms: List<Int>? = no
 // The same, for a report that has to be taken.
 pub fn enter_rain(client: TestClient, path: Str, date: Int, farms: List<Int>? = none) {
   expect try_rain(client, path, date, farms).status() == 201
+}
+
+// Corrects a farm's address to NAME@example.com.
+pub fn try_correcting(client: TestClient, path: Str, number: Int, name: Str) -> Reply {
+  body = json.object().put("email", "{name}@example.com").finish()
+  client.put("{path}/farms/{number}/email", body)
+}
+
+// The same, for a correction that has to be taken.
+pub fn correct_farm(client: TestClient, path: Str, number: Int, name: Str) -> Board {
+  reply = try_correcting(client, path, number, name)
+  expect reply.status() == 200
+  json.decode<Board>(reply.body)
 }
 
 // The emails that reached NAME@example.com, oldest first.
@@ -104,5 +124,14 @@ pub fn updates_in(received: [Reply]) -> List<Int> {
 pub fn outbox_of(reply: Reply) -> List<Text> {
   List.filled_by(reply.int_at("emails.size"), at => {
     "{update_in(reply.text_at("emails.{at}.subject"))} {reply.text_at("emails.{at}.status")}"
+  })
+}
+
+// The same with whom each is to, as in "hill 2 waiting".
+pub fn unsent(client: TestClient, path: Str) -> List<Text> {
+  reply = client.get("{path}/outbox")
+  lines = outbox_of(reply)
+  List.filled_by(lines.size, at => {
+    "{reply.text_at("emails.{at}.to").trim_suffix("@example.com")} {lines[at]}"
   })
 }
