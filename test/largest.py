@@ -7,11 +7,9 @@ listens at the relay's port.
 import datetime
 import json
 
-import serving
-from serving import START, call, enter_count, plan_run, report_rain, start, withdraw_count
+from serving import START, Server, call, enter_count, plan_run, report_rain, withdraw_count
 
-server = start()
-try:
+with Server() as server:
     # The most rain reports, each of which makes the longest email.
     run = plan_run(lambda _: "farmer@example.com")
     for count in range(1000):
@@ -19,9 +17,7 @@ try:
     report_rain(run, 1000, 409)
     assert json.loads(board)["farms"][-1]["finish"] == str(START + datetime.timedelta(days=2999))
 
-    server.kill()
-    server.wait()
-    server = start()
+    server.kill_and_restart()
     assert call("GET", run) == board
     assert json.loads(call("GET", f"{run}/outbox"))["emails"][0]["text"].count("New dates") == 200
     link = json.loads(call("POST", f"{run}/gang-link", status=201))["path"]
@@ -39,17 +35,9 @@ try:
     board = enter_count(run, 999, [{"number": 1, "sheep": 2}], key="replace")
     assert enter_count(run, 999, [{"number": 1, "sheep": 2}], key="replace") == board
 
-    server.kill()
-    server.wait()
-    server = start()
+    server.kill_and_restart()
     assert call("GET", run) == board
     assert call("GET", link).count(b",counted") == 1000
     withdraw_count(run, 999)
     call("DELETE", f"{run}/rain/1")
     call("DELETE", run, status=204)
-
-    print(f"the slowest request took {serving.slowest:.2f} s")
-    server.terminate()
-    assert server.wait(30) == 0, "the server didn't stop cleanly"
-finally:
-    server.kill()

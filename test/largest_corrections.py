@@ -5,8 +5,7 @@ Every email stays in the outbox, since nothing listens at the relay's port.
 """
 import json
 
-import serving
-from serving import START, call, plan_run, report_rain, start
+from serving import Server, call, enter_count, plan_run, report_rain
 
 
 def correct_every_farm(run, email):
@@ -17,7 +16,7 @@ def correct_every_farm(run, email):
 def finish_every_farm(run):
     """After this, a correction has no email of its own."""
     farms = [{"number": i + 1, "sheep": 1_000_000} for i in range(200)]
-    call("POST", f"{run}/counts", {"date": str(START), "farms": farms}, 201)
+    enter_count(run, 0, farms)
 
 
 def outbox_of(run):
@@ -29,8 +28,7 @@ def outbox_of(run):
     return emails
 
 
-server = start()
-try:
+with Server() as server:
     # The last farm to leave the address takes all of these emails with it, which are over 80 MB.
     run = plan_run(lambda _: "farmer@example.com")
     for count in range(1000):
@@ -38,9 +36,7 @@ try:
     waiting = outbox_of(run)
     correct_every_farm(run, "right@example.com")
 
-    server.kill()
-    server.wait()
-    server = start()
+    server.kill_and_restart()
     assert len(waiting) == 1000
     passed = outbox_of(run)
     assert passed[:1000] == [email | {"to": "right@example.com"} for email in waiting]
@@ -59,9 +55,3 @@ try:
     correct_every_farm(run, "right@example.com")
     passed = [(email["to"], int(email["subject"].split()[-1])) for email in outbox_of(run)]
     assert passed == [("right@example.com", update) for update in range(1, 51) for _ in range(200)]
-
-    print(f"the slowest request took {serving.slowest:.2f} s")
-    server.terminate()
-    assert server.wait(30) == 0, "the server didn't stop cleanly"
-finally:
-    server.kill()

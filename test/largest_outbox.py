@@ -12,8 +12,7 @@ import subprocess
 import threading
 import time
 
-import serving
-from serving import RELAY_PORT, call, enter_count, plan_run, report_rain, start, withdraw_count
+from serving import RELAY_PORT, Server, call, enter_count, plan_run, report_rain, withdraw_count
 
 
 class RefusingRelay(socketserver.BaseRequestHandler):
@@ -50,8 +49,7 @@ subprocess.run(
 tls = ssl.SSLContext(ssl.PROTOCOL_TLS_SERVER)
 tls.load_cert_chain("cert.pem", "key.pem")
 
-server = start()
-try:
+with Server():
     # The most unsent emails.
     run = plan_run(lambda i: f"farmer{i}@example.com")
     for count in range(50):
@@ -85,9 +83,3 @@ try:
     assert b"clear" in report_rain(run, 50, 409)
     assert json.loads(call("DELETE", f"{run}/outbox")) == {"cleared": 10_000}
     report_rain(run, 50)
-
-    print(f"the slowest request took {serving.slowest:.2f} s")
-    server.terminate()
-    assert server.wait(30) == 0, "the server didn't stop cleanly"
-finally:
-    server.kill()

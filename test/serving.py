@@ -19,13 +19,32 @@ SETTINGS = {
 slowest = 0
 
 
-def start():
-    with open("server.log", "a") as log:
-        server = subprocess.Popen(
-            [os.environ["PROGRAM"]], env=os.environ | SETTINGS, stdout=subprocess.PIPE, stderr=log
-        )
-    assert server.stdout.readline(), "the server didn't start"
-    return server
+class Server:
+    """Runs the server during a `with` block. If the block passes, it has to stop cleanly."""
+
+    def __enter__(self):
+        self._start()
+        return self
+
+    def __exit__(self, failure, *_):
+        try:
+            if failure is None:
+                print(f"the slowest request took {slowest:.2f} s")
+                self.process.terminate()
+                assert self.process.wait(30) == 0, "the server didn't stop cleanly"
+        finally:
+            self.process.kill()
+
+    def kill_and_restart(self):
+        self.process.kill()
+        self.process.wait()
+        self._start()
+
+    def _start(self):
+        program, env = os.environ["PROGRAM"], os.environ | SETTINGS
+        with open("server.log", "a") as log:
+            self.process = subprocess.Popen([program], env=env, stdout=subprocess.PIPE, stderr=log)
+        assert self.process.stdout.readline(), "the server didn't start"
 
 
 def call(method, path, body=None, status=200, key=None):
