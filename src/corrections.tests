@@ -133,6 +133,29 @@ test "a correction emails nobody if its farm is as first planned, or is finished
   })
 }
 
+test "a farm that was corrected while finished is told at its new address once it's reopened" {
+  with_faulty_relay(() => {
+    ann = contractor("ann")
+    path = plan_run(ann)
+    count = `{"date":"2027-03-03","farms":[{"number":2,"sheep":1200}]}`
+    expect ann.post("{path}/counts", count).status() == 201
+    enter_rain(ann, path, 4, [2])
+    _ = correct_farm(ann, path, 2, "new")
+    wait(1m)
+    expect Relay.copies.is_empty()
+
+    expect ann.delete("{path}/counts/2027-03-03").status() == 200
+    wait(1m)
+    expect Relay.heard_by("new") == ["4: Hill 3, now 3 to 6"]
+    expect Relay.heard_by("isle") == ["4: Isle 4, now 6"]
+
+    _ = correct_farm(ann, path, 2, "NEW")
+    wait(1m)
+    expect Relay.heard_by("NEW") == ["5: Hill 3 to 4, now 3 to 6"]
+    expect Relay.copies[2].text.contains("\n\nYour shearing has moved since it was first planned.")
+  })
+}
+
 test "two farmers whose addresses were swapped are each told of their own farm" {
   with_faulty_relay(() => {
     ann = contractor("ann")

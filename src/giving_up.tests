@@ -271,6 +271,11 @@ fn final_among(replies: [Text], step: Step) -> List<Text> {
   final
 }
 
+test "550 5.0.0 fails an email at once, but neither 554 5.0.0 nor a code that comes later does" {
+  replies: List<Text> = ["550 5.0.0 No", "554 5.0.0 No", "550 No such user (#5.1.1)"]
+  expect final_among(replies, :recipient) == ["550 5.0.0 No"]
+}
+
 test "no 5xx reply fails an email at once unless it begins with a code of the form 5.x.x" {
   set_time_limit(5m)
   step: Step = each(:recipient, :data, :text)

@@ -1,7 +1,7 @@
 import tasks
 import server/scenarios {
   Checkpoint, PeerResponse, checkpoint, day, kill, last_as_reply, listen_at, mail_relay_address,
-  move_clock, power_loss, set_peer, start, wait, write_bytes,
+  move_clock, power_loss, send_sigterm, set_peer, start, wait, write_bytes,
 }
 import ./emails { moves_in }
 import ./plan { Farm }
@@ -142,6 +142,27 @@ test "deleting a run drops its unsent emails" {
     set_peer("smtp", :ok)
     wait(15m)
     expect counts(since) == [0, 1, 0]
+  })
+}
+
+test "removing a contractor keeps their runs, and their emails still go" {
+  with_server(() => {
+    ann = contractor("ann")
+    path = plan_run(ann)
+    set_peer("smtp", :down)
+    enter_rain(ann, path, 4, [3])
+    wait(1m)
+
+    send_sigterm()
+    since = checkpoint()
+    set_peer("smtp", :ok)
+    start(["CONTRACTORS=bo:a-long-token-for-bo"])
+    expect ann.get(path).status() == 401
+    wait(15m)
+    expect updates_in(inbox(since, "isle")) == [1]
+
+    start(["CONTRACTORS=ann:a-long-token-for-ann"])
+    expect ann.get(path).int_at("revision") == 1 and outbox_of(ann.get("{path}/outbox")).is_empty()
   })
 }
 

@@ -1,6 +1,8 @@
 import tasks
-import server/scenarios { power_loss, start }
-import ./scenes { contractor, dates_on, enter_rain, plan_glen, plan_run, try_rain, with_server }
+import server/scenarios { checkpoint, power_loss, start, wait }
+import ./scenes {
+  contractor, dates_on, enter_rain, inbox, plan_glen, plan_run, try_rain, updates_in, with_server,
+}
 
 with scenarios
 
@@ -25,6 +27,17 @@ test "a report that names no farms is for all of them" {
     revised = try_rain(ann, plan_run(ann), 2)
     expect dates_on(revised) == ["1 to 4", "5 to 6", "6"]
     expect revised.json_at("rain.0.farms") == "[1,2,3]"
+  })
+}
+
+test "a report's farms may be repeated or out of order, and each counts once" {
+  with_server(() => {
+    (ann, since) = (contractor("ann"), checkpoint())
+    revised = try_rain(ann, plan_run(ann), 4, [3, 2, 3])
+    expect revised.status() == 201
+    expect revised.json_at("rain") == `[{"id":1,"date":"2027-03-04","farms":[2,3]}]`
+    wait(1m)
+    for name in ["hill", "isle"] { expect updates_in(inbox(since, name)) == [1] }
   })
 }
 

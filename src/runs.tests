@@ -1,6 +1,6 @@
-import server/scenarios { anonymous, kill, start }
+import server/scenarios { anonymous, kill, set_peer, start }
 import ./samples { autumn_farms, farm }
-import ./scenes { contractor, dates_on, enter_rain, plan_json, plan_run, with_server }
+import ./scenes { contractor, dates_on, enter_rain, plan_json, plan_run, unsent, with_server }
 
 with scenarios
 
@@ -75,6 +75,21 @@ test "runs are listed newest first, a page at a time" {
     expect first.int_at("runs.size") == 50 and first.text_at("runs.0.name") == "Run 51"
     last = ann.get("/runs?from={first.text_at("next")}")
     expect last.text_at("runs.0.name") == "Run 1" and last.json_at("next") == "null"
+  })
+}
+
+test "the outbox is listed by address and then by update, a page at a time" {
+  with_server(() => {
+    ann = contractor("ann")
+    names = List.filled_by(30, at => "f{(at + 1).zero_pad(2)}")
+    path = plan_run(ann, names.reversed().map(name => farm(name, 800, 800)))
+    set_peer("smtp", :down)
+    for date in [1, 3] { enter_rain(ann, path, date) }
+
+    cursor = ann.get("{path}/outbox").text_at("next")
+    expect ann.get("{path}/outbox?from={cursor}").json_at("next") == "null"
+    in_order = names.flat_map(name => [1, 2].map(update => "{name} {update} waiting"))
+    expect unsent(ann, path) == in_order[..50] and unsent(ann, path, cursor) == in_order[50..]
   })
 }
 

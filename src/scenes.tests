@@ -128,8 +128,8 @@ pub fn outbox_of(reply: Reply) -> List<Text> {
 }
 
 // The same with whom each is to, as in "hill 2 waiting".
-pub fn unsent(client: TestClient, path: Str) -> List<Text> {
-  reply = client.get("{path}/outbox")
+pub fn unsent(client: TestClient, path: Str, cursor: Str = "") -> List<Text> {
+  reply = client.get("{path}/outbox?from={cursor}")
   lines = outbox_of(reply)
   List.filled_by(lines.size, at => {
     "{reply.text_at("emails.{at}.to").trim_suffix("@example.com")} {lines[at]}"

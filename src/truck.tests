@@ -1,6 +1,6 @@
 import server/scenarios { anonymous, checkpoint, count_writes_containing, kill, start }
 import ./plan { Farm }
-import ./samples { farm }
+import ./samples { autumn_farms, farm }
 import ./scenes { contractor, enter_rain, plan_run, with_server }
 
 with scenarios
@@ -36,6 +36,15 @@ test "a farm's name can't run as a formula" {
   })
 }
 
+test "a farm's name may have a comma and quotes" {
+  with_server(() => {
+    var ann = contractor("ann"), farms = autumn_farms()
+    farms[0].name = `Glen, "Top"`
+    expect rows_in(ann.get("{plan_run(ann, farms)}/sheet"))[1]
+      == `2027-03-01,1,"Glen, ""Top""",800,1600,2027-03-01,2027-03-02,planned`
+  })
+}
+
 test "the gang's link gives the current sheet, with no token and no addresses" {
   with_server(() => {
     (ann, since) = (contractor("ann"), checkpoint())
@@ -49,6 +58,21 @@ test "the gang's link gives the current sheet, with no token and no addresses" {
 
     code = link.trim_prefix("/truck/")
     expect count_writes_containing(code) == 0 and not since.was_logged(code)
+  })
+}
+
+test "a link isn't shown twice for one idempotency key, and the first still works" {
+  with_server(() => {
+    ann = contractor("ann")
+    (path, retrying) = (plan_run(ann), ann.with_header("idempotency-key", "k"))
+    first = retrying.post("{path}/gang-link", "")
+    expect first.status() == 201
+    link = first.text_at("path")
+
+    second = retrying.post("{path}/gang-link", "")
+    expect second.status() == 409 and not second.contains(link.trim_prefix("/truck/"))
+    expect anonymous().get(link).body == ann.get("{path}/sheet").body
+    expect ann.get(path).int_at("revision") == 0
   })
 }
 
