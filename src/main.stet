@@ -27,7 +27,7 @@
 //   history.stet keeps a correction from passing on one that's been overtaken. giving_up.tests and
 //   outbox_model.tests compare what the relay gets with plain models.
 // - A letter is held back by a try that offered nothing. `Mailer.deliver` claims to take such a try
-//   back, and corrections.tests ends tries at each step, with corrections during them.
+//   back, and overtaking.tests ends tries at each step, with corrections during them.
 // - Two reports share an id, or a farmer's letters are out of order. Both go by the run's revision,
 //   which `State.rules` has each change raise.
 
@@ -41,17 +41,17 @@ import server/mail
 import server/private_rows
 import server/saved_state
 import ./access
-import ./corrections
-import ./counts
+import ./correction_routes
+import ./count_routes
 import ./flocks
 import ./mailer { Mailer }
 import ./outbox
 import ./privacy
-import ./rain
-import ./runs
+import ./rain_routes
+import ./run_routes
 import ./soonest
 import ./state { database }
-import ./truck
+import ./truck_routes
 
 // A stored run can only be read through these: for its contractor, or by its link.
 claim never uses private_rows.read_as except [
@@ -62,7 +62,10 @@ claim never uses private_rows.read_as except [
 ]
 
 // The claims of these two say just which letters they save.
-claim never uses outbox.Outbox.post_all except [rain.revise, corrections.correct_address]
+claim never uses outbox.Outbox.post_all except [
+  rain_routes.revise,
+  correction_routes.correct_address,
+]
 
 // Every email is one of the outbox's letters, and only the mailer says what became of one.
 claim never uses mail.send except [mailer.Mailer.deliver]
@@ -77,11 +80,11 @@ claim never uses outbox.Outbox.get except [mailer.Mailer.deliver]
 fn add_routes(edit router: http.Router<Text>, sending: Mailer) {
   from sending
 
-  runs.add_routes(edit router)
-  rain.add_routes(edit router)
-  counts.add_routes(edit router)
-  corrections.add_routes(edit router)
-  truck.add_routes(edit router)
+  run_routes.add_routes(edit router)
+  rain_routes.add_routes(edit router)
+  count_routes.add_routes(edit router)
+  correction_routes.add_routes(edit router)
+  truck_routes.add_routes(edit router)
   router.background(() => sending.run())
   router.health("/healthz", () => true)
 }

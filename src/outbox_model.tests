@@ -5,11 +5,11 @@ import server/jobs { Queue }
 import server/private_rows { Private }
 import server/saved_state { Tx }
 import ./access
-import ./corrections
+import ./correction_routes
 import ./emails { moves_in, update_in }
 import ./outbox { Deliveries, LetterId }
 import ./plan
-import ./rain { NewReport }
+import ./rain_routes { NewReport }
 import ./run { Run }
 import ./samples { autumn_plan, farm }
 import ./state { State }
@@ -86,7 +86,11 @@ fn World.emails(self) -> List<Email> {
 fn World.rain(edit self, at: Position) {
   viewer = access.writer_for(@tx)
   date = time.Date.from_day_number(viewer.find_run(@state, "0").dates()[at].start)
-  run = rain.add_report(edit @state, edit @tx, viewer, "0", NewReport { date, farms: [at + 1] })
+  run = rain_routes.add_report(edit @state, edit @tx, viewer, "0", NewReport {
+    date,
+    farms: [at + 1],
+  })
+
   written = @emails().filter(email => email.update == run.revision)
   expect written.any(email => is_same(email.to, @model.addresses[at]))
   expect written.all(email => @model.addresses.has(email.to))
@@ -143,7 +147,7 @@ fn World.end(edit self, at: Int, ending: Ending) {
 
 fn World.correct(edit self, at: Position, to: Str) {
   viewer = access.writer_for(@tx)
-  run = corrections.correct_address(edit @state, edit @tx, viewer, "0", at + 1, to)
+  run = correction_routes.correct_address(edit @state, edit @tx, viewer, "0", at + 1, to)
   @model.correct(at, to)
 
   // The run begins with rain that moves both farms, and nothing moves them back.

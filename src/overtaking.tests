@@ -4,7 +4,7 @@ import server/private_rows { Private }
 import server/saved_state { Tx }
 import server/scenarios { TestClient, power_loss, send_sigterm, start, wait }
 import ./access
-import ./corrections { correct_address }
+import ./correction_routes { correct_address }
 import ./letters { Letter }
 import ./outbox { LetterId }
 import ./relay { FakeRelay, Fault, Relay, bounce, outage }

@@ -1,20 +1,20 @@
 // Proves that what a contractor is told about a run depends on their own runs alone. Nothing calls
-// this code. The two paged lists can't be compared in this way, so `runs.list_for` and
+// this code. The two paged lists can't be compared in this way, so `run_routes.list_for` and
 // `Viewer.unsent_letters` have claims about their items. `Outbox.clear_failed` has one about its
 // count, which depends on letters and not runs. privacy.tests compares the rest.
 import error
 import server/http
 import server/saved_state { Tx }
 import ./access { Viewer }
-import ./corrections
-import ./counts { NewCount }
+import ./correction_routes
+import ./count_routes { NewCount }
 import ./plan { Email }
-import ./rain { NewReport }
+import ./rain_routes { NewReport }
 import ./run { Run }
-import ./runs
+import ./run_routes
 import ./schedule { Day }
 import ./state { State }
-import ./truck
+import ./truck_routes
 
 type Outcome<T> = replied(T) | refused(error.Error)
 
@@ -34,8 +34,8 @@ pub type Read = board | sheet | revision
 
 fn reply_to(request: Read, state: State, viewer: Viewer, id: Str) -> Outcome<http.Response> {
   outcome(() => match request {
-    :board => http.json_of(200, runs.board_for(state, viewer, id))
-    :sheet => truck.sheet_for(state, viewer, id)
+    :board => http.json_of(200, run_routes.board_for(state, viewer, id))
+    :sheet => truck_routes.sheet_for(state, viewer, id)
     :revision => http.json_of(200, viewer.revision_of(state, id))
   })
 }
@@ -73,12 +73,12 @@ inline fn reply_after(
   proved require viewer.contractor() == tx.user_id
 
   run = match request {
-    :report(new) => rain.add_report(edit state, edit tx, viewer, id, new)
-    :withdraw(report_id) => rain.remove_report(edit state, edit tx, viewer, id, report_id)
-    :count(new) => counts.add_count(edit state, edit tx, viewer, id, new)
-    :withdraw_count(day) => counts.remove_count(edit state, edit tx, viewer, id, day)
+    :report(new) => rain_routes.add_report(edit state, edit tx, viewer, id, new)
+    :withdraw(report_id) => rain_routes.remove_report(edit state, edit tx, viewer, id, report_id)
+    :count(new) => count_routes.add_count(edit state, edit tx, viewer, id, new)
+    :withdraw_count(day) => count_routes.remove_count(edit state, edit tx, viewer, id, day)
     :correct(number, email) =>
-      corrections.correct_address(edit state, edit tx, viewer, id, number, email)
+      correction_routes.correct_address(edit state, edit tx, viewer, id, number, email)
   } catch refusal {
     return :refused(refusal)
   }
