@@ -24,8 +24,8 @@
 // - A correction changes more than one address, or gives a letter to the wrong farmer.
 //   `State.rules` is proved to rule both out, and `correction_keeps_board` covers the board.
 // - A farmer's older letter follows a newer one. Only their oldest waiting letter has a job, and
-//   history.stet keeps a correction from passing on one that's been overtaken. giving_up.tests and
-//   outbox_model.tests compare what the relay gets with plain models.
+//   mail_history.stet keeps a correction from passing on one that's been overtaken. giving_up.tests
+//   and outbox_model.tests compare what the relay gets with plain models.
 // - A letter is held back by a try that offered nothing. `Mailer.deliver` claims to take such a try
 //   back, and overtaking.tests ends tries at each step, with corrections during them.
 // - Two reports share an id, or a farmer's letters are out of order. Both go by the run's revision,

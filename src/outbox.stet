@@ -6,8 +6,8 @@ import json { Json }
 import server/jobs
 import server/saved_state { Tx }
 import server/store
-import ./history { History }
 import ./letters { Letter }
+import ./mail_history { History }
 
 // `address` is the one that the letter was written to, even after it's passed on. It's in lower
 // case, so one revision of a run can't write two letters to a farmer. `turn` is the entry's.
@@ -181,7 +181,7 @@ pub fn Outbox.pass_on(edit self, edit tx: Tx, run_id: Str, from: Str, to: Str, r
   source: Farmer = (tx.user_id, run_id, from.lower_ascii())
   target: Farmer = (tx.user_id, run_id, to.lower_ascii())
   had_job = @first_waiting(target)
-  oldest = history.oldest_to_pass(@history_of(source), @history_of(target))
+  oldest = mail_history.oldest_to_pass(@history_of(source), @history_of(target))
   keys = @entries.all_by(it => it.all).under(source).keys()
   prove every key: LetterKey {
     keys.has(key)
