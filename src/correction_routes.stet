@@ -11,7 +11,7 @@ import ./letters
 import ./outbox { LetterKey, Outbox }
 import ./plan { Email }
 import ./run { Run }
-import ./state { database, gives_up_address, has_letter, is_due_to_correction, State }
+import ./state { database, gives_up_address, tells_farm_if_moved, is_letter_for_correction, State }
 
 pub fn add_routes(edit router: http.Router<Text>) {
   router.write("PUT /runs/:id/farms/:number/email", correct)
@@ -56,7 +56,7 @@ pub fn correct_address(
 
   // **Its farmer is told** if the farm is unfinished and has moved, even at the same address.
   claim if succeeds {
-    has_letter(
+    tells_farm_if_moved(
       (old state).outbox,
       state.outbox,
       (tx.user_id, id),
@@ -80,7 +80,7 @@ pub fn correct_address(
       (none, some(now)) => succeeds
         and key.0 == tx.user_id
         and key.1 == id
-        and is_due_to_correction(key, now, result, number - 1)
+        and is_letter_for_correction(key, now, result, number - 1)
       (was, none) => was is none
     }
   }
@@ -134,7 +134,7 @@ pub fn correct_address(
 fn tell_farmer(edit outbox: Outbox, edit tx: Tx, id: Str, corrected: Run, at: Size) {
   require at < corrected.plan.farms.size
 
-  claim has_letter(
+  claim tells_farm_if_moved(
     old outbox,
     outbox,
     (tx.user_id, id),
@@ -148,7 +148,7 @@ fn tell_farmer(edit outbox: Outbox, edit tx: Tx, id: Str, corrected: Run, at: Si
         and key.0 == tx.user_id
         and key.1 == id
         and outbox.row(key) is some(entry)
-        and is_due_to_correction(key, entry, corrected, at))
+        and is_letter_for_correction(key, entry, corrected, at))
   }
 
   claim tx.user_id == old tx.user_id and tx.now == old tx.now

@@ -18,7 +18,7 @@ pub fn for_change(before: Run, after: Run, cause: Cause) -> List<Letter> {
 
   // **No false alarm.** Each letter is to a farmer whose dates did change.
   claim every letter in result {
-    is_owed(
+    has_moved_farm(
       letter.address(),
       after.plan.farms,
       after.farms_finished(),
@@ -127,7 +127,7 @@ spec fn miss_nobody(
 }
 
 // Whether any of this farmer's unfinished farms moved. `was` and `now` have each farm's dates.
-pub spec fn is_owed(
+pub spec fn has_moved_farm(
   address: [u8],
   farms: [Farm],
   finished: Int,

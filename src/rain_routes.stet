@@ -12,7 +12,7 @@ import ./outbox { LetterKey }
 import ./plan { Plan, RunDate }
 import ./run { Run }
 import ./schedule { Rain }
-import ./state { database, has_letters, is_due, State }
+import ./state { database, tells_each_moved_farm, is_letter_for_move, State }
 
 pub fn add_routes(edit router: http.Router<Text>) {
   router.write("POST /runs/:id/rain", report)
@@ -111,14 +111,14 @@ pub fn revise(
   after: Run,
   cause: letters.Cause,
 ) {
-  claim has_letters(old state.outbox, state.outbox, (tx.user_id, id), before, after)
+  claim tells_each_moved_farm(old state.outbox, state.outbox, (tx.user_id, id), before, after)
   claim every key: LetterKey {
     state.outbox.row(key) == (old state).outbox.row(key)
       or ((old state).outbox.row(key) is none
         and key.0 == tx.user_id
         and key.1 == id
         and state.outbox.row(key) is some(entry)
-        and is_due(key, entry, before, after))
+        and is_letter_for_move(key, entry, before, after))
   }
 
   claim identical(state.runs.row((tx.user_id, id)), some(Private(tx.user_id, after)))

@@ -2,7 +2,7 @@
 import server/private_rows { Private, Reader }
 import server/saved_state { Tx }
 import server/store
-import ./letters { is_owed }
+import ./letters { has_moved_farm }
 import ./outbox { Entry, LetterKey, Outbox }
 import ./plan { Plan }
 import ./run { Run }
@@ -170,17 +170,23 @@ spec fn keeps_corrections_apart(before: State, after: State, reader: Reader) -> 
 spec fn tells_all_who_moved(before: State, after: State, reader: Reader) -> Bool {
   every key: RunKey {
     if before.run_at(key, reader) is some(was) and after.run_at(key, reader) is some(now) {
-      was == now or has_letters(before.outbox, after.outbox, key, was, now)
+      was == now or tells_each_moved_farm(before.outbox, after.outbox, key, was, now)
     }
   }
 }
 
-pub spec fn has_letters(before: Outbox, after: Outbox, key: RunKey, was: Run, now: Run) -> Bool {
-  every at in 0..now.plan.farms.size { has_letter(before, after, key, was, now, at) }
+pub spec fn tells_each_moved_farm(
+  before: Outbox,
+  after: Outbox,
+  key: RunKey,
+  was: Run,
+  now: Run,
+) -> Bool {
+  every at in 0..now.plan.farms.size { tells_farm_if_moved(before, after, key, was, now, at) }
 }
 
 // The farm at this position is in a new letter to its farmer, if it's unfinished and has moved.
-pub spec fn has_letter(
+pub spec fn tells_farm_if_moved(
   before: Outbox,
   after: Outbox,
   key: RunKey,
@@ -210,7 +216,7 @@ spec fn tells_new_addresses(before: State, after: State, reader: Reader) -> Bool
     if before.run_at(key, reader) is some(was) and after.run_at(key, reader) is some(now) {
       every at, farm in now.plan.farms {
         was.plan.farms.get(at)?.email == farm.email
-          or has_letter(before.outbox, after.outbox, key, Run { plan: now.plan }, now, at)
+          or tells_farm_if_moved(before.outbox, after.outbox, key, Run { plan: now.plan }, now, at)
       }
     }
   }
@@ -223,23 +229,23 @@ spec fn tells_nobody_else(before: State, after: State, reader: Reader) -> Bool {
     if before.outbox.row(key) is none and after.outbox.row(key) is some(entry) {
       before.run_at((key.0, key.1), reader) is some(was)
         and after.run_at((key.0, key.1), reader) is some(now)
-        and (is_due(key, entry, was, now) or any at in 0..now.plan.farms.size {
-          now.corrects(was, at) and is_due_to_correction(key, entry, now, at)
+        and (is_letter_for_move(key, entry, was, now) or any at in 0..now.plan.farms.size {
+          now.corrects(was, at) and is_letter_for_correction(key, entry, now, at)
         })
     }
   }
 }
 
-pub spec fn is_due(key: LetterKey, entry: Entry, was: Run, now: Run) -> Bool {
+pub spec fn is_letter_for_move(key: LetterKey, entry: Entry, was: Run, now: Run) -> Bool {
   key.2 == entry.letter.address()
     and key.3 == now.revision
     and if was.dates() returns old_dates and now.dates() returns new_dates {
-      is_owed(key.2, now.plan.farms, now.farms_finished(), old_dates, new_dates)
+      has_moved_farm(key.2, now.plan.farms, now.farms_finished(), old_dates, new_dates)
     }
 }
 
 // It's to the farmer at this position, whose farm is unfinished and isn't as first planned.
-pub spec fn is_due_to_correction(key: LetterKey, entry: Entry, now: Run, at: Int) -> Bool {
+pub spec fn is_letter_for_correction(key: LetterKey, entry: Entry, now: Run, at: Int) -> Bool {
   now.plan.farms.get(at) is some(farm)
     and entry.letter.to == farm.email
     and key.2 == entry.letter.address()
