@@ -7,11 +7,12 @@ import server/saved_state { Tx }
 import server/verbs { Verbs }
 import ./access { Viewer }
 import ./board { Board }
+import ./letter_rules { gives_up_address, is_letter_for_correction, tells_farm_if_moved }
 import ./letters
 import ./outbox { LetterKey, Outbox }
 import ./plan { Email }
 import ./run { Run }
-import ./state { database, gives_up_address, tells_farm_if_moved, is_letter_for_correction, State }
+import ./state { database, State }
 
 pub fn add_routes(edit router: http.Router<Text>) {
   router.write("PUT /runs/:id/farms/:number/email", correct)

@@ -7,12 +7,13 @@ import server/saved_state { Tx }
 import server/verbs { Verbs }
 import ./access { Viewer }
 import ./board { Board }
+import ./letter_rules { is_letter_for_move, tells_each_moved_farm }
 import ./letters
 import ./outbox { LetterKey }
 import ./plan { Plan, RunDate }
 import ./run { Run }
 import ./schedule { Rain }
-import ./state { database, tells_each_moved_farm, is_letter_for_move, State }
+import ./state { database, State }
 
 pub fn add_routes(edit router: http.Router<Text>) {
   router.write("POST /runs/:id/rain", report)

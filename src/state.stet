@@ -2,9 +2,8 @@
 import server/private_rows { Private, Reader }
 import server/saved_state { Tx }
 import server/store
-import ./letters { has_moved_farm }
-import ./outbox { Entry, LetterKey, Outbox }
-import ./plan { Plan }
+import ./letter_rules { keeps_letters, tells_all_who_moved, tells_new_addresses, tells_nobody_else }
+import ./outbox { Outbox }
 import ./run { Run }
 
 // The contractor, and the run's id.
@@ -162,125 +161,4 @@ spec fn keeps_corrections_apart(before: State, after: State, reader: Reader) -> 
       now.plan == was.plan or any at in 0..now.plan.farms.size { now.corrects(was, at) }
     }
   }
-}
-
-// **Nobody is missed.** A change that moves a farm, and leaves it unfinished, also saves a new
-// letter to its farmer, with the old dates and the new. Its key has their address and the revision,
-// so there can't be a second.
-spec fn tells_all_who_moved(before: State, after: State, reader: Reader) -> Bool {
-  every key: RunKey {
-    if before.run_at(key, reader) is some(was) and after.run_at(key, reader) is some(now) {
-      was == now or tells_each_moved_farm(before.outbox, after.outbox, key, was, now)
-    }
-  }
-}
-
-pub spec fn tells_each_moved_farm(
-  before: Outbox,
-  after: Outbox,
-  key: RunKey,
-  was: Run,
-  now: Run,
-) -> Bool {
-  every at in 0..now.plan.farms.size { tells_farm_if_moved(before, after, key, was, now, at) }
-}
-
-// The farm at this position is in a new letter to its farmer, if it's unfinished and has moved.
-pub spec fn tells_farm_if_moved(
-  before: Outbox,
-  after: Outbox,
-  key: RunKey,
-  was: Run,
-  now: Run,
-  at: Int,
-) -> Bool {
-  if was.dates() returns old_dates
-      and now.dates() returns new_dates
-      and now.plan.farms.get(at) is some(farm)
-      and old_dates.get(at) is some(from)
-      and new_dates.get(at) is some(to)
-      and from != to
-      and at >= now.farms_finished() {
-    letter_key = (key.0, key.1, farm.email.lower_ascii(), now.revision)
-    before.row(letter_key) is none
-      and after.row(letter_key) is some(entry)
-      and not entry.has_failed
-      and entry.letter.tells_of(farm, from, to)
-  }
-}
-
-// **A new address isn't left in the dark.** Whatever became of the earlier letters, a change that
-// gives a farm another address also tells it how that farm has moved since it was first planned.
-spec fn tells_new_addresses(before: State, after: State, reader: Reader) -> Bool {
-  every key: RunKey {
-    if before.run_at(key, reader) is some(was) and after.run_at(key, reader) is some(now) {
-      every at, farm in now.plan.farms {
-        was.plan.farms.get(at)?.email == farm.email
-          or tells_farm_if_moved(before.outbox, after.outbox, key, Run { plan: now.plan }, now, at)
-      }
-    }
-  }
-}
-
-// **No false alarm.** A letter is only saved by a change that moved one of that farmer's farms and
-// left it unfinished, or by a correction of such a farm.
-spec fn tells_nobody_else(before: State, after: State, reader: Reader) -> Bool {
-  every key: LetterKey {
-    if before.outbox.row(key) is none and after.outbox.row(key) is some(entry) {
-      before.run_at((key.0, key.1), reader) is some(was)
-        and after.run_at((key.0, key.1), reader) is some(now)
-        and (is_letter_for_move(key, entry, was, now) or any at in 0..now.plan.farms.size {
-          now.corrects(was, at) and is_letter_for_correction(key, entry, now, at)
-        })
-    }
-  }
-}
-
-pub spec fn is_letter_for_move(key: LetterKey, entry: Entry, was: Run, now: Run) -> Bool {
-  key.2 == entry.letter.address()
-    and key.3 == now.revision
-    and if was.dates() returns old_dates and now.dates() returns new_dates {
-      has_moved_farm(key.2, now.plan.farms, now.farms_finished(), old_dates, new_dates)
-    }
-}
-
-// It's to the farmer at this position, whose farm is unfinished and isn't as first planned.
-pub spec fn is_letter_for_correction(key: LetterKey, entry: Entry, now: Run, at: Int) -> Bool {
-  now.plan.farms.get(at) is some(farm)
-    and entry.letter.to == farm.email
-    and key.2 == entry.letter.address()
-    and key.3 == now.revision
-    and if (Run { plan: now.plan }).dates() returns first_dates and now.dates() returns new_dates {
-      at >= now.farms_finished() and first_dates.get(at) != new_dates.get(at)
-    }
-}
-
-// A letter goes when its run is deleted, or when it has failed and its own contractor clears it.
-// Until then it's never reworded, and no contractor's change can remove it or mark it as failed.
-// The mailer's changes are made for nobody, and can. Only a correction changes whom it's to.
-spec fn keeps_letters(before: State, after: State, reader: Reader, time: Moment) -> Bool {
-  user_id = reader.owner
-  every key: LetterKey {
-    if before.outbox.row(key) is some(was) {
-      is_deleted =
-        before.runs.row((key.0, key.1)) is not none and after.runs.row((key.0, key.1)) is none
-      match after.outbox.row(key) {
-        none => is_deleted or (was.has_failed and user_id == key.0) or user_id == ""
-        some(now) => not is_deleted
-          and ((now.letter == was.letter and (now.is_as(was) or user_id == ""))
-            or (now.passes_on(was, now.letter.to, time)
-              and before.run_at((key.0, key.1), reader) is some(earlier)
-              and after.run_at((key.0, key.1), reader) is some(later)
-              and gives_up_address(earlier.plan, later.plan, was.letter.to, now.letter.to)))
-      }
-    }
-  }
-}
-
-// Whether a farm's address changed from one to the other, and that left no farm with the first.
-pub spec fn gives_up_address(was: Plan, now: Plan, from: Str, to: Str) -> Bool {
-  (every farm in now.farms { farm.email.lower_ascii() != from.lower_ascii() })
-    and any at, farm in was.farms {
-      farm.email.lower_ascii() == from.lower_ascii() and now.farms.get(at)?.email == to
-    }
 }
