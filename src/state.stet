@@ -31,58 +31,29 @@ pub State is saved_state.Stored {
   keeps_jobs = true
 
   fn rules(before: State, after: State, edit tx: Tx) {
-    State { runs, links, outbox } = after  // A new table won't compile until it's listed here.
+    State { runs: _, links: _, outbox: _ } = after  // A new table won't compile until it's listed.
 
-    only_own_runs = runs.all_changes(before.runs, ((contractor, _), _, run) => {
-      contractor == tx.user_id and (run is none or run?.owner == contractor)
-    })
-
+    only_own_runs = changes_only_own_runs(before, after, tx)
     kept_own_runs = tx.keeps_rule("only its contractor can change a run", only_own_runs)
     proved require kept_own_runs
 
-    plans_stay = runs.all_changes(before.runs, (_, old_row, new_row) => {
-      (some(was), some(now)) = (old_row, new_row) else return true
-      reader = private_rows.read_as(tx.user_id)
-      (some(earlier), some(later)) = (was.read(reader), now.read(reader)) else return false
-      later.plan.has_same_work_as(earlier.plan)
-    })
-
-    kept_plans = tx.keeps_rule("a run keeps its farms, in their planned order", plans_stay)
+    plans_stay = changes_only_addresses_in_plans(before, after, tx)
+    kept_plans = tx.keeps_rule("only the addresses in a plan can change", plans_stay)
     proved require kept_plans
 
-    revisions_count = runs.all_changes(before.runs, (_, old_row, new_row) => {
-      (some(was), some(now)) = (old_row, new_row) else return true
-      reader = private_rows.read_as(tx.user_id)
-      (some(earlier), some(later)) = (was.read(reader), now.read(reader)) else return false
-      later.revision > earlier.revision and later.revision - 1 == earlier.revision
-    })
-
+    revisions_count = adds_one_to_revisions(before, after, tx)
     kept_revisions = tx.keeps_rule("each change to a run adds one to its revision", revisions_count)
     proved require kept_revisions
 
-    only_own_links =
-      links.all_changes(before.links, ((contractor, _), _, _) => contractor == tx.user_id)
+    only_own_links = changes_only_own_links(before, after, tx)
     kept_own_links = tx.keeps_rule("only its contractor can share a run", only_own_links)
     proved require kept_own_links
 
-    links_have_runs = links.all_changes(
-      before.links,
-      (key, _, link) => link is none or runs.has(key),
-    ) and runs.all_changes(before.runs, (key, _, run) => run is not none or not links.has(key))
+    links_have_runs = leaves_links_with_runs(before, after)
     kept_linked_runs = tx.keeps_rule("a link doesn't outlast its run", links_have_runs)
     proved require kept_linked_runs
 
-    tx.guard_rule(
-      "a contractor has at most 500 runs",
-      runs.count_under(tx.user_id) <= 500,
-      message: "You have 500 runs. Delete an old one first.",
-    )
-
-    tx.guard_rule(
-      "a contractor has at most 10,000 unsent emails",
-      outbox.count_for(tx.user_id) <= 10_000,
-      message: "You have too many unsent emails. Wait for them to go, clear the failed ones from a run's outbox, or delete an old run.",
-    )
+    check_limits(after, edit tx)
 
     // The rest are only proved, since testing them would slow every change.
     if not tx.skips_proof {
@@ -99,6 +70,61 @@ pub State is saved_state.Stored {
     }
   }
 }
+
+// ## The rules that are checked at each change
+
+fn changes_only_own_runs(before: State, after: State, tx: Tx) -> Bool {
+  after.runs.all_changes(before.runs, ((contractor, _), _, run) => {
+    contractor == tx.user_id and (run is none or run?.owner == contractor)
+  })
+}
+
+fn changes_only_addresses_in_plans(before: State, after: State, tx: Tx) -> Bool {
+  all_edited_runs(before, after, tx, (was, now) => now.plan.has_same_work_as(was.plan))
+}
+
+fn adds_one_to_revisions(before: State, after: State, tx: Tx) -> Bool {
+  all_edited_runs(before, after, tx, (was, now) => {
+    now.revision > was.revision and now.revision - 1 == was.revision
+  })
+}
+
+// Tests each run that was edited, and not those that were added or deleted. Someone else's fails.
+fn all_edited_runs(before: State, after: State, tx: Tx, rule: fn(Run, Run) -> Bool) -> Bool {
+  after.runs.all_changes(before.runs, (_, old_row, new_row) => {
+    (some(earlier), some(later)) = (old_row, new_row) else return true
+    reader = private_rows.read_as(tx.user_id)
+    (some(was), some(now)) = (earlier.read(reader), later.read(reader)) else return false
+    rule(was, now)
+  })
+}
+
+fn changes_only_own_links(before: State, after: State, tx: Tx) -> Bool {
+  after.links.all_changes(before.links, ((contractor, _), _, _) => contractor == tx.user_id)
+}
+
+fn leaves_links_with_runs(before: State, after: State) -> Bool {
+  State { runs, links, .. } = after
+  links.all_changes(before.links, (key, _, link) => link is none or runs.has(key))
+    and runs.all_changes(before.runs, (key, _, run) => run is not none or not links.has(key))
+}
+
+fn check_limits(after: State, edit tx: Tx) {
+  tx.guard_rule(
+    "a contractor has at most 500 runs",
+    after.runs.count_under(tx.user_id) <= 500,
+    message: "You have 500 runs. Delete an old one first.",
+  )
+
+  tx.guard_rule(
+    "a contractor has at most 10,000 unsent emails",
+    after.outbox.count_for(tx.user_id) <= 10_000,
+    message: "You have too many unsent emails. Wait for them to go, clear the failed ones from a run's outbox, or delete an old run.",
+  )
+}
+
+// ## The rules that are only proved
+// Those about letters are in letter_rules.stet.
 
 pub spec fn State.run_at(self, key: RunKey, reader: Reader) -> Run? {
   stored = try @runs.row(key)
