@@ -61,7 +61,7 @@ pub fn correct_address(
       (old state).outbox,
       state.outbox,
       (tx.user_id, id),
-      Run { plan: result.plan },
+      result.as_first_planned(),
       result,
       number - 1,
     )
@@ -139,7 +139,7 @@ fn tell_farmer(edit outbox: Outbox, edit tx: Tx, id: Str, corrected: Run, at: Si
     old outbox,
     outbox,
     (tx.user_id, id),
-    Run { plan: corrected.plan },
+    corrected.as_first_planned(),
     corrected,
     at,
   )

@@ -59,7 +59,7 @@ pub spec fn tells_new_addresses(before: State, after: State, reader: Reader) -> 
     if before.run_at(key, reader) is some(was) and after.run_at(key, reader) is some(now) {
       every at, farm in now.plan.farms {
         was.plan.farms.get(at)?.email == farm.email
-          or tells_farm_if_moved(before.outbox, after.outbox, key, Run { plan: now.plan }, now, at)
+          or tells_farm_if_moved(before.outbox, after.outbox, key, now.as_first_planned(), now, at)
       }
     }
   }
@@ -93,7 +93,7 @@ pub spec fn is_letter_for_correction(key: LetterKey, entry: Entry, now: Run, at:
     and entry.letter.to == farm.email
     and key.2 == entry.letter.address()
     and key.3 == now.revision
-    and if (Run { plan: now.plan }).dates() returns first_dates and now.dates() returns new_dates {
+    and if now.as_first_planned().dates() returns first_dates and now.dates() returns new_dates {
       at >= now.farms_finished() and first_dates.get(at) != new_dates.get(at)
     }
 }

@@ -57,7 +57,7 @@ pub fn for_change(before: Run, after: Run, cause: Cause) -> List<Letter> {
 pub fn for_correction(run: Run, at: Size) -> Letter? {
   require at < run.plan.farms.size
 
-  was = Run { plan: run.plan }.dates()[at]
+  was = run.as_first_planned().dates()[at]
   now = run.dates()[at]
   if at < run.farms_finished() or was == now { return none }
   letter_about(run, [Move { farm: at, was, now }], :correction)

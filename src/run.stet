@@ -25,6 +25,9 @@ pub data Run {
 // A report's `id` is the revision that it made.
 pub data Report { id: Int, rain: Rain }
 
+// The run with its flocks as they were booked, and no rain or counts. It has today's addresses.
+pub fn Run.as_first_planned(self) -> Run { Run { plan: @plan } }
+
 // All of the run's work, closed and planned.
 pub fn Run.stints(self) -> List<Stint> {
   claim if @has_counts_in_plan() {
