@@ -2,15 +2,14 @@
 import error
 import json { Json }
 import server/http { Request, Response, SignedIn }
-import server/private_rows { Private }
 import server/saved_state { Tx }
 import server/verbs { Verbs }
 import ./access { Viewer }
 import ./board { Board }
 import ./letter_rules { gives_up_address, is_letter_for_correction, tells_farm_if_moved }
-import ./letters
-import ./outbox { LetterKey, Outbox }
+import ./outbox { LetterKey }
 import ./plan { Email }
+import ./revising { revise }
 import ./run { Run }
 import ./state { database, State }
 
@@ -121,39 +120,11 @@ pub fn correct_address(
 
   after = Run { ..before.with_email(number - 1, email), has_mail_history: true }
   proof run.correction_moves_nothing(before, after, number - 1)
-  state.runs.put((tx.user_id, id), Private(tx.user_id, after))
   mistake = before.plan.farms[number - 1].email
   if not after.plan.has_farmer(mistake) {
     state.outbox.pass_on(edit tx, id, mistake, email, after.revision)
   }
 
-  tell_farmer(edit state.outbox, edit tx, id, after, number - 1)
+  revise(edit state, edit tx, id, before, after, :correction(number - 1))
   after
-}
-
-// Saves the correction's own letter, if it has one.
-fn tell_farmer(edit outbox: Outbox, edit tx: Tx, id: Str, corrected: Run, at: Size) {
-  require at < corrected.plan.farms.size
-
-  claim tells_farm_if_moved(
-    old outbox,
-    outbox,
-    (tx.user_id, id),
-    corrected.as_first_planned(),
-    corrected,
-    at,
-  )
-  claim every key: LetterKey {
-    outbox.row(key) == (old outbox).row(key)
-      or ((old outbox).row(key) is none
-        and key.0 == tx.user_id
-        and key.1 == id
-        and outbox.row(key) is some(entry)
-        and is_letter_for_correction(key, entry, corrected, at))
-  }
-
-  claim tx.user_id == old tx.user_id and tx.now == old tx.now
-
-  letter = letters.for_correction(corrected, at) else return
-  outbox.post_all(edit tx, id, corrected.revision, [letter])
 }

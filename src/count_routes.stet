@@ -9,7 +9,7 @@ import ./access { Viewer }
 import ./board { Board }
 import ./count { Count, Shorn }
 import ./plan { Plan, RunDate, Sheep }
-import ./rain_routes { revise }
+import ./revising { revise }
 import ./run { Run }
 import ./schedule { Day, SheepLeft }
 import ./state { database, State }

@@ -8,7 +8,13 @@ import ./schedule { Dates, Day }
 
 pub data Letter { to: Text, subject: Text, text: Text }
 
-pub type Cause = rain(Day) | withdrawn_report(Day) | count(Day) | withdrawn_count(Day) | correction
+// A correction has its farm's position in the plan.
+pub type Cause =
+  | rain(Day)
+  | withdrawn_report(Day)
+  | count(Day)
+  | withdrawn_count(Day)
+  | correction(Size)
 
 // Returns a letter for each farmer with an unfinished farm whose dates differ between the two
 // revisions of a run.
@@ -54,13 +60,13 @@ pub fn for_change(before: Run, after: Run, cause: Cause) -> List<Letter> {
 
 // Returns the letter for a correction of the farm at this position, if it's unfinished and isn't as
 // first planned. It doesn't depend on earlier letters, since any of them may have gone astray.
-pub fn for_correction(run: Run, at: Size) -> Letter? {
+pub fn for_correction(run: Run, at: Size) -> List<Letter> {
   require at < run.plan.farms.size
 
   was = run.as_first_planned().dates()[at]
   now = run.dates()[at]
-  if at < run.farms_finished() or was == now { return none }
-  letter_about(run, [Move { farm: at, was, now }], :correction)
+  if at < run.farms_finished() or was == now { return [] }
+  [letter_about(run, [Move { farm: at, was, now }], :correction(at))]
 }
 
 fn letter_about(run: Run, moved: [Move], cause: Cause) -> Letter {
@@ -85,7 +91,7 @@ fn opening(cause: Cause) -> Text {
     :count(day) => "The gang's count for {long_date(day)} has moved your shearing."
     :withdrawn_count(day) =>
       "The gang's count for {long_date(day)} was withdrawn, which has moved your shearing."
-    :correction => "Your shearing has moved since it was first planned."
+    :correction(_) => "Your shearing has moved since it was first planned."
   }
 }
 

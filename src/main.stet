@@ -48,6 +48,7 @@ import ./mailer { Mailer }
 import ./outbox
 import ./privacy
 import ./rain_routes
+import ./revising
 import ./run_routes
 import ./soonest
 import ./state { database }
@@ -61,11 +62,8 @@ claim never uses private_rows.read_as except [
   state.State.rules,
 ]
 
-// The claims of these two say just which letters they save.
-claim never uses outbox.Outbox.post_all except [
-  rain_routes.revise,
-  correction_routes.correct_address,
-]
+// Its claims say just which letters it saves.
+claim never uses outbox.Outbox.post_all except [revising.revise]
 
 // Every email is one of the outbox's letters, and only the mailer says what became of one.
 claim never uses mail.send except [mailer.Mailer.deliver]

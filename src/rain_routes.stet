@@ -2,15 +2,12 @@
 import error
 import json { Json }
 import server/http { Created, Reply, Request, Response, SignedIn }
-import server/private_rows { Private }
 import server/saved_state { Tx }
 import server/verbs { Verbs }
 import ./access { Viewer }
 import ./board { Board }
-import ./letter_rules { is_letter_for_move, tells_each_moved_farm }
-import ./letters
-import ./outbox { LetterKey }
 import ./plan { Plan, RunDate }
+import ./revising { revise }
 import ./run { Run }
 import ./schedule { Rain }
 import ./state { database, State }
@@ -101,33 +98,6 @@ pub fn remove_report(
   after = before.without_report(report_id)
   revise(edit state, edit tx, id, before, after, :withdrawn_report(mistake.rain.day))
   after
-}
-
-// The letters are saved in the same change as the new dates, so a crash keeps both or neither.
-pub fn revise(
-  edit state: State,
-  edit tx: Tx,
-  id: Str,
-  before: Run,
-  after: Run,
-  cause: letters.Cause,
-) {
-  claim tells_each_moved_farm(old state.outbox, state.outbox, (tx.user_id, id), before, after)
-  claim every key: LetterKey {
-    state.outbox.row(key) == (old state).outbox.row(key)
-      or ((old state).outbox.row(key) is none
-        and key.0 == tx.user_id
-        and key.1 == id
-        and state.outbox.row(key) is some(entry)
-        and is_letter_for_move(key, entry, before, after))
-  }
-
-  claim identical(state.runs.row((tx.user_id, id)), some(Private(tx.user_id, after)))
-  claim state.runs.differs_only_at(old state.runs, (tx.user_id, id))
-  claim identical(state.links, old state.links) and tx.user_id == old tx.user_id
-
-  state.runs.put((tx.user_id, id), Private(tx.user_id, after))
-  state.outbox.post_all(edit tx, id, after.revision, letters.for_change(before, after, cause))
 }
 
 // ## The terms that the claims use
