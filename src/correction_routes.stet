@@ -7,7 +7,7 @@ import server/verbs { Verbs }
 import ./access { Viewer }
 import ./board { Board }
 import ./letter_rules { gives_up_address, is_letter_for_correction, tells_farm_if_moved }
-import ./outbox { LetterKey }
+import ./outbox { LetterKey, Outbox }
 import ./plan { Email }
 import ./revising { revise }
 import ./run { Run }
@@ -51,6 +51,7 @@ pub fn correct_address(
       and viewer.run_in(old state, id) is some(was)
       and result.corrects(was, number - 1)
       and result.plan.farms[number - 1].email == email
+      and result.has_mail_history
       and if was.dates() returns old_dates and result.dates() returns dates { dates == old_dates }
   }
 
@@ -107,24 +108,33 @@ pub fn correct_address(
     and tx.user_id == old tx.user_id
     and tx.now == old tx.now
 
-  before = viewer.find_run(state, id)
-  if not (1 <= number <= before.plan.farms.size) {
+  found = viewer.find_run(state, id)
+  if not (1 <= number <= found.plan.farms.size) {
     fail error.not_found("This run has no farm with that number.")
   }
 
-  if not before.has_mail_history {
-    for farm in before.plan.farms {
-      state.outbox.assume_history(tx, id, farm.email, before.revision)
-    }
-  }
-
-  after = Run { ..before.with_email(number - 1, email), has_mail_history: true }
-  proof run.correction_moves_nothing(before, after, number - 1)
-  mistake = before.plan.farms[number - 1].email
+  at: Size = number - 1
+  spec stored = found
+  before = with_mail_history(edit state.outbox, tx, id, found)
+  after = before.with_email(at, email)
+  proof run.correction_moves_nothing(stored, after, at)
+  mistake = before.plan.farms[at].email
   if not after.plan.has_farmer(mistake) {
     state.outbox.pass_on(edit tx, id, mistake, email, after.revision)
   }
 
-  revise(edit state, edit tx, id, before, after, :correction(number - 1))
+  revise(edit state, edit tx, id, before, after, :correction(at))
   after
+}
+
+// ## Runs from before histories were kept
+
+// Upgrades such a run, and returns any other as it is. Only a correction goes by the histories, so
+// this can wait for a run's first.
+fn with_mail_history(edit outbox: Outbox, tx: Tx, id: Str, take found: Run) -> Run {
+  claim result == Run { ..old found, has_mail_history: true }
+
+  if found.has_mail_history { return found }
+  for farm in found.plan.farms { outbox.assume_history(tx, id, farm.email, found.revision) }
+  Run { ..found, has_mail_history: true }
 }
