@@ -7,9 +7,10 @@ import server/http
 import server/private_rows { Private, Reader }
 import server/saved_state { Tx }
 import server/store
-import ./outbox { Entry, LetterKey }
+import ./outbox { Entry }
 import ./run { Run }
-import ./state { GangLink, RunKey, State }
+import ./state { GangLink, State }
+import ./store_keys { LetterKey, RunKey, run_of }
 
 // The contractor who is asking. The field is private, so that handlers can't open a row themselves.
 pub check Viewer { reader: Reader }
@@ -57,7 +58,7 @@ pub fn Viewer.unsent_letters(self, state: State, run_id: Str, cursor: Str) -> st
   claim if succeeds {
     every entry in result.items {
       any key: LetterKey {
-        key.0 == @reader.owner and key.1 == run_id and state.outbox.row(key) == entry
+        run_of(key) == (@reader.owner, run_id) and state.outbox.row(key) == entry
       }
     }
   }
@@ -73,10 +74,11 @@ pub fn link_for(code: Str) -> GangLink { GangLink { hash: sha256.sha256(code) } 
 pub fn run_for_link(state: State, contractors: config.Tokens, code: Str) -> (Text, Run) {
   claim if succeeds {
     any key: RunKey {
-      key.1 == result.0
-        and contractors.has(key.0)
+      (contractor, run_id) = key
+      contractors.has(contractor)
         and state.links.row(key)?.hash == sha256.sha256(code)
-        and state.run_at(key, private_rows.read_as(key.0)) == result.1
+        and state.run_at(key, private_rows.read_as(contractor)) is some(run)
+        and result == (run_id, run)
     }
   }
 

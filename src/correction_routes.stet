@@ -7,11 +7,12 @@ import server/verbs { Verbs }
 import ./access { Viewer }
 import ./board { Board }
 import ./letter_rules { gives_up_address, is_letter_for_correction, tells_farm_if_moved }
-import ./outbox { LetterKey, Outbox }
+import ./outbox { Outbox }
 import ./plan { Email }
 import ./revising { revise }
 import ./run { Run }
 import ./state { database, State }
+import ./store_keys { LetterKey, run_of }
 
 pub fn add_routes(edit router: http.Router<Text>) {
   router.write("PUT /runs/:id/farms/:number/email", correct)
@@ -73,14 +74,12 @@ pub fn correct_address(
     match ((old state).outbox.row(key), state.outbox.row(key)) {
       (some(was), some(now)) => now.is_as(was)
         or (succeeds
-          and key.0 == tx.user_id
-          and key.1 == id
+          and run_of(key) == (tx.user_id, id)
           and now.passes_on(was, email, tx.now)
           and viewer.run_in(old state, id) is some(earlier)
           and gives_up_address(earlier.plan, result.plan, was.letter.to, email))
       (none, some(now)) => succeeds
-        and key.0 == tx.user_id
-        and key.1 == id
+        and run_of(key) == (tx.user_id, id)
         and is_letter_for_correction(key, now, result, number - 1)
       (was, none) => was is none
     }
@@ -89,8 +88,7 @@ pub fn correct_address(
   // **Nothing is left behind** at an address that has left the run, unless it's overtaken.
   claim if succeeds and viewer.run_in(old state, id) is some(earlier) and earlier.has_mail_history {
     every key: LetterKey {
-      if key.0 == tx.user_id
-          and key.1 == id
+      if run_of(key) == (tx.user_id, id)
           and (old state).outbox.row(key) is some(was)
           and gives_up_address(earlier.plan, result.plan, was.letter.to, email) {
         state.outbox.row(key) is some(now)

@@ -2,10 +2,11 @@
 // these proved of every change. Nothing here runs.
 import server/private_rows { Reader }
 import ./letters { has_moved_farm }
-import ./outbox { Entry, LetterKey, Outbox }
+import ./outbox { Entry, Outbox }
 import ./plan { Plan }
 import ./run { Run }
-import ./state { RunKey, State }
+import ./state { State }
+import ./store_keys { LetterKey, RunKey, run_of }
 
 // **Nobody is missed.** A change that moves a farm, and leaves it unfinished, also saves a new
 // letter to its farmer, with the old dates and the new. Its key has their address and the revision,
@@ -44,9 +45,10 @@ pub spec fn tells_farm_if_moved(
       and new_dates.get(at) is some(to)
       and from != to
       and at >= now.farms_finished() {
-    letter_key = (key.0, key.1, farm.email.lower_ascii(), now.revision)
-    before.row(letter_key) is none
-      and after.row(letter_key) is some(entry)
+    (contractor, run_id) = key
+    new_key = (contractor, run_id, farm.email.lower_ascii(), now.revision)
+    before.row(new_key) is none
+      and after.row(new_key) is some(entry)
       and not entry.has_failed
       and entry.letter.tells_of(farm, from, to)
   }
@@ -70,8 +72,8 @@ pub spec fn tells_new_addresses(before: State, after: State, reader: Reader) -> 
 pub spec fn tells_nobody_else(before: State, after: State, reader: Reader) -> Bool {
   every key: LetterKey {
     if before.outbox.row(key) is none and after.outbox.row(key) is some(entry) {
-      before.run_at((key.0, key.1), reader) is some(was)
-        and after.run_at((key.0, key.1), reader) is some(now)
+      before.run_at(run_of(key), reader) is some(was)
+        and after.run_at(run_of(key), reader) is some(now)
         and (is_letter_for_move(key, entry, was, now) or any at in 0..now.plan.farms.size {
           now.corrects(was, at) and is_letter_for_correction(key, entry, now, at)
         })
@@ -80,19 +82,21 @@ pub spec fn tells_nobody_else(before: State, after: State, reader: Reader) -> Bo
 }
 
 pub spec fn is_letter_for_move(key: LetterKey, entry: Entry, was: Run, now: Run) -> Bool {
-  key.2 == entry.letter.address()
-    and key.3 == now.revision
+  (_, _, written_to, revision) = key
+  written_to == entry.letter.address()
+    and revision == now.revision
     and if was.dates() returns old_dates and now.dates() returns new_dates {
-      has_moved_farm(key.2, now.plan.farms, now.farms_finished(), old_dates, new_dates)
+      has_moved_farm(written_to, now.plan.farms, now.farms_finished(), old_dates, new_dates)
     }
 }
 
 // It's to the farmer at this position, whose farm is unfinished and isn't as first planned.
 pub spec fn is_letter_for_correction(key: LetterKey, entry: Entry, now: Run, at: Int) -> Bool {
+  (_, _, written_to, revision) = key
   now.plan.farms.get(at) is some(farm)
     and entry.letter.to == farm.email
-    and key.2 == entry.letter.address()
-    and key.3 == now.revision
+    and written_to == entry.letter.address()
+    and revision == now.revision
     and if now.as_first_planned().dates() returns first_dates and now.dates() returns new_dates {
       at >= now.farms_finished() and first_dates.get(at) != new_dates.get(at)
     }
@@ -105,15 +109,15 @@ pub spec fn keeps_letters(before: State, after: State, reader: Reader, time: Mom
   user_id = reader.owner
   every key: LetterKey {
     if before.outbox.row(key) is some(was) {
-      is_deleted =
-        before.runs.row((key.0, key.1)) is not none and after.runs.row((key.0, key.1)) is none
+      (contractor, _, _, _) = key
+      is_deleted = before.runs.row(run_of(key)) is not none and after.runs.row(run_of(key)) is none
       match after.outbox.row(key) {
-        none => is_deleted or (was.has_failed and user_id == key.0) or user_id == ""
+        none => is_deleted or (was.has_failed and user_id == contractor) or user_id == ""
         some(now) => not is_deleted
           and ((now.letter == was.letter and (now.is_as(was) or user_id == ""))
             or (now.passes_on(was, now.letter.to, time)
-              and before.run_at((key.0, key.1), reader) is some(earlier)
-              and after.run_at((key.0, key.1), reader) is some(later)
+              and before.run_at(run_of(key), reader) is some(earlier)
+              and after.run_at(run_of(key), reader) is some(later)
               and gives_up_address(earlier.plan, later.plan, was.letter.to, now.letter.to)))
       }
     }

@@ -12,8 +12,9 @@ import server/jobs { Queue }
 import server/mail
 import server/rules
 import ./letters { Letter }
-import ./outbox { Deliveries, Farmer, LetterId, Outbox, Outcome }
+import ./outbox { Deliveries, LetterId, Outbox, Outcome }
 import ./state { database }
+import ./store_keys { Farmer }
 
 const keep_trying_for = 168h  // a week
 const max_copies = 5
@@ -94,7 +95,7 @@ fn Mailer.deliver(self, job: jobs.Job<LetterId>) -> Outcome {
   }
 
   entry = database.state().outbox.get(job.value) else return :canceled
-  farmer = entry.farmer(job.value)
+  farmer = entry.farmer(job.value.key())
   _held = Tries.begin(farmer) else fail jobs.again_in(30s)
 
   // The last copy was counted, but the server stopped before it could save the outcome.
@@ -170,7 +171,8 @@ fn take_back_try(farmer: Farmer) {
     tx.allow_when_full()
     state.outbox.take_back_try(farmer)
   }) catch e {
-    Log.line("couldn't record that an email for run {farmer.1} didn't reach the relay: {e}")
+    (_, run_id, _) = farmer
+    Log.line("couldn't record that an email for run {run_id} didn't reach the relay: {e}")
   }
 }
 

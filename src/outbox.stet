@@ -8,19 +8,14 @@ import server/saved_state { Tx }
 import server/store
 import ./letters { Letter }
 import ./mail_history { History }
+import ./store_keys { Farmer, LetterKey, farmer_at, letter_key, revision_of, run_of }
 
 // `address` is the one that the letter was written to, even after it's passed on. It's in lower
 // case, so one revision of a run can't write two letters to a farmer. `turn` is the entry's.
 pub data LetterId { contractor: Text, run_id: Text, address: Text, revision: Int, turn: Int = 0 }
 pub LetterId is Json { is_saved = true }
 
-// A LetterId's first four fields, in the same order.
-pub type LetterKey = (Text, Text, Text, Int)
-
-// The contractor, the run's id, and an address in lower case.
-pub type Farmer = (Text, Text, Text)
-
-fn LetterId.key(self) -> LetterKey { (@contractor, @run_id, @address, @revision) }
+pub fn LetterId.key(self) -> LetterKey { (@contractor, @run_id, @address, @revision) }
 
 pub data Deliveries {}
 
@@ -40,8 +35,9 @@ pub data Entry {
 }
 
 // Whom it's addressed to now.
-pub fn Entry.farmer(self, id: LetterId) -> Farmer {
-  (id.contractor, id.run_id, @letter.to.lower_ascii())
+pub fn Entry.farmer(self, key: LetterKey) -> Farmer {
+  (contractor, run_id, _, _) = key
+  farmer_at(contractor, run_id, @letter.to)
 }
 
 // A Farmer's parts, then a letter's revision and turn. This is the order in which letters are sent.
@@ -51,7 +47,8 @@ pub data Lines { all: store.Index<Place>, waiting: store.Index<Place> }
 
 pub Lines is store.Indexes<LetterKey, Entry> {
   fn add_keys(edit self, key: LetterKey, entry: Entry) {
-    place = (key.0, key.1, entry.letter.to.lower_ascii(), key.3, entry.turn)
+    (contractor, run_id, address) = entry.farmer(key)
+    place = (contractor, run_id, address, revision_of(key), entry.turn)
     @all.add(place)
     if not entry.has_failed { @waiting.add(place) }
   }
@@ -126,9 +123,9 @@ spec fn Outbox.has_gained(
 }
 
 fn Outbox.post(edit self, edit tx: Tx, run_id: Str, revision: Int, take letter: Letter) {
-  farmer = (tx.user_id, run_id, letter.to.lower_ascii())
+  farmer = farmer_at(tx.user_id, run_id, letter.to)
   is_first = @first_waiting(farmer) is none
-  key: LetterKey = (farmer.0, farmer.1, farmer.2, revision)
+  key = letter_key(farmer, revision)
   @texts.put(key, replace(edit letter.text, ""))
   @entries.insert(key, Entry { letter, posted_at: tx.now })
   if is_first { @add_job(edit tx, farmer) }
@@ -142,8 +139,8 @@ fn Outbox.first_waiting(self, farmer: Farmer) -> LetterKey? {
 fn Outbox.add_job(self, edit tx: Tx, farmer: Farmer) {
   key = @first_waiting(farmer) else return
   turn = @entries.read(key, entry => entry.turn) else panic("an index has only saved rows")
-  id = LetterId { contractor: key.0, run_id: key.1, address: key.2, revision: key.3, turn }
-  Deliveries {}.add(edit tx, id.contractor, id)
+  (contractor, run_id, address, revision) = key
+  Deliveries {}.add(edit tx, contractor, LetterId { contractor, run_id, address, revision, turn })
 }
 
 // Passes a run's letters on from one address to another, to wait there as if they were new. One
@@ -155,8 +152,7 @@ pub fn Outbox.pass_on(edit self, edit tx: Tx, run_id: Str, from: Str, to: Str, r
   claim every key: LetterKey {
     match ((old self).row(key), @row(key)) {
       (some(was), some(now)) => now.is_as(was)
-        or (key.0 == tx.user_id
-          and key.1 == run_id
+        or (run_of(key) == (tx.user_id, run_id)
           and was.is_to(from)
           and now.passes_on(was, to, tx.now))
       (was, now) => was is none and now is none
@@ -165,8 +161,7 @@ pub fn Outbox.pass_on(edit self, edit tx: Tx, run_id: Str, from: Str, to: Str, r
 
   // **Nothing is left behind,** unless it's overtaken. Then it stays as it was.
   claim every key: LetterKey {
-    if key.0 == tx.user_id
-        and key.1 == run_id
+    if run_of(key) == (tx.user_id, run_id)
         and (old self).row(key) is some(was)
         and was.is_to(from) {
       @row(key) is some(now)
@@ -178,19 +173,19 @@ pub fn Outbox.pass_on(edit self, edit tx: Tx, run_id: Str, from: Str, to: Str, r
     }
   }
 
-  source: Farmer = (tx.user_id, run_id, from.lower_ascii())
-  target: Farmer = (tx.user_id, run_id, to.lower_ascii())
+  source = farmer_at(tx.user_id, run_id, from)
+  target = farmer_at(tx.user_id, run_id, to)
   had_job = @first_waiting(target)
   oldest = mail_history.oldest_to_pass(@history_of(source), @history_of(target))
   keys = @entries.all_by(it => it.all).under(source).keys()
   prove every key: LetterKey {
     keys.has(key)
-      == (key.0 == tx.user_id and key.1 == run_id and @row(key) is some(was) and was.is_to(from))
+      == (run_of(key) == (tx.user_id, run_id) and @row(key) is some(was) and was.is_to(from))
   }
 
   for done, key in keys {
     invariant every any_key: LetterKey {
-      if keys[..done].has(any_key) and any_key.3 >= oldest {
+      if keys[..done].has(any_key) and revision_of(any_key) >= oldest {
         (old self).row(any_key) is some(was)
           and @row(any_key) is some(now)
           and now.passes_on(was, to, tx.now)
@@ -199,7 +194,7 @@ pub fn Outbox.pass_on(edit self, edit tx: Tx, run_id: Str, from: Str, to: Str, r
       }
     }
 
-    if key.3 < oldest { continue }
+    if revision_of(key) < oldest { continue }
     _ = @entries.update(key, entry => {
       entry = Entry { letter: Letter { ..entry.letter, to }, posted_at: tx.now, turn: revision }
     })
@@ -223,7 +218,7 @@ pub fn Outbox.get(self, id: LetterId) -> Entry? {
 
 // Whom a job is for. Like `get`, it's none if the job has nothing to send.
 fn Outbox.farmer_for(self, id: LetterId) -> Farmer? {
-  (turn, farmer) = try @entries.read(id.key(), entry => (entry.turn, entry.farmer(id)))
+  (turn, farmer) = try @entries.read(id.key(), entry => (entry.turn, entry.farmer(id.key())))
   if turn == id.turn { farmer } else { none }
 }
 
@@ -247,10 +242,11 @@ pub fn Outbox.take_back_try(edit self, farmer: Farmer) {
 // Makes up for a history that wasn't kept, by taking the farmer to have been offered all that they
 // could have been. `revision` is the run's.
 pub fn Outbox.assume_history(edit self, tx: Tx, run_id: Str, address: Str, revision: Int) {
-  farmer: Farmer = (tx.user_id, run_id, address.lower_ascii())
+  farmer = farmer_at(tx.user_id, run_id, address)
   past = @history_of(farmer)
   if past.sent > 0 { return }  // That letter followed any that went unrecorded.
-  @histories.put(farmer, History { ..past, offered: @first_waiting(farmer)?.3 else revision })
+  offered = if @first_waiting(farmer) is some(key) { revision_of(key) } else { revision }
+  @histories.put(farmer, History { ..past, offered })
 }
 
 pub fn Outbox.set_unconfirmed_copies(edit self, id: LetterId, copies: Int) {
@@ -281,21 +277,20 @@ pub fn Outbox.settle(edit self, edit tx: Tx, id: LetterId, outcome: Outcome) {
 
 pub fn Outbox.page(self, contractor: Str, run_id: Str, cursor: Str) -> store.Page<Entry> {
   claim every entry in result.items {
-    any key: LetterKey {
-      key.0 == contractor and key.1 == run_id and @row(key) == entry
-    }
+    any key: LetterKey { run_of(key) == (contractor, run_id) and @row(key) == entry }
   }
 
   @entries.all_by(it => it.all).under((contractor, run_id)).page(cursor, 50, (key, entry) => {
     // This is always so, but a proof can't tell which rows are on a page of an index.
-    if key.0 == contractor and key.1 == run_id { some(@with_text(key, entry)) } else { none }
+    (owner, its_run, _, _) = key
+    if owner == contractor and its_run == run_id { some(@with_text(key, entry)) } else { none }
   })
 }
 
 // Removes a run's failed letters, and returns how many there were. None of them has a job.
 pub fn Outbox.clear_failed(edit self, tx: Tx, run_id: Str) -> Int {
   claim every key: LetterKey {
-    if key.0 == tx.user_id and key.1 == run_id and (old self).row(key)?.has_failed == true {
+    if run_of(key) == (tx.user_id, run_id) and (old self).row(key)?.has_failed == true {
       @row(key) is none
     } else {
       @row(key) == (old self).row(key)
@@ -355,9 +350,8 @@ pub spec fn Entry.passes_on(self, other: Entry, to: Str, now: Moment) -> Bool {
 
 // Whether a newer letter is recorded as sent to `from`, or as offered or being tried for `to`.
 pub spec fn Outbox.is_overtaken(self, key: LetterKey, from: Str, to: Str) -> Bool {
-  (source, target) = (
-    @histories.row((key.0, key.1, from.lower_ascii())) else History {},
-    @histories.row((key.0, key.1, to.lower_ascii())) else History {},
-  )
-  source.sent > key.3 or target.offered > key.3 or target.trying > key.3
+  (contractor, run_id, _, revision) = key
+  source = @histories.row((contractor, run_id, from.lower_ascii())) else History {}
+  target = @histories.row((contractor, run_id, to.lower_ascii())) else History {}
+  source.sent > revision or target.offered > revision or target.trying > revision
 }

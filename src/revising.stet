@@ -5,9 +5,9 @@ import ./letter_rules {
   is_letter_for_correction, is_letter_for_move, tells_each_moved_farm, tells_farm_if_moved,
 }
 import ./letters { Cause }
-import ./outbox { LetterKey }
 import ./run { Run }
 import ./state { State }
+import ./store_keys { LetterKey, run_of }
 
 // Saves a run's next revision, with the letters that `State.rules` asks for. They're in the same
 // change, so a crash keeps both or neither.
@@ -29,8 +29,7 @@ pub fn revise(edit state: State, edit tx: Tx, id: Str, before: Run, after: Run, 
   claim every key: LetterKey {
     state.outbox.row(key) == (old state).outbox.row(key)
       or ((old state).outbox.row(key) is none
-        and key.0 == tx.user_id
-        and key.1 == id
+        and run_of(key) == (tx.user_id, id)
         and state.outbox.row(key) is some(entry)
         and match cause {
           :correction(at) => is_letter_for_correction(key, entry, after, at)

@@ -5,9 +5,7 @@ import server/store
 import ./letter_rules { keeps_letters, tells_all_who_moved, tells_new_addresses, tells_nobody_else }
 import ./outbox { Outbox }
 import ./run { Run }
-
-// The contractor, and the run's id.
-pub type RunKey = (Text, Text)
+import ./store_keys { RunKey }
 
 // The hash of the code in a run's link for the gang.
 pub data GangLink { hash: [u8; 32] }
