@@ -12,7 +12,7 @@ import server/jobs { Queue }
 import server/mail
 import server/rules
 import ./letters { Letter }
-import ./outbox { Deliveries, LetterId, Outbox, Outcome }
+import ./outbox { Deliveries, Delivery, Outbox, Outcome }
 import ./state { database }
 import ./store_keys { Farmer }
 
@@ -61,7 +61,7 @@ pub fn Mailer.run(self) {
 }
 
 // Fails if the letter should be tried again.
-fn Mailer.deliver(self, job: jobs.Job<LetterId>) -> Outcome {
+fn Mailer.deliver(self, job: jobs.Job<Delivery>) -> Outcome {
   // It sends this job's letter, once, to its one farmer, and under the same id at every try.
   claim mail.send.calls.size <= 1
   claim before mail.send(_, email, _) {
@@ -142,13 +142,13 @@ fn Mailer.deliver(self, job: jobs.Job<LetterId>) -> Outcome {
 
 // This waits out a full or failing disk, even past the try's time limit, or copies would go
 // uncounted for as long as that lasted. It also counts a try whose wait a shutdown has canceled.
-fn save_count(id: LetterId, copies: Int) {
+fn save_count(job: Delivery, copies: Int) {
   tasks.uncanceled(
     forever,
     () => backoff.retry(
       () => database.change(rules.no_caller(), (state, tx) => {
         tx.allow_when_full()
-        state.outbox.set_unconfirmed_copies(id, copies)
+        state.outbox.set_unconfirmed_copies(job, copies)
       }),
       should_retry: _ => not serving.is_shutting_down(),
       max_attempts: system.no_limit,
@@ -158,10 +158,10 @@ fn save_count(id: LetterId, copies: Int) {
 
 // Once this is saved, no correction can put an older letter ahead of this one. Returns false if the
 // job has become void since its letter was read.
-fn record_try(id: LetterId) -> Bool {
+fn record_try(job: Delivery) -> Bool {
   database.change(rules.no_caller(), (state, tx) => {
     tx.allow_when_full()
-    state.outbox.begin_try(id)
+    state.outbox.begin_try(job)
   })
 }
 

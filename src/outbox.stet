@@ -10,18 +10,22 @@ import ./letters { Letter }
 import ./mail_history { History }
 import ./store_keys { Farmer, LetterKey, farmer_at, letter_key, revision_of, run_of }
 
-// `address` is the one that the letter was written to, even after it's passed on. It's in lower
-// case, so one revision of a run can't write two letters to a farmer. `turn` is the entry's.
-pub data LetterId { contractor: Text, run_id: Text, address: Text, revision: Int, turn: Int = 0 }
-pub LetterId is Json { is_saved = true }
+// A job for sending a letter. It has the parts of the letter's key, and the `turn` that its entry
+// had when the job was added.
+pub data Delivery { contractor: Text, run_id: Text, written_to: Text, revision: Int, turn: Int = 0 }
 
-pub fn LetterId.key(self) -> LetterKey { (@contractor, @run_id, @address, @revision) }
+pub Delivery is Json {
+  is_saved = true
+  written_to as "address"
+}
+
+pub fn Delivery.key(self) -> LetterKey { (@contractor, @run_id, @written_to, @revision) }
 
 pub data Deliveries {}
 
 pub Deliveries is jobs.Queue {
   name = "letters"
-  Value = LetterId
+  Value = Delivery
 }
 
 pub data Entry {
@@ -139,8 +143,9 @@ fn Outbox.first_waiting(self, farmer: Farmer) -> LetterKey? {
 fn Outbox.add_job(self, edit tx: Tx, farmer: Farmer) {
   key = @first_waiting(farmer) else return
   turn = @entries.read(key, entry => entry.turn) else panic("an index has only saved rows")
-  (contractor, run_id, address, revision) = key
-  Deliveries {}.add(edit tx, contractor, LetterId { contractor, run_id, address, revision, turn })
+  (contractor, run_id, written_to, revision) = key
+  job = Delivery { contractor, run_id, written_to, revision, turn }
+  Deliveries {}.add(edit tx, contractor, job)
 }
 
 // Passes a run's letters on from one address to another, to wait there as if they were new. One
@@ -208,28 +213,33 @@ pub fn Outbox.pass_on(edit self, edit tx: Tx, run_id: Str, from: Str, to: Str, r
   @add_job(edit tx, target)
 }
 
-// Returns none if the job is void, or the letter's run has been deleted.
-pub fn Outbox.get(self, id: LetterId) -> Entry? {
-  claim result == if @row(id.key())?.turn == id.turn { @row(id.key()) } else { none }
-
-  entry = try @entries.get(id.key())
-  if entry.turn == id.turn { @with_text(id.key(), entry) } else { none }
+// A void job has nothing to send, since its letter is gone, or a correction has moved it in a line.
+fn Outbox.is_void(self, job: Delivery) -> Bool {
+  @entries.read(job.key(), entry => entry.turn) != job.turn
 }
 
-// Whom a job is for. Like `get`, it's none if the job has nothing to send.
-fn Outbox.farmer_for(self, id: LetterId) -> Farmer? {
-  (turn, farmer) = try @entries.read(id.key(), entry => (entry.turn, entry.farmer(id.key())))
-  if turn == id.turn { farmer } else { none }
+// Returns the job's letter, or none if the job is void.
+pub fn Outbox.get(self, job: Delivery) -> Entry? {
+  claim result == if @row(job.key())?.turn == job.turn { @row(job.key()) } else { none }
+
+  if @is_void(job) { return none }
+  @with_text(job.key(), try @entries.get(job.key()))
+}
+
+// Returns whom the job is for, or none if it's void.
+fn Outbox.farmer_for(self, job: Delivery) -> Farmer? {
+  if @is_void(job) { return none }
+  @entries.read(job.key(), entry => entry.farmer(job.key()))
 }
 
 fn Outbox.history_of(self, farmer: Farmer) -> History { @histories.get(farmer) else History {} }
 
-// Save this before each try, and give a farmer one try at a time. Returns false if the job has
-// nothing to send.
-pub fn Outbox.begin_try(edit self, id: LetterId) -> Bool {
-  farmer = @farmer_for(id) else return false
+// Save this before each try, and give a farmer one try at a time. Returns false if the job is
+// void.
+pub fn Outbox.begin_try(edit self, job: Delivery) -> Bool {
+  farmer = @farmer_for(job) else return false
   var past = @history_of(farmer)
-  past.begin_try(id.revision)
+  past.begin_try(job.revision)
   @histories.put(farmer, past)
   true
 }
@@ -249,27 +259,27 @@ pub fn Outbox.assume_history(edit self, tx: Tx, run_id: Str, address: Str, revis
   @histories.put(farmer, History { ..past, offered })
 }
 
-pub fn Outbox.set_unconfirmed_copies(edit self, id: LetterId, copies: Int) {
-  if @farmer_for(id) is none { return }
-  _ = @entries.update(id.key(), entry => entry.unconfirmed_copies = copies)
+pub fn Outbox.set_unconfirmed_copies(edit self, job: Delivery, copies: Int) {
+  if @is_void(job) { return }
+  _ = @entries.update(job.key(), entry => entry.unconfirmed_copies = copies)
 }
 
 // Whether another letter to this farmer about this run is waiting behind the job's.
-pub fn Outbox.has_newer(self, id: LetterId) -> Bool {
-  farmer = @farmer_for(id) else return false
+pub fn Outbox.has_newer(self, job: Delivery) -> Bool {
+  farmer = @farmer_for(job) else return false
   @entries.all_by(it => it.waiting).under(farmer).limit(2).count() == 2
 }
 
 // A letter that failed is kept, so that the contractor can tell the farmer another way.
-pub fn Outbox.settle(edit self, edit tx: Tx, id: LetterId, outcome: Outcome) {
-  farmer = @farmer_for(id) else return
+pub fn Outbox.settle(edit self, edit tx: Tx, job: Delivery, outcome: Outcome) {
+  farmer = @farmer_for(job) else return
   match outcome {
     :sent => {
-      @remove(id.key())
-      @histories.put(farmer, History { ..@history_of(farmer), sent: id.revision })
+      @remove(job.key())
+      @histories.put(farmer, History { ..@history_of(farmer), sent: job.revision })
     }
     :canceled => panic("only a job with nothing to send is canceled")
-    :failed => _ = @entries.update(id.key(), entry => entry.has_failed = true)
+    :failed => _ = @entries.update(job.key(), entry => entry.has_failed = true)
   }
 
   @add_job(edit tx, farmer)

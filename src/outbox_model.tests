@@ -7,7 +7,7 @@ import server/saved_state { Tx }
 import ./access
 import ./correction_routes
 import ./emails { moves_in, update_in }
-import ./outbox { Deliveries, LetterId }
+import ./outbox { Deliveries, Delivery }
 import ./plan
 import ./rain_routes { NewReport }
 import ./run { Run }
@@ -64,8 +64,8 @@ type World {
   state: State,
   tx: Tx,
   model: Model,
-  idle: List<LetterId> = [],
-  tries: List<(LetterId, Email)> = [],
+  idle: List<Delivery> = [],
+  tries: List<(Delivery, Email)> = [],
 }
 
 fn email_in(entry: outbox.Entry) -> Email {
@@ -100,38 +100,38 @@ fn World.rain(edit self, at: Position) {
 // Returns false if there's no job, it has nothing to send, or its farmer has a try under way.
 fn World.begin(edit self, choice: Few) -> Bool {
   if @idle.is_empty() { return false }
-  id = @idle.remove(choice % @idle.size)
-  entry = @state.outbox.get(id) else {
-    expect not @state.outbox.begin_try(id)
-    @state.outbox.settle(edit @tx, id, :canceled)
+  job = @idle.remove(choice % @idle.size)
+  entry = @state.outbox.get(job) else {
+    expect not @state.outbox.begin_try(job)
+    @state.outbox.settle(edit @tx, job, :canceled)
     return false
   }
 
   email = email_in(entry)
   if @tries.any(begun => is_same(begun.1.to, email.to)) {
-    @idle.push(id)
+    @idle.push(job)
     return false
   }
 
   // This is the harm: an older email after a newer one.
-  expect @state.outbox.begin_try(id)
+  expect @state.outbox.begin_try(job)
   expect not has_newer(@model.offered, email.to, email.update)
   @model.offered.push(email)
-  @tries.push((id, email))
+  @tries.push((job, email))
   true
 }
 
 fn World.end(edit self, at: Int, ending: Ending) {
-  (id, email) = @tries.remove(at)
-  is_void = @state.outbox.get(id) is none
+  (job, email) = @tries.remove(at)
+  is_void = @state.outbox.get(job) is none
   match ending {
-    :sent => @state.outbox.settle(edit @tx, id, :sent)
-    :failed => @state.outbox.settle(edit @tx, id, :failed)
+    :sent => @state.outbox.settle(edit @tx, job, :sent)
+    :failed => @state.outbox.settle(edit @tx, job, :failed)
     :relay_down => @state.outbox.take_back_try(("ann", "0", email.to.lower_ascii()))
     :put_off => {}
   }
 
-  if ending is :put_off | :relay_down { @idle.push(id) }
+  if ending is :put_off | :relay_down { @idle.push(job) }
   if ending is :relay_down {
     _ = @model.offered.remove(@model.offered.find_last_where(it => it == email) else panic("begun"))
   }
@@ -215,7 +215,7 @@ test "corrections lose no email, and leave each farmer's oldest with just one jo
     expect in_order(world.emails()) == in_order(world.model.outbox)
 
     jobs = world.idle + world.tries.map(begun => begun.0)
-    due = jobs.filter_map(id => world.state.outbox.get(id)).map(entry => email_in(entry))
+    due = jobs.filter_map(job => world.state.outbox.get(job)).map(entry => email_in(entry))
     for to in addresses {
       waiting = world.model.outbox.filter(email => is_same(email.to, to) and not email.has_failed)
       expect due.filter(email => is_same(email.to, to)).map(email => email.update)

@@ -6,7 +6,7 @@ import server/scenarios { TestClient, power_loss, send_sigterm, start, wait }
 import ./access
 import ./correction_routes { correct_address }
 import ./letters { Letter }
-import ./outbox { LetterId }
+import ./outbox { Delivery }
 import ./relay { FakeRelay, Fault, Relay, bounce, outage }
 import ./run { Run }
 import ./samples { autumn_farms, autumn_plan }
@@ -216,8 +216,8 @@ fn old_state(edit tx: Tx) -> State {
   for (name, revision) in [("hil", 1), ("hil", 2), ("hil", 3), ("hill", 2)] {
     to = "{name}@example.com"
     state.outbox.post_all(edit tx, "0", revision, [Letter { to, subject: "{revision}", text: "" }])
-    id = LetterId { contractor: "ann", run_id: "0", address: to, revision }
-    if name == "hil" { state.outbox.settle(edit tx, id, :failed) }
+    job = Delivery { contractor: "ann", run_id: "0", written_to: to, revision }
+    if name == "hil" { state.outbox.settle(edit tx, job, :failed) }
   }
 
   state
