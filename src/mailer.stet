@@ -109,7 +109,7 @@ fn Mailer.deliver(self, job: jobs.Job<Delivery>) -> Outcome {
   var copies = entry.unconfirmed_copies
   if sent is :outcome_unknown(_) {
     copies += 1
-    save_count(job.value, copies)
+    record_copies(job.value, copies)
   }
 
   // The library's verdict on a 5xx isn't used. It gives up at a plain 550 or 552, which may be the
@@ -142,41 +142,42 @@ fn Mailer.deliver(self, job: jobs.Job<Delivery>) -> Outcome {
   :sent
 }
 
+// ## Recording tries
+
+// Once this is saved, no correction can put an older letter ahead of this one. Returns false if the
+// job has become void since its letter was read.
+fn record_try(job: Delivery) -> Bool { change_outbox(outbox => outbox.begin_try(job)) }
+
+// If this can't be saved, the letter still counts as offered, which is the safe side.
+fn take_back_try(farmer: Farmer) {
+  change_outbox(outbox => outbox.take_back_try(farmer)) catch e {
+    (_, run_id, _) = farmer
+    Log.line("couldn't record that an email for run {run_id} didn't reach the relay: {e}")
+  }
+}
+
 // This waits out a full or failing disk, even past the try's time limit, or copies would go
 // uncounted for as long as that lasted. It also counts a try whose wait a shutdown has canceled.
-fn save_count(job: Delivery, copies: Int) {
+fn record_copies(job: Delivery, copies: Int) {
   tasks.uncanceled(
     forever,
     () => backoff.retry(
-      () => database.change(rules.no_caller(), (state, tx) => {
-        tx.allow_when_full()
-        state.outbox.set_unconfirmed_copies(job, copies)
-      }),
+      () => change_outbox(outbox => outbox.set_unconfirmed_copies(job, copies)),
       should_retry: _ => not serving.is_shutting_down(),
       max_attempts: system.no_limit,
     ),
   )
 }
 
-// Once this is saved, no correction can put an older letter ahead of this one. Returns false if the
-// job has become void since its letter was read.
-fn record_try(job: Delivery) -> Bool {
+// This works when the store is full, since sending letters is how it gets room again.
+fn change_outbox<T: Copy + Owned>(change: fn(edit Outbox) -> T) -> T {
   database.change(rules.no_caller(), (state, tx) => {
     tx.allow_when_full()
-    state.outbox.begin_try(job)
+    change(edit state.outbox)
   })
 }
 
-// If this can't be saved, the letter still counts as offered, which is the safe side.
-fn take_back_try(farmer: Farmer) {
-  database.change(rules.no_caller(), (state, tx) => {
-    tx.allow_when_full()
-    state.outbox.take_back_try(farmer)
-  }) catch e {
-    (_, run_id, _) = farmer
-    Log.line("couldn't record that an email for run {run_id} didn't reach the relay: {e}")
-  }
-}
+// ## The email
 
 fn Mailer.email_of(self, letter: Letter, key: Str) -> smtp.Mail {
   address = smtp.Address.parse(letter.to) else panic("a plan's addresses were checked")
