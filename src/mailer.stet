@@ -1,4 +1,5 @@
-// Sends the outbox's letters through the mail relay, in the background.
+// Sends the outbox's letters through the mail relay, in the background. To learn what a reply leads
+// to, find its `Trouble` in mailer_replies.stet, and then see `give_up_or_retry`.
 part mailer_replies
 
 import backoff
@@ -14,7 +15,7 @@ import server/jobs { Queue }
 import server/mail
 import server/rules
 import ./letters { Letter }
-import ./outbox { Deliveries, Delivery, Outbox, Outcome }
+import ./outbox { Deliveries, Delivery, Entry, Outbox, Outcome }
 import ./state { database }
 import ./store_keys { Farmer }
 
@@ -62,7 +63,7 @@ pub fn Mailer.run(self) {
   }
 }
 
-// Fails if the letter should be tried again.
+// Makes one try. Fails if the letter should be tried again.
 fn Mailer.deliver(self, job: jobs.Job<Delivery>) -> Outcome {
   // It sends this job's letter, once, to its one farmer, and under the same id at every try.
   claim mail.send.calls.size <= 1
@@ -106,40 +107,31 @@ fn Mailer.deliver(self, job: jobs.Job<Delivery>) -> Outcome {
   if not record_try(job.value) { return :canceled }
   sent = mail.send(@relay, @email_of(entry.letter, job.idempotency_key), relay_limits)
   if not was_offered(sent) { take_back_try(farmer) }
-  var copies = entry.unconfirmed_copies
-  if sent is :outcome_unknown(_) {
-    copies += 1
-    record_copies(job.value, copies)
+  setback = setback_in(sent) else return :sent
+  if setback.trouble is :unconfirmed { record_copies(job.value, entry.unconfirmed_copies + 1) }
+  give_up_or_retry(job.value, entry, setback)
+}
+
+// Decides what a setback leads to. `entry` is as it was before the try. Fails if the letter should
+// be tried again.
+fn give_up_or_retry(job: Delivery, entry: Entry, setback: Setback) -> Outcome {
+  ends_letter = match setback.trouble {
+    :bad_letter => true
+    :refused => database.state().outbox.has_newer(job)  // One may have been posted during the try.
+    :unconfirmed => entry.unconfirmed_copies + 1 >= max_copies
+    :put_off => false
   }
 
-  // The library's verdict on a 5xx isn't used. It gives up at a plain 550 or 552, which may be the
-  // relay's own trouble, and only believes that an address is bad if it's told at the recipient.
-  refusal = refusal_in(sent)
-  verdict: error.Verdict<Text> = match mail.verdict(sent) {
-    :give_up(e, _) if refusal is not none => :retry(e)
-    other => other
+  if ends_letter or Clock.now() - entry.posted_at >= keep_trying_for {
+    Log.line("gave up on an email for run {job.run_id}: {setback.reason}")
+    return :failed
   }
 
-  // The outbox is read again, since a newer letter may have been posted during the try.
-  is_last_try = verdict is :give_up(_, _)
-    or refusal == :final
-    or (refusal == :of_letter and database.state().outbox.has_newer(job.value))
-    or copies >= max_copies
-    or Clock.now() - entry.posted_at >= keep_trying_for
-  jobs.require_sent(verdict) catch e {
-    if is_last_try {
-      Log.line("gave up on an email for run {job.value.run_id}: {e}")
-      return :failed
-    }
+  if setback.trouble is not :refused { fail setback.reason }
 
-    if refusal != :of_letter { fail e }
-
-    // Failing with `e` would slow the whole queue, and refused letters would make way too late.
-    Log.line("an email for run {job.value.run_id} will be retried: {e}")
-    fail jobs.again_in(wait_after_refusal)
-  }
-
-  :sent
+  // Failing with the reason would slow the whole queue, so refused letters would make way too late.
+  Log.line("an email for run {job.run_id} will be retried: {setback.reason}")
+  fail jobs.again_in(wait_after_refusal)
 }
 
 // ## Recording tries
