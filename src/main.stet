@@ -3,8 +3,9 @@
 //
 // What must never happen, and what stops it:
 // - Someone changes another contractor's run. `State.rules` refuses that, whichever route tries.
-// - Someone reads another contractor's run. Runs are `Private`, and only access.stet opens them.
-//   privacy.stet proves that replies don't depend on other contractors' runs.
+// - Someone reads another contractor's run. Runs are `Private`. Only access.stet opens one for a
+//   route, and `State.rules` to check a change. privacy.stet proves that replies don't depend on
+//   other contractors' runs.
 // - A farm is out of order, or a planned day is wet or over the tally. Every date comes from
 //   `Run.stints`. Its claims and `Run.planned`'s rule those out, as do those of `Board.of`.
 //   `State.rules` keeps a plan as it was made, apart from its addresses.
@@ -54,7 +55,7 @@ import ./soonest
 import ./state { database }
 import ./truck_routes
 
-// A stored run can only be read through these: for its contractor, or by its link.
+// A stored run can only be read for its contractor, by its link, or for the rules.
 claim never uses private_rows.read_as except [
   access.viewer_for,
   access.writer_for,
