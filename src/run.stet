@@ -26,7 +26,12 @@ pub data Run {
 pub data Report { id: Int, rain: Rain }
 
 // The run with its flocks as they were booked, and no rain or counts. It has today's addresses.
-pub fn Run.as_first_planned(self) -> Run { Run { plan: @plan } }
+pub fn Run.as_first_planned(self) -> Run {
+  // The claims about corrections share this function with the code, so it needs one of its own.
+  claim result.plan == @plan and result.reports.is_empty() and result.closed.count_days.is_empty()
+
+  Run { plan: @plan }
+}
 
 // All of the run's work, closed and planned.
 pub fn Run.stints(self) -> List<Stint> {
