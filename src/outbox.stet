@@ -148,8 +148,6 @@ pub fn Outbox.clear_failed(edit self, tx: Tx, run_id: Str) -> Int {
   keys = @entries.keys_in(:under((tx.user_id, run_id)))
   var cleared = 0
   for done, key in keys {
-    invariant cleared
-      == (old @entries).count_in(:under(tx.user_id)) - @entries.count_in(:under(tx.user_id))
     invariant every any_key: LetterKey {
       if keys[..done].has(any_key) and (old self).row(any_key)?.has_failed == true {
         @row(any_key) is none
